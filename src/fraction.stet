@@ -1,0 +1,64 @@
+// Exact arithmetic for prices, portions and yields. The numbers have no size limit, so nothing is
+// rounded until a result is turned into cents.
+import big { Nat }
+
+// A number that's 0 or more. It isn't kept in lowest terms, so compare with `equals` and not `==`.
+pub data Fraction { numerator: Nat, denominator: Nat } where not denominator.is_zero()
+
+pub fn Fraction.of(numerator: u64, denominator: u64 = 1) -> Fraction {
+  require denominator > 0
+
+  Fraction { numerator: Nat.from_u64(numerator), denominator: Nat.from_u64(denominator) }
+}
+
+// Reads digits with an optional decimal point, such as 12, 0.75 or .5.
+pub fn Fraction.read(text: Str) -> Fraction? {
+  (whole, after_point) = text.cut('.')
+  places = after_point else ""
+  Fraction {
+    numerator: try Nat.parse_decimal("{whole}{places}", text.size),
+    denominator: Nat.from_u64(10).pow(places.size),
+  }
+}
+
+pub fn Fraction.is_zero(self) -> Bool { @numerator.is_zero() }
+
+pub fn Fraction.is_at_most(self, other: Fraction) -> Bool {
+  claim result
+    == (@numerator.value() * other.denominator.value()
+      <= other.numerator.value() * @denominator.value())
+
+  @numerator.mul(other.denominator).compare(other.numerator.mul(@denominator)) <= 0
+}
+
+pub fn Fraction.equals(self, other: Fraction) -> Bool {
+  @is_at_most(other) and other.is_at_most(self)
+}
+
+pub fn Fraction.plus(self, other: Fraction) -> Fraction {
+  Fraction {
+    numerator: @numerator.mul(other.denominator).add(other.numerator.mul(@denominator)),
+    denominator: @denominator.mul(other.denominator),
+  }
+}
+
+pub fn Fraction.times(self, other: Fraction) -> Fraction {
+  Fraction {
+    numerator: @numerator.mul(other.numerator),
+    denominator: @denominator.mul(other.denominator),
+  }
+}
+
+pub fn Fraction.over(self, divisor: Fraction) -> Fraction {
+  require not divisor.is_zero()
+
+  @times(Fraction { numerator: divisor.denominator, denominator: divisor.numerator })
+}
+
+// Returns none if the number isn't whole.
+pub fn Fraction.to_whole(self) -> Nat? {
+  claim if result is some(whole) { whole.value() * @denominator.value() == @numerator.value() }
+
+  division = try @numerator.div_rem(@denominator)
+  if division.remainder.is_zero() { division.quotient } else { none }
+}
