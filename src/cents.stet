@@ -1,0 +1,116 @@
+// Rounds exact amounts to cents. An exact amount is a whole number of small parts of a cent, and
+// its `scale` says how many of those make one cent.
+import big { Integer }
+
+pub type Cents = Integer
+
+pub spec fn total_of(amounts: [Integer]) -> Int { amounts.sum(amount => amount.value()) }
+
+// An exact amount that's a whole number of cents, such as 0, is within a cent of only itself.
+pub spec fn is_within_a_cent(cents: Int, exact: Int, scale: Int) -> Bool {
+  exact - scale < cents * scale < exact + scale
+}
+
+// Half a cent rounds up.
+pub spec fn is_nearest_cent(cents: Int, exact: Int, scale: Int) -> Bool {
+  2 * exact - scale < 2 * cents * scale <= 2 * exact + scale
+}
+
+pub fn total(amounts: [Integer]) -> Integer {
+  claim result.value() == total_of(amounts)
+
+  var sum = Integer.from_int(0)
+  for at, amount in amounts {
+    invariant sum.value() == total_of(amounts[..at])
+
+    sum = sum.add(amount)
+  }
+
+  sum
+}
+
+pub fn nearest(exact: Integer, scale: Integer) -> Cents {
+  proved require scale.value() > 0
+  claim is_nearest_cent(result.value(), exact.value(), scale.value())
+
+  division =
+    exact.mul_int(2).add(scale).div_rem_floor(scale.mul_int(2)) else panic("the scale is positive")
+  division.quotient
+}
+
+// Rounds each part up or down so that they add up to `target`. The parts with the largest fractions
+// of a cent are the ones that go up, and a tie goes to the earliest.
+pub fn round_to_total(parts: [Integer], scale: Integer, target: Cents) -> List<Cents> {
+  proved require scale.value() > 0
+  proved require is_within_a_cent(target.value(), total_of(parts), scale.value())
+  claim result.size == parts.size
+  claim total_of(result) == target.value()
+  claim every i in 0..parts.size {
+    is_within_a_cent(result[i].value(), parts[i].value(), scale.value())
+  }
+
+  var shares = List<Cents>(), remainders = List<Integer>()
+  for at, part in parts {
+    invariant is_divided(parts[..at], scale.value(), shares, remainders)
+    invariant total_of(remainders) >= 0
+
+    division = part.div_rem_floor(scale) else panic("the scale is positive")
+    shares.push(division.quotient)
+    remainders.push(division.remainder)
+  }
+
+  var missing = target.sub(total(shares))
+  while not missing.is_zero() {
+    invariant is_divided(parts, scale.value(), shares, remainders)
+    invariant missing.value() >= 0 and total_of(shares) + missing.value() == target.value()
+
+    // While a cent is missing, some part is still rounded down, so an exact part is never raised.
+    prove total_of(remainders) > 0
+    at = find_largest(remainders)
+    prove remainders[at].value() > 0
+    shares[at] = shares[at].add_int(1)
+    remainders[at] = remainders[at].sub(scale)
+    missing = missing.sub_int(1)
+  }
+
+  shares
+}
+
+// Each part is its share of whole cents plus a remainder of less than a cent, either way.
+spec fn is_divided(parts: [Integer], scale: Int, shares: [Cents], remainders: [Integer]) -> Bool {
+  shares.size == parts.size
+    and remainders.size == parts.size
+    and total_of(shares) * scale + total_of(remainders) == total_of(parts)
+    and every i in 0..parts.size {
+      shares[i].value() * scale + remainders[i].value() == parts[i].value()
+        and -scale < remainders[i].value() < scale
+    }
+}
+
+fn find_largest(amounts: [Integer]) -> Size {
+  require amounts.size > 0
+  claim result < amounts.size
+  claim every amount in amounts { amount.value() <= amounts[result].value() }
+
+  var largest: Size = 0
+  for at, amount in amounts {
+    invariant largest < amounts.size
+    invariant every seen in amounts[..at] { seen.value() <= amounts[largest].value() }
+
+    if amount.compare(amounts[largest]) > 0 { largest = at }
+  }
+
+  largest
+}
+
+// Writes an amount as in 12.50 or -0.05.
+pub fn text(amount: Cents) -> Text {
+  digits = amount.abs().decimal().pad_start(3, '0')
+  point = digits.size - 2
+  "{if amount.negative { "-" } else { "" }}{digits[..point]}.{digits[point..]}"
+}
+
+// Like `text`, with a plus sign on a gain.
+pub fn signed_text(amount: Cents) -> Text {
+  if amount.sign() > 0 { "+{text(amount)}" } else { text(amount) }
+}
