@@ -62,3 +62,20 @@ pub fn Fraction.to_whole(self) -> Nat? {
   division = try @numerator.div_rem(@denominator)
   if division.remainder.is_zero() { division.quotient } else { none }
 }
+
+// Returns the least multiple of `other` that the denominator divides.
+pub fn Fraction.common_denominator(self, other: Nat) -> Nat {
+  claim if other.value() > 0 { result.value() > 0 }
+
+  missing = Fraction { numerator: @denominator, denominator: @denominator.gcd(other) }.to_whole()
+    else panic("a common divisor divides the denominator")
+  other.mul(missing)
+}
+
+// Rewrites the fraction over a multiple of its denominator.
+pub fn Fraction.numerator_over(self, denominator: Nat) -> Nat {
+  claim result.value() * @denominator.value() == @numerator.value() * denominator.value()
+
+  Fraction { numerator: @numerator.mul(denominator), denominator: @denominator }.to_whole()
+    else panic("the new denominator is a multiple of the old one")
+}

@@ -1,0 +1,225 @@
+// Splits a dish's change in margin into its four effects.
+//
+// An ingredient costs price × portion ÷ yield, so when two of those move at once, their effects
+// depend on which is counted first. Each factor gets its average effect over all six orders (its
+// Shapley value), which favors none of them.
+import big { Integer, Nat }
+import ./cents { Cents, is_nearest_cent, is_within_a_cent, total_of }
+import ./change { Change }
+import ./fraction { Fraction }
+
+// The three factors of an ingredient's cost, for one measure of it, such as a gram.
+pub data Factors {
+  price: Change<Fraction>,              // Cents for one measure, as it's bought.
+  bought_per_served: Change<Fraction>,  // 1 ÷ yield.
+  portion: Change<Fraction>,            // Measures on the plate.
+}
+
+// What one factor did to the margin, so a loss is negative.
+pub data Effect { total: Cents, by_ingredient: List<Cents> }
+
+pub data Explanation {
+  margin: Change<Cents>,
+  supplier_price: Effect,
+  trim_yield: Effect,
+  portion: Effect,
+  selling_price: Cents,
+}
+
+pub fn Explanation.change(self) -> Cents {
+  claim result.value() == @margin.after.value() - @margin.before.value()
+
+  @margin.after.sub(@margin.before)
+}
+
+pub fn explain(selling_price: Change<Cents>, ingredients: [Factors]) -> Explanation {
+  // The four effects add up to the change in margin.
+  claim result.supplier_price.total.value()
+      + result.trim_yield.total.value()
+      + result.portion.total.value()
+      + result.selling_price.value()
+    == result.margin.after.value() - result.margin.before.value()
+  claim result.selling_price.value() == selling_price.after.value() - selling_price.before.value()
+  claim is_fair(result.supplier_price, ingredients.map(each => each.price))
+  claim is_fair(result.trim_yield, ingredients.map(each => each.bought_per_served))
+  claim is_fair(result.portion, ingredients.map(each => each.portion))
+
+  prices = on_one_scale(ingredients.map(each => each.price))
+  trims = on_one_scale(ingredients.map(each => each.bought_per_served))
+  portions = on_one_scale(ingredients.map(each => each.portion))
+  exact = split_exactly(prices.values, trims.values, portions.values)
+  scale = prices.scale.mul(trims.scale).mul(portions.scale).to_integer().mul_int(orders)
+
+  cost_before = cents.nearest(exact.cost.before, scale)
+  cost_after = cents.nearest(exact.cost.after, scale)
+  totals = cents.round_to_total(
+    [cents.total(exact.price), cents.total(exact.trim), cents.total(exact.portion)],
+    scale,
+    cost_before.sub(cost_after),
+  )
+
+  Explanation {
+    margin: Change {
+      before: selling_price.before.sub(cost_before),
+      after: selling_price.after.sub(cost_after),
+    },
+    supplier_price: itemize(totals[0], exact.price, scale),
+    trim_yield: itemize(totals[1], exact.trim, scale),
+    portion: itemize(totals[2], exact.portion, scale),
+    selling_price: selling_price.after.sub(selling_price.before),
+  }
+}
+
+// The ingredients' parts add up to the effect. A factor that didn't fall is never a gain, and one
+// that didn't rise is never a loss, so one that did neither gets exactly 0.
+pub spec fn is_fair(effect: Effect, factors: [Change<Fraction>]) -> Bool {
+  effect.by_ingredient.size == factors.size
+    and total_of(effect.by_ingredient) == effect.total.value()
+    and every i in 0..factors.size {
+      (rise(factors[i]) < 0 or effect.by_ingredient[i].value() <= 0)
+        and (rise(factors[i]) > 0 or effect.by_ingredient[i].value() >= 0)
+    }
+}
+
+// This has the sign of `after - before`.
+pub spec fn rise(factor: Change<Fraction>) -> Int {
+  factor.after.numerator.value() * factor.before.denominator.value()
+    - factor.before.numerator.value() * factor.after.denominator.value()
+}
+
+// If a factor stayed the same for every ingredient, the dish's whole effect is 0 too.
+pub proof fn unchanged_gets_no_blame(effect: Effect, factors: [Change<Fraction>]) {
+  require is_fair(effect, factors)
+  claim every i in 0..factors.size {
+    if rise(factors[i]) == 0 { effect.by_ingredient[i].value() == 0 }
+  }
+
+  claim if factors.all(factor => rise(factor) == 0) { effect.total.value() == 0 }
+}
+
+fn itemize(total: Cents, exact_parts: [Integer], scale: Integer) -> Effect {
+  proved require scale.value() > 0
+  proved require is_within_a_cent(total.value(), total_of(exact_parts), scale.value())
+
+  Effect { total, by_ingredient: cents.round_to_total(exact_parts, scale, total) }
+}
+
+// Fractions over a common denominator, which is `scale`.
+data Scaled { values: List<Change<Nat>>, scale: Nat }
+
+fn on_one_scale(factors: [Change<Fraction>]) -> Scaled {
+  claim result.scale.value() > 0 and result.values.size == factors.size
+  claim every i in 0..factors.size { moves_like(result.values[i], factors[i]) }
+
+  var scale = Nat.from_u64(1)
+  for factor in factors {
+    invariant scale.value() > 0
+
+    scale = factor.after.common_denominator(factor.before.common_denominator(scale))
+  }
+
+  values = factors.map(factor => scaled_by(factor, scale))
+  Scaled { values, scale }
+}
+
+fn scaled_by(factor: Change<Fraction>, scale: Nat) -> Change<Nat> {
+  require not scale.is_zero()
+  claim moves_like(result, factor)
+
+  before = factor.before.numerator_over(scale)
+  after = factor.after.numerator_over(scale)
+  spec denominators = factor.before.denominator.value() * factor.after.denominator.value()
+  prove denominators > 0
+  prove (after.value() - before.value()) * denominators == rise(factor) * scale.value()
+  Change { before, after }
+}
+
+spec fn moves_like(scaled: Change<Nat>, factor: Change<Fraction>) -> Bool {
+  (rise(factor) < 0 or scaled.before.value() <= scaled.after.value())
+    and (rise(factor) > 0 or scaled.before.value() >= scaled.after.value())
+}
+
+// Three factors can be changed in this many orders. Exact amounts are summed over all of them, and
+// the scale then divides by it.
+const orders = 6
+
+// The plate's cost, and each factor's effect on the margin for each ingredient, before rounding.
+data ExactSplit {
+  cost: Change<Integer>,
+  price: List<Integer>,
+  trim: List<Integer>,
+  portion: List<Integer>,
+}
+
+fn split_exactly(
+  prices: [Change<Nat>],
+  trims: [Change<Nat>],
+  portions: [Change<Nat>],
+) -> ExactSplit {
+  require trims.size == prices.size, portions.size == prices.size
+  claim total_of(result.price) + total_of(result.trim) + total_of(result.portion)
+    == result.cost.before.value() - result.cost.after.value()
+  claim opposes(result.price, prices) and opposes(result.trim, trims)
+  claim opposes(result.portion, portions)
+
+  var before = Integer.from_int(0), after = Integer.from_int(0)
+  var price = List<Integer>(), trim = List<Integer>(), portion = List<Integer>()
+  for i in 0..prices.size {
+    invariant total_of(price) + total_of(trim) + total_of(portion) == before.value() - after.value()
+    invariant opposes(price, prices[..i]) and opposes(trim, trims[..i])
+    invariant opposes(portion, portions[..i])
+
+    proof effects_add_up(prices[i], trims[i], portions[i])
+    before = before.add(exact_cost(prices[i].before, trims[i].before, portions[i].before))
+    after = after.add(exact_cost(prices[i].after, trims[i].after, portions[i].after))
+    price.push(exact_effect(prices[i], trims[i], portions[i]))
+    trim.push(exact_effect(trims[i], prices[i], portions[i]))
+    portion.push(exact_effect(portions[i], prices[i], trims[i]))
+  }
+
+  ExactSplit { cost: Change { before, after }, price, trim, portion }
+}
+
+spec fn opposes(effects: [Integer], factors: [Change<Nat>]) -> Bool {
+  effects.size == factors.size
+    and every i in 0..factors.size { is_opposite(effects[i], factors[i]) }
+}
+
+spec fn is_opposite(effect: Integer, factor: Change<Nat>) -> Bool {
+  (factor.before.value() > factor.after.value() or effect.value() <= 0)
+    and (factor.before.value() < factor.after.value() or effect.value() >= 0)
+}
+
+fn exact_cost(price: Nat, trim: Nat, portion: Nat) -> Integer {
+  claim result.value() == orders * price.value() * trim.value() * portion.value()
+
+  price.mul(trim).mul(portion).to_integer().mul_int(orders)
+}
+
+// What changing `factor` does to the margin, summed over the orders. It comes first in two of them,
+// last in two, and between `a` and `b` once each way.
+fn exact_effect(factor: Change<Nat>, a: Change<Nat>, b: Change<Nat>) -> Integer {
+  claim result.value() == summed_over_orders(factor, a, b)
+  claim is_opposite(result, factor)
+
+  first_or_last = a.before.mul(b.before).add(a.after.mul(b.after))
+  between = a.before.mul(b.after).add(a.after.mul(b.before))
+  weight = first_or_last.add(first_or_last).add(between)
+  factor.before.to_integer().sub(factor.after.to_integer()).mul(weight.to_integer())
+}
+
+spec fn summed_over_orders(factor: Change<Nat>, a: Change<Nat>, b: Change<Nat>) -> Int {
+  a0 = a.before.value()
+  a1 = a.after.value()
+  b0 = b.before.value()
+  b1 = b.after.value()
+  (factor.before.value() - factor.after.value()) * (2 * a0 * b0 + a0 * b1 + a1 * b0 + 2 * a1 * b1)
+}
+
+proof fn effects_add_up(price: Change<Nat>, trim: Change<Nat>, portion: Change<Nat>) {
+  claim summed_over_orders(price, trim, portion)
+      + summed_over_orders(trim, price, portion)
+      + summed_over_orders(portion, price, trim)
+    == orders * price.before.value() * trim.before.value() * portion.before.value()
+      - orders * price.after.value() * trim.after.value() * portion.after.value()
+}
