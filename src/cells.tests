@@ -1,0 +1,83 @@
+fn is_same(a: Quantity, b: Quantity) -> Bool {
+  a.measure == b.measure and a.amount.equals(b.amount)
+}
+
+test "each standard unit agrees with its neighbors" {
+  (a, b) = each(
+    ("1 g", "1000 mg"),
+    ("1 kg", "1000 g"),
+    ("1 lb", "0.45359237 kg"),
+    ("1 lb", "16 oz"),
+    ("1 l", "1000 ml"),
+    ("1 l", "100 cl"),
+    ("1 l", "10 dl"),
+    ("1 gal", "231 x 16.387064 ml"),  // A gallon is 231 cubic inches.
+    ("1 gal", "4 qt"),
+    ("1 qt", "2 pt"),
+    ("1 pt", "2 cups"),
+    ("1 cup", "8 fl oz"),
+    ("1 fl oz", "2 tbsp"),
+    ("1 tbsp", "3 tsp"),
+    ("1 dozen", "12 each"),
+  )
+  expect is_same(read_size(a), read_size(b))
+}
+
+test "a size can be written in several ways" {
+  (a, b) = each(
+    ("20 lb", "4 x 5 LBS."),
+    ("20 lb", "4x5lb"),
+    ("20 lb", "4 × 5#"),
+    ("1 fl oz", "Fl. Oz."),
+    ("1 case", "Cases"),
+    ("2 box", "2 boxes"),
+    ("2 bunch", "2 bunches"),
+    ("2 glass", "2 glasses"),
+    ("6 #10 can", "6 x #10 cans"),
+  )
+  expect is_same(read_size(a), read_size(b))
+}
+
+test "an ounce is a weight, and a word that isn't known is its own measure" {
+  expect read_size("oz").measure == :weight
+  expect read_size("fl oz").measure == :volume
+  expect read_size("2 xl eggs").measure == :named("xl egg")
+  expect read_size("tubes").measure != read_size("tubs").measure
+}
+
+test "a size that's unclear or zero is refused" {
+  text = each("", "12", "4/5 lb", "0 lb", "4 x 0 lb", "-1 lb", "1,000 g", "1 lb 4 oz", "2 5 lb")
+  expect read_size(text) fails BadCell { .. }
+}
+
+test "a portion can be a fraction" {
+  expect is_same(read_portion("1/3 tbsp"), read_size("tsp"))
+  expect is_same(read_portion("1 1/2 cups"), read_size("12 fl oz"))
+  expect is_same(read_portion(".5lb"), read_size("8 oz"))
+  expect read_portion("0 oz").amount.is_zero()
+}
+
+test "a portion that's unclear is refused" {
+  text =
+    each("", "oz", "6", "1/0 cup", "0/0 cup", "11/2 cup", "1½ cup", "1-2 oz", "1 2 oz", "1e3 g")
+  expect read_portion(text) fails BadCell { .. }
+}
+
+test "prices are read in cents" {
+  expect read_price("$0.125").equals(Fraction.of(25, 2))
+  expect read_menu_price("38.5").to_int() == 3850
+  expect read_menu_price(each("", "38.505", "-1", "38,50", "MP")) fails BadCell { .. }
+}
+
+test "a yield is a percentage above 0 and up to 100" {
+  expect read_yield("62.5 %").equals(Fraction.of(5, 8))
+  expect read_yield("100%").equals(Fraction.of(1))
+  expect read_yield(each("0.8", "80", "%", "0%", "100.1%", "-5%")) fails BadCell { .. }
+}
+
+test "no text crashes a reader" (text: Text) {
+  _ = read_portion(text) catch _ {}
+  _ = read_size(text) catch _ {}
+  _ = read_menu_price(text) catch _ {}
+  _ = read_yield(text) catch _ {}
+}

@@ -1,0 +1,66 @@
+// The units that amounts are written in. Ounces, cups and the rest are the US ones.
+import unicode
+import ./fraction { Fraction }
+
+// Units of one measure convert to each other with no help. Weight is held in grams, and volume in
+// milliliters. Any other word, such as "case" or "slice", is a measure of its own.
+pub type Measure = weight | volume | count | named(Text)
+
+pub data Unit { measure: Measure, size: Fraction }
+
+// The sizes are the legal definitions, so they're exact.
+table Standard | measure: Measure | size: Str        | spellings: Str {
+  milligram    | :weight          | "0.001"          | "mg,milligram"
+  gram         | :weight          | "1"              | "g,gram"
+  kilogram     | :weight          | "1000"           | "kg,kilo,kilogram"
+  ounce        | :weight          | "28.349523125"   | "oz,ounce"
+  pound        | :weight          | "453.59237"      | "lb,pound,#"
+  milliliter   | :volume          | "1"              | "ml,milliliter,millilitre"
+  centiliter   | :volume          | "10"             | "cl,centiliter,centilitre"
+  deciliter    | :volume          | "100"            | "dl,deciliter,decilitre"
+  liter        | :volume          | "1000"           | "l,liter,litre"
+  teaspoon     | :volume          | "4.92892159375"  | "tsp,teaspoon"
+  tablespoon   | :volume          | "14.78676478125" | "tbsp,tablespoon"
+  fluid_ounce  | :volume          | "29.5735295625"  | "fl oz,floz,fluid ounce"
+  cup          | :volume          | "236.5882365"    | "cup"
+  pint         | :volume          | "473.176473"     | "pt,pint"
+  quart        | :volume          | "946.352946"     | "qt,quart"
+  gallon       | :volume          | "3785.411784"    | "gal,gallon"
+  item         | :count           | "1"              | "each,ea,ct,count"
+  dozen        | :count           | "12"             | "dozen,doz,dz"
+}
+
+// Ignores capitals, periods and plural endings. Returns none if the text can't be a unit's name.
+pub fn Unit.read(text: Str) -> Unit? {
+  name = singular(unicode.name_key(text).replace(".", " ").words().list().join(" "))
+  if not is_unit_name(name) { return none }
+  standard = Standard.all.first_where(unit => unit.spellings.split(',').has(name))
+    else return Unit { measure: :named(name), size: Fraction.of(1) }
+  size = Fraction.read(standard.size) else panic("the table's sizes are decimals")
+  Unit { measure: standard.measure, size }
+}
+
+// Digits are only for the likes of "#10 can", so that "1 lb 4 oz" isn't taken for one unit.
+fn is_unit_name(name: Str) -> Bool {
+  letters = name.char_list()
+  first = letters.first() else return false
+  first == '#' or (unicode.is_letter(first) and not letters.any(c => c.is_digit() or c == '/'))
+}
+
+fn singular(name: Str) -> Text {
+  if name.ends_with("ss") or name.ends_with("us") { return name }
+  adds_es = name.ends_with("ches")
+    or name.ends_with("shes")
+    or name.ends_with("sses")
+    or name.ends_with("xes")
+  name.trim_suffix(if adds_es { "es" } else { "s" })
+}
+
+pub fn Measure.label(self) -> Text {
+  match self {
+    :weight => "weight"
+    :volume => "volume"
+    :count => "each"
+    :named(name) => name
+  }
+}
