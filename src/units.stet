@@ -56,10 +56,10 @@ fn singular(name: Str) -> Text {
   name.trim_suffix(if adds_es { "es" } else { "s" })
 }
 
-pub fn Measure.label(self) -> Text {
+pub fn Measure.usual_unit(self) -> Text {
   match self {
-    :weight => "weight"
-    :volume => "volume"
+    :weight => "oz"
+    :volume => "fl oz"
     :count => "each"
     :named(name) => name
   }
