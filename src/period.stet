@@ -1,0 +1,127 @@
+// One period's menu, recipes, supplier prices and conversions, and how they're read from CSV.
+import csv
+import unicode
+import ./cells { BadCell, Quantity }
+import ./cents { Cents }
+import ./conversions { Conversions }
+import ./fraction { Fraction }
+
+// A name without the differences in capitals and spacing that creep in between files.
+pub type Key = distinct Text
+
+pub data MenuItem { name: Text, price: Cents }
+pub data Recipe { name: Text, ingredients: Map<Key, Ingredient> = Map() }
+
+// An ingredient has a portion for each line that it's on, such as butter to baste and to finish.
+pub data Ingredient { name: Text, portions: List<Quantity> = [] }
+
+// `price` is in cents, and buys the quantity `per`.
+pub data Supply {
+  price: Fraction,
+  per: Quantity,
+  trim_yield: Fraction,
+  written_price: Text,
+  written_yield: Text,
+} where not per.amount.is_zero(), not trim_yield.is_zero()
+
+pub data Period {
+  name: Text,
+  menu: Map<Key, MenuItem> = Map(),
+  recipes: Map<Key, Recipe> = Map(),
+  supplies: Map<Key, Supply> = Map(),
+  conversions: Map<Key, Conversions> = Map(),
+}
+
+pub table Sheet | file_name: Str    | header: Str                  | is_optional: Bool {
+  menu          | "menu.csv"        | "dish,price"                 | false
+  recipes       | "recipes.csv"     | "dish,ingredient,portion"    | false
+  prices        | "prices.csv"      | "ingredient,price,per,yield" | false
+  conversions   | "conversions.csv" | "ingredient,amount,equals"   | true
+}
+
+pub data Mistake { line: Int, message: Text }
+
+// Adds a file's rows, and returns its mistakes, so that they can all be mended in one go.
+pub fn Period.load(edit self, sheet: Sheet, text: Str) -> List<Mistake> {
+  var mistakes = List<Mistake>()
+  {
+    var reader = csv.named_reader(text, ',')
+    reader.rename_columns(name => unicode.name_key(name))
+    if not sheet.header.split(',').all(column => reader.names.any(name => name == column)) {
+      return [Mistake { line: reader.line, message: "the header needs the columns {sheet.header}" }]
+    }
+
+    while reader.next() {
+      if reader.row.all(cell => unicode.trim(cell).is_empty()) { continue }
+      @add_row(sheet, reader) catch e {
+        mistakes.push(Mistake { line: reader.line, message: e.message })
+      }
+    }
+  } catch e {
+    mistakes.push(Mistake { line: e.line, message: "{e.kind.message()}" })
+  }
+
+  mistakes
+}
+
+fn Period.add_row(edit self, sheet: Sheet, row: csv.Reader) {
+  match sheet {
+    :menu => @add_menu_item(row)
+    :recipes => @add_portion(row)
+    :prices => @add_supply(row)
+    :conversions => @add_conversion(row)
+  }
+}
+
+fn Period.add_menu_item(edit self, row: csv.Reader) {
+  name = name_in(row, "dish")
+  if @menu.has(key_of(name)) { fail BadCell { message: "{name} is on the menu twice" } }
+  @menu[key_of(name)] = MenuItem { name, price: cells.read_menu_price(cell_in(row, "price")) }
+}
+
+// A portion of 0 is the same as no line, so that it counts as a dropped ingredient.
+fn Period.add_portion(edit self, row: csv.Reader) {
+  dish = name_in(row, "dish")
+  name = name_in(row, "ingredient")
+  portion = cells.read_portion(cell_in(row, "portion"))
+  if portion.amount.is_zero() { return }
+  edit recipe = @recipes.get_or_insert(key_of(dish), Recipe { name: dish })
+  recipe.ingredients.get_or_insert(key_of(name), Ingredient { name }).portions.push(portion)
+}
+
+// A blank price hasn't been supplied, which flags the dishes that need it. It isn't free.
+fn Period.add_supply(edit self, row: csv.Reader) {
+  name = name_in(row, "ingredient")
+  price = cell_in(row, "price")
+  if price.is_empty() { return }
+  if @supplies.has(key_of(name)) { fail BadCell { message: "{name} has two prices" } }
+  written_yield = if cell_in(row, "yield").is_empty() { "100%" } else { cell_in(row, "yield") }
+  @supplies[key_of(name)] = Supply {
+    price: cells.read_price(price),
+    per: cells.read_size(cell_in(row, "per")),
+    trim_yield: cells.read_yield(written_yield),
+    written_price: price,
+    written_yield,
+  }
+}
+
+// A blank size hasn't been supplied either.
+fn Period.add_conversion(edit self, row: csv.Reader) {
+  name = name_in(row, "ingredient")
+  if cell_in(row, "equals").is_empty() { return }
+  amount = cells.read_size(cell_in(row, "amount"))
+  equals = cells.read_size(cell_in(row, "equals"))
+  @conversions.get_or_insert(key_of(name), Conversions.new()).add(amount, equals)
+}
+
+fn cell_in(row: csv.Reader, column: Str) -> Text {
+  unicode.trim(row.get(column) else panic("the header was checked"))
+}
+
+fn name_in(row: csv.Reader, column: Str) -> Text {
+  name = cell_in(row, column)
+  if name.is_empty() { fail BadCell { message: "the {column} has no name" } }
+  name
+}
+
+pub fn key_of(name: Str) -> Key { Key(unicode.name_key(name).words().list().join(" ")) }

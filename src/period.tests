@@ -1,0 +1,54 @@
+fn mistakes_in(sheet: Sheet, text: Str) -> Text {
+  var period = Period { name: "q1" }
+  period.load(sheet, text).map(mistake => "{mistake.line}: {mistake.message}").join("\n")
+}
+
+test "a spreadsheet's export is read, whatever its capitals, column order and extras" {
+  var period = Period { name: "q1" }
+  text = "\u{feff}Price, DISH ,Notes\r\n$14, Crème  Brûlée ,\r\n,,\r\n9.5,\"Soup, small\",new\r\n"
+  expect period.load(:menu, text).is_empty()
+  expect period.menu.size == 2
+  expect period.menu.get(key_of("CRÈME brûlée"))?.price.to_int() == 1400
+  expect period.menu.get(key_of("soup, small"))?.price.to_int() == 950
+}
+
+test "an ingredient keeps each of its portions, apart from one of 0" {
+  var period = Period { name: "q1" }
+  text = "dish,ingredient,portion\nSole,Butter,1 oz\nSole,Capers,0 g\nsole,butter,1 tbsp\n"
+  expect period.load(:recipes, text).is_empty()
+  recipe = period.recipes.get(key_of("Sole")) else panic("it has a recipe")
+  expect recipe.ingredients.map((_, each) => "{each.name} {each.portions.size}") == ["Butter 2"]
+}
+
+test "a blank yield is 100%, and a blank price or size isn't supplied" {
+  var period = Period { name: "q1" }
+  expect period.load(:prices, "ingredient,price,per,yield\nSalt,1,lb,\nLamb,,case,70%").is_empty()
+  expect period.load(:conversions, "ingredient,amount,equals\nLamb,case,").is_empty()
+  expect period.supplies.map((_, supply) => supply.written_yield) == ["100%"]
+  expect period.conversions.is_empty()
+}
+
+test "every mistake in a file is reported, with its line" {
+  expect mistakes_in(:menu, "dish,price\nSoup,9\nsoup,10\n\n,4\nPie,\n") == """
+    3: soup is on the menu twice
+    5: the dish has no name
+    6: "" isn't a price, such as 12.50
+    """
+  expect mistakes_in(:prices, "ingredient,price,per,yield\nA,1,lb,\na,2,lb,\nB,1,lb,0%\n") == """
+    3: a has two prices
+    4: the yield "0%" has to be above 0% and at most 100%
+    """
+  expect mistakes_in(
+    :conversions,
+    "ingredient,amount,equals\nA,case,9 lb\nB,case,8 lb\nA,case,8 lb",
+  ) == "4: case = 8 lb disagrees with the lines above it"
+}
+
+test "a misspelled yield column isn't taken for 100%" {
+  expect mistakes_in(:prices, each("ingredient,price,per,yeild\nA,1,lb,70%\n", ""))
+    == "1: the header needs the columns ingredient,price,per,yield"
+}
+
+test "a comma in a price isn't taken for its end" {
+  expect mistakes_in(:menu, "dish,price\nCaviar,1,200\n").starts_with("2: ")
+}
