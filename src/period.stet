@@ -39,6 +39,8 @@ pub table Sheet | file_name: Str    | header: Str                  | is_optional
   conversions   | "conversions.csv" | "ingredient,amount,equals"   | true
 }
 
+pub fn Period.path_of(self, sheet: Sheet) -> Text { "{@name.trim_suffix("/")}/{sheet.file_name}" }
+
 pub data Mistake { line: Int, message: Text }
 
 // Adds a file's rows, and returns its mistakes, so that they can all be mended in one go.

@@ -1,0 +1,108 @@
+import ./period { Sheet }
+
+// A period with one dish, which sells for $20. Lines are separated by semicolons.
+fn serving(recipe: Str, prices: Str, conversions: Str = "", menu: Str = "Dish,20") -> Period {
+  var period = Period { name: "q" }
+  recipe_lines = if recipe.is_empty() { "" } else { "Dish," + recipe.replace(";", ";Dish,") }
+  for i, lines in [Text(menu), recipe_lines, Text(prices), Text(conversions)] {
+    sheet = Sheet.all[i]
+    expect period.load(sheet, "{sheet.header}\n{lines.replace(";", "\n")}").is_empty()
+  }
+
+  period
+}
+
+// Gives the margins, and then the price, yield and portion effects, in cents.
+fn outcome(before: Period, after: Period) -> Text {
+  [dish] = compare(Change { before, after }) else panic("there's one dish")
+  match dish.outcome {
+    :explained(found, _) => "{found.margin.before} to {found.margin.after}: "
+      + "{found.supplier_price.total} {found.trim_yield.total} {found.portion.total}"
+    :added(margin) => "added {margin}"
+    :dropped(margin) => "dropped {margin}"
+    :flagged(gaps) => gaps.join("; ")
+  }
+}
+
+test "food bought by the case is served by the ounce, after trimming" {
+  // $160 for 20 lb is 50 cents an ounce, and a 6 oz portion takes 8 oz.
+  before = serving("Lamb,6 oz", "Lamb,160,case,75%", "Lamb,case,4 x 5 lb")
+  after = serving("Lamb,6 oz", "Lamb,160,case,60%", "Lamb,case,4 x 5 lb")
+  expect outcome(before, after) == "1600 to 1500: 0 -100 0"
+}
+
+test "saying the same thing in other units isn't a change" {
+  before = serving("Lamb,8 oz", "Lamb,160,case,50%", "Lamb,case,20 lb")
+  after = each(
+    serving("LAMB,0.5 lb", "lamb,8,lb,50.0%"),
+    serving("Lamb,1 chop", "Lamb,0.50,oz,50%", "Lamb,2 chops,1 lb"),
+    serving("Lamb,5 oz;Lamb,3 oz", "Lamb,80,case,50%", "Lamb,case,10 lb"),
+  )
+  expect outcome(before, after) == "1200 to 1200: 0 0 0"
+}
+
+test "a smaller pack at the same price is a price rise" {
+  (portion, large, small) = each(
+    ("Bun,1 lb", "Bun,case,12 lb", "Bun,case,10 lb"),
+    ("Bun,1 each", "Bun,case,1 dozen", "Bun,case,10 each"),
+    ("Bun,1 roll", "Bun,case,12 rolls", "Bun,case,10 rolls"),
+  )
+  expect outcome(serving(portion, "Bun,12,case,", large), serving(portion, "Bun,12,case,", small))
+    == "1900 to 1880: -20 0 0"
+}
+
+test "a heavier piece of something bought by weight is a bigger portion" {
+  before = serving("Trout,1 each", "Trout,8,lb,", "Trout,each,12 oz")
+  after = serving("Trout,1 each", "Trout,8,lb,", "Trout,each,14 oz")
+  expect outcome(before, after) == "1400 to 1300: 0 0 -100"
+}
+
+test "a conversion that the costing doesn't use gets no blame" {
+  unit = each("each", "bunch", "cup")
+  before = serving("Kale,2 {unit}", "Kale,1,{unit},", "Kale,{unit},50 g")
+  after = serving("Kale,2 {unit}", "Kale,1,{unit},", "Kale,{unit},60 g")
+  expect outcome(before, after) == "1800 to 1800: 0 0 0"
+}
+
+test "an added or dropped ingredient is all portion, and needs no price while it's unused" {
+  plain = serving("Rice,1 lb", "Rice,1,lb,;Saffron,{each("", "5")},g,")
+  fancy = serving("Rice,1 lb;Saffron,0.1 g", "Rice,1,lb,;Saffron,9,g,90%")
+  expect outcome(plain, fancy) == "1900 to 1800: 0 0 -100"
+  expect outcome(fancy, plain) == "1800 to 1900: 0 0 100"
+}
+
+test "a dish on only one menu has a margin and no effects" {
+  on = serving("Rice,1 lb", "Rice,1,lb,")
+  off = serving("Rice,1 cup", "", menu: "")
+  expect outcome(off, on) == "added 1900"
+  expect outcome(on, off) == "dropped 1900"
+}
+
+test "a dish is flagged with everything that it lacks" {
+  whole = serving("Rice,1 lb", "Rice,1,lb,")
+  lacking = serving("Rice,1 lb;Lamb,6 oz;Oil,1 fl oz;Mint,1 g", "Rice,1,lb,;Lamb,9,case,;Oil,9,kg,")
+  gaps = "Lamb needs a pack size (1 case = ? oz) in q/conversions.csv; "
+    + "Oil needs a density (1 cup = ? g) in q/conversions.csv; "
+    + "Mint needs a price in q/prices.csv"
+  expect outcome(whole, lacking) == gaps
+  expect outcome(lacking, whole) == gaps
+  expect outcome(serving("", "", menu: ""), lacking) == gaps
+  expect outcome(whole, serving("", "")) == "it needs a recipe in q/recipes.csv"
+}
+
+test "one period's pack size isn't assumed for the other" {
+  before = serving("Lamb,6 oz", "Lamb,160,case,", "Lamb,case,20 lb")
+  expect outcome(before, serving("Lamb,6 oz", "Lamb,160,case,"))
+    == "Lamb needs a pack size (1 case = ? oz) in q/conversions.csv"
+}
+
+test "portions in different measures need a conversion in one of the periods" {
+  by_weight = serving("Egg,100 g", "Egg,5,kg,")
+  by_count = serving("Egg,2 each", "Egg,3.60,dozen,")
+  expect outcome(by_weight, by_count)
+    == "Egg needs a piece size (1 each = ? oz) in conversions.csv, to compare its two portions"
+  expect outcome(by_weight, serving("Egg,2 each", "Egg,3.60,dozen,", "Egg,each,50 g"))
+    == "1950 to 1940: -10 0 0"
+  expect outcome(serving("Egg,100 g", "Egg,5,kg,", "Egg,each,50 g"), by_count)
+    == "1950 to 1940: -10 0 0"
+}
