@@ -71,15 +71,16 @@ fn match_up(
 ) -> List<History> {
   var histories = List<History>()
   for key in keys_of_both(before, after) {
-    match (before.get(key), after.get(key)) {
-      (some(was), some(now)) => {
+    if before.get(key) is some(was) {
+      if after.get(key) is some(now) {
         histories.push(History.of_kept(Change { before: was, after: now })) catch gap {
           gaps.push(gap.message)
         }
+      } else {
+        histories.push(:dropped(was))
       }
-      (some(was), none) => histories.push(:dropped(was))
-      (none, some(now)) => histories.push(:added(now))
-      (none, none) => panic("the key came from one of them")
+    } else if after.get(key) is some(now) {
+      histories.push(:added(now))
     }
   }
 

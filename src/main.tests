@@ -1,0 +1,104 @@
+// These tests run the real main on a simulated machine.
+import server/scenarios { CommandResult, run_command, write_file }
+
+// Both periods start out the same, with no conversions.csv.
+fn with_kitchen(scene: fn()) {
+  scenarios.run(main, autostart: false, scene: () => {
+    for folder in ["q1", "q2"] {
+      write_file("{folder}/menu.csv", "dish,price\nSoup,9\nLamb,30\n")
+      write_file("{folder}/recipes.csv", "dish,ingredient,portion\nSoup,Leek,8 oz\nLamb,Leg,8 oz\n")
+      write_file(
+        "{folder}/prices.csv",
+        "ingredient,price,per,yield\nLeek,2,lb,50%\nLeg,12,lb,75%\n",
+      )
+    }
+
+    scene()
+  })
+}
+
+test "the biggest loss comes first" with scenarios {
+  with_kitchen(() => {
+    write_file("q2/menu.csv", "dish,price\nSoup,9\nLamb,32\n")
+    write_file("q2/prices.csv", "ingredient,price,per,yield\nLeek,2,lb,40%\nLeg,13.50,lb,75%\n")
+    stdout = """
+      Margin per plate, from q1 to q2
+
+      Dish  Before  After  Change  Supplier price  Yield  Portion  Selling price
+      Soup    7.00   6.50   -0.50            0.00  -0.50     0.00           0.00
+      Lamb   22.00  23.00   +1.00           -1.00   0.00     0.00          +2.00
+
+      """
+    expect run_command("q1 q2") == CommandResult { stdout }
+  })
+}
+
+test "a flagged dish gets no figures, and the others are still explained" with scenarios {
+  with_kitchen(() => {
+    write_file("q2/prices.csv", "ingredient,price,per,yield\nLeek,2,lb,50%\nLeg,120,case,75%\n")
+    stdout = """
+      Margin per plate, from q1 to q2
+
+      Dish  Before  After  Change  Supplier price  Yield  Portion  Selling price
+      Soup    7.00   7.00    0.00            0.00   0.00     0.00           0.00
+
+      Flagged and left uncosted
+        Lamb: Leg needs a pack size (1 case = ? oz) in q2/conversions.csv
+
+      """
+    expect run_command("q1 q2") == CommandResult { exit_code: 1, stdout }
+    write_file("q2/conversions.csv", "ingredient,amount,equals\nLeg,1 case,10 lb\n")
+    unchanged = run_command("q1 q1").stdout.replace("to q1", "to q2")
+    expect run_command("q1 q2") == CommandResult { stdout: unchanged }
+  })
+}
+
+test "no dish or recipe goes missing, and no name can control the terminal" with scenarios {
+  with_kitchen(() => {
+    write_file("q2/menu.csv", "dish,price\nPie\u{1b}[2J,5\n")
+    write_file("q2/recipes.csv", "dish,ingredient,portion\nPie\u{1b}[2J,Leg,6 oz\nPei,Leek,1 oz\n")
+    stdout = """
+      Margin per plate, from q1 to q2/
+
+      No dish could be costed in both periods.
+
+      On only one menu
+        Lamb: dropped, and had a margin of 22.00
+        Pie\u{fffd}[2J: added, with a margin of -1.00
+        Soup: dropped, and had a margin of 7.00
+
+      Recipes that aren't on the menu
+        Pei, in q2/recipes.csv
+
+      """
+    expect run_command("q1 q2/") == CommandResult { stdout }
+  })
+}
+
+test "mistakes in the files are all listed, and there's no report" with scenarios {
+  with_kitchen(() => {
+    write_file("q1/menu.csv", "dish,price\nSoup,nine\n")
+    write_file("q2/conversions.csv", "ingredient,amount,equals\nLeg,1 case,4/5 lb\n")
+    stderr = """
+      dish-margin: q1/menu.csv:2: "nine" isn't a price, such as 12.50
+      dish-margin: q2/conversions.csv:2: "4/5 lb" is ambiguous: write packs as 4 x 5 lb, and parts as 0.5 lb
+
+      """
+    expect run_command("q1 q2") == CommandResult { exit_code: 2, stderr }
+  })
+}
+
+test "only conversions.csv may be missing, and even that may not be unreadable" with scenarios {
+  with_kitchen(() => {
+    write_file("q1/conversions.csv", [0xe9])
+    write_file("q3/menu.csv", "dish,price\n")
+    stderr = """
+      dish-margin: q1/conversions.csv: it isn't UTF-8 text
+      dish-margin: q3/recipes.csv: no such file or folder
+      dish-margin: q3/prices.csv: no such file or folder
+
+      """
+    expect run_command("q1 q3") == CommandResult { exit_code: 2, stderr }
+    expect run_command("q1").exit_code == 2
+  })
+}

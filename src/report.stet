@@ -1,0 +1,73 @@
+// Writes the report that the chef reads.
+import printf
+import unicode
+import ./cents { signed_text }
+import ./change { Change }
+import ./comparison { Dish }
+import ./effects { Explanation }
+import ./period { Period }
+
+// The biggest loss comes first, and the rest of the report is in the order of the dishes' names.
+pub fn write(periods: Change<Period>, dishes: [Dish]) -> Text {
+  var explained = List<Explained>(), unmatched = List<Text>(), flagged = List<Text>()
+  for dish in dishes {
+    match dish.outcome {
+      :explained(found, _) => explained.push(Explained { name: dish.name, found })
+      :added(margin) => unmatched.push("{dish.name}: added, with a margin of {cents.text(margin)}")
+      :dropped(margin) => {
+        unmatched.push("{dish.name}: dropped, and had a margin of {cents.text(margin)}")
+      }
+      :flagged(gaps) => for gap in gaps { flagged.push("{dish.name}: {gap}") }
+    }
+  }
+
+  explained.sort_with((a, b) => a.found.change().compare(b.found.change()) < 0)
+  [
+    line("Margin per plate, from {periods.before.name} to {periods.after.name}"),
+    summary(explained),
+    section("On only one menu", unmatched),
+    section("Flagged and left uncosted", flagged),
+    section("Recipes that aren't on the menu", unsold(periods.before) + unsold(periods.after)),
+  ]
+    .filter(part => not part.is_empty())
+    .join("\n")
+}
+
+data Explained { name: Text, found: Explanation }
+
+fn summary(dishes: [Explained]) -> Text {
+  if dishes.is_empty() { return line("No dish could be costed in both periods.") }
+  var rows: List<List<Text>> = [
+    ["Dish", "Before", "After", "Change", "Supplier price", "Yield", "Portion", "Selling price"],
+  ]
+  for dish in dishes {
+    found = dish.found
+    rows.push([
+      dish.name,
+      cents.text(found.margin.before),
+      cents.text(found.margin.after),
+      signed_text(found.change()),
+      signed_text(found.supplier_price.total),
+      signed_text(found.trim_yield.total),
+      signed_text(found.portion.total),
+      signed_text(found.selling_price),
+    ])
+  }
+
+  unicode.format_table(rows, [:left, :right, :right, :right, :right, :right, :right, :right])
+}
+
+// A misspelled dish on one line of a recipe would otherwise lose that ingredient without a word.
+fn unsold(period: Period) -> List<Text> {
+  period.recipes.filter_map((key, recipe) => {
+    if period.menu.has(key) { none } else { "{recipe.name}, in {period.path_of(:recipes)}" }
+  })
+}
+
+fn section(title: Str, items: [Text]) -> Text {
+  if items.is_empty() { return "" }
+  line(title) + items.map(item => line("  {item}")).join("")
+}
+
+// Names come from files, so they may hold line breaks or a terminal's escape codes.
+fn line(text: Str) -> Text { "{printf.replace_control_chars(text)}\n" }
