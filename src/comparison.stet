@@ -8,9 +8,15 @@ import ./period { Key, Period }
 
 pub data Dish { name: Text, outcome: Outcome }
 
-// An explanation's `by_ingredient` lists are in the same order as the histories.
+// The explanation's `by_ingredient` lists are in the same order as the histories.
+pub data Breakdown {
+  explanation: Explanation,
+  selling_price: Change<Cents>,
+  histories: List<History>,
+}
+
 pub type Outcome =
-  | explained(Explanation, List<History>)
+  | explained(Breakdown)
   | added(margin: Cents)
   | dropped(margin: Cents)
   | flagged(gaps: List<Text>)
@@ -43,7 +49,7 @@ fn compare_dish(periods: Change<Period>, dish: Key) -> Dish {
     return Dish { name, outcome: :dropped(explanation.margin.before) }
   }
 
-  Dish { name, outcome: :explained(explanation, histories) }
+  Dish { name, outcome: :explained(Breakdown { explanation, selling_price, histories }) }
 }
 
 fn find_usages(period: Period, dish: Key, edit gaps: List<Text>) -> Map<Key, Usage> {

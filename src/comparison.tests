@@ -16,8 +16,9 @@ fn serving(recipe: Str, prices: Str, conversions: Str = "", menu: Str = "Dish,20
 fn outcome(before: Period, after: Period) -> Text {
   [dish] = compare(Change { before, after }) else panic("there's one dish")
   match dish.outcome {
-    :explained(found, _) => "{found.margin.before} to {found.margin.after}: "
-      + "{found.supplier_price.total} {found.trim_yield.total} {found.portion.total}"
+    :explained(Breakdown { explanation: found, .. }) =>
+      "{found.margin.before} to {found.margin.after}: "
+        + "{found.supplier_price.total} {found.trim_yield.total} {found.portion.total}"
     :added(margin) => "added {margin}"
     :dropped(margin) => "dropped {margin}"
     :flagged(gaps) => gaps.join("; ")

@@ -6,12 +6,13 @@ import ./fraction { Fraction }
 import ./units { Measure }
 
 // One `source` is `factor` of `target`.
-type Link { source: Measure, target: Measure, factor: Fraction }
+type Link { source: Measure, target: Measure, factor: Fraction, written: Text }
 
 pub type Conversions { links: List<Link> }
 
-// One of the first measure is `factor` of the last. `through` includes them both.
-pub data Route { factor: Fraction, through: List<Measure> }
+// One of the first measure is `factor` of the last. `through` includes them both, and `links` has
+// the conversions between them as they were written.
+pub data Route { factor: Fraction, through: List<Measure>, links: List<Text> = [] }
 
 pub fn Conversions.new() -> Conversions { Conversions { links: [] } }
 
@@ -20,13 +21,19 @@ pub fn Conversions.add(edit self, a: Quantity, b: Quantity) {
   require not a.amount.is_zero(), not b.amount.is_zero()
 
   factor = b.amount.over(a.amount)
+  written = "{a.written} = {b.written}"
   if @route(a.measure, b.measure) is some(known) and not known.factor.equals(factor) {
     other = if a.measure == b.measure { "those units' sizes" } else { "the lines above it" }
-    fail BadCell { message: "{a.written} = {b.written} disagrees with {other}" }
+    fail BadCell { message: "{written} disagrees with {other}" }
   }
 
-  @links.push(Link { source: a.measure, target: b.measure, factor })
-  @links.push(Link { source: b.measure, target: a.measure, factor: a.amount.over(b.amount) })
+  @links.push(Link { source: a.measure, target: b.measure, factor, written })
+  @links.push(Link {
+    source: b.measure,
+    target: a.measure,
+    factor: a.amount.over(b.amount),
+    written,
+  })
 }
 
 pub fn Conversions.route(self, source: Measure, target: Measure) -> Route? {
@@ -41,8 +48,13 @@ fn Conversions.routes_from(self, source: Measure) -> Map<Measure, Route> {
     if routes.has(measure) { continue }
     for link in @links {
       if link.source != measure { continue }
-      factor = route.factor.times(link.factor)
-      waiting.push_back((link.target, Route { factor, through: route.through + [link.target] }))
+      longer = Route {
+        factor: route.factor.times(link.factor),
+        through: route.through + [link.target],
+        links: route.links + [link.written],
+      }
+
+      waiting.push_back((link.target, longer))
     }
 
     routes[measure] = route

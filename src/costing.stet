@@ -57,6 +57,13 @@ fn shared_measure(usage: Change<Usage>) -> Measure? {
   candidates.first_where(each => usage.before.reaches(each) and usage.after.reaches(each))
 }
 
+pub fn History.name(self) -> Text {
+  match self {
+    :added(usage) | :dropped(usage) => usage.name
+    :kept(usage, _) => usage.after.name
+  }
+}
+
 // An ingredient that's added or dropped has a portion of 0 in the other period, at the same price
 // and yield. So all of its cost is a portion effect.
 pub fn History.factors(self) -> Factors {
@@ -93,6 +100,16 @@ fn Usage.portion_in(self, measure: Measure) -> Fraction {
   var total = Fraction.of(0)
   for portion in @portions { total = total.plus(@convert(portion, measure)) }
   total
+}
+
+// The conversions that `price_of` uses, as they were written.
+pub fn Usage.price_links(self, measure: Measure) -> List<Text> {
+  @route(@supply.per.measure, measure).links
+}
+
+// The conversions that `portion_in` uses, as they were written.
+pub fn Usage.portion_links(self, measure: Measure) -> List<Text> {
+  Set.of(@portions.flat_map(portion => @route(portion.measure, measure).links)).keys()
 }
 
 fn Usage.convert(self, quantity: Quantity, measure: Measure) -> Fraction {

@@ -1,4 +1,4 @@
-// dish-margin BEFORE AFTER
+// dish-margin [--detail] BEFORE AFTER
 //
 // Reads two periods' files and prints the report. No other module touches a file or the terminal.
 import cli
@@ -16,9 +16,15 @@ import ./report
 //   recipes.csv      dish,ingredient,portion      Rack of lamb,Lamb rack,8 oz
 //   prices.csv       ingredient,price,per,yield   Lamb rack,216.00,case,75%
 //   conversions.csv  ingredient,amount,equals     Lamb rack,1 case,12 lb
-data Options { before: cli.File, after: cli.File }
+data Options {
+  before: cli.File,
+  after: cli.File,
+  detail: Bool,  // also list the ingredients behind each effect
+}
 
-Options is cli.Cli { before as "BEFORE", after as "AFTER" }
+Options is cli.Cli {
+  before as "BEFORE", after as "AFTER", detail as "-d --detail"
+}
 
 const exit_flagged: u8 = 1
 const exit_failed: u8 = 2
@@ -54,7 +60,7 @@ fn main() -> u8 {
 
   periods = Change { before, after }
   dishes = comparison.compare(periods)
-  io.with_stdout(add => add(report.write(periods, dishes))) catch e {
+  io.with_stdout(add => add(report.write(periods, dishes, options.detail))) catch e {
     return io.report(exit_failed, "dish-margin: the report is incomplete: {e}")
   }
 

@@ -102,3 +102,39 @@ test "only conversions.csv may be missing, and even that may not be unreadable" 
     expect run_command("q1").exit_code == 2
   })
 }
+
+test "--detail names each ingredient that changed, and no other" with scenarios {
+  with_kitchen(() => {
+    recipes = "dish,ingredient,portion\nSoup,Leek,8 oz\nLamb,Leek,1 oz\n"
+    prices = "ingredient,price,per,yield\nLeek,2,lb,50%\nSalt,1,kg,\nMint,0.10,g,\n"
+    write_file("q1/recipes.csv", recipes + "Lamb,Leg,1 chop\nLamb,Salt,1 g\n")
+    write_file("q2/recipes.csv", recipes + "Lamb,Leg,1 chop\nLamb,Mint,2 g\nLamb,Mint,1 g\n")
+    write_file("q1/prices.csv", prices + "Leg,120,case,100%\n")
+    write_file("q2/prices.csv", prices + "Leg,120,case,50%\n")
+    write_file("q1/conversions.csv", "ingredient,amount,equals\nLeg,case,20 lb\nLeg,chop,4 oz\n")
+    write_file("q2/conversions.csv", "ingredient,amount,equals\nLeg,case,10 lb\nLeg,chop,8 oz\n")
+    write_file("q2/menu.csv", "dish,price\nSoup,9\nLamb,32\n")
+
+    // The leg's three factors all double, so they share the rise from 1.50 to 12.00 equally.
+    stdout = """
+      Margin per plate, from q1 to q2
+
+      Dish  Before  After  Change  Supplier price  Yield  Portion  Selling price
+      Lamb   28.25  19.45   -8.80           -3.50  -3.50    -3.80          +2.00
+      Soup    7.00   7.00    0.00            0.00   0.00     0.00           0.00
+
+      Lamb              -8.80
+        Supplier price  -3.50
+          Leg           -3.50  120 per case (case = 20 lb) -> 120 per case (case = 10 lb)
+        Yield           -3.50
+          Leg           -3.50  100% -> 50%
+        Portion         -3.80
+          Leg           -3.50  1 chop (chop = 4 oz) -> 1 chop (chop = 8 oz)
+          Mint          -0.30  added, 2 g + 1 g
+          Salt           0.00  dropped, was 1 g
+        Selling price   +2.00  30.00 -> 32.00
+
+      """
+    expect run_command("q1 q2 --detail") == CommandResult { stdout }
+  })
+}

@@ -1,18 +1,18 @@
 // Writes the report that the chef reads.
 import printf
 import unicode
-import ./cents { signed_text }
+import ./cents { Cents, signed_text }
 import ./change { Change }
-import ./comparison { Dish }
-import ./effects { Explanation }
+import ./comparison { Breakdown, Dish }
+import ./detail
 import ./period { Period }
 
 // The biggest loss comes first, and the rest of the report is in the order of the dishes' names.
-pub fn write(periods: Change<Period>, dishes: [Dish]) -> Text {
+pub fn write(periods: Change<Period>, dishes: [Dish], with_detail: Bool) -> Text {
   var explained = List<Explained>(), unmatched = List<Text>(), flagged = List<Text>()
   for dish in dishes {
     match dish.outcome {
-      :explained(found, _) => explained.push(Explained { name: dish.name, found })
+      :explained(breakdown) => explained.push(Explained { name: dish.name, breakdown })
       :added(margin) => unmatched.push("{dish.name}: added, with a margin of {cents.text(margin)}")
       :dropped(margin) => {
         unmatched.push("{dish.name}: dropped, and had a margin of {cents.text(margin)}")
@@ -21,19 +21,26 @@ pub fn write(periods: Change<Period>, dishes: [Dish]) -> Text {
     }
   }
 
-  explained.sort_with((a, b) => a.found.change().compare(b.found.change()) < 0)
-  [
+  explained.sort_with((a, b) => a.change().compare(b.change()) < 0)
+  var parts: List<Text> = [
     line("Margin per plate, from {periods.before.name} to {periods.after.name}"),
     summary(explained),
+  ]
+  if with_detail {
+    parts += explained.map(dish => detail.write(dish.name, dish.breakdown))
+  }
+
+  parts += [
     section("On only one menu", unmatched),
     section("Flagged and left uncosted", flagged),
     section("Recipes that aren't on the menu", unsold(periods.before) + unsold(periods.after)),
   ]
-    .filter(part => not part.is_empty())
-    .join("\n")
+  parts.filter(part => not part.is_empty()).join("\n")
 }
 
-data Explained { name: Text, found: Explanation }
+data Explained { name: Text, breakdown: Breakdown }
+
+fn Explained.change(self) -> Cents { @breakdown.explanation.change() }
 
 fn summary(dishes: [Explained]) -> Text {
   if dishes.is_empty() { return line("No dish could be costed in both periods.") }
@@ -41,7 +48,7 @@ fn summary(dishes: [Explained]) -> Text {
     ["Dish", "Before", "After", "Change", "Supplier price", "Yield", "Portion", "Selling price"],
   ]
   for dish in dishes {
-    found = dish.found
+    found = dish.breakdown.explanation
     rows.push([
       dish.name,
       cents.text(found.margin.before),

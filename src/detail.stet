@@ -1,0 +1,84 @@
+// Writes what --detail adds: the ingredients behind each of a dish's effects.
+import unicode
+import ./cents { signed_text }
+import ./change { Change }
+import ./comparison { Breakdown }
+import ./costing { History, Usage }
+import ./effects { Effect }
+import ./fraction { Fraction }
+
+table Factor | title: Str {
+  price      | "Supplier price"
+  trim_yield | "Yield"
+  portion    | "Portion"
+}
+
+// Lists all that changed, even by less than a cent. Returns "" if nothing did.
+pub fn write(name: Str, breakdown: Breakdown) -> Text {
+  found = breakdown.explanation
+  var rows = effect_rows(:price, found.supplier_price, breakdown.histories)
+    + effect_rows(:trim_yield, found.trim_yield, breakdown.histories)
+    + effect_rows(:portion, found.portion, breakdown.histories)
+  if not found.selling_price.is_zero() {
+    price = breakdown.selling_price
+    story = "{cents.text(price.before)} -> {cents.text(price.after)}"
+    rows.push(["  Selling price", signed_text(found.selling_price), story])
+  }
+
+  if rows.is_empty() { return "" }
+  rows.insert(0, [name, signed_text(found.change())])
+  unicode.format_table(rows, [:left, :right])
+}
+
+fn effect_rows(factor: Factor, effect: Effect, histories: [History]) -> List<List<Text>> {
+  var rows = List<List<Text>>()
+  for i, history in histories {
+    values = factor.values(history)
+    if values.before.equals(values.after) { continue }
+    rows.push(["    {history.name()}", signed_text(effect.by_ingredient[i]), factor.story(history)])
+  }
+
+  if not rows.is_empty() {
+    rows.insert(0, ["  {factor.title}", signed_text(effect.total)])
+  }
+
+  rows
+}
+
+fn Factor.values(self, history: History) -> Change<Fraction> {
+  factors = history.factors()
+  match self {
+    :price => factors.price
+    :trim_yield => factors.bought_per_served
+    :portion => factors.portion
+  }
+}
+
+fn Factor.story(self, history: History) -> Text {
+  match history {
+    :added(usage) => "added, {@written(usage)}"
+    :dropped(usage) => "dropped, was {@written(usage)}"
+    :kept(usage, measure) => {
+      links = match self {
+        :price => usage.map(each => each.price_links(measure))
+        :trim_yield => usage.map(_ => List<Text>())
+        :portion => usage.map(each => each.portion_links(measure))
+      }
+
+      // Conversions are only mentioned if they differ, since they may then be the cause.
+      notes = links.map(each => {
+        if each.is_empty() or links.before == links.after { "" } else { " ({each.join(", ")})" }
+      })
+
+      "{@written(usage.before)}{notes.before} -> {@written(usage.after)}{notes.after}"
+    }
+  }
+}
+
+fn Factor.written(self, usage: Usage) -> Text {
+  match self {
+    :price => "{usage.supply.written_price} per {usage.supply.per.written}"
+    :trim_yield => usage.supply.written_yield
+    :portion => usage.portions.map(portion => portion.written).join(" + ")
+  }
+}
