@@ -1,0 +1,165 @@
+// Compares the printed report with a plain model, on generated kitchens. The model works in grams
+// and floating point, tries all six orders one by one, and shares no code with the program.
+import server/scenarios { run_command, write_file }
+import ./main
+
+type Kind = weight | volume | count
+
+// Every ingredient has a density of 0.8 g/ml, and one of it weighs 55 g.
+table Unit | text: Str | kind: Kind | grams: F64 {
+  ounce    | "oz"      | :weight    | 28.349523125
+  pound    | "lb"      | :weight    | 453.59237
+  gram     | "g"       | :weight    | 1.0
+  cup      | "cup"     | :volume    | 189.2705892
+  liter    | "L"       | :volume    | 800.0
+  item     | "each"    | :count     | 55.0
+  dozen    | "dozen"   | :count     | 660.0
+}
+
+type Price = Int where 0 <= it <= 30_000
+type Pounds = Int where 1 <= it <= 50
+type Percent = Int where 1 <= it <= 100
+type Sevenths = Int where 0 <= it <= 6
+
+type Pack = loose(Unit) | case(Pounds)
+data Purchase { cents: Price, pack: Pack }
+data Portion { sevenths: Sevenths, unit: Unit }
+data State { purchase: Purchase, percent: Percent, portion: Portion }
+
+// Each factor has a new value, or stays as it was.
+data Food { before: State, purchase: Purchase?, percent: Percent?, portion: Portion? }
+
+type Omitted = nothing | pack_size | density | piece_weight
+
+fn Food.after(self) -> State {
+  State {
+    purchase: @purchase else @before.purchase,
+    percent: @percent else @before.percent,
+    portion: @portion else @before.portion,
+  }
+}
+
+fn State.is_used(self) -> Bool { @portion.sevenths > 0 }
+
+fn write_period(folder: Str, menu_price: Price, states: [State], omitted: Omitted) {
+  var recipes = "dish,ingredient,portion\nDish,Water,1 cup\n"
+  var prices = "ingredient,price,per,yield\nWater,0,gal,\n"
+  var conversions = "ingredient,amount,equals\n"
+  for i, state in states {
+    recipes.add("Dish,{i},{state.portion.sevenths}/7 {state.portion.unit.text}\n")
+    per = if state.purchase.pack is :loose(unit) { unit.text } else { "case" }
+    prices.add("{i},{dollars(state.purchase.cents)},{per},{state.percent}%\n")
+    if state.purchase.pack is :case(pounds) and omitted != :pack_size {
+      conversions.add("{i},1 case,{pounds} lb\n")
+    }
+
+    if omitted != :density { conversions.add("{i},1 ml,0.8 g\n") }
+    if omitted != :piece_weight { conversions.add("{i},1 each,55 g\n") }
+  }
+
+  write_file("{folder}/menu.csv", "dish,price\nDish,{dollars(menu_price)}\n")
+  write_file("{folder}/recipes.csv", recipes)
+  write_file("{folder}/prices.csv", prices)
+  write_file("{folder}/conversions.csv", conversions)
+}
+
+fn dollars(cents: Int) -> Text { "{cents / 100}.{(cents % 100).zero_pad(2)}" }
+
+fn needs(food: Food, omitted: Omitted) -> Bool {
+  var kinds = Set<Kind>(), has_case = false
+  for state in [food.before, food.after()].filter(state => state.is_used()) {
+    _ = kinds.add(state.portion.unit.kind)
+    _ = kinds.add(if state.purchase.pack is :loose(unit) { unit.kind } else { :weight })
+    has_case = has_case or state.purchase.pack is :case(_)
+  }
+
+  match omitted {
+    :nothing => false
+    :pack_size => has_case
+    :density => kinds.size > 1 and kinds.has(:volume)
+    :piece_weight => kinds.size > 1 and kinds.has(:count)
+  }
+}
+
+// The price of a gram in cents, the yield, and the portion in grams.
+fn factors(state: State) -> [F64; 3] {
+  grams_bought = match state.purchase.pack {
+    :loose(unit) => unit.grams
+    :case(pounds) => F64(pounds) * 453.59237
+  }
+
+  [
+    F64(state.purchase.cents) / grams_bought,
+    F64(state.percent) / 100.0,
+    F64(state.portion.sevenths) / 7.0 * state.portion.unit.grams,
+  ]
+}
+
+fn cost(values: [F64; 3]) -> F64 { values[0] * values[2] / values[1] }
+
+fn effects(food: Food) -> [F64; 3] {
+  before = factors(food.before)
+  after = factors(food.after())
+  if not (food.before.is_used() and food.after().is_used()) {
+    return [0.0, 0.0, cost(before) - cost(after)]
+  }
+
+  var average = [0.0; 3]
+  for order in [[0, 1, 2], [0, 2, 1], [1, 0, 2], [1, 2, 0], [2, 0, 1], [2, 1, 0]] {
+    var values = copy before
+    for factor in order {
+      was = cost(values)
+      values[factor] = after[factor]
+      average[factor] += (was - cost(values)) / 6.0
+    }
+  }
+
+  average
+}
+
+// The margin of error is for the model's floating point.
+fn is_near(cents: Int, exact: F64, limit: F64) -> Bool { (F64(cents) - exact).abs() < limit + 1e-4 }
+
+fn check_figures(row: Str, menu: (Price, Price), foods: [Food]) {
+  figures = row.words().filter_map(word => word.replace(".", "").to_int())
+  [before, after, change, price, trim, portion, selling] = figures else panic("a row has 7 figures")
+
+  expect is_near(menu.0 - before, foods.sum(food => cost(factors(food.before))), 0.5)
+  expect is_near(menu.1 - after, foods.sum(food => cost(factors(food.after()))), 0.5)
+  expect change == after - before
+  expect change == price + trim + portion + selling
+  expect selling == menu.1 - menu.0
+  for factor, effect in [price, trim, portion] {
+    expect is_near(effect, foods.sum(food => effects(food)[factor]), 1.0)
+  }
+
+  if foods.all(food => food.purchase is none) { expect price == 0 }
+  if foods.all(food => food.percent is none) { expect trim == 0 }
+  if foods.all(food => food.portion is none) { expect portion == 0 }
+}
+
+fn check_report(menu: (Price, Price), foods: [Food], omitted: Omitted) {
+  scenarios.run(main.main, autostart: false, scene: () => {
+    write_period("a", menu.0, foods.map(food => food.before), omitted)
+    write_period("b", menu.1, foods.map(food => food.after()), omitted)
+    run = run_command("a b")
+    if foods.any(food => needs(food, omitted)) {
+      expect run.exit_code == 1
+      expect run.stdout.contains("No dish could be costed")
+      expect run.stdout.contains("Flagged and left uncosted\n  Dish: ")
+    } else {
+      expect run.exit_code == 0
+      check_figures(run.stdout.lines()[3], menu, foods)
+    }
+  })
+}
+
+test "the printed figures match the model" (menu: (Price, Price), foods: List<Food>)
+    with scenarios {
+  check_report(menu, foods, :nothing)
+}
+
+test "a dish is flagged just when it needs what was left out" (food: Food, omitted: Omitted)
+    with scenarios {
+  check_report((900, 900), [food], omitted)
+}
