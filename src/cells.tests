@@ -45,6 +45,11 @@ test "an ounce is a weight, and a word that isn't known is its own measure" {
   expect read_size("tubes").measure != read_size("tubs").measure
 }
 
+test "a case isn't taken for a cup, nor a tablespoon for a teaspoon" {
+  expect read_size("cs").measure == :named("cs")
+  expect read_portion(each("1 c", "1 T", "1 t")) fails BadCell { .. }
+}
+
 test "a size that's unclear or zero is refused" {
   text = each("", "12", "4/5 lb", "0 lb", "4 x 0 lb", "-1 lb", "1,000 g", "1 lb 4 oz", "2 5 lb")
   expect read_size(text) fails BadCell { .. }

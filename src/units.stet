@@ -34,10 +34,15 @@ table Standard | measure: Measure | size: Str        | spellings: Str {
 pub fn Unit.read(text: Str) -> Unit? {
   name = singular(unicode.name_key(text).replace(".", " ").words().list().join(" "))
   if not is_unit_name(name) { return none }
-  standard = Standard.all.first_where(unit => unit.spellings.split(',').has(name))
-    else return Unit { measure: :named(name), size: Fraction.of(1) }
+  standard =
+    Standard.all.first_where(unit => unit.spellings.split(',').has(name)) else return named(name)
   size = Fraction.read(standard.size) else panic("the table's sizes are decimals")
   Unit { measure: standard.measure, size }
+}
+
+// One letter isn't enough, since capitals are ignored, and T is a tablespoon where t is a teaspoon.
+fn named(name: Str) -> Unit? {
+  if name.size == 1 { none } else { Unit { measure: :named(name), size: Fraction.of(1) } }
 }
 
 // Digits are only for the likes of "#10 can", so that "1 lb 4 oz" isn't taken for one unit.
@@ -47,8 +52,9 @@ fn is_unit_name(name: Str) -> Bool {
   first == '#' or (unicode.is_letter(first) and not letters.any(c => c.is_digit() or c == '/'))
 }
 
+// A name of two letters is an abbreviation, such as cs for a case.
 fn singular(name: Str) -> Text {
-  if name.ends_with("ss") or name.ends_with("us") { return name }
+  if name.size <= 2 or name.ends_with("ss") or name.ends_with("us") { return name }
   adds_es = name.ends_with("ches")
     or name.ends_with("shes")
     or name.ends_with("sses")
