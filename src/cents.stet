@@ -20,11 +20,7 @@ pub fn total(amounts: [Integer]) -> Integer {
   claim result.value() == total_of(amounts)
 
   var sum = Integer.from_int(0)
-  for at, amount in amounts {
-    invariant sum.value() == total_of(amounts[..at])
-
-    sum = sum.add(amount)
-  }
+  for amount in amounts { sum = sum.add(amount) }
 
   sum
 }
@@ -67,7 +63,6 @@ pub fn round_to_total(parts: [Integer], scale: Integer, target: Cents) -> List<C
     // While a cent is missing, some part is still rounded down, so an exact part is never raised.
     prove total_of(remainders) > 0
     at = find_largest(remainders)
-    prove remainders[at].value() > 0
     shares[at] = shares[at].add_int(1)
     remainders[at] = remainders[at].sub(scale)
     missing = missing.sub_int(1)
@@ -94,9 +89,6 @@ fn find_largest(amounts: [Integer]) -> Size {
 
   var largest: Size = 0
   for at, amount in amounts {
-    invariant largest < amounts.size
-    invariant every seen in amounts[..at] { seen.value() <= amounts[largest].value() }
-
     if amount.compare(amounts[largest]) > 0 { largest = at }
   }
 

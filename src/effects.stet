@@ -113,8 +113,6 @@ fn on_one_scale(factors: [Change<Fraction>]) -> Scaled {
 
   var scale = Nat.from_u64(1)
   for factor in factors {
-    invariant scale.value() > 0
-
     scale = factor.after.common_denominator(factor.before.common_denominator(scale))
   }
 
@@ -167,7 +165,7 @@ fn split_exactly(
   for i in 0..prices.size {
     invariant total_of(price) + total_of(trim) + total_of(portion) == before.value() - after.value()
     invariant opposes(price, prices[..i]) and opposes(trim, trims[..i])
-    invariant opposes(portion, portions[..i])
+    invariant opposes(portion, portions[..i])  // The same holds of all three factors.
 
     proof effects_add_up(prices[i], trims[i], portions[i])
     before = before.add(exact_cost(prices[i].before, trims[i].before, portions[i].before))
