@@ -17,3 +17,26 @@
 5. Nothing is guessed. A dish that needs a pack size, a density or a price that I haven't given is
    flagged and gets no figures, and the other dishes are still explained.
 6. No dish goes missing from the report.
+
+## Other rules that a user would notice
+- Names match whatever their capitals and spacing. Columns can be in any order, others are ignored,
+  and so are blank rows.
+- Units ignore capitals, periods and regular plurals. A unit of one letter is refused, apart from g,
+  L and # (pounds), since c, T and t are too easily confused.
+- A size with a slash is refused, since an invoice's 4/5 lb means 4 x 5 lb. Only a portion can be a
+  fraction, and it has to be a proper one, so 11/2 is refused.
+- An ingredient on several lines of one recipe has its portions added. A portion of 0 is no line.
+- The yield applies in every unit, so 1 each at 50% costs two.
+- A supplier price may be 0, or have parts of a cent. A menu price is in whole cents. Either may
+  start with $, and neither may have a comma.
+- A blank supplier price or conversion counts as not supplied. A dish with no recipe is flagged.
+- One period's prices and pack sizes are never used to cost the other.
+- If a portion moves to another measure, as from grams to each, one of the periods has to convert
+  between them, or the dish is flagged.
+- A dish twice on a menu, an ingredient with two prices, or conversions that don't agree exactly are
+  mistakes. Any mistake in a file stops the whole report.
+- A recipe for a dish that isn't on that period's menu is listed, since it may be a misspelling. It
+  doesn't change the exit code.
+- The biggest loss is listed first. A plate cost that ends in half a cent rounds up. A tie for a
+  rounding cent favors the margin of the earliest: price, yield, portion, and ingredients by name.
+- A file that's a link to somewhere outside its period's folder is refused.
