@@ -55,7 +55,8 @@ rounded up or down so that they add up, with the largest fractions of a cent goi
 ingredient's part of an effect.
 
 ## What's proved and what's tested
-Given each ingredient's price, yield and portion in one measure, it's proved (src/effects.stet) that:
+Given each ingredient's price and portion in one measure, and how much is bought for each unit served
+(1 ÷ yield), it's proved in src/effects.stet that:
 - The four effects add up to the change in margin, and the ingredients' parts add up to each effect.
 - The selling price effect is the change in the menu price.
 - A price, yield or portion that didn't change gets exactly 0.
