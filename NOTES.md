@@ -5,6 +5,10 @@
   for conversions, yet the cost moves. An ingredient is compared by weight, volume or count, the
   first of those that all of its costing passes through. So a lighter case at the same price is a
   supplier price effect, and a heavier "each" of something bought by the pound is a portion effect.
+  Failing that, it's compared by the first of these that both periods can convert to: a weight,
+  volume or count that it's served in; a unit of the chef's own that it's served in, starting with
+  one that all of its costing passes through, and then by name; any weight, volume or count. So
+  fewer slices from a loaf of unknown weight are a price rise, as fewer rolls in a case are.
 - **Is the "actual change" taken before or after rounding?** After. Each period's plate cost is
   rounded once, to the nearest cent, so the change is the difference of the two printed margins.
 

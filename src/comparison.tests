@@ -65,6 +65,33 @@ test "a conversion that the costing doesn't use gets no blame" {
   expect outcome(before, after) == "1800 to 1800: 0 0 0"
 }
 
+test "a slice that's no longer served can't change the price of a loaf" {
+  sliced = serving("Bread,2 slices", "Bread,4,loaf,", "Bread,loaf,20 slices")
+  quartered = serving("Bread,1/4 loaf", "Bread,4,loaf,", "Bread,loaf,{each(10, 20)} slices")
+  expect outcome(sliced, quartered) == "1960 to 1900: 0 0 -60"
+  expect outcome(quartered, sliced) == "1900 to 1960: 0 0 60"
+}
+
+test "the order of a recipe's lines doesn't decide what's blamed" {
+  recipe = each("Bread,2 slices;Bread,5 cubes", "Bread,5 cubes;Bread,2 slices")
+  thin = serving(recipe, "Bread,4,loaf,", "Bread,loaf,20 slices;Bread,loaf,50 cubes")
+  thick = serving(recipe, "Bread,4,loaf,", "Bread,loaf,10 slices;Bread,loaf,50 cubes")
+  expect outcome(thin, thick) == "1920 to 1880: 0 0 -40"
+}
+
+test "a portion that keeps its weight while its can shrinks isn't blamed" {
+  before = serving("Beans,1 can", "Beans,2,can,", "Beans,can,400 g")
+  after = serving("Beans,400 g", "Beans,2,can,", "Beans,can,320 g")
+  expect outcome(before, after) == "1800 to 1750: -50 0 0"
+}
+
+test "two periods' cases aren't assumed to be the same size" {
+  by_weight = serving("Egg,100 g", "Egg,50,case,", "Egg,case,10 kg")
+  by_count = serving("Egg,2 each", "Egg,50,case,", "Egg,case,180 each")
+  expect outcome(by_weight, by_count)
+    == "Egg needs a piece size (1 each = ? oz) in conversions.csv, to compare its two portions"
+}
+
 test "an added or dropped ingredient is all portion, and needs no price while it's unused" {
   plain = serving("Rice,1 lb", "Rice,1,lb,;Saffron,{each("", "5")},g,")
   fancy = serving("Rice,1 lb;Saffron,0.1 g", "Rice,1,lb,;Saffron,9,g,90%")

@@ -47,14 +47,24 @@ pub fn History.of_kept(take usage: Change<Usage>) -> History {
 }
 
 // The choice only matters if a conversion changed: one between the purchase and this measure counts
-// as price, and one between this measure and the plate counts as portion. A measure that the
-// costing passes through anyway comes first, so a conversion that isn't used can't get any blame.
+// as price, and one between this measure and the plate counts as portion. Among the standard
+// measures, and then among the chef's own, one that the costing passes through anyway comes first,
+// so as not to blame a conversion that isn't used. Her own are sorted, so that neither the order of
+// the lines nor that of the periods can decide.
 fn shared_measure(usage: Change<Usage>) -> Measure? {
   standard: List<Measure> = [:weight, :volume, :count]
-  used = standard.filter(each => usage.before.passes(each) and usage.after.passes(each))
-  served = (usage.before.portions + usage.after.portions).map(portion => portion.measure)
-  candidates = used + standard.filter(each => served.has(each)) + served + standard
+  portions = usage.before.portions + usage.after.portions
+  served = portions.map(portion => portion.measure).sorted_by(each => each.usual_unit())
+  candidates = passed_through(usage, standard)
+    + standard.filter(each => served.has(each))
+    + passed_through(usage, served.filter(each => each is :named(_)))
+    + served
+    + standard
   candidates.first_where(each => usage.before.reaches(each) and usage.after.reaches(each))
+}
+
+fn passed_through(usage: Change<Usage>, measures: [Measure]) -> List<Measure> {
+  measures.filter(each => usage.before.passes(each) and usage.after.passes(each))
 }
 
 pub fn History.name(self) -> Text {
