@@ -16,9 +16,9 @@ table Unit | text: Str | kind: Kind | grams: F64 {
   dozen    | "dozen"   | :count     | 660.0
 }
 
-type Price = Int where 0 <= it <= 30_000
+pub type Price = Int where 0 <= it <= 30_000
 type Pounds = Int where 1 <= it <= 50
-type Percent = Int where 1 <= it <= 100
+pub type Percent = Int where 1 <= it <= 100
 type Sevenths = Int where 0 <= it <= 6
 
 type Pack = loose(Unit) | case(Pounds)
@@ -63,7 +63,7 @@ fn write_period(folder: Str, menu_price: Price, states: [State], omitted: Omitte
   write_file("{folder}/conversions.csv", conversions)
 }
 
-fn dollars(cents: Int) -> Text { "{cents / 100}.{(cents % 100).zero_pad(2)}" }
+pub fn dollars(cents: Int) -> Text { "{cents / 100}.{(cents % 100).zero_pad(2)}" }
 
 fn needs(food: Food, omitted: Omitted) -> Bool {
   var kinds = Set<Kind>(), has_case = false
@@ -95,7 +95,7 @@ fn factors(state: State) -> [F64; 3] {
   ]
 }
 
-fn cost(values: [F64; 3]) -> F64 { values[0] * values[2] / values[1] }
+pub fn cost(values: [F64; 3]) -> F64 { values[0] * values[2] / values[1] }
 
 fn effects(food: Food) -> [F64; 3] {
   before = factors(food.before)
@@ -104,6 +104,10 @@ fn effects(food: Food) -> [F64; 3] {
     return [0.0, 0.0, cost(before) - cost(after)]
   }
 
+  average_effects(before, after)
+}
+
+pub fn average_effects(before: [F64; 3], after: [F64; 3]) -> [F64; 3] {
   var average = [0.0; 3]
   for order in [[0, 1, 2], [0, 2, 1], [1, 0, 2], [1, 2, 0], [2, 0, 1], [2, 1, 0]] {
     var values = copy before

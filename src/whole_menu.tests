@@ -1,0 +1,184 @@
+// Checks the printed report of a generated menu against a model that shares no code with the
+// program. Unlike the one in model.tests, it has to choose a measure, since conversions change.
+import server/scenarios { run_command }
+import ./kitchen { Amount, Id, Kitchen, Measure, Period, dish_names, food_names }
+import ./main
+import ./model { average_effects, cost }
+
+// One food in one dish in one period.
+data Use { period: Period, food: Id, portions: List<Amount> }
+
+fn use_of(period: Period, dish: Id, food: Id) -> Use? {
+  if not period.sells(dish) or period.holes.has(:recipe(dish)) { return none }
+  portions = period.dishes[dish].lines.filter(line => line.food == food).map(line => line.amount)
+  if portions.is_empty() { none } else { Use { period, food, portions } }
+}
+
+fn Use.per(self) -> Amount { @period.foods[@food].per }
+
+// Lists the measures from `a` to `b`, and how many of `b` make one `a`. Every link leads to an
+// earlier measure, so the later of the two takes the next step.
+fn Use.walk(self, a: Measure, b: Measure) -> (List<Measure>, F64)? {
+  if a == b { return ([a], 1.0) }
+  if Int(a) < Int(b) {
+    (path, factor) = try @walk(b, a)
+    return (path.reversed(), 1.0 / factor)
+  }
+
+  size = try @period.size_of(@food, a)
+  (path, factor) = try @walk(size.unit.measure, b)
+  ([a] + path, F64(size.count) * size.unit.size * factor)
+}
+
+fn Use.convert(self, amount: Amount, measure: Measure) -> F64? {
+  F64(amount.count) * amount.unit.size * (try @walk(amount.unit.measure, measure)).1
+}
+
+// The price, the yield and the portion, or none if the files don't give them in this measure.
+fn Use.factors(self, measure: Measure) -> [F64; 3]? {
+  if @period.holes.has(:price(@food)) { return none }
+  var portion = 0.0
+  for amount in @portions { portion += try @convert(amount, measure) }
+  food = @period.foods[@food]
+  [F64(food.cents) / (try @convert(food.per, measure)), F64(food.percent) / 100.0, portion]
+}
+
+fn Use.passes(self, measure: Measure) -> Bool {
+  @portions.all(portion => {
+    @walk(portion.unit.measure, @per().unit.measure) is some((path, _)) and path.has(measure)
+  })
+}
+
+// The cost is worked out in the unit that's bought, so it doesn't rest on the choice of measure.
+fn cost_of(use: Use?) -> F64? {
+  used = use else return 0.0
+  cost(try used.factors(used.per().unit.measure))
+}
+
+// The rule in NOTES.md, as a rank for each measure that an ingredient may be compared in.
+fn rank(measure: Measure, a: Use, b: Use) -> Int? {
+  if a.factors(measure) is none or b.factors(measure) is none { return none }
+  is_standard = measure is :weight | :volume | :count
+  is_served = (a.portions + b.portions).any(portion => portion.unit.measure == measure)
+  preference(is_standard, is_served, a.passes(measure) and b.passes(measure))
+}
+
+table preference(is_standard: Bool, is_served: Bool, is_passed: Bool) -> Int? {
+  true  | _     | true  => 1
+  true  | true  | false => 2
+  false | true  | true  => 3
+  false | true  | false => 4
+  true  | false | false => 5
+  false | false | _     => none
+}
+
+// What one food does to one dish, in cents.
+data Part { food: Id, cost_before: F64, cost_after: F64, effects: [F64; 3] }
+
+// Returns none if the food can't be costed or compared.
+fn part_of(before: Period, after: Period, dish: Id, food: Id) -> Part? {
+  (was, now) = (use_of(before, dish, food), use_of(after, dish, food))
+  (cost_before, cost_after) = (try cost_of(was), try cost_of(now))
+  var part = Part { food, cost_before, cost_after, effects: [0.0, 0.0, cost_before - cost_after] }
+  if was is some(a) and now is some(b) {
+    (_, measure) =
+      try Measure.all.filter_map(each => (try rank(each, a, b), each)).min_by(pair => pair.0)
+    part.effects = average_effects(try a.factors(measure), try b.factors(measure))
+  }
+
+  part
+}
+
+// The margin of error is for the model's floating point, and grows with the terms.
+fn is_near(cents: Int, terms: [F64], limit: F64) -> Bool {
+  (F64(cents) - terms.sum()).abs() < limit + 1e-4 + 1e-13 * terms.sum(term => term.abs())
+}
+
+fn figures_in(line: Str) -> List<Int> {
+  line.words().filter_map(word => if word.has('.') { word.replace(".", "").to_int() } else { none })
+}
+
+// Returns the lines of the paragraph that starts with `title`, if there is one.
+fn paragraph(report: Str, title: Str) -> List<Text> {
+  found = report.split_text("\n\n").first_where(each => each.starts_with(title)) else return []
+  found.lines().map(line => Text(line))
+}
+
+// Every line that names the dish is in the one paragraph where it belongs. Returns those lines.
+fn only_under(report: Str, title: Str, dish: Id) -> List<Text> {
+  lines = paragraph(report, title).filter(line => line.contains(dish_names[dish]))
+  expect lines.size > 0 and lines.size == report.count(dish_names[dish])
+  lines
+}
+
+fn check_row(row: Str, price_before: Int, price_after: Int, parts: [Part]) {
+  [before, after, change, price, trim, portion, selling] =
+    figures_in(row) else panic("a row has 7 figures")
+  expect is_near(price_before - before, parts.map(part => part.cost_before), 0.5)
+  expect is_near(price_after - after, parts.map(part => part.cost_after), 0.5)
+  expect change == after - before and change == price + trim + portion + selling
+  expect selling == price_after - price_before
+  for factor, effect in [price, trim, portion] {
+    expect is_near(effect, parts.map(part => part.effects[factor]), 1.0)
+  }
+}
+
+// Returns true if the dish should be flagged.
+fn check_dish(report: Str, before: Period, after: Period, dish: Id) -> Bool {
+  selling = [before, after].filter(period => period.sells(dish))
+  lacks_recipe = selling.any(period => period.holes.has(:recipe(dish)))
+  parts = [0, 1, 2].filter_map(food => part_of(before, after, dish, food))
+  if lacks_recipe or parts.size < 3 {
+    gaps = only_under(report, "Flagged", dish).join("\n")
+    expect figures_in(gaps).is_empty()
+    expect gaps.contains("needs a recipe") == lacks_recipe
+    for food, name in food_names {
+      expect gaps.contains("{name} needs") == parts.all(part => part.food != food)
+    }
+
+    return true
+  }
+
+  match selling {
+    [] => expect not report.contains(dish_names[dish])
+    [period] => {
+      [line] = only_under(report, "On only one menu", dish) else panic("it's listed once")
+      expect line.contains(if after.sells(dish) { "added" } else { "dropped" })
+      plate = period.dishes[dish].cents - figures_in(line)[0]
+      expect is_near(plate, parts.map(part => part.cost_before + part.cost_after), 0.5)
+    }
+    else => {
+      [row] = only_under(report, "Dish ", dish) else panic("it's listed once")
+      check_row(row, before.dishes[dish].cents, after.dishes[dish].cents, parts)
+    }
+  }
+
+  false
+}
+
+fn with_files(kitchen: Kitchen, scene: fn(Period, Period)) {
+  (before, after) = kitchen.periods()
+  scenarios.run(main.main, autostart: false, scene: () => {
+    before.write("a")
+    after.write("b")
+    scene(before, after)
+  })
+}
+
+test "each dish is reported once, and flagged just when it lacks something" (kitchen: Kitchen)
+    with scenarios {
+  with_files(kitchen, (before, after) => {
+    run = run_command("a b")
+    (report, unsold) = run.stdout.cut_text("Recipes that aren't on the menu")
+    var is_any_flagged = false
+    for dish, name in dish_names {
+      if check_dish(report, before, after, dish) { is_any_flagged = true }
+      for (folder, period) in [("a", before), ("b", after)] {
+        is_unsold = not period.sells(dish) and not period.holes.has(:recipe(dish))
+        expect (unsold else "").contains("{name}, in {folder}/") == is_unsold
+      }
+    }
+
+    expect run.exit_code == if is_any_flagged { 1 } else { 0 }
+  })
+}
