@@ -1,9 +1,12 @@
 // Checks the printed report of a generated menu against a model that shares no code with the
 // program. Unlike the one in model.tests, it has to choose a measure, since conversions change.
+import arrays
 import server/scenarios { run_command }
-import ./kitchen { Amount, Id, Kitchen, Measure, Period, dish_names, food_names }
+import ./kitchen {
+  Amount, Dish, Edit, Food, Id, Kitchen, Line, Link, Measure, Period, Unit, dish_names, food_names,
+}
 import ./main
-import ./model { average_effects, cost }
+import ./model { average_effects, cost, dollars }
 
 // One food in one dish in one period.
 data Use { period: Period, food: Id, portions: List<Amount> }
@@ -72,18 +75,31 @@ table preference(is_standard: Bool, is_served: Bool, is_passed: Bool) -> Int? {
   false | false | _     => none
 }
 
-// What one food does to one dish, in cents.
-data Part { food: Id, cost_before: F64, cost_after: F64, effects: [F64; 3] }
+const tie_order: List<Measure> = [:weight, :volume, :count, :bunch, :case, :slice]
+
+// What one food does to one dish, in cents, and which of its three factors changed.
+data Part { food: Id, cost_before: F64, cost_after: F64, effects: [F64; 3], changed: [Bool; 3] }
 
 // Returns none if the food can't be costed or compared.
 fn part_of(before: Period, after: Period, dish: Id, food: Id) -> Part? {
   (was, now) = (use_of(before, dish, food), use_of(after, dish, food))
   (cost_before, cost_after) = (try cost_of(was), try cost_of(now))
-  var part = Part { food, cost_before, cost_after, effects: [0.0, 0.0, cost_before - cost_after] }
+  var part = Part {
+    food,
+    cost_before,
+    cost_after,
+    effects: [0.0, 0.0, cost_before - cost_after],
+    changed: [false, false, (was is none) != (now is none)],
+  }
+
   if was is some(a) and now is some(b) {
-    (_, measure) =
-      try Measure.all.filter_map(each => (try rank(each, a, b), each)).min_by(pair => pair.0)
-    part.effects = average_effects(try a.factors(measure), try b.factors(measure))
+    ranked = tie_order.filter_map(each => (try rank(each, a, b), each))
+    (_, measure) = try ranked.min_by(pair => pair.0)
+    (first, second) = (try a.factors(measure), try b.factors(measure))
+    part.effects = average_effects(first, second)
+    for i in 0..3 {
+      part.changed[i] = (first[i] - second[i]).abs() > 1e-14 * first[i]
+    }
   }
 
   part
@@ -165,8 +181,7 @@ fn with_files(kitchen: Kitchen, scene: fn(Period, Period)) {
   })
 }
 
-test "each dish is reported once, and flagged just when it lacks something" (kitchen: Kitchen)
-    with scenarios {
+fn check_report(kitchen: Kitchen) {
   with_files(kitchen, (before, after) => {
     run = run_command("a b")
     (report, unsold) = run.stdout.cut_text("Recipes that aren't on the menu")
@@ -180,5 +195,142 @@ test "each dish is reported once, and flagged just when it lacks something" (kit
     }
 
     expect run.exit_code == if is_any_flagged { 1 } else { 0 }
+  })
+}
+
+test "each dish is reported once, and flagged just when it lacks something" (kitchen: Kitchen)
+    with scenarios {
+  check_report(kitchen)
+}
+
+// Generated kitchens seldom reach the last of the preferences, so this tries them all. Each list
+// chooses the unit that volume, count, bunch, slice and case are given in, and every size changes.
+test "the measure is right however a food is bought and served" with scenarios {
+  set_time_limit(120s)
+  (was, now) = each(
+    ([0, 0, 0, 0, 0], [0, 0, 0, 0, 0]),
+    ([0, 0, 0, 0, 1], [0, 0, 0, 0, 3]),
+    ([0, 1, 3, 4, 1], [0, 1, 3, 0, 5]),
+  )
+  amounts = [Unit.ounce, :cup, :item, :bunch, :slice, :case].map(unit => Amount { count: 2, unit })
+  links = arrays.map(was, unit => Link { count: 2, unit, is_written_backward: false })
+  food = Food { cents: 30_000, per: each(amounts), percent: 50, links }
+  dish = Dish { cents: 0, lines: [Line { food: 0, amount: each(amounts) }] }
+  var edits: List<Edit> = [
+    :links(0, arrays.map(now, unit => Link { count: 3, unit, is_written_backward: false })),
+    :per(0, each(amounts)),
+  ]
+  for id, amount in each(amounts[..3], amounts[3..]) { edits.push(:first_portion(id, amount)) }
+  check_report(Kitchen { foods: [food, food, food], dishes: [dish, dish, dish], edits, holes: [] })
+}
+
+const effect_titles: List<Text> = ["Supplier price", "Yield", "Portion", "Selling price"]
+
+// The figure and the story that follow a label of --detail.
+fn entry(line: Str, label: Str) -> (Int, Text) {
+  expect line.starts_with("{label}  ")
+  (figure, story) = line.trim_prefix(label).trim().cut(' ')
+  (figures_in(figure)[0], (story else "").trim())
+}
+
+// A factor as the files have it.
+fn Use.written(self, factor: Int) -> Text {
+  food = @period.foods[@food]
+  match factor {
+    0 => "{dollars(food.cents)} per {food.per.written()}"
+    1 => "{food.percent}%"
+    else => @portions.map(portion => portion.written()).join(" + ")
+  }
+}
+
+// The conversions that a story adds in parentheses are left to main.tests.
+fn check_story(story: Str, was: Use?, now: Use?, factor: Int) {
+  told = story.split_text(" -> ").map(side => Text(side.cut_text(" (").0))
+  prefix = if was is none { "added, " } else if now is none { "dropped, was " } else { "" }
+  expect told == [was, now].filter_map(use => "{prefix}{(try use).written(factor)}")
+}
+
+fn check_detail(report: Str, row: [Int], before: Period, after: Period, dish: Id) {
+  parts = [0, 1, 2]
+    .filter_map(food => part_of(before, after, dish, food))
+    .sorted_by(part => food_names[part.food])
+  var lines = paragraph(report, dish_names[dish])
+  if not lines.is_empty() { expect entry(lines.remove(0), dish_names[dish]).0 == row[2] }
+  for factor, total in row[3..6] {
+    changed = parts.filter(part => part.changed[factor])
+    if not changed.is_empty() {
+      expect entry(lines.remove(0), "  {effect_titles[factor]}").0 == total
+    }
+
+    var sum = 0
+    for part in changed {
+      (figure, story) = entry(lines.remove(0), "    {food_names[part.food]}")
+      expect is_near(figure, [part.effects[factor]], 1.0)
+      check_story(story, use_of(before, dish, part.food), use_of(after, dish, part.food), factor)
+      sum += figure
+    }
+
+    expect sum == total
+  }
+
+  if row[6] != 0 {
+    story = "{dollars(before.dishes[dish].cents)} -> {dollars(after.dishes[dish].cents)}"
+    expect entry(lines.remove(0), "  {effect_titles[3]}") == (row[6], story)
+  }
+
+  expect lines.is_empty()
+}
+
+fn row_of(report: Str, dish: Id) -> List<Int>? {
+  figures_in(try paragraph(report, "Dish ").first_where(line => line.starts_with(dish_names[dish])))
+}
+
+test "--detail's figures add up, and stand beside what changed" (kitchen: Kitchen) with scenarios {
+  with_files(kitchen, (before, after) => {
+    report = run_command("a b --detail").stdout
+    for dish in 0..3 {
+      if row_of(report, dish) is some(row) { check_detail(report, row, before, after, dish) }
+    }
+  })
+}
+
+// The tests below don't use the model, so they'd catch a mistake that it shares with the program.
+
+test "a food whose lines didn't change is never blamed" (kitchen: Kitchen, food: Id)
+    with scenarios {
+  with_files(kitchen, (before, after) => {
+    var steady = Period { ..after, holes: before.holes }
+    steady.foods[food] = before.foods[food]
+    for dish in 0..3 {
+      if [before, after].any(period => period.dishes[dish].lines.any(line => line.food == food)) {
+        steady.dishes[dish].lines = before.dishes[dish].lines
+      }
+    }
+
+    steady.write("b")
+    report = run_command("a b --detail").stdout
+    expect report.starts_with("Margin") and not report.contains("\n    {food_names[food]}")
+  })
+}
+
+test "the order of the files' lines changes no figure" (kitchen: Kitchen) with scenarios {
+  with_files(kitchen, (before, after) => {
+    summary = paragraph(run_command("a b").stdout, "Dish ")
+    before.write("a", is_upside_down: true)
+    after.write("b", is_upside_down: true)
+    expect paragraph(run_command("a b").stdout, "Dish ") == summary
+  })
+}
+
+test "going back undoes each effect, to within a rounding cent" (kitchen: Kitchen) with scenarios {
+  with_files(kitchen, (_, _) => {
+    (forward, backward) = (run_command("a b"), run_command("b a"))
+    expect forward.exit_code == backward.exit_code
+    for dish in 0..3 {
+      there = row_of(forward.stdout, dish) else continue
+      back = row_of(backward.stdout, dish) else panic("it's costed both ways")
+      expect there[0] == back[1] and there[1] == back[0]
+      for i in 3..7 { expect (there[i] + back[i]).abs() <= 1 }
+    }
   })
 }
