@@ -1,12 +1,18 @@
 // Exact arithmetic for prices, portions and yields. The numbers have no size limit, so nothing is
 // rounded until a result is turned into cents.
 import big { Nat }
+import ./ratio { Ratio }
 
 // A number that's 0 or more. It isn't kept in lowest terms, so compare with `equals` and not `==`.
 pub data Fraction { numerator: Nat, denominator: Nat } where not denominator.is_zero()
 
+pub spec fn Fraction.value(self) -> Ratio {
+  Ratio { top: @numerator.value(), bottom: @denominator.value() }
+}
+
 pub fn Fraction.of(numerator: u64, denominator: u64 = 1) -> Fraction {
   require denominator > 0
+  claim result.value().is_share(numerator, denominator)
 
   Fraction { numerator: Nat.from_u64(numerator), denominator: Nat.from_u64(denominator) }
 }
@@ -21,7 +27,11 @@ pub fn Fraction.read(text: Str) -> Fraction? {
   }
 }
 
-pub fn Fraction.is_zero(self) -> Bool { @numerator.is_zero() }
+pub fn Fraction.is_zero(self) -> Bool {
+  claim result == (@value().top == 0)
+
+  @numerator.is_zero()
+}
 
 pub fn Fraction.is_at_most(self, other: Fraction) -> Bool {
   claim result
@@ -32,10 +42,14 @@ pub fn Fraction.is_at_most(self, other: Fraction) -> Bool {
 }
 
 pub fn Fraction.equals(self, other: Fraction) -> Bool {
+  claim result == @value().equals(other.value())
+
   @is_at_most(other) and other.is_at_most(self)
 }
 
 pub fn Fraction.plus(self, other: Fraction) -> Fraction {
+  claim result.value().equals(@value().plus(other.value()))
+
   Fraction {
     numerator: @numerator.mul(other.denominator).add(other.numerator.mul(@denominator)),
     denominator: @denominator.mul(other.denominator),
@@ -43,6 +57,8 @@ pub fn Fraction.plus(self, other: Fraction) -> Fraction {
 }
 
 pub fn Fraction.times(self, other: Fraction) -> Fraction {
+  claim result.value().equals(@value().times(other.value()))
+
   Fraction {
     numerator: @numerator.mul(other.numerator),
     denominator: @denominator.mul(other.denominator),
@@ -51,6 +67,7 @@ pub fn Fraction.times(self, other: Fraction) -> Fraction {
 
 pub fn Fraction.over(self, divisor: Fraction) -> Fraction {
   require not divisor.is_zero()
+  claim result.value().times(divisor.value()).equals(@value())
 
   @times(Fraction { numerator: divisor.denominator, denominator: divisor.numerator })
 }
@@ -58,6 +75,7 @@ pub fn Fraction.over(self, divisor: Fraction) -> Fraction {
 // Returns none if the number isn't whole.
 pub fn Fraction.to_whole(self) -> Nat? {
   claim if result is some(whole) { whole.value() * @denominator.value() == @numerator.value() }
+  claim (result is none) == (@numerator.value() % @denominator.value() != 0)
 
   division = try @numerator.div_rem(@denominator)
   if division.remainder.is_zero() { division.quotient } else { none }

@@ -1,0 +1,36 @@
+// Exact rational numbers for claims. None of this is built into the program.
+
+// It isn't kept in lowest terms, so compare with `equals` and not `==`.
+pub spec data Ratio { top: Int, bottom: Int } where bottom > 0
+
+pub spec fn Ratio.equals(self, other: Ratio) -> Bool { @is_share(other.top, other.bottom) }
+
+// The number is `top` ÷ `bottom`.
+pub spec fn Ratio.is_share(self, top: Int, bottom: Int) -> Bool { @top * bottom == top * @bottom }
+
+pub spec fn Ratio.plus(self, other: Ratio) -> Ratio {
+  Ratio { top: @top * other.bottom + other.top * @bottom, bottom: @bottom * other.bottom }
+}
+
+pub spec fn Ratio.minus(self, other: Ratio) -> Ratio {
+  Ratio { top: @top * other.bottom - other.top * @bottom, bottom: @bottom * other.bottom }
+}
+
+pub spec fn Ratio.times(self, other: Ratio) -> Ratio {
+  Ratio { top: @top * other.top, bottom: @bottom * other.bottom }
+}
+
+pub spec fn sum_of(terms: [Ratio]) -> Ratio {
+  last = terms.last() else return Ratio { top: 0, bottom: 1 }
+  sum_of(terms[..terms.size - 1]).plus(last)
+}
+
+pub proof fn shares_add(a: Ratio, x: Int, b: Ratio, y: Int, bottom: Int) {
+  require a.is_share(x, bottom), b.is_share(y, bottom)
+  claim a.plus(b).is_share(x + y, bottom) and a.minus(b).is_share(x - y, bottom)
+}
+
+pub proof fn shares_multiply(a: Ratio, x: Int, below_x: Int, b: Ratio, y: Int, below_y: Int) {
+  require a.is_share(x, below_x), b.is_share(y, below_y)
+  claim a.times(b).is_share(x * y, below_x * below_y)
+}
