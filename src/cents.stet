@@ -1,6 +1,7 @@
 // Rounds exact amounts to cents. An exact amount is a whole number of small parts of a cent, and
 // its `scale` says how many of those make one cent.
 import big { Integer }
+import ./ratio { Ratio, shares_add, sum_of }
 
 pub type Cents = Integer
 
@@ -14,6 +15,45 @@ pub spec fn is_within_a_cent(cents: Int, exact: Int, scale: Int) -> Bool {
 // Half a cent rounds up.
 pub spec fn is_nearest_cent(cents: Int, exact: Int, scale: Int) -> Bool {
   2 * exact - scale < 2 * cents * scale <= 2 * exact + scale
+}
+
+pub spec fn is_nearest_to(cents: Int, exact: Ratio) -> Bool {
+  opaque
+  is_nearest_cent(cents, exact.top, exact.bottom)
+}
+
+pub spec fn is_close_to(cents: Int, exact: Ratio) -> Bool {
+  opaque
+  is_within_a_cent(cents, exact.top, exact.bottom)
+}
+
+// The amounts are the terms, on this scale.
+pub spec fn are_scaled(terms: [Ratio], amounts: [Integer], scale: Int) -> Bool {
+  amounts.size == terms.size
+    and every i in 0..terms.size { terms[i].is_share(amounts[i].value(), scale) }
+}
+
+pub proof fn total_is_scaled(terms: [Ratio], amounts: [Integer], scale: Int) {
+  require are_scaled(terms, amounts, scale)
+  claim sum_of(terms).is_share(total_of(amounts), scale)
+
+  if terms.size > 0 {
+    last = terms.size - 1
+    total_is_scaled(terms[..last], amounts[..last], scale)
+    shares_add(
+      sum_of(terms[..last]),
+      total_of(amounts[..last]),
+      terms[last],
+      amounts[last].value(),
+      scale,
+    )
+  }
+}
+
+pub proof fn rounding_ignores_scale(cents: Int, exact: Ratio, amount: Int, scale: Int) {
+  require scale > 0, exact.is_share(amount, scale)
+  claim if is_nearest_cent(cents, amount, scale) { is_nearest_to(cents, exact) }
+  claim if is_within_a_cent(cents, amount, scale) { is_close_to(cents, exact) }
 }
 
 pub fn total(amounts: [Integer]) -> Integer {

@@ -3,16 +3,71 @@
 // An ingredient costs price × portion ÷ yield, so when two of those move at once, their effects
 // depend on which is counted first. Each factor gets its average effect over all six orders (its
 // Shapley value), which favors none of them.
+part proofs/effects
+
 import big { Integer, Nat }
-import ./cents { Cents, is_nearest_cent, is_within_a_cent, total_of }
+import ./cents { Cents, are_scaled, is_close_to, is_nearest_to, is_within_a_cent, total_of }
 import ./change { Change }
 import ./fraction { Fraction }
+import ./ratio { Ratio, shares_add, shares_multiply, sum_of }
 
 // The three factors of an ingredient's cost, for one measure of it, such as a gram.
 pub data Factors {
   price: Change<Fraction>,              // Cents for one measure, as it's bought.
   bought_per_served: Change<Fraction>,  // 1 ÷ yield.
   portion: Change<Fraction>,            // Measures on the plate.
+}
+
+pub spec fn Factors.cost_before(self) -> Ratio {
+  product(@price.before, @bought_per_served.before, @portion.before)
+}
+
+pub spec fn Factors.cost_after(self) -> Ratio {
+  product(@price.after, @bought_per_served.after, @portion.after)
+}
+
+pub spec fn product(price: Fraction, trim: Fraction, portion: Fraction) -> Ratio {
+  opaque
+
+  claim result.bottom > 0
+
+  price.value().times(trim.value()).times(portion.value())
+}
+
+spec fn Factors.price_effect(self) -> Ratio { shapley_value(@price, @bought_per_served, @portion) }
+spec fn Factors.yield_effect(self) -> Ratio { shapley_value(@bought_per_served, @price, @portion) }
+
+spec fn Factors.portion_effect(self) -> Ratio {
+  shapley_value(@portion, @price, @bought_per_served)
+}
+
+// What changing `factor` does to the margin, on average over the six orders.
+spec fn shapley_value(factor: Change<Fraction>, a: Change<Fraction>, b: Change<Fraction>) -> Ratio {
+  opaque
+
+  claim result.bottom > 0
+
+  average_of_orders(
+    gain(factor, a.before, b.before),
+    gain(factor, a.before, b.after),
+    gain(factor, a.after, b.before),
+    gain(factor, a.after, b.after),
+  )
+}
+
+// A factor comes first in two of the orders, last in two, and between the others once each way.
+spec fn average_of_orders(first: Ratio, after_b: Ratio, after_a: Ratio, last: Ratio) -> Ratio {
+  opaque
+
+  claim result.bottom > 0
+
+  ends = first.plus(last)
+  ends.plus(ends).plus(after_b.plus(after_a)).times(Ratio { top: 1, bottom: 6 })
+}
+
+// What changing `factor` does to the margin, while the other two are `a` and `b`.
+spec fn gain(factor: Change<Fraction>, a: Fraction, b: Fraction) -> Ratio {
+  product(factor.before, a, b).minus(product(factor.after, a, b))
 }
 
 // What one factor did to the margin, so a loss is negative.
@@ -44,28 +99,55 @@ pub fn explain(selling_price: Change<Cents>, ingredients: [Factors]) -> Explanat
   claim is_fair(result.trim_yield, ingredients.map(each => each.bought_per_served))
   claim is_fair(result.portion, ingredients.map(each => each.portion))
 
+  // A margin is the selling price less the plate's exact cost, to the nearest cent.
+  spec costs_before = ingredients.map(each => each.cost_before())
+  spec costs_after = ingredients.map(each => each.cost_after())
+  claim is_nearest_to(
+    selling_price.before.value() - result.margin.before.value(),
+    sum_of(costs_before),
+  )
+  claim is_nearest_to(
+    selling_price.after.value() - result.margin.after.value(),
+    sum_of(costs_after),
+  )
+
+  // Each effect, and each ingredient's part of it, is less than a cent from its Shapley value.
+  spec price_effects = ingredients.map(each => each.price_effect())
+  spec yield_effects = ingredients.map(each => each.yield_effect())
+  spec portion_effects = ingredients.map(each => each.portion_effect())
+  claim is_rounded_from(result.supplier_price, price_effects)
+  claim is_rounded_from(result.trim_yield, yield_effects)
+  claim is_rounded_from(result.portion, portion_effects)
+
   prices = on_one_scale(ingredients.map(each => each.price))
   trims = on_one_scale(ingredients.map(each => each.bought_per_served))
   portions = on_one_scale(ingredients.map(each => each.portion))
   exact = split_exactly(prices.values, trims.values, portions.values)
   scale = prices.scale.mul(trims.scale).mul(portions.scale).to_integer().mul_int(orders)
+  prove every i in 0..ingredients.size {
+    is_split(ingredients[i], prices.values[i], trims.values[i], portions.values[i], scale.value())
+  } by {
+    split_is_exact(ingredients[i], prices, trims, portions, i)
+  }
 
-  cost_before = cents.nearest(exact.cost.before, scale)
-  cost_after = cents.nearest(exact.cost.after, scale)
+  cost_before = cents.nearest(cents.total(exact.cost.before), scale)
+  cost_after = cents.nearest(cents.total(exact.cost.after), scale)
   totals = cents.round_to_total(
     [cents.total(exact.price), cents.total(exact.trim), cents.total(exact.portion)],
     scale,
     cost_before.sub(cost_after),
   )
 
+  proof cost_is_rounded(cost_before, costs_before, exact.cost.before, scale.value())
+  proof cost_is_rounded(cost_after, costs_after, exact.cost.after, scale.value())
   Explanation {
     margin: Change {
       before: selling_price.before.sub(cost_before),
       after: selling_price.after.sub(cost_after),
     },
-    supplier_price: itemize(totals[0], exact.price, scale),
-    trim_yield: itemize(totals[1], exact.trim, scale),
-    portion: itemize(totals[2], exact.portion, scale),
+    supplier_price: itemize(totals[0], exact.price, scale, proof_only(price_effects)),
+    trim_yield: itemize(totals[1], exact.trim, scale, proof_only(yield_effects)),
+    portion: itemize(totals[2], exact.portion, scale, proof_only(portion_effects)),
     selling_price: selling_price.after.sub(selling_price.before),
   }
 }
@@ -79,6 +161,13 @@ pub spec fn is_fair(effect: Effect, factors: [Change<Fraction>]) -> Bool {
       (rise(factors[i]) < 0 or effect.by_ingredient[i].value() <= 0)
         and (rise(factors[i]) > 0 or effect.by_ingredient[i].value() >= 0)
     }
+}
+
+pub spec fn is_rounded_from(effect: Effect, exact: [Ratio]) -> Bool {
+  opaque
+  effect.by_ingredient.size == exact.size
+    and is_close_to(effect.total.value(), sum_of(exact))
+    and every i in 0..exact.size { is_close_to(effect.by_ingredient[i].value(), exact[i]) }
 }
 
 // This has the sign of `after - before`.
@@ -97,11 +186,41 @@ pub proof fn unchanged_gets_no_blame(effect: Effect, factors: [Change<Fraction>]
   claim if factors.all(factor => rise(factor) == 0) { effect.total.value() == 0 }
 }
 
-fn itemize(total: Cents, exact_parts: [Integer], scale: Integer) -> Effect {
+fn itemize(
+  total: Cents,
+  exact_parts: [Integer],
+  scale: Integer,
+  terms: ProofOnly<List<Ratio>>,
+) -> Effect {
   proved require scale.value() > 0
   proved require is_within_a_cent(total.value(), total_of(exact_parts), scale.value())
+  proved require are_scaled(terms, exact_parts, scale.value())
+  claim is_rounded_from(result, terms)
+  claim result.total == total and total_of(result.by_ingredient) == total.value()
+  claim result.by_ingredient.size == exact_parts.size
+  claim every i in 0..exact_parts.size {
+    (exact_parts[i].value() > 0 or result.by_ingredient[i].value() <= 0)
+      and (exact_parts[i].value() < 0 or result.by_ingredient[i].value() >= 0)
+  }
 
-  Effect { total, by_ingredient: cents.round_to_total(exact_parts, scale, total) }
+  by_ingredient = cents.round_to_total(exact_parts, scale, total)
+  proof cents.total_is_scaled(terms, exact_parts, scale.value())
+  proof cents.rounding_ignores_scale(
+    total.value(),
+    sum_of(terms),
+    total_of(exact_parts),
+    scale.value(),
+  )
+  prove every i in 0..terms.size { is_close_to(by_ingredient[i].value(), terms[i]) } by {
+    cents.rounding_ignores_scale(
+      by_ingredient[i].value(),
+      terms[i],
+      exact_parts[i].value(),
+      scale.value(),
+    )
+  }
+
+  Effect { total, by_ingredient }
 }
 
 // Fractions over a common denominator, which is `scale`.
@@ -110,6 +229,7 @@ data Scaled { values: List<Change<Nat>>, scale: Nat }
 fn on_one_scale(factors: [Change<Fraction>]) -> Scaled {
   claim result.scale.value() > 0 and result.values.size == factors.size
   claim every i in 0..factors.size { moves_like(result.values[i], factors[i]) }
+  claim every i in 0..factors.size { stands_for(result.values[i], result.scale, factors[i]) }
 
   var scale = Nat.from_u64(1)
   for factor in factors {
@@ -122,7 +242,7 @@ fn on_one_scale(factors: [Change<Fraction>]) -> Scaled {
 
 fn scaled_by(factor: Change<Fraction>, scale: Nat) -> Change<Nat> {
   require not scale.is_zero()
-  claim moves_like(result, factor)
+  claim moves_like(result, factor) and stands_for(result, scale, factor)
 
   before = factor.before.numerator_over(scale)
   after = factor.after.numerator_over(scale)
@@ -130,6 +250,11 @@ fn scaled_by(factor: Change<Fraction>, scale: Nat) -> Change<Nat> {
   prove denominators > 0
   prove (after.value() - before.value()) * denominators == rise(factor) * scale.value()
   Change { before, after }
+}
+
+spec fn stands_for(scaled: Change<Nat>, scale: Nat, factor: Change<Fraction>) -> Bool {
+  factor.before.value().is_share(scaled.before.value(), scale.value())
+    and factor.after.value().is_share(scaled.after.value(), scale.value())
 }
 
 spec fn moves_like(scaled: Change<Nat>, factor: Change<Fraction>) -> Bool {
@@ -141,9 +266,9 @@ spec fn moves_like(scaled: Change<Nat>, factor: Change<Fraction>) -> Bool {
 // the scale then divides by it.
 const orders = 6
 
-// The plate's cost, and each factor's effect on the margin for each ingredient, before rounding.
+// Each ingredient's cost, and its three factors' effects on the margin, before rounding.
 data ExactSplit {
-  cost: Change<Integer>,
+  cost: Change<List<Integer>>,
   price: List<Integer>,
   trim: List<Integer>,
   portion: List<Integer>,
@@ -156,20 +281,31 @@ fn split_exactly(
 ) -> ExactSplit {
   require trims.size == prices.size, portions.size == prices.size
   claim total_of(result.price) + total_of(result.trim) + total_of(result.portion)
-    == result.cost.before.value() - result.cost.after.value()
+    == total_of(result.cost.before) - total_of(result.cost.after)
   claim opposes(result.price, prices) and opposes(result.trim, trims)
   claim opposes(result.portion, portions)
+  claim result.cost.before.size == prices.size and result.cost.after.size == prices.size
+  claim every i in 0..prices.size {
+    result.cost.before[i].value()
+        == summed_cost(prices[i].before, trims[i].before, portions[i].before)
+      and result.cost.after[i].value()
+        == summed_cost(prices[i].after, trims[i].after, portions[i].after)
+      and result.price[i].value() == summed_over_orders(prices[i], trims[i], portions[i])
+      and result.trim[i].value() == summed_over_orders(trims[i], prices[i], portions[i])
+      and result.portion[i].value() == summed_over_orders(portions[i], prices[i], trims[i])
+  }
 
-  var before = Integer.from_int(0), after = Integer.from_int(0)
+  var before = List<Integer>(), after = List<Integer>()
   var price = List<Integer>(), trim = List<Integer>(), portion = List<Integer>()
   for i in 0..prices.size {
-    invariant total_of(price) + total_of(trim) + total_of(portion) == before.value() - after.value()
+    invariant total_of(price) + total_of(trim) + total_of(portion)
+      == total_of(before) - total_of(after)
     invariant opposes(price, prices[..i]) and opposes(trim, trims[..i])
     invariant opposes(portion, portions[..i])  // The same holds of all three factors.
 
     proof effects_add_up(prices[i], trims[i], portions[i])
-    before = before.add(exact_cost(prices[i].before, trims[i].before, portions[i].before))
-    after = after.add(exact_cost(prices[i].after, trims[i].after, portions[i].after))
+    before.push(exact_cost(prices[i].before, trims[i].before, portions[i].before))
+    after.push(exact_cost(prices[i].after, trims[i].after, portions[i].after))
     price.push(exact_effect(prices[i], trims[i], portions[i]))
     trim.push(exact_effect(trims[i], prices[i], portions[i]))
     portion.push(exact_effect(portions[i], prices[i], trims[i]))
@@ -189,9 +325,14 @@ spec fn is_opposite(effect: Integer, factor: Change<Nat>) -> Bool {
 }
 
 fn exact_cost(price: Nat, trim: Nat, portion: Nat) -> Integer {
-  claim result.value() == orders * price.value() * trim.value() * portion.value()
+  claim result.value() == summed_cost(price, trim, portion)
 
   price.mul(trim).mul(portion).to_integer().mul_int(orders)
+}
+
+spec fn summed_cost(price: Nat, trim: Nat, portion: Nat) -> Int {
+  opaque
+  orders * price.value() * trim.value() * portion.value()
 }
 
 // What changing `factor` does to the margin, summed over the orders. It comes first in two of them,
@@ -207,17 +348,10 @@ fn exact_effect(factor: Change<Nat>, a: Change<Nat>, b: Change<Nat>) -> Integer 
 }
 
 spec fn summed_over_orders(factor: Change<Nat>, a: Change<Nat>, b: Change<Nat>) -> Int {
+  opaque
   a0 = a.before.value()
   a1 = a.after.value()
   b0 = b.before.value()
   b1 = b.after.value()
   (factor.before.value() - factor.after.value()) * (2 * a0 * b0 + a0 * b1 + a1 * b0 + 2 * a1 * b1)
-}
-
-proof fn effects_add_up(price: Change<Nat>, trim: Change<Nat>, portion: Change<Nat>) {
-  claim summed_over_orders(price, trim, portion)
-      + summed_over_orders(trim, price, portion)
-      + summed_over_orders(portion, price, trim)
-    == orders * price.before.value() * trim.before.value() * portion.before.value()
-      - orders * price.after.value() * trim.after.value() * portion.after.value()
 }

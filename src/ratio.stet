@@ -6,7 +6,10 @@ pub spec data Ratio { top: Int, bottom: Int } where bottom > 0
 pub spec fn Ratio.equals(self, other: Ratio) -> Bool { @is_share(other.top, other.bottom) }
 
 // The number is `top` ÷ `bottom`.
-pub spec fn Ratio.is_share(self, top: Int, bottom: Int) -> Bool { @top * bottom == top * @bottom }
+pub spec fn Ratio.is_share(self, top: Int, bottom: Int) -> Bool {
+  opaque
+  @top * bottom == top * @bottom
+}
 
 pub spec fn Ratio.plus(self, other: Ratio) -> Ratio {
   Ratio { top: @top * other.bottom + other.top * @bottom, bottom: @bottom * other.bottom }
