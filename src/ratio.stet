@@ -37,3 +37,20 @@ pub proof fn shares_multiply(a: Ratio, x: Int, below_x: Int, b: Ratio, y: Int, b
   require a.is_share(x, below_x), b.is_share(y, below_y)
   claim a.times(b).is_share(x * y, below_x * below_y)
 }
+
+pub proof fn shares_chain(a: Ratio, b: Ratio, both: Ratio, x: Int, y: Int, z: Int) {
+  require a.is_share(x, y), b.is_share(y, z), both.equals(a.times(b))
+  claim both.is_share(x, z)
+
+  prove a.times(b).is_share(x, z)
+}
+
+pub proof fn equals_share_alike(a: Ratio, b: Ratio, top: Int, bottom: Int) {
+  require a.equals(b)
+  claim a.is_share(top, bottom) == b.is_share(top, bottom)
+}
+
+pub proof fn same_share(a: Ratio, b: Ratio, top: Int, bottom: Int) {
+  require bottom > 0, a.is_share(top, bottom)
+  claim b.is_share(top, bottom) == a.equals(b)
+}
