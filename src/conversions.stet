@@ -31,7 +31,18 @@ pub spec fn Sizes.of_one(self, measure: Measure) -> Int {
 }
 
 pub spec fn Sizes.of_all(self, quantity: Quantity) -> Ratio {
-  quantity.amount.value().times(Ratio { top: @of_one(quantity.measure), bottom: 1 })
+  quantity.amount.value().times(ratio.whole(@of_one(quantity.measure)))
+}
+
+pub spec fn Sizes.total(self, quantities: [Quantity]) -> Ratio {
+  last = quantities.last() else return ratio.whole(0)
+  @total(quantities[..quantities.size - 1]).plus(@of_all(last))
+}
+
+// So many of this measure come to this size.
+pub spec fn Sizes.come_to(self, amount: Fraction, measure: Measure, size: Ratio) -> Bool {
+  opaque
+  amount.value().times(ratio.whole(@of_one(measure))).equals(size)
 }
 
 pub spec fn Sizes.agree(self, a: Quantity, b: Quantity) -> Bool {
@@ -143,6 +154,46 @@ pub fn Conversions.route(self, source: Measure, target: Measure) -> Route? {
   }
 
   routes.get(target)
+}
+
+// The caller has to know that there's a route.
+pub fn Conversions.convert(self, quantity: Quantity, measure: Measure) -> Fraction {
+  claim every sizes: Sizes {
+    if @fit(sizes) { sizes.come_to(result, measure, sizes.of_all(quantity)) }
+  }
+
+  route = @route(quantity.measure, measure) else panic("the two measures convert")
+  amount = quantity.amount.times(route.factor)
+  proof amount_is_converted(self, quantity, route.factor, amount, measure)
+  amount
+}
+
+pub fn Conversions.total(self, quantities: [Quantity], measure: Measure) -> Fraction {
+  claim @is_total(quantities, result, measure)
+
+  var total = Fraction.of(0)
+  for at, quantity in quantities {
+    invariant @is_total(quantities[..at], total, measure)
+
+    amount = @convert(quantity, measure)
+    next = total.plus(amount)
+    proof total_grows(self, quantities, at, total, amount, next, measure)
+    total = next
+  }
+
+  total
+}
+
+pub spec fn Conversions.is_total(
+  self,
+  quantities: [Quantity],
+  total: Fraction,
+  measure: Measure,
+) -> Bool {
+  opaque
+  every sizes: Sizes {
+    if @fit(sizes) { sizes.come_to(total, measure, sizes.total(quantities)) }
+  }
 }
 
 // Returns the shortest route to each measure that can be reached, nearest first.

@@ -1,10 +1,13 @@
 // Works out an ingredient's price, yield and portion in one measure, so that two periods compare.
+part proofs/costing
+
 import ./cells { Quantity }
 import ./change { Change }
-import ./conversions { Conversions, Route }
-import ./effects { Factors }
+import ./conversions { Conversions, Route, Sizes }
+import ./effects { Factors, product, rise }
 import ./fraction { Fraction }
 import ./period { Ingredient, Key, Period, Sheet, Supply }
+import ./ratio { Ratio, whole }
 import ./units { Measure }
 
 // Something that the chef has to supply before a dish can be costed.
@@ -18,7 +21,34 @@ pub type Usage {
   conversions: Conversions,
 }
 
+// What the portions really cost, if these are the sizes of the ingredient's measures.
+pub spec fn Usage.true_cost(self, sizes: Sizes) -> Ratio {
+  opaque
+
+  claim result.bottom > 0
+
+  purchases =
+    sizes.total(@portions).over(@supply.trim_yield.value()).over(sizes.of_all(@supply.per))
+  purchases.times(@supply.price.value())
+}
+
+// The ingredient as this period's files have it, or none if they lack its price or a conversion.
+pub spec fn usage_in(period: Period, key: Key, ingredient: Ingredient) -> Usage? {
+  supply = period.supplies.get(key) else return none
+  conversions = period.conversions.get(key) else Conversions.new()
+  if ingredient.portions.any(
+    portion => not conversions.connect(portion.measure, supply.per.measure)
+  ) {
+    return none
+  }
+
+  Usage { name: ingredient.name, portions: ingredient.portions, supply, conversions }
+}
+
 pub fn Usage.find(period: Period, key: Key, ingredient: Ingredient) -> Usage {
+  claim fails == (usage_in(period, key, ingredient) is none)
+  claim if succeeds { usage_in(period, key, ingredient) == result }
+
   name = ingredient.name
   supply = period.supplies.get(key)
     else fail Gap { message: "{name} needs a price in {period.path_of(:prices)}" }
@@ -36,7 +66,45 @@ pub fn Usage.find(period: Period, key: Key, ingredient: Ingredient) -> Usage {
 // An ingredient's history in a dish. One that's kept is compared in the given measure.
 pub type History = added(Usage) | dropped(Usage) | kept(Change<Usage>, Measure)
 
+pub spec fn History.before(self) -> Usage? {
+  match self {
+    :added(_) => none
+    :dropped(usage) => usage
+    :kept(usage, _) => usage.before
+  }
+}
+
+pub spec fn History.after(self) -> Usage? {
+  match self {
+    :added(usage) => usage
+    :dropped(_) => none
+    :kept(usage, _) => usage.after
+  }
+}
+
+// A pack that's only bought won't do, since nothing says that it's the same size in both periods.
+spec fn is_candidate(before: Usage, after: Usage, measure: Measure) -> Bool {
+  measure is not :named(_)
+    or (before.portions + after.portions).any(portion => portion.measure == measure)
+}
+
+spec fn is_common_measure(before: Usage, after: Usage, measure: Measure) -> Bool {
+  is_candidate(before, after, measure)
+    and before.conversions.connect(before.supply.per.measure, measure)
+    and after.conversions.connect(after.supply.per.measure, measure)
+}
+
+pub spec fn are_comparable(before: Usage, after: Usage) -> Bool {
+  opaque
+  any measure: Measure { is_common_measure(before, after, measure) }
+}
+
 pub fn History.of_kept(take usage: Change<Usage>) -> History {
+  claim succeeds == are_comparable(usage.before, usage.after)
+  claim if succeeds {
+    result.before() == usage.before and result.after() == usage.after
+  }
+
   measure = shared_measure(usage) else {
     link = usage.after.conversions.missing_link(usage.after.served_in(), usage.before.served_in())
     file = Sheet.conversions.file_name
@@ -46,24 +114,38 @@ pub fn History.of_kept(take usage: Change<Usage>) -> History {
   :kept(usage, measure)
 }
 
+fn shared_measure(usage: Change<Usage>) -> Measure? {
+  claim if result is some(measure) { is_common_measure(usage.before, usage.after, measure) }
+  claim if result is none { not are_comparable(usage.before, usage.after) }
+
+  candidates(usage).first_where(each => usage.before.reaches(each) and usage.after.reaches(each))
+}
+
+// The measures that an ingredient may be compared in, best first.
+//
 // The choice only matters if a conversion changed: one between the purchase and this measure counts
 // as price, and one between this measure and the plate counts as portion. Among the standard
 // measures, and then among the chef's own, one that the costing passes through anyway comes first,
 // so as not to blame a conversion that isn't used. Her own are sorted, so that neither the order of
 // the lines nor that of the periods can decide.
-fn shared_measure(usage: Change<Usage>) -> Measure? {
+fn candidates(usage: Change<Usage>) -> List<Measure> {
+  claim every measure: Measure {
+    result.has(measure) == is_candidate(usage.before, usage.after, measure)
+  }
+
   standard: List<Measure> = [:weight, :volume, :count]
   portions = usage.before.portions + usage.after.portions
   served = portions.map(portion => portion.measure).sorted_by(each => each.usual_unit())
-  candidates = passed_through(usage, standard)
+  passed_through(usage, standard)
     + standard.filter(each => served.has(each))
     + passed_through(usage, served.filter(each => each is :named(_)))
     + served
     + standard
-  candidates.first_where(each => usage.before.reaches(each) and usage.after.reaches(each))
 }
 
 fn passed_through(usage: Change<Usage>, measures: [Measure]) -> List<Measure> {
+  claim every measure in result { measures.has(measure) }
+
   measures.filter(each => usage.before.passes(each) and usage.after.passes(each))
 }
 
@@ -77,6 +159,14 @@ pub fn History.name(self) -> Text {
 // An ingredient that's added or dropped has a portion of 0 in the other period, at the same price
 // and yield. So all of its cost is a portion effect.
 pub fn History.factors(self) -> Factors {
+  // The factors multiply out to what the food really costs, whichever measure was chosen.
+  claim is_cost_of(@before(), result.cost_before()) and is_cost_of(@after(), result.cost_after())
+
+  // A factor only changes if the lines that it comes from did.
+  claim if @has_same_price() { rise(result.price) == 0 }
+  claim if @has_same_yield() { rise(result.bought_per_served) == 0 }
+  claim if @has_same_portions() { rise(result.portion) == 0 }
+
   nothing = Fraction.of(0)
   match self {
     :kept(usage, measure) => factors_in(measure, usage.before, usage.after)
@@ -91,8 +181,48 @@ pub fn History.factors(self) -> Factors {
   }
 }
 
+pub spec fn is_cost_of(usage: Usage?, cost: Ratio) -> Bool {
+  opaque
+  used = usage else return cost.top == 0
+  every sizes: Sizes {
+    if used.conversions.fit(sizes) { cost.equals(used.true_cost(sizes)) }
+  }
+}
+
+pub spec fn History.has_same_price(self) -> Bool {
+  if self is :kept(usage, _) { is_same_price(usage.before, usage.after) } else { true }
+}
+
+pub spec fn History.has_same_yield(self) -> Bool {
+  if self is :kept(usage, _) { is_same_yield(usage.before, usage.after) } else { true }
+}
+
+pub spec fn History.has_same_portions(self) -> Bool {
+  self is :kept(usage, _) and are_same_portions(usage.before, usage.after)
+}
+
+spec fn is_same_price(a: Usage, b: Usage) -> Bool {
+  a.supply.price == b.supply.price
+    and a.supply.per == b.supply.per
+    and a.conversions == b.conversions
+}
+
+spec fn is_same_yield(a: Usage, b: Usage) -> Bool { a.supply.trim_yield == b.supply.trim_yield }
+
+spec fn are_same_portions(a: Usage, b: Usage) -> Bool {
+  a.portions == b.portions and a.conversions == b.conversions
+}
+
 fn factors_in(measure: Measure, before: Usage, after: Usage) -> Factors {
-  Factors {
+  claim is_cost_of(before, result.cost_before()) and is_cost_of(after, result.cost_after())
+  claim if is_same_price(before, after) { result.price.before == result.price.after }
+  claim if is_same_yield(before, after) {
+    result.bought_per_served.before == result.bought_per_served.after
+  }
+
+  claim if are_same_portions(before, after) { result.portion.before == result.portion.after }
+
+  factors = Factors {
     price: Change { before: before.price_of(measure), after: after.price_of(measure) },
     bought_per_served: Change {
       before: Fraction.of(1).over(before.supply.trim_yield),
@@ -100,17 +230,26 @@ fn factors_in(measure: Measure, before: Usage, after: Usage) -> Factors {
     },
     portion: Change { before: before.portion_in(measure), after: after.portion_in(measure) },
   }
+
+  proof measure_cancels(
+    before, measure, factors.price.before, factors.bought_per_served.before, factors.portion.before,
+  )
+  proof measure_cancels(
+    after, measure, factors.price.after, factors.bought_per_served.after, factors.portion.after,
+  )
+  factors
 }
 
 fn Usage.price_of(self, measure: Measure) -> Fraction {
-  @supply.price.over(@convert(@supply.per, measure))
+  claim is_price_of(self, measure, result)
+
+  bought = @conversions.convert(@supply.per, measure)
+  price = @supply.price.over(bought)
+  proof price_is_converted(self, measure, bought, price)
+  price
 }
 
-fn Usage.portion_in(self, measure: Measure) -> Fraction {
-  var total = Fraction.of(0)
-  for portion in @portions { total = total.plus(@convert(portion, measure)) }
-  total
-}
+fn Usage.portion_in(self, measure: Measure) -> Fraction { @conversions.total(@portions, measure) }
 
 // The conversions that `price_of` uses, as they were written.
 pub fn Usage.price_links(self, measure: Measure) -> List<Text> {
@@ -122,10 +261,6 @@ pub fn Usage.portion_links(self, measure: Measure) -> List<Text> {
   Set.of(@portions.flat_map(portion => @route(portion.measure, measure).links)).keys()
 }
 
-fn Usage.convert(self, quantity: Quantity, measure: Measure) -> Fraction {
-  quantity.amount.times(@route(quantity.measure, measure).factor)
-}
-
 fn Usage.route(self, source: Measure, target: Measure) -> Route {
   @conversions.route(source, target) else panic("both measures convert to the purchase unit")
 }
@@ -133,6 +268,8 @@ fn Usage.route(self, source: Measure, target: Measure) -> Route {
 fn Usage.served_in(self) -> Measure { @portions[0].measure }
 
 fn Usage.reaches(self, measure: Measure) -> Bool {
+  claim result == @conversions.connect(@supply.per.measure, measure)
+
   @conversions.route(@supply.per.measure, measure) is not none
 }
 

@@ -3,6 +3,8 @@
 // It isn't kept in lowest terms, so compare with `equals` and not `==`.
 pub spec data Ratio { top: Int, bottom: Int } where bottom > 0
 
+pub spec fn whole(number: Int) -> Ratio { Ratio { top: number, bottom: 1 } }
+
 pub spec fn Ratio.equals(self, other: Ratio) -> Bool { @is_share(other.top, other.bottom) }
 
 // The number is `top` ÷ `bottom`.
@@ -21,6 +23,12 @@ pub spec fn Ratio.minus(self, other: Ratio) -> Ratio {
 
 pub spec fn Ratio.times(self, other: Ratio) -> Ratio {
   Ratio { top: @top * other.top, bottom: @bottom * other.bottom }
+}
+
+pub spec fn Ratio.over(self, divisor: Ratio) -> Ratio {
+  require divisor.top > 0
+
+  Ratio { top: @top * divisor.bottom, bottom: @bottom * divisor.top }
 }
 
 pub spec fn sum_of(terms: [Ratio]) -> Ratio {
@@ -53,4 +61,33 @@ pub proof fn equals_share_alike(a: Ratio, b: Ratio, top: Int, bottom: Int) {
 pub proof fn same_share(a: Ratio, b: Ratio, top: Int, bottom: Int) {
   require bottom > 0, a.is_share(top, bottom)
   claim b.is_share(top, bottom) == a.equals(b)
+}
+
+pub proof fn share_rescales(a: Ratio, factor: Ratio, both: Ratio, x: Int, y: Int) {
+  require factor.is_share(x, y), both.equals(a.times(factor))
+  claim both.times(whole(y)).equals(a.times(whole(x)))
+
+  equals_combine(both, a.times(factor), whole(y), whole(y))
+  equals_combine(a, a, factor.times(whole(y)), whole(x))
+  equals_chain(both.times(whole(y)), a.times(factor).times(whole(y)), a.times(whole(x)))
+}
+
+pub proof fn equals_chain(a: Ratio, b: Ratio, c: Ratio) {
+  require a.equals(b), b.equals(c)
+  claim a.equals(c)
+}
+
+pub proof fn equals_combine(a: Ratio, x: Ratio, b: Ratio, y: Ratio) {
+  require a.equals(x), b.equals(y)
+  claim a.plus(b).equals(x.plus(y)) and a.times(b).equals(x.times(y))
+}
+
+pub proof fn times_distributes(a: Ratio, b: Ratio, sum: Ratio, unit: Ratio, x: Ratio, y: Ratio) {
+  require a.times(unit).equals(x), b.times(unit).equals(y), sum.equals(a.plus(b))
+  claim sum.times(unit).equals(x.plus(y))
+
+  equals_combine(sum, a.plus(b), unit, unit)
+  equals_combine(a.times(unit), x, b.times(unit), y)
+  equals_chain(a.plus(b).times(unit), a.times(unit).plus(b.times(unit)), x.plus(y))
+  equals_chain(sum.times(unit), a.plus(b).times(unit), x.plus(y))
 }

@@ -110,3 +110,58 @@ proof fn only_one_factor_fits(
     ratio.same_share(factor.value(), other.value(), sizes.of_one(source), sizes.of_one(target))
   }
 }
+
+proof fn amount_is_converted(
+  known: Conversions,
+  quantity: Quantity,
+  factor: Fraction,
+  amount: Fraction,
+  measure: Measure,
+) {
+  require known.imply(quantity.measure, factor, measure)
+  require amount.value().equals(quantity.amount.value().times(factor.value()))
+  claim every sizes: Sizes {
+    if known.fit(sizes) { sizes.come_to(amount, measure, sizes.of_all(quantity)) }
+  } by {
+    ratio.share_rescales(
+      quantity.amount.value(),
+      factor.value(),
+      amount.value(),
+      sizes.of_one(quantity.measure),
+      sizes.of_one(measure),
+    )
+  }
+}
+
+proof fn total_grows(
+  known: Conversions,
+  quantities: [Quantity],
+  at: Int,
+  total: Fraction,
+  amount: Fraction,
+  next: Fraction,
+  measure: Measure,
+) {
+  require 0 <= at < quantities.size, known.is_total(quantities[..at], total, measure)
+  require every sizes: Sizes {
+    if known.fit(sizes) { sizes.come_to(amount, measure, sizes.of_all(quantities[at])) }
+  }
+
+  require next.value().equals(total.value().plus(amount.value()))
+  claim known.is_total(quantities[..at + 1], next, measure)
+
+  prove every sizes: Sizes {
+    if known.fit(sizes) {
+      sizes.come_to(next, measure, sizes.total(quantities[..at + 1]))
+    }
+  } by {
+    ratio.times_distributes(
+      total.value(),
+      amount.value(),
+      next.value(),
+      ratio.whole(sizes.of_one(measure)),
+      sizes.total(quantities[..at]),
+      sizes.of_all(quantities[at]),
+    )
+  }
+}
