@@ -2,11 +2,11 @@
 import big { Integer }
 import ./cents { Cents }
 import ./change { Change }
-import ./costing { History, Usage }
+import ./costing { History, Usage, are_comparable, usage_in }
 import ./effects { Explanation }
 import ./period { Key, Period }
 
-pub data Dish { name: Text, outcome: Outcome }
+pub data Dish { key: Key, name: Text, outcome: Outcome }
 
 // The explanation's `by_ingredient` lists are in the same order as the histories.
 pub data Breakdown {
@@ -23,10 +23,50 @@ pub type Outcome =
 
 // Returns each dish that's on either menu, in the order of their names.
 pub fn compare(periods: Change<Period>) -> List<Dish> {
+  // No dish is lost, repeated or made up.
+  claim are_keys_of_both(result.map(dish => dish.key), periods.before.menu, periods.after.menu)
+  claim every dish in result { is_flagged_fairly(periods, dish) }
+
   keys_of_both(periods.before.menu, periods.after.menu).map(key => compare_dish(periods, key))
 }
 
+// A dish is flagged, with at least one reason, just when it lacks something of its own.
+pub spec fn is_flagged_fairly(periods: Change<Period>, dish: Dish) -> Bool {
+  opaque
+  is_costable = is_supplied(periods.before, dish.key)
+    and is_supplied(periods.after, dish.key)
+    and portions_compare(periods, dish.key)
+  if dish.outcome is :flagged(gaps) { gaps.size > 0 and not is_costable } else { is_costable }
+}
+
+// If the dish is on this menu, it has a recipe, and each ingredient has a price and conversions.
+spec fn is_supplied(period: Period, dish: Key) -> Bool {
+  if not period.menu.has(dish) { return true }
+  recipe = period.recipes.get(dish) else return false
+  every key, ingredient in recipe.ingredients { usage_in(period, key, ingredient) is not none }
+}
+
+spec fn portions_compare(periods: Change<Period>, dish: Key) -> Bool {
+  every key: Key {
+    can_match(usage_of(periods.before, dish, key), usage_of(periods.after, dish, key))
+  }
+}
+
+spec fn can_match(before: Usage?, after: Usage?) -> Bool {
+  if before is some(was) and after is some(now) { are_comparable(was, now) } else { true }
+}
+
+spec fn usage_of(period: Period, dish: Key, key: Key) -> Usage? {
+  if not period.menu.has(dish) { return none }
+  recipe = period.recipes.get(dish) else return none
+  ingredient = recipe.ingredients.get(key) else return none
+  usage_in(period, key, ingredient)
+}
+
 fn compare_dish(periods: Change<Period>, dish: Key) -> Dish {
+  claim result.key == dish
+  claim is_flagged_fairly(periods, result)
+
   before = periods.before.menu.get(dish)
   after = periods.after.menu.get(dish)
   name = after?.name else before?.name else panic("the dish is on a menu")
@@ -35,24 +75,27 @@ fn compare_dish(periods: Change<Period>, dish: Key) -> Dish {
   usages_before = find_usages(periods.before, dish, edit gaps)
   usages_after = find_usages(periods.after, dish, edit gaps)
   histories = match_up(usages_before, usages_after, edit gaps)
-  if not gaps.is_empty() { return Dish { name, outcome: :flagged(gaps) } }
+  if not gaps.is_empty() { return Dish { key: dish, name, outcome: :flagged(gaps) } }
 
   // While a dish is off the menu, it has no price and no ingredients, so it earns nothing.
   unsold = Integer.from_int(0)
   selling_price = Change { before: before?.price else unsold, after: after?.price else unsold }
   explanation = effects.explain(selling_price, histories.map(history => history.factors()))
   if before is none {
-    return Dish { name, outcome: :added(explanation.margin.after) }
+    return Dish { key: dish, name, outcome: :added(explanation.margin.after) }
   }
 
   if after is none {
-    return Dish { name, outcome: :dropped(explanation.margin.before) }
+    return Dish { key: dish, name, outcome: :dropped(explanation.margin.before) }
   }
 
-  Dish { name, outcome: :explained(Breakdown { explanation, selling_price, histories }) }
+  Dish { key: dish, name, outcome: :explained(Breakdown { explanation, selling_price, histories }) }
 }
 
 fn find_usages(period: Period, dish: Key, edit gaps: List<Text>) -> Map<Key, Usage> {
+  claim gaps.size >= old gaps.size and (gaps.size == old gaps.size) == is_supplied(period, dish)
+  claim every key: Key { result.get(key) == usage_of(period, dish, key) }
+
   var usages = Map<Key, Usage>()
   if not period.menu.has(dish) { return usages }
   recipe = period.recipes.get(dish) else {
@@ -61,6 +104,15 @@ fn find_usages(period: Period, dish: Key, edit gaps: List<Text>) -> Map<Key, Usa
   }
 
   for key, ingredient in recipe.ingredients {
+    invariant gaps.size >= old gaps.size
+    invariant (gaps.size == old gaps.size) == every done, its in recipe.ingredients {
+      _rest.has(done) or usage_in(period, done, its) is not none
+    }
+
+    invariant every other: Key {
+      usages.get(other) == if _rest.has(other) { none } else { usage_of(period, dish, other) }
+    }
+
     usages[key] = Usage.find(period, key, ingredient) catch gap {
       gaps.push(gap.message)
       continue
@@ -75,8 +127,17 @@ fn match_up(
   after: Map<Key, Usage>,
   edit gaps: List<Text>,
 ) -> List<History> {
+  claim gaps.size >= old gaps.size
+  claim (gaps.size == old gaps.size)
+    == every key: Key { can_match(before.get(key), after.get(key)) }
+
   var histories = List<History>()
-  for key in keys_of_both(before, after) {
+  keys = keys_of_both(before, after)
+  for at, key in keys {
+    invariant gaps.size >= old gaps.size
+    invariant (gaps.size == old gaps.size)
+      == every i in 0..at { can_match(before.get(keys[i]), after.get(keys[i])) }
+
     if before.get(key) is some(was) {
       if after.get(key) is some(now) {
         histories.push(History.of_kept(Change { before: was, after: now })) catch gap {
@@ -95,5 +156,26 @@ fn match_up(
 
 // They're sorted, so that the order of a file's lines can't decide where a rounding cent goes.
 fn keys_of_both<T>(a: Map<Key, T>, b: Map<Key, T>) -> List<Key> {
-  (a.keys() + b.keys().filter(key => not a.has(key))).sorted()
+  claim are_keys_of_both(result, a, b)
+
+  only_in_b = b.keys().filter(key => not a.has(key))
+  prove every key: Key {
+    a.keys().count_of(key) == if a.has(key) { 1 } else { 0 }
+  }
+
+  prove every key: Key {
+    b.keys().count_of(key) == if b.has(key) { 1 } else { 0 }
+  }
+
+  prove every key: Key {
+    only_in_b.count_of(key) == if a.has(key) { 0 } else { b.keys().count_of(key) }
+  }
+
+  (a.keys() + only_in_b).sorted()
+}
+
+pub spec fn are_keys_of_both<T>(keys: [Key], a: Map<Key, T>, b: Map<Key, T>) -> Bool {
+  every key: Key {
+    keys.count_of(key) == if a.has(key) or b.has(key) { 1 } else { 0 }
+  }
 }

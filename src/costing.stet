@@ -34,6 +34,7 @@ pub spec fn Usage.true_cost(self, sizes: Sizes) -> Ratio {
 
 // The ingredient as this period's files have it, or none if they lack its price or a conversion.
 pub spec fn usage_in(period: Period, key: Key, ingredient: Ingredient) -> Usage? {
+  opaque
   supply = period.supplies.get(key) else return none
   conversions = period.conversions.get(key) else Conversions.new()
   if ingredient.portions.any(
