@@ -1,9 +1,12 @@
 // Matches up two periods' dishes and ingredients, and decides what can be said of each dish.
+part proofs/comparison
+
 import big { Integer }
 import ./cents { Cents }
 import ./change { Change }
 import ./costing { History, Usage, are_comparable, usage_in }
-import ./effects { Explanation }
+import ./effects { Effect, Explanation }
+import ./fraction { Fraction }
 import ./period { Key, Period }
 
 pub data Dish { key: Key, name: Text, outcome: Outcome }
@@ -13,6 +16,33 @@ pub data Breakdown {
   explanation: Explanation,
   selling_price: Change<Cents>,
   histories: List<History>,
+}
+
+fn Breakdown.of(take selling_price: Change<Cents>, take histories: List<History>) -> Breakdown {
+  claim result.selling_price == selling_price and result.histories == histories
+  claim result.is_explained() and result.spares_the_unchanged()
+
+  factors = histories.map(history => history.factors())
+  explanation = effects.explain(selling_price, factors)
+  proof {
+    fair_spares(
+      explanation.supplier_price,
+      factors.map(each => each.price),
+      histories.map(each => each.has_same_price()),
+    )
+    fair_spares(
+      explanation.trim_yield,
+      factors.map(each => each.bought_per_served),
+      histories.map(each => each.has_same_yield()),
+    )
+    fair_spares(
+      explanation.portion,
+      factors.map(each => each.portion),
+      histories.map(each => each.has_same_portions()),
+    )
+  }
+
+  Breakdown { explanation, selling_price, histories }
 }
 
 pub type Outcome =
@@ -26,46 +56,15 @@ pub fn compare(periods: Change<Period>) -> List<Dish> {
   // No dish is lost, repeated or made up.
   claim are_keys_of_both(result.map(dish => dish.key), periods.before.menu, periods.after.menu)
   claim every dish in result { is_flagged_fairly(periods, dish) }
+  claim every dish in result { has_own_figures(periods, dish) }
 
   keys_of_both(periods.before.menu, periods.after.menu).map(key => compare_dish(periods, key))
-}
-
-// A dish is flagged, with at least one reason, just when it lacks something of its own.
-pub spec fn is_flagged_fairly(periods: Change<Period>, dish: Dish) -> Bool {
-  opaque
-  is_costable = is_supplied(periods.before, dish.key)
-    and is_supplied(periods.after, dish.key)
-    and portions_compare(periods, dish.key)
-  if dish.outcome is :flagged(gaps) { gaps.size > 0 and not is_costable } else { is_costable }
-}
-
-// If the dish is on this menu, it has a recipe, and each ingredient has a price and conversions.
-spec fn is_supplied(period: Period, dish: Key) -> Bool {
-  if not period.menu.has(dish) { return true }
-  recipe = period.recipes.get(dish) else return false
-  every key, ingredient in recipe.ingredients { usage_in(period, key, ingredient) is not none }
-}
-
-spec fn portions_compare(periods: Change<Period>, dish: Key) -> Bool {
-  every key: Key {
-    can_match(usage_of(periods.before, dish, key), usage_of(periods.after, dish, key))
-  }
-}
-
-spec fn can_match(before: Usage?, after: Usage?) -> Bool {
-  if before is some(was) and after is some(now) { are_comparable(was, now) } else { true }
-}
-
-spec fn usage_of(period: Period, dish: Key, key: Key) -> Usage? {
-  if not period.menu.has(dish) { return none }
-  recipe = period.recipes.get(dish) else return none
-  ingredient = recipe.ingredients.get(key) else return none
-  usage_in(period, key, ingredient)
 }
 
 fn compare_dish(periods: Change<Period>, dish: Key) -> Dish {
   claim result.key == dish
   claim is_flagged_fairly(periods, result)
+  claim has_own_figures(periods, result)
 
   before = periods.before.menu.get(dish)
   after = periods.after.menu.get(dish)
@@ -74,22 +73,25 @@ fn compare_dish(periods: Change<Period>, dish: Key) -> Dish {
   var gaps = List<Text>()
   usages_before = find_usages(periods.before, dish, edit gaps)
   usages_after = find_usages(periods.after, dish, edit gaps)
-  histories = match_up(usages_before, usages_after, edit gaps)
+  keys = keys_of_both(usages_before, usages_after)
+  histories = match_up(keys, usages_before, usages_after, edit gaps)
   if not gaps.is_empty() { return Dish { key: dish, name, outcome: :flagged(gaps) } }
 
   // While a dish is off the menu, it has no price and no ingredients, so it earns nothing.
   unsold = Integer.from_int(0)
   selling_price = Change { before: before?.price else unsold, after: after?.price else unsold }
-  explanation = effects.explain(selling_price, histories.map(history => history.factors()))
+  prove are_ingredients(histories, keys, periods, dish)
+  found = Breakdown.of(selling_price, histories)
+  prove found.is_of(periods, dish)
   if before is none {
-    return Dish { key: dish, name, outcome: :added(explanation.margin.after) }
+    return Dish { key: dish, name, outcome: :added(found.explanation.margin.after) }
   }
 
   if after is none {
-    return Dish { key: dish, name, outcome: :dropped(explanation.margin.before) }
+    return Dish { key: dish, name, outcome: :dropped(found.explanation.margin.before) }
   }
 
-  Dish { key: dish, name, outcome: :explained(Breakdown { explanation, selling_price, histories }) }
+  Dish { key: dish, name, outcome: :explained(found) }
 }
 
 fn find_usages(period: Period, dish: Key, edit gaps: List<Text>) -> Map<Key, Usage> {
@@ -123,17 +125,20 @@ fn find_usages(period: Period, dish: Key, edit gaps: List<Text>) -> Map<Key, Usa
 }
 
 fn match_up(
+  keys: [Key],
   before: Map<Key, Usage>,
   after: Map<Key, Usage>,
   edit gaps: List<Text>,
 ) -> List<History> {
+  proved require are_keys_of_both(keys, before, after)
+  claim if gaps.size == old gaps.size { are_matched(result, keys, before, after) }
   claim gaps.size >= old gaps.size
   claim (gaps.size == old gaps.size)
     == every key: Key { can_match(before.get(key), after.get(key)) }
 
   var histories = List<History>()
-  keys = keys_of_both(before, after)
   for at, key in keys {
+    invariant if gaps.size == old gaps.size { are_matched(histories, keys[..at], before, after) }
     invariant gaps.size >= old gaps.size
     invariant (gaps.size == old gaps.size)
       == every i in 0..at { can_match(before.get(keys[i]), after.get(keys[i])) }
@@ -172,10 +177,4 @@ fn keys_of_both<T>(a: Map<Key, T>, b: Map<Key, T>) -> List<Key> {
   }
 
   (a.keys() + only_in_b).sorted()
-}
-
-pub spec fn are_keys_of_both<T>(keys: [Key], a: Map<Key, T>, b: Map<Key, T>) -> Bool {
-  every key: Key {
-    keys.count_of(key) == if a.has(key) or b.has(key) { 1 } else { 0 }
-  }
 }
