@@ -82,7 +82,6 @@ fn compare_dish(periods: Change<Period>, dish: Key) -> Dish {
   selling_price = Change { before: before?.price else unsold, after: after?.price else unsold }
   prove are_ingredients(histories, keys, periods, dish)
   found = Breakdown.of(selling_price, histories)
-  prove found.is_of(periods, dish)
   if before is none {
     return Dish { key: dish, name, outcome: :added(found.explanation.margin.after) }
   }
@@ -138,8 +137,6 @@ fn match_up(
 
   var histories = List<History>()
   for at, key in keys {
-    invariant if gaps.size == old gaps.size { are_matched(histories, keys[..at], before, after) }
-    invariant gaps.size >= old gaps.size
     invariant (gaps.size == old gaps.size)
       == every i in 0..at { can_match(before.get(keys[i]), after.get(keys[i])) }
 
@@ -170,10 +167,6 @@ fn keys_of_both<T>(a: Map<Key, T>, b: Map<Key, T>) -> List<Key> {
 
   prove every key: Key {
     b.keys().count_of(key) == if b.has(key) { 1 } else { 0 }
-  }
-
-  prove every key: Key {
-    only_in_b.count_of(key) == if a.has(key) { 0 } else { b.keys().count_of(key) }
   }
 
   (a.keys() + only_in_b).sorted()

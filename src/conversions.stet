@@ -120,7 +120,6 @@ pub fn Conversions.add(edit self, a: Quantity, b: Quantity) {
       and sizes.converts(b.measure, inverse, a.measure) == sizes.agree(a, b)
   } by {
     factor_says_the_same(sizes, a, b, factor)
-    factor_says_the_same(sizes, b, a, inverse)
   }
 
   written = "{a.written} = {b.written}"
@@ -173,8 +172,6 @@ pub fn Conversions.total(self, quantities: [Quantity], measure: Measure) -> Frac
 
   var total = Fraction.of(0)
   for at, quantity in quantities {
-    invariant @is_total(quantities[..at], total, measure)
-
     amount = @convert(quantity, measure)
     next = total.plus(amount)
     proof total_grows(self, quantities, at, total, amount, next, measure)
@@ -205,9 +202,9 @@ fn Conversions.routes_from(self, source: Measure) -> Map<Measure, Route> {
   }
 
   var routes = Map<Measure, Route>(), waiting = Deque<(Measure, Route)>()
-  proof connects_itself(self, source)
   waiting.push_back((source, Route { factor: Fraction.of(1), through: [source] }))
   while waiting.pop_front() is some((measure, route)) {
+    // Every route so far is right, and all that one link leads to is finished or waiting.
     invariant every target, known in routes { leads(self, source, known, target) }
     invariant every next in waiting.items() { leads(self, source, next.1, next.0) }
     invariant is_found(source, routes, waiting.items())
@@ -217,7 +214,6 @@ fn Conversions.routes_from(self, source: Measure) -> Map<Measure, Route> {
 
     if routes.has(measure) { continue }
     for at, link in @links {
-      invariant every next in waiting.items() { leads(self, source, next.1, next.0) }
       invariant source == measure or is_found(source, routes, waiting.items())
       invariant every i, each in @links {
         if routes.has(each.source) or (each.source == measure and i < at) {

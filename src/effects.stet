@@ -298,11 +298,13 @@ fn split_exactly(
   var before = List<Integer>(), after = List<Integer>()
   var price = List<Integer>(), trim = List<Integer>(), portion = List<Integer>()
   for i in 0..prices.size {
+    // The effects so far add up, and each opposes its factor.
     invariant total_of(price) + total_of(trim) + total_of(portion)
       == total_of(before) - total_of(after)
     invariant opposes(price, prices[..i]) and opposes(trim, trims[..i])
     invariant opposes(portion, portions[..i])  // The same holds of all three factors.
 
+    // The plate's effects add up because each ingredient's do.
     proof effects_add_up(prices[i], trims[i], portions[i])
     before.push(exact_cost(prices[i].before, trims[i].before, portions[i].before))
     after.push(exact_cost(prices[i].after, trims[i].after, portions[i].after))

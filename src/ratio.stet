@@ -49,8 +49,6 @@ pub proof fn shares_multiply(a: Ratio, x: Int, below_x: Int, b: Ratio, y: Int, b
 pub proof fn shares_chain(a: Ratio, b: Ratio, both: Ratio, x: Int, y: Int, z: Int) {
   require a.is_share(x, y), b.is_share(y, z), both.equals(a.times(b))
   claim both.is_share(x, z)
-
-  prove a.times(b).is_share(x, z)
 }
 
 pub proof fn equals_share_alike(a: Ratio, b: Ratio, top: Int, bottom: Int) {
@@ -68,8 +66,6 @@ pub proof fn share_rescales(a: Ratio, factor: Ratio, both: Ratio, x: Int, y: Int
   claim both.times(whole(y)).equals(a.times(whole(x)))
 
   equals_combine(both, a.times(factor), whole(y), whole(y))
-  equals_combine(a, a, factor.times(whole(y)), whole(x))
-  equals_chain(both.times(whole(y)), a.times(factor).times(whole(y)), a.times(whole(x)))
 }
 
 pub proof fn equals_chain(a: Ratio, b: Ratio, c: Ratio) {
@@ -87,7 +83,4 @@ pub proof fn times_distributes(a: Ratio, b: Ratio, sum: Ratio, unit: Ratio, x: R
   claim sum.times(unit).equals(x.plus(y))
 
   equals_combine(sum, a.plus(b), unit, unit)
-  equals_combine(a.times(unit), x, b.times(unit), y)
-  equals_chain(a.plus(b).times(unit), a.times(unit).plus(b.times(unit)), x.plus(y))
-  equals_chain(sum.times(unit), a.plus(b).times(unit), x.plus(y))
 }

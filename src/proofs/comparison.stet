@@ -128,6 +128,4 @@ proof fn fair_spares(effect: Effect, factors: [Change<Fraction>], is_same: [Bool
   }
 
   claim spares(effect, is_same)
-
-  effects.unchanged_gets_no_blame(effect, factors)
 }

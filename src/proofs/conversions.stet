@@ -59,8 +59,6 @@ proof fn chains_stay_inside(
 
 proof fn connects_itself(known: Conversions, measure: Measure) {
   claim known.connect(measure, measure)
-
-  chain_connects(known, measure, Chain { measures: [] }, measure)
 }
 
 proof fn chain_connects(known: Conversions, source: Measure, chain: Chain, target: Measure) {

@@ -46,8 +46,6 @@ proof fn price_rescales(price: Ratio, bought: Ratio, paid: Ratio, unit: Ratio, s
   claim price.times(size).equals(paid.times(unit))
 
   ratio.equals_combine(price, price, size, bought.times(unit))
-  ratio.equals_combine(price.times(bought), paid, unit, unit)
-  ratio.equals_chain(price.times(size), price.times(bought).times(unit), paid.times(unit))
 }
 
 proof fn measure_cancels(
@@ -93,9 +91,6 @@ proof fn unit_cancels(
   require trim.times(usable).equals(whole(1)), portion.times(unit).equals(served)
   claim price.times(trim).times(portion).equals(served.over(usable).over(bought).times(paid))
 
-  ratio.equals_combine(price.times(bought), paid.times(unit), portion, portion)
-  ratio.equals_combine(paid, paid, portion.times(unit), served)
   spent = price.times(bought).times(portion)
   ratio.equals_chain(spent, paid.times(unit).times(portion), paid.times(served))
-  ratio.equals_combine(spent, paid.times(served), trim.times(usable), whole(1))
 }

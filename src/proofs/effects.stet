@@ -46,9 +46,6 @@ proof fn split_is_exact(factors: Factors, prices: Scaled, trims: Scaled, portion
   shapley_value_is_scaled(price, trim, portion)
   shapley_value_is_scaled(trim, price, portion)
   shapley_value_is_scaled(portion, price, trim)
-  scale = summed_cost(prices.scale, trims.scale, portions.scale)
-  prove scale == summed_cost(trims.scale, prices.scale, portions.scale)
-  prove scale == summed_cost(portions.scale, prices.scale, trims.scale)
 }
 
 // A factor, along with the whole numbers that stand for it.
@@ -139,11 +136,6 @@ proof fn average_is_scaled(
   require a.is_share(w, scale), b.is_share(x, scale), c.is_share(y, scale), d.is_share(z, scale)
   require 6 * mean == 2 * w + x + y + 2 * z
   claim average_of_orders(a, b, c, d).is_share(mean, scale)
-
-  shares_add(a, w, d, z, scale)
-  shares_add(b, x, c, y, scale)
-  shares_add(a.plus(d), w + z, a.plus(d), w + z, scale)
-  shares_add(a.plus(d).plus(a.plus(d)), 2 * (w + z), b.plus(c), x + y, scale)
 }
 
 proof fn cost_is_rounded(cost: Cents, terms: [Ratio], amounts: [Integer], scale: Int) {
