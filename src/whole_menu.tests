@@ -194,6 +194,8 @@ fn check_report(kitchen: Kitchen) {
       }
     }
 
+    changes = paragraph(report, "Dish ").filter_map(row => figures_in(row).get(2))
+    expect changes.is_sorted()
     expect run.exit_code == if is_any_flagged { 1 } else { 0 }
   })
 }
@@ -266,6 +268,7 @@ fn check_detail(report: Str, row: [Int], before: Period, after: Period, dish: Id
     for part in changed {
       (figure, story) = entry(lines.remove(0), "    {food_names[part.food]}")
       expect is_near(figure, [part.effects[factor]], 1.0)
+      expect F64(figure) * part.effects[factor] >= 0.0  // Not even a cent points the wrong way.
       check_story(story, use_of(before, dish, part.food), use_of(after, dish, part.food), factor)
       sum += figure
     }
