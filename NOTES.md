@@ -36,7 +36,10 @@
 - A blank supplier price or conversion counts as not supplied. A dish with no recipe is flagged.
 - One period's prices and pack sizes are never used to cost the other.
 - If a portion moves to another measure, as from grams to each, one of the periods has to convert
-  between them, or the dish is flagged.
+  between them, or both have to convert to the same one of weight, volume and count. Otherwise the
+  dish is flagged, even if both are bought by the case, since a case may have changed size.
+- The order of a file's lines changes no figure. Costing follows the shortest chain of conversions,
+  and a tie goes to the one through weight, volume, count, and then the chef's units by name.
 - A dish twice on a menu, an ingredient with two prices, or conversions that don't agree exactly are
   mistakes. Any mistake in a file stops the whole report.
 - A recipe for a dish that isn't on that period's menu is listed, since it may be a misspelling. It

@@ -79,6 +79,14 @@ test "the order of a recipe's lines doesn't decide what's blamed" {
   expect outcome(thin, thick) == "1920 to 1880: 0 0 -40"
 }
 
+test "nor does the order of the conversions, when two chains are equally short" {
+  (by_weight, by_count) = ("Ham,case,12 lb;Ham,lb,2 slices", "Ham,case,6 each;Ham,each,4 slices")
+  thin = each("{by_weight};{by_count}", "{by_count};{by_weight}")
+  thick = thin.replace("2 slices", "1 slice").replace("6 each", "3 each")
+  before = serving("Ham,1 slice", "Ham,24,case,", thin)
+  expect outcome(before, serving("Ham,1 slice", "Ham,24,case,", thick)) == "1900 to 1800: 0 0 -100"
+}
+
 test "a portion that keeps its weight while its can shrinks isn't blamed" {
   before = serving("Beans,1 can", "Beans,2,can,", "Beans,can,400 g")
   after = serving("Beans,400 g", "Beans,2,can,", "Beans,can,320 g")

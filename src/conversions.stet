@@ -135,6 +135,9 @@ pub fn Conversions.add(edit self, a: Quantity, b: Quantity) {
 
   @links.push(Link { source: a.measure, target: b.measure, factor, written })
   @links.push(Link { source: b.measure, target: a.measure, factor: inverse, written })
+
+  // Of two routes that are equally short, the order of the file's lines mustn't pick one.
+  @links.sort_by(link => link.target.sort_key())
   prove every link in @links { @connect(link.source, link.target) } by {
     connects_itself(self, link.source)
     link_connects(self, link.source, link)

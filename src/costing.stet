@@ -136,7 +136,7 @@ fn candidates(usage: Change<Usage>) -> List<Measure> {
 
   standard: List<Measure> = [:weight, :volume, :count]
   portions = usage.before.portions + usage.after.portions
-  served = portions.map(portion => portion.measure).sorted_by(each => each.usual_unit())
+  served = portions.map(portion => portion.measure).sorted_by(each => each.sort_key())
   passed_through(usage, standard)
     + standard.filter(each => served.has(each))
     + passed_through(usage, served.filter(each => each is :named(_)))

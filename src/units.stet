@@ -70,3 +70,13 @@ pub fn Measure.usual_unit(self) -> Text {
     :named(name) => name
   }
 }
+
+// Puts the standard measures first, and then the chef's own by name.
+pub fn Measure.sort_key(self) -> (Int, Text) {
+  match self {
+    :weight => (0, "")
+    :volume => (1, "")
+    :count => (2, "")
+    :named(name) => (3, name)
+  }
+}
