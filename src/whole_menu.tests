@@ -1,6 +1,5 @@
 // Checks the printed report of a generated menu against a model that shares no code with the
 // program. Unlike the one in model.tests, it has to choose a measure, since conversions change.
-import arrays
 import server/scenarios { run_command }
 import ./kitchen {
   Amount, Dish, Edit, Food, Id, Kitchen, Line, Link, Measure, Period, Unit, dish_names, food_names,
@@ -205,6 +204,12 @@ test "each dish is reported once, and flagged just when it lacks something" (kit
   check_report(kitchen)
 }
 
+fn links_of(count: Int, units: [Int]) -> [Link; 5] {
+  var links = [Link { count, unit: 0, is_written_backward: false }; 5]
+  for i, unit in units { links[i].unit = unit }
+  links
+}
+
 // Generated kitchens seldom reach the last of the preferences, so this tries them all. Each list
 // chooses the unit that volume, count, bunch, slice and case are given in, and every size changes.
 test "the measure is right however a food is bought and served" with scenarios {
@@ -215,13 +220,9 @@ test "the measure is right however a food is bought and served" with scenarios {
     ([0, 1, 3, 4, 1], [0, 1, 3, 0, 5]),
   )
   amounts = [Unit.ounce, :cup, :item, :bunch, :slice, :case].map(unit => Amount { count: 2, unit })
-  links = arrays.map(was, unit => Link { count: 2, unit, is_written_backward: false })
-  food = Food { cents: 30_000, per: each(amounts), percent: 50, links }
+  food = Food { cents: 30_000, per: each(amounts), percent: 50, links: links_of(2, was) }
   dish = Dish { cents: 0, lines: [Line { food: 0, amount: each(amounts) }] }
-  var edits: List<Edit> = [
-    :links(0, arrays.map(now, unit => Link { count: 3, unit, is_written_backward: false })),
-    :per(0, each(amounts)),
-  ]
+  var edits: List<Edit> = [:links(0, links_of(3, now)), :per(0, each(amounts))]
   for id, amount in each(amounts[..3], amounts[3..]) { edits.push(:first_portion(id, amount)) }
   check_report(Kitchen { foods: [food, food, food], dishes: [dish, dish, dish], edits, holes: [] })
 }
