@@ -168,6 +168,11 @@ pub fn History.factors(self) -> Factors {
   claim if @has_same_yield() { rise(result.bought_per_served) == 0 }
   claim if @has_same_portions() { rise(result.portion) == 0 }
 
+  // Each factor is what its own period's lines say, in the one measure that was chosen.
+  claim if self is :kept(usage, measure) {
+    are_factors_of(usage.before, usage.after, measure, result)
+  }
+
   nothing = Fraction.of(0)
   match self {
     :kept(usage, measure) => factors_in(measure, usage.before, usage.after)
@@ -188,6 +193,25 @@ pub spec fn is_cost_of(usage: Usage?, cost: Ratio) -> Bool {
   every sizes: Sizes {
     if used.conversions.fit(sizes) { cost.equals(used.true_cost(sizes)) }
   }
+}
+
+spec fn are_factors_of(before: Usage, after: Usage, measure: Measure, factors: Factors) -> Bool {
+  opaque
+  Factors { price, bought_per_served, portion } = factors
+  before.has_factors(measure, price.before, bought_per_served.before, portion.before)
+    and after.has_factors(measure, price.after, bought_per_served.after, portion.after)
+}
+
+spec fn Usage.has_factors(
+  self,
+  measure: Measure,
+  price: Fraction,
+  trim: Fraction,
+  portion: Fraction,
+) -> Bool {
+  is_price_of(self, measure, price)
+    and trim.value().times(@supply.trim_yield.value()).equals(whole(1))
+    and @conversions.is_total(@portions, portion, measure)
 }
 
 pub spec fn History.has_same_price(self) -> Bool {
@@ -216,6 +240,7 @@ spec fn are_same_portions(a: Usage, b: Usage) -> Bool {
 
 fn factors_in(measure: Measure, before: Usage, after: Usage) -> Factors {
   claim is_cost_of(before, result.cost_before()) and is_cost_of(after, result.cost_after())
+  claim are_factors_of(before, after, measure, result)
   claim if is_same_price(before, after) { result.price.before == result.price.after }
   claim if is_same_yield(before, after) {
     result.bought_per_served.before == result.bought_per_served.after

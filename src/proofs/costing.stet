@@ -55,9 +55,7 @@ proof fn measure_cancels(
   trim: Fraction,
   portion: Fraction,
 ) {
-  require is_price_of(usage, measure, price)
-  require trim.value().times(usage.supply.trim_yield.value()).equals(whole(1))
-  require usage.conversions.is_total(usage.portions, portion, measure)
+  require usage.has_factors(measure, price, trim, portion)
   claim is_cost_of(usage, product(price, trim, portion))
 
   prove every sizes: Sizes {
