@@ -55,14 +55,41 @@ rounded up or down so that they add up, with the largest fractions of a cent goi
 ingredient's part of an effect.
 
 ## What's proved and what's tested
-Given each ingredient's price and portion in one measure, and how much is bought for each unit served
-(1 ÷ yield), it's proved in src/effects.stet that:
-- The four effects add up to the change in margin, and the ingredients' parts add up to each effect.
-- The selling price effect is the change in the menu price.
-- A price, yield or portion that didn't change gets exactly 0.
-- An ingredient's higher price, lower yield or bigger portion is never a gain, nor the reverse a loss.
+The proofs start from the two periods as they've been read, with names matched and ounces, cups and
+dozens turned into grams, milliliters and items. They stop at the figures, before those are printed.
+They assume the claims of Stet's own libraries.
 
-Getting those numbers from the files is only tested: reading them, converting units, matching names
-and flagging dishes. So is printing the report, with no dish missing. That a margin is right to the
-nearest cent, and that an effect is within a cent of its Shapley value, is tested against a separate
-model on generated kitchens. That a common denominator divides exactly is checked on every call.
+**Proved,** for every run that finishes:
+- The four effects add up to the change in margin, and the ingredients' parts add up to each effect.
+  The selling price effect is the change in the menu price (src/effects.stet).
+- A margin is the menu price less the plate's exact cost, to the nearest cent. The plate has each
+  ingredient of that period's recipe once (src/comparison.stet), at that period's price, yield and
+  conversions, and its cost is the same whichever measure it's compared in (src/costing.stet).
+- Every pack size, density or piece size that's used follows from your conversions, and one is found
+  whenever a chain of them leads to it. A conversion is refused as a contradiction only if it is
+  one, and a line between measures that already convert has to agree (src/conversions.stet).
+- A yield that's written the same in both periods gets exactly 0. So does a price or a portion, if
+  that ingredient's conversions are the same too. If that's so of every ingredient, the dish's whole
+  effect is 0. An added or dropped ingredient gets no price or yield effect.
+- An ingredient's price and portion are converted exactly to one measure for both periods. In that
+  measure, each effect and each ingredient's part is less than a cent from its Shapley value, and a
+  higher price, a lower yield or a bigger portion is never a gain, nor the reverse a loss.
+- Each dish on either menu gets exactly one outcome. It's flagged, with a reason and no figures, just
+  when it lacks a recipe, a price, a conversion, or a measure to compare its two portions in.
+  Otherwise it's explained, added or dropped, by the menus that it's on (src/comparison.stet).
+
+**Only tested:**
+- Reading the files: numbers, the sizes of the built-in units, matching names and listing mistakes.
+- Which measure is chosen, which decides between price and portion when a conversion changes. Also
+  that nothing is blamed when the same amount is rewritten in other units, or when only a conversion
+  that the dish doesn't need changes.
+- Printing: that no dish is missing from the page, that each figure stands beside the right dish or
+  ingredient, what a flag says, the order of the rows and the exit code.
+- Which part gets a rounding cent, and that a run finishes without a crash.
+
+src/model.tests and src/whole_menu.tests compare the printed report with separate models, on
+generated kitchens. The second has several dishes, repeated ingredients, the chef's own units,
+conversions that change or are missing, and `--detail`.
+
+**Checked on every call,** where a failure would stop the program: that a common denominator divides
+exactly, that no divisor is 0, and that each portion converts to the chosen measure.
