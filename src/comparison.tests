@@ -58,6 +58,29 @@ test "a heavier piece of something bought by weight is a bigger portion" {
   expect outcome(before, after) == "1400 to 1300: 0 0 -100"
 }
 
+test "a bigger serving from the same pack isn't the supplier's doing" {
+  (portion, pack, more, fewer) = each(
+    ("1 glass", "750 ml", "5 glasses", "4 glasses"),
+    ("1 each", "12 lb", "5 each", "4 each"),
+    ("1 wedge", "2 each", "5 wedges", "4 wedges"),
+  )
+  before = serving("Food,{portion}", "Food,20,pack,", "Food,pack,{pack};Food,pack,{more}")
+  lines = "Food,pack,{pack};Food,pack,{fewer}"
+  expect outcome(before, serving("Food,{portion}", "Food,20,pack,", lines))
+    == "1600 to 1500: 0 0 -100"
+
+  // A price rise takes only its own share.
+  expect outcome(before, serving("Food,{portion}", "Food,24,pack,", lines))
+    == "1600 to 1400: -90 0 -110"
+}
+
+test "a loaf that still has as many slices costs the same, whatever else it's cut into" {
+  piece = each("cubes", "wedges")
+  before = serving("Bread,5 {piece}", "Bread,4,loaf,", "Bread,loaf,20 slices;Bread,loaf,50 {piece}")
+  after = serving("Bread,4 slices", "Bread,4,loaf,", "Bread,loaf,20 slices;Bread,loaf,25 {piece}")
+  expect outcome(before, after) == "1960 to 1920: 0 0 -40"
+}
+
 test "a conversion that the costing doesn't use gets no blame" {
   unit = each("each", "bunch", "cup")
   before = serving("Kale,2 {unit}", "Kale,1,{unit},", "Kale,{unit},50 g")
