@@ -165,3 +165,50 @@ test "portions in different measures need a conversion in one of the periods" {
   expect outcome(serving("Egg,100 g", "Egg,5,kg,", "Egg,each,50 g"), by_count)
     == "1950 to 1940: -10 0 0"
 }
+
+type Count = Int where 1 <= it <= 40
+
+// How one period divides a pack into cups, items, cubes and slices, and which of them it serves.
+data Cutting { per_pack: [Count; 4], is_said_of_pack: [Bool; 4], served: Count, unit: Count }
+
+// The pack holds `size`. A line that isn't said of the pack is said of that size instead.
+fn Cutting.period(self, units: [Text], size: Str, price: Count, per: Str) -> Period {
+  var lines = "Food,pack,{size}"
+  for i, unit in units {
+    lines.add(";Food,{if @is_said_of_pack[i] { "pack" } else { size }},{@per_pack[i]} {unit}")
+  }
+
+  serving("Food,{@served} {units[@unit % units.size]}", "Food,{price},{per},", lines)
+}
+
+fn price_effect(before: Period, after: Period) -> Text {
+  outcome(before, after).cut(':').1?.words().first() else panic("the dish is explained")
+}
+
+test "a pack that keeps its size is like buying that amount loose" (
+  was: Cutting,
+  now: Cutting,
+  price: Count,
+  new_price: Count,
+) {
+  (size, first) = each(("12 lb", 0), ("750 ml", 1), ("2 dozen", 2))
+  units: List<Text> = ["cups", "each", "cubes", "slices"]
+  packed = was.period(units[first..], size, price, "pack")
+  loose = was.period(units[first..], size, price, size)
+  expect price_effect(packed, now.period(units[first..], size, price, each("pack", size))) == "0"
+  expect outcome(packed, now.period(units[first..], size, new_price, "pack"))
+    == outcome(loose, now.period(units[first..], size, new_price, size))
+}
+
+test "a pack of unknown size that gives as many servings gets no blame" (
+  was: Cutting,
+  now: Cutting,
+  price: Count,
+) {
+  (steady, other) = each(("cubes", "slices"), ("slices", "cubes"))
+  size = "20 {steady}"
+  recut = was.period([other], size, price, "pack")
+  lines = "Food,pack,{size};Food,pack,{now.per_pack[0]} {other}"
+  plain = serving("Food,{now.served} {steady}", "Food,{price},pack,", lines)
+  expect price_effect(recut, plain) == "0" and price_effect(plain, recut) == "0"
+}
