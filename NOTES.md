@@ -2,13 +2,16 @@
 
 ## Open questions about the spec
 - **Which effect takes a changed density or piece weight?** The spec has four effects and none is
-  for conversions, yet the cost moves. An ingredient is compared by weight, volume or count, the
-  first of those that all of its costing passes through. So a lighter case at the same price is a
-  supplier price effect, and a heavier "each" of something bought by the pound is a portion effect.
-  Failing that, it's compared by the first of these that both periods can convert to: a weight,
-  volume or count that it's served in; a unit of the chef's own that it's served in, starting with
-  one that all of its costing passes through, and then by name; any weight, volume or count. So
-  fewer slices from a loaf of unknown weight are a price rise, as fewer rolls in a case are.
+  for conversions, yet the cost moves. A pack that keeps its size is like buying that amount loose,
+  so fewer glasses from a 750 ml bottle, or a heavier "each" of something bought by the pound, are a
+  portion effect. A lighter case at the same price is a supplier price effect. So are fewer slices
+  from a loaf of unknown weight, as fewer rolls in a case are. In full, an ingredient is compared by
+  the first of these that both periods can convert to:
+  1. the first of weight, volume and count that both know, if the pack kept its size in it;
+  2. a weight, volume or count that all of its costing passes through, or else that it's served in;
+  3. a unit of the chef's own that it's served in: one in which the pack kept its size, then one that
+     all of its costing passes through, and then by name;
+  4. any weight, volume or count.
 - **Is the "actual change" taken before or after rounding?** After. Each period's plate cost is
   rounded once, to the nearest cent, so the change is the difference of the two printed margins.
 

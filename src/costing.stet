@@ -119,14 +119,19 @@ fn shared_measure(usage: Change<Usage>) -> Measure? {
   claim if result is some(measure) { is_common_measure(usage.before, usage.after, measure) }
   claim if result is none { not are_comparable(usage.before, usage.after) }
 
-  candidates(usage).first_where(each => usage.before.reaches(each) and usage.after.reaches(each))
+  candidates(usage).first_where(each => both_reach(usage, each))
+}
+
+fn both_reach(usage: Change<Usage>, measure: Measure) -> Bool {
+  usage.before.reaches(measure) and usage.after.reaches(measure)
 }
 
 // The measures that an ingredient may be compared in, best first.
 //
 // The choice only matters if a conversion changed: one between the purchase and this measure counts
 // as price, and one between this measure and the plate counts as portion. Among the standard
-// measures, and then among the chef's own, one that the costing passes through anyway comes first,
+// measures, and then among the chef's own, one in which the pack kept its size comes first, so as
+// not to blame the supplier for how it's cut. Next is one that the costing passes through anyway,
 // so as not to blame a conversion that isn't used. Her own are sorted, so that neither the order of
 // the lines nor that of the periods can decide.
 fn candidates(usage: Change<Usage>) -> List<Measure> {
@@ -137,11 +142,33 @@ fn candidates(usage: Change<Usage>) -> List<Measure> {
   standard: List<Measure> = [:weight, :volume, :count]
   portions = usage.before.portions + usage.after.portions
   served = portions.map(portion => portion.measure).sorted_by(each => each.sort_key())
-  passed_through(usage, standard)
+  prove every measure in served { is_candidate(usage.before, usage.after, measure) }
+  own = served.filter(each => each is :named(_))
+
+  // Only the first size that's known counts, since a lighter case of as many items is smaller.
+  known = standard.filter(each => both_reach(usage, each))
+  keeping_pack_size(usage, known.first_items(1))
+    + passed_through(usage, standard)
     + standard.filter(each => served.has(each))
-    + passed_through(usage, served.filter(each => each is :named(_)))
+    + keeping_pack_size(usage, own)
+    + passed_through(usage, own)
     + served
     + standard
+}
+
+// The pack is the unit that's bought. If that changed, either one may have a size in both periods.
+fn keeping_pack_size(usage: Change<Usage>, measures: [Measure]) -> List<Measure> {
+  claim every measure in result { measures.has(measure) }
+
+  packs = [usage.before.supply.per.measure, usage.after.supply.per.measure]
+  measures.filter(measure => {
+    sizes = packs.filter_map(pack => Change {
+      before: (try usage.before.conversions.route(pack, measure)).factor,
+      after: (try usage.after.conversions.route(pack, measure)).factor,
+    })
+
+    not sizes.is_empty() and sizes.all(size => size.before.equals(size.after))
+  })
 }
 
 fn passed_through(usage: Change<Usage>, measures: [Measure]) -> List<Measure> {

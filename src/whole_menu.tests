@@ -62,16 +62,31 @@ fn rank(measure: Measure, a: Use, b: Use) -> Int? {
   if a.factors(measure) is none or b.factors(measure) is none { return none }
   is_standard = measure is :weight | :volume | :count
   is_served = (a.portions + b.portions).any(portion => portion.unit.measure == measure)
-  preference(is_standard, is_served, a.passes(measure) and b.passes(measure))
+  is_shadowed = is_standard and tie_order[..Int(measure)].any(earlier => {
+    a.factors(earlier) is not none and b.factors(earlier) is not none
+  })
+
+  is_steady = keeps_pack_size(measure, a, b) and not is_shadowed
+  preference(is_standard, is_served, is_steady, a.passes(measure) and b.passes(measure))
 }
 
-table preference(is_standard: Bool, is_served: Bool, is_passed: Bool) -> Int? {
-  true  | _     | true  => 1
-  true  | true  | false => 2
-  false | true  | true  => 3
-  false | true  | false => 4
-  true  | false | false => 5
-  false | false | _     => none
+fn keeps_pack_size(measure: Measure, a: Use, b: Use) -> Bool {
+  ratios = [a.per(), b.per()].filter_map(per => {
+    (try a.convert(per, measure)) / (try b.convert(per, measure))
+  })
+
+  ratios.size > 0 and ratios.all(ratio => (ratio - 1.0).abs() < 1e-14)
+}
+
+table preference(is_standard: Bool, is_served: Bool, is_steady: Bool, is_passed: Bool) -> Int? {
+  true  | _     | true  | _     => 1
+  true  | _     | false | true  => 2
+  true  | true  | false | false => 3
+  false | true  | true  | _     => 4
+  false | true  | false | true  => 5
+  false | true  | false | false => 6
+  true  | false | false | false => 7
+  false | false | _     | _     => none
 }
 
 const tie_order: List<Measure> = [:weight, :volume, :count, :bunch, :case, :slice]
