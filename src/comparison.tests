@@ -42,6 +42,12 @@ test "saying the same thing in other units isn't a change" {
   expect outcome(before, after) == "1200 to 1200: 0 0 0"
 }
 
+test "a character that can't be seen doesn't make another ingredient" {
+  before = serving("Lamb rack,8 oz", "Lamb rack,16,lb,")
+  pasted = each("Lamb\u{a0}rack", "Lamb rack\u{200b}")
+  expect outcome(before, serving("{pasted},8 oz", "{pasted},20,lb,")) == "1200 to 1000: -200 0 0"
+}
+
 test "a smaller pack at the same price is a price rise" {
   (portion, large, small) = each(
     ("Bun,1 lb", "Bun,case,12 lb", "Bun,case,10 lb"),
