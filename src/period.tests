@@ -52,3 +52,37 @@ test "a misspelled yield column isn't taken for 100%" {
 test "a comma in a price isn't taken for its end" {
   expect mistakes_in(:menu, "dish,price\nCaviar,1,200\n").starts_with("2: ")
 }
+
+const sample_lines: List<Text> = [
+  "Rack of lamb,42.00",
+  "Rack of lamb,Olive oil,1 1/2 fl oz",
+  "Olive oil,42.00,4 x 1 qt,95 %",
+  "Olive oil,1 #10 can,3 lb",
+]
+
+// Reads the sample with each cell rewritten, including those of the headers.
+fn read_sample(rewrite: fn(Str) -> Text) -> Period {
+  var period = Period { name: "q1" }
+  for i, sheet in Sheet.all {
+    var text = ""
+    for line in [sheet.header, sample_lines[i]] {
+      text.add("{line.split(',').map(cell => "\"{rewrite(cell)}\"").join(",")}\n")
+    }
+
+    expect period.load(sheet, text).is_empty()
+  }
+
+  period
+}
+
+test "no cell's meaning depends on its kind of spaces, or on characters that can't be seen" {
+  plain = read_sample(cell => cell)
+  for code in 0..0x1_0000 {
+    c = Char.of(u32(code)) else continue
+    if c.is_space() {
+      expect read_sample(cell => "{c}{cell.replace(" ", "{c}{c}")}{c}") == plain
+    } else if unicode.is_default_ignorable(c) {
+      expect read_sample(cell => "{c} {cell.replace(" ", " {c} ")}{c}") == plain
+    }
+  }
+}
