@@ -26,8 +26,9 @@
 6. No dish goes missing from the report.
 
 ## Other rules that a user would notice
-- Names match whatever their capitals and spacing. Columns can be in any order, others are ignored,
-  and so are blank rows.
+- Names match whatever their capitals. In any cell, a run of spaces of any kind is one space, and
+  invisible characters are dropped.
+- Columns can be in any order, others are ignored, and so are blank rows.
 - Units ignore capitals, periods and regular plurals. A unit of one letter is refused, apart from g,
   L and # (pounds), since c, T and t are too easily confused.
 - A size with a slash is refused, since an invoice's 4/5 lb means 4 x 5 lb. Only a portion can be a

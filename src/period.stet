@@ -48,13 +48,13 @@ pub fn Period.load(edit self, sheet: Sheet, text: Str) -> List<Mistake> {
   var mistakes = List<Mistake>()
   {
     var reader = csv.named_reader(text, ',')
-    reader.rename_columns(name => unicode.name_key(name))
+    reader.rename_columns(name => unicode.name_key(tidy(name)))
     if not sheet.header.split(',').all(column => reader.names.any(name => name == column)) {
       return [Mistake { line: reader.line, message: "the header needs the columns {sheet.header}" }]
     }
 
     while reader.next() {
-      if reader.row.all(cell => unicode.trim(cell).is_empty()) { continue }
+      if reader.row.all(cell => tidy(cell).is_empty()) { continue }
       @add_row(sheet, reader) catch e {
         mistakes.push(Mistake { line: reader.line, message: e.message })
       }
@@ -117,7 +117,17 @@ fn Period.add_conversion(edit self, row: csv.Reader) {
 }
 
 fn cell_in(row: csv.Reader, column: Str) -> Text {
-  unicode.trim(row.get(column) else panic("the header was checked"))
+  tidy(row.get(column) else panic("the header was checked"))
+}
+
+// Keeps only what the chef can see, since pasted text brings no-break and zero-width spaces.
+fn tidy(cell: Str) -> Text {
+  var visible = ""
+  for c in cell.chars {
+    if not unicode.is_default_ignorable(c) { visible.push_char(c) }
+  }
+
+  unicode.words(visible).join(" ")
 }
 
 fn name_in(row: csv.Reader, column: Str) -> Text {
@@ -126,4 +136,4 @@ fn name_in(row: csv.Reader, column: Str) -> Text {
   name
 }
 
-pub fn key_of(name: Str) -> Key { Key(unicode.name_key(name).words().list().join(" ")) }
+fn key_of(name: Str) -> Key { Key(unicode.name_key(name)) }
