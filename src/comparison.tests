@@ -48,6 +48,12 @@ test "a character that can't be seen doesn't make another ingredient" {
   expect outcome(before, serving("{pasted},8 oz", "{pasted},20,lb,")) == "1200 to 1000: -200 0 0"
 }
 
+test "a case of patties can be served by the patty" {
+  (one, many) = each(("patty", "patties"), ("tomato", "tomatoes"), ("quiche", "quiches"))
+  period = serving("Food,1 {one}", "Food,40,case,", "Food,case,40 {many}")
+  expect outcome(period, period) == "1900 to 1900: 0 0 0"
+}
+
 test "a smaller pack at the same price is a price rise" {
   (portion, large, small) = each(
     ("Bun,1 lb", "Bun,case,12 lb", "Bun,case,10 lb"),
