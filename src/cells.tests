@@ -38,6 +38,36 @@ test "a size can be written in several ways" {
   expect is_same(read_size(a), read_size(b))
 }
 
+fn regular_plurals(word: Str) -> List<Text> {
+  if ["s", "x", "tz", "zz", "ch", "sh"].any(ending => word.ends_with(ending)) {
+    return ["{word}es"]
+  }
+
+  if word.ends_with("o") { return ["{word}s", "{word}es"] }
+  stem = word.strip_suffix("y") else return ["{word}s"]
+  if ["a", "e", "i", "o", "u"].any(vowel => stem.ends_with(vowel)) {
+    ["{word}s"]
+  } else {
+    ["{stem}ies"]
+  }
+}
+
+// "Lens" can't be told from a plural, so a singular only ends in s here if it's ss or us.
+test "a word and its regular plural are one unit, whatever letters it ends in" {
+  letters = "abcehiosuxyzt".char_list()
+  for a in letters {
+    for b in letters {
+      for c in letters {
+        word = "pl{a}{b}{c}"
+        if c == 's' and b is not 's' | 'u' { continue }
+        for plural in regular_plurals(word) {
+          expect read_size(plural).measure == read_size(word).measure
+        }
+      }
+    }
+  }
+}
+
 test "an ounce is a weight, and a word that isn't known is its own measure" {
   expect read_size("oz").measure == :weight
   expect read_size("fl oz").measure == :volume
