@@ -29,8 +29,9 @@
 - Names match whatever their capitals. In any cell, a run of spaces of any kind is one space, and
   invisible characters are dropped.
 - Columns can be in any order, others are ignored, and so are blank rows.
-- Units ignore capitals, periods and regular plurals. A unit of one letter is refused, apart from g,
-  L and # (pounds), since c, T and t are too easily confused.
+- Units ignore capitals, periods and a regular plural of their last word. So patties are a patty's
+  plural, but loaves aren't a loaf's. A unit of one letter is refused, apart from g, L and #
+  (pounds), since c, T and t are too easily confused.
 - A size with a slash is refused, since an invoice's 4/5 lb means 4 x 5 lb. Only a portion can be a
   fraction, and it has to be a proper one, so 11/2 is refused.
 - An ingredient on several lines of one recipe has its portions added. A portion of 0 is no line.

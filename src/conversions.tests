@@ -53,3 +53,8 @@ test "the link that's missing is named" {
   expect missing([], "lb", "each") == "a piece size (1 each = ? oz)"
   expect missing([], "lb", "slice") == "a piece size (1 slice = ? oz)"
 }
+
+test "a flag spells the chef's unit in the singular" {
+  (one, many) = each(("patty", "patties"), ("apple pie", "apple pies"), ("quiche", "quiches"))
+  expect missing([], "lb", each(one, many)) == "a piece size (1 {one} = ? oz)"
+}

@@ -52,15 +52,31 @@ fn is_unit_name(name: Str) -> Bool {
   first == '#' or (unicode.is_letter(first) and not letters.any(c => c.is_digit() or c == '/'))
 }
 
-// A name of two letters is an abbreviation, such as cs for a case.
+// Gives the last word the one spelling that it shares with its plural.
 fn singular(name: Str) -> Text {
-  if name.size <= 2 or name.ends_with("ss") or name.ends_with("us") { return name }
-  adds_es = name.ends_with("ches")
-    or name.ends_with("shes")
-    or name.ends_with("sses")
-    or name.ends_with("xes")
-  name.trim_suffix(if adds_es { "es" } else { "s" })
+  word = name.cut_last(' ').1 else name
+  stem = stem_of(word)
+  usual = respelled_words.first_where(each => stem_of(each) == stem) else stem
+  "{name.trim_suffix(word)}{usual}"
 }
+
+// A plural doesn't say how its singular ends: patties and cookies, or bunches and quiches. So both
+// kinds of singular get the same stem. A word of two letters is an abbreviation, as cs is for case.
+fn stem_of(word: Str) -> Text {
+  if word.size <= 2 or word.ends_with("ss") or word.ends_with("us") { return word }
+  bare = word.trim_suffix("s")
+  if bare.ends_with("ie") { return "{bare.trim_suffix("ie")}y" }
+  if bare.ends_with("u") { return "{bare}s" }
+  short = bare.trim_suffix("e")
+  adds_es = ["ch", "sh", "ss", "us", "x", "tz", "zz", "o"].any(ending => short.ends_with(ending))
+  if adds_es { short } else { bare }
+}
+
+// Words whose stems would look wrong in a flag. Any that aren't listed still match their plurals.
+const respelled_words: List<Text> = [
+  "brioche", "brownie", "cookie", "demitasse", "hoagie", "mousse", "pie", "quiche",
+  "smoothie", "tiramisu", "veggie", "yuzu",
+]
 
 pub fn Measure.usual_unit(self) -> Text {
   match self {
