@@ -86,3 +86,16 @@ test "no cell's meaning depends on its kind of spaces, or on characters that can
     }
   }
 }
+
+test "a blank row or a repeated extra column isn't a mistake" {
+  text =
+    each("dish,price\nSoup,9\n \n", ",\ndish,price\nSoup,9\n", "dish,price,Notes,Notes\nSoup,9,a,b")
+  expect mistakes_in(:menu, text) == ""
+}
+
+test "a row of the wrong length doesn't hide the mistakes below it" {
+  expect mistakes_in(:menu, "dish,price\nSoup\nPie,x\n") == """
+    2: a row has a different number of cells than the header
+    3: "x" isn't a price, such as 12.50
+    """
+}
