@@ -99,3 +99,37 @@ test "a row of the wrong length doesn't hide the mistakes below it" {
     3: "x" isn't a price, such as 12.50
     """
 }
+
+type Width = Int where 1 <= it <= 6
+type Row = good | bad_price | too_short | too_long | blank(Width)
+
+fn blank_row(width: Width) -> Text { " {",".repeat(width - 1)}\n" }
+
+test "each row is read or reported by itself, whatever is around it" (
+  above: List<Width>,
+  extras: Width,
+  rows: List<Row>,
+) {
+  padding = ",x".repeat(extras - 1)
+  var text = above.map(width => blank_row(width)).join("") + "dish,price{padding}\n"
+  var wrong_lines = List<Int>()
+  for i, row in rows {
+    text.add(match row {
+      :good => "Dish {i},9{padding}\n"
+      :bad_price => "Dish {i},nine{padding}\n"
+      :too_short => "Dish {i}{padding}\n"
+      :too_long => "Dish {i},1,200{padding}\n"
+      :blank(width) => blank_row(width)
+    })
+
+    if row is not :good | :blank(_) { wrong_lines.push(text.count("\n")) }
+  }
+
+  var period = Period { name: "q1" }
+  expect period.load(:menu, text).map(mistake => mistake.line) == wrong_lines
+  expect period.menu.size == rows.count(row => row == :good)
+}
+
+test "a column that's needed can't be there twice" {
+  expect mistakes_in(:menu, "dish,price,Price\nSoup,9,10\n") == "1: two columns have the same name"
+}
