@@ -28,7 +28,8 @@
 ## Other rules that a user would notice
 - Names match whatever their capitals. In any cell, a run of spaces of any kind is one space, and
   invisible characters are dropped.
-- Columns can be in any order, others are ignored, and so are blank rows.
+- Columns can be in any order, others are ignored, and so are blank rows. Every other row needs as
+  many cells as the header. Nothing is read past a fault in a file's header, quotes or line endings.
 - Units ignore capitals, periods and a regular plural of their last word. So patties are a patty's
   plural, but loaves aren't a loaf's. A unit of one letter is refused, apart from g, L and #
   (pounds), since c, T and t are too easily confused.

@@ -47,15 +47,11 @@ pub data Mistake { line: Int, message: Text }
 pub fn Period.load(edit self, sheet: Sheet, text: Str) -> List<Mistake> {
   var mistakes = List<Mistake>()
   {
-    var reader = csv.named_reader(text, ',')
-    reader.rename_columns(name => unicode.name_key(tidy(name)))
-    if not sheet.header.split(',').all(column => reader.names.any(name => name == column)) {
-      return [Mistake { line: reader.line, message: "the header needs the columns {sheet.header}" }]
-    }
-
-    while reader.next() {
-      if reader.row.all(cell => tidy(cell).is_empty()) { continue }
-      @add_row(sheet, reader) catch e {
+    var reader = csv.reader(text, ',')
+    columns = (next_cells(edit reader) else []).map(name => unicode.name_key(name))
+    if sheet.fault_in(columns) is some(message) { return [Mistake { line: reader.line, message }] }
+    while next_cells(edit reader) is some(cells_in_row) {
+      @add_row(sheet, Row { columns, cells: cells_in_row }) catch e {
         mistakes.push(Mistake { line: reader.line, message: e.message })
       }
     }
@@ -66,7 +62,30 @@ pub fn Period.load(edit self, sheet: Sheet, text: Str) -> List<Mistake> {
   mistakes
 }
 
-fn Period.add_row(edit self, sheet: Sheet, row: csv.Reader) {
+// Returns the next row that isn't blank.
+fn next_cells(edit reader: csv.Reader) -> List<Text>? {
+  while reader.next() {
+    found = reader.row.map(cell => tidy(cell))
+    if found.any(cell => not cell.is_empty()) { return found }
+  }
+
+  none
+}
+
+fn Sheet.fault_in(self, columns: [Text]) -> Text? {
+  counts = @header.split(',').map(needed => columns.count(column => column == needed))
+  if counts.has(0) { return "the header needs the columns {@header}" }
+  if counts.any(count => count > 1) { "two columns have the same name" } else { none }
+}
+
+data Row { columns: [Text], cells: [Text] }
+
+fn Period.add_row(edit self, sheet: Sheet, row: Row) {
+  // A comma in a price, as in 1,200, would otherwise move each later cell to the wrong column.
+  if row.cells.size != row.columns.size {
+    fail BadCell { message: "a row has a different number of cells than the header" }
+  }
+
   match sheet {
     :menu => @add_menu_item(row)
     :recipes => @add_portion(row)
@@ -75,14 +94,14 @@ fn Period.add_row(edit self, sheet: Sheet, row: csv.Reader) {
   }
 }
 
-fn Period.add_menu_item(edit self, row: csv.Reader) {
+fn Period.add_menu_item(edit self, row: Row) {
   name = name_in(row, "dish")
   if @menu.has(key_of(name)) { fail BadCell { message: "{name} is on the menu twice" } }
   @menu[key_of(name)] = MenuItem { name, price: cells.read_menu_price(cell_in(row, "price")) }
 }
 
 // A portion of 0 is the same as no line, so that it counts as a dropped ingredient.
-fn Period.add_portion(edit self, row: csv.Reader) {
+fn Period.add_portion(edit self, row: Row) {
   dish = name_in(row, "dish")
   name = name_in(row, "ingredient")
   portion = cells.read_portion(cell_in(row, "portion"))
@@ -92,7 +111,7 @@ fn Period.add_portion(edit self, row: csv.Reader) {
 }
 
 // A blank price hasn't been supplied, which flags the dishes that need it. It isn't free.
-fn Period.add_supply(edit self, row: csv.Reader) {
+fn Period.add_supply(edit self, row: Row) {
   name = name_in(row, "ingredient")
   price = cell_in(row, "price")
   if price.is_empty() { return }
@@ -108,7 +127,7 @@ fn Period.add_supply(edit self, row: csv.Reader) {
 }
 
 // A blank size hasn't been supplied either.
-fn Period.add_conversion(edit self, row: csv.Reader) {
+fn Period.add_conversion(edit self, row: Row) {
   name = name_in(row, "ingredient")
   if cell_in(row, "equals").is_empty() { return }
   amount = cells.read_size(cell_in(row, "amount"))
@@ -116,8 +135,8 @@ fn Period.add_conversion(edit self, row: csv.Reader) {
   @conversions.get_or_insert(key_of(name), Conversions.new()).add(amount, equals)
 }
 
-fn cell_in(row: csv.Reader, column: Str) -> Text {
-  tidy(row.get(column) else panic("the header was checked"))
+fn cell_in(row: Row, column: Str) -> Text {
+  row.cells[row.columns.find_where(name => name == column) else panic("the header was checked")]
 }
 
 // Keeps only what the chef can see, since pasted text brings no-break and zero-width spaces.
@@ -130,7 +149,7 @@ fn tidy(cell: Str) -> Text {
   unicode.words(visible).join(" ")
 }
 
-fn name_in(row: csv.Reader, column: Str) -> Text {
+fn name_in(row: Row, column: Str) -> Text {
   name = cell_in(row, column)
   if name.is_empty() { fail BadCell { message: "the {column} has no name" } }
   name

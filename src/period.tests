@@ -101,14 +101,14 @@ test "a row of the wrong length doesn't hide the mistakes below it" {
 }
 
 type Width = Int where 1 <= it <= 6
-type Row = good | bad_price | too_short | too_long | blank(Width)
+type DrawnRow = good | bad_price | too_short | too_long | blank(Width)
 
 fn blank_row(width: Width) -> Text { " {",".repeat(width - 1)}\n" }
 
 test "each row is read or reported by itself, whatever is around it" (
   above: List<Width>,
   extras: Width,
-  rows: List<Row>,
+  rows: List<DrawnRow>,
 ) {
   padding = ",x".repeat(extras - 1)
   var text = above.map(width => blank_row(width)).join("") + "dish,price{padding}\n"
