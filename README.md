@@ -48,7 +48,9 @@ Each period is a folder of CSV files, saved as UTF-8. Start a new period by copy
 ## How the change is divided
 An ingredient costs price × portion ÷ yield. When several of those move at once, each gets its
 average effect over the six orders in which they could have changed (its Shapley value). An added or
-dropped ingredient is all portion effect. A smaller pack at the same price is a price rise.
+dropped ingredient is all portion effect. A smaller pack at the same price is a price rise, and fewer
+servings from a pack of the same size are a bigger portion. Give the pack's weight or volume as well
+as its servings, since otherwise fewer servings look like a smaller pack.
 
 The arithmetic is exact. Each plate's cost is rounded once, to the nearest cent. Each effect is then
 rounded up or down so that they add up, with the largest fractions of a cent going up, and so is each
@@ -64,25 +66,27 @@ They assume the claims of Stet's own libraries.
   The selling price effect is the change in the menu price (src/effects.stet).
 - A margin is the menu price less the plate's exact cost, to the nearest cent. The plate has each
   ingredient of that period's recipe once (src/comparison.stet), at that period's price, yield and
-  conversions, and its cost is the same whichever measure it's compared in (src/costing.stet).
+  conversions (src/costing.stet).
 - Every pack size, density or piece size that's used follows from your conversions, and one is found
   whenever a chain of them leads to it. A conversion is refused as a contradiction only if it is
-  one, and a line between measures that already convert has to agree (src/conversions.stet).
-- A yield that's written the same in both periods gets exactly 0. So does a price or a portion, if
-  that ingredient's conversions are the same too. If that's so of every ingredient, the dish's whole
-  effect is 0. An added or dropped ingredient gets no price or yield effect.
-- An ingredient's price and portion are converted exactly to one measure for both periods. In that
-  measure, each effect and each ingredient's part is less than a cent from its Shapley value, and a
-  higher price, a lower yield or a bigger portion is never a gain, nor the reverse a loss.
+  one, and a line between units that already convert has to agree (src/conversions.stet).
+- A yield that's written the same in both periods gets exactly 0. So does a price or a portion, but
+  only if all of that ingredient's conversions are written the same too. An added or dropped
+  ingredient gets no price or yield effect. An effect is 0 if each of its parts is.
+- Each ingredient is compared in one unit for both periods, such as grams or slices, and its price
+  and portion are converted to that exactly. Counted in that unit, a higher price, a lower yield or
+  a bigger portion is never a gain, nor the reverse a loss. Each effect, and each ingredient's part
+  of it, is less than a cent from its Shapley value.
 - Each dish on either menu gets exactly one outcome. It's flagged, with a reason and no figures, just
-  when it lacks a recipe, a price, a conversion, or a measure to compare its two portions in.
+  when it lacks a recipe, a price, a conversion, or a unit to compare its two portions in.
   Otherwise it's explained, added or dropped, by the menus that it's on (src/comparison.stet).
 
 **Only tested:**
 - Reading the files: numbers, the sizes of the built-in units, matching names and listing mistakes.
-- Which measure is chosen, which decides between price and portion when a conversion changes. Also
-  that nothing is blamed when the same amount is rewritten in other units, or when only a conversion
-  that the dish doesn't need changes.
+- Which unit an ingredient is compared in. When a conversion changes, that decides whether price or
+  portion is blamed, though never the margin. The tests check that the supplier isn't blamed for a
+  pack of the same price and size. They also check that nothing is blamed when the same amount is
+  rewritten in other units, or when only a conversion that the dish doesn't need changes.
 - Printing: that no dish is missing from the page, that each figure stands beside the right dish or
   ingredient, what a flag says, the order of the rows and the exit code.
 - Which part gets a rounding cent, and that a run finishes without a crash.
@@ -92,4 +96,4 @@ generated kitchens. The second has several dishes, repeated ingredients, the che
 conversions that change or are missing, and `--detail`.
 
 **Checked on every call,** where a failure would stop the program: that a common denominator divides
-exactly, that no divisor is 0, and that each portion converts to the chosen measure.
+exactly, that no divisor is 0, and that each portion converts to the chosen unit.
