@@ -7,6 +7,8 @@ text, odd numbers, ragged and blank rows, links, and a period against itself. 2,
 1.4 s and 20,000 take 13 s. Nothing panicked, and no row failed to add up.
 
 ### Bugs, worst first
+All four have since been fixed.
+
 1. **The supplier is blamed for a bigger serving.** Wine is `20,bottle` with `bottle = 750 ml` in
    both periods, and `bottle = 5 glasses` becomes `4 glasses`. The $1.00 lost on `1 glass` is a
    portion effect, since the price and the bottle didn't change. The program called it supplier
