@@ -9,8 +9,8 @@
   the first of these that both periods can convert to:
   1. the first of weight, volume and count that both know, if the pack kept its size in it;
   2. a weight, volume or count that all of its costing passes through, or else that it's served in;
-  3. a unit of the chef's own that it's served in: one in which the pack kept its size, then one that
-     all of its costing passes through, and then by name;
+  3. a unit of the chef's own that it's served in: one in which the pack kept its size, then one
+     that all of its costing passes through, and then by name;
   4. any weight, volume or count.
 - **Is the "actual change" taken before or after rounding?** After. Each period's plate cost is
   rounded once, to the nearest cent, so the change is the difference of the two printed margins.
@@ -18,7 +18,8 @@
 ## Rules that must always hold
 1. A dish's four effects add up to the change in its margin, to the cent.
 2. Something that didn't change gets none of the blame, not even a rounding cent.
-3. An effect never points the wrong way: dearer food, more waste or a bigger portion is never a gain.
+3. An effect never points the wrong way: dearer food, more waste or a bigger portion is never a
+   gain.
 4. A margin is the selling price less the true cost of the plate, with cases, ounces and cups
    converted exactly.
 5. Nothing is guessed. A dish that needs a pack size, a density or a price that I haven't given is

@@ -48,13 +48,13 @@ Each period is a folder of CSV files, saved as UTF-8. Start a new period by copy
 ## How the change is divided
 An ingredient costs price × portion ÷ yield. When several of those move at once, each gets its
 average effect over the six orders in which they could have changed (its Shapley value). An added or
-dropped ingredient is all portion effect. A smaller pack at the same price is a price rise, and fewer
-servings from a pack of the same size are a bigger portion. Give the pack's weight or volume as well
-as its servings, since otherwise fewer servings look like a smaller pack.
+dropped ingredient is all portion effect. A smaller pack at the same price is a price rise, and
+fewer servings from a pack of the same size are a bigger portion. Give the pack's weight or volume
+as well as its servings, since otherwise fewer servings look like a smaller pack.
 
 The arithmetic is exact. Each plate's cost is rounded once, to the nearest cent. Each effect is then
-rounded up or down so that they add up, with the largest fractions of a cent going up, and so is each
-ingredient's part of an effect.
+rounded up or down so that they add up, with the largest fractions of a cent going up, and so is
+each ingredient's part of an effect.
 
 ## What's proved and what's tested
 The proofs start from the two periods as they've been read, with names matched and ounces, cups and
@@ -72,13 +72,13 @@ They assume the claims of Stet's own libraries.
   one, and a line between units that already convert has to agree (src/conversions.stet).
 - A yield that's written the same in both periods gets exactly 0. So does a price or a portion, but
   only if all of that ingredient's conversions are written the same too. An added or dropped
-  ingredient gets no price or yield effect. An effect is 0 if each of its parts is.
+  ingredient gets no price or yield effect.
 - Each ingredient is compared in one unit for both periods, such as grams or slices, and its price
   and portion are converted to that exactly. Counted in that unit, a higher price, a lower yield or
   a bigger portion is never a gain, nor the reverse a loss. Each effect, and each ingredient's part
   of it, is less than a cent from its Shapley value.
-- Each dish on either menu gets exactly one outcome. It's flagged, with a reason and no figures, just
-  when it lacks a recipe, a price, a conversion, or a unit to compare its two portions in.
+- Each dish on either menu gets exactly one outcome. It's flagged, with a reason and no figures,
+  just when it lacks a recipe, a price, a conversion, or a unit to compare its two portions in.
   Otherwise it's explained, added or dropped, by the menus that it's on (src/comparison.stet).
 
 **Only tested:**

@@ -17,8 +17,8 @@ All four have since been fixed.
    periods, a change in cubes per loaf was called price, but portion if cubes were named wedges.
 2. **A character that can't be seen makes two names differ.** `Lamb rack` goes from 16 to 20 a
    pound, and the later files have a no-break space in its name, as pasted text does. That's -2.00
-   of supplier price on 8 oz, since NOTES.md says that spacing doesn't matter. The program gave -2.00
-   of portion, with no warning. A zero-width space did the same. In `fl oz`, a no-break space
+   of supplier price on 8 oz, since NOTES.md says that spacing doesn't matter. The program gave
+   -2.00 of portion, with no warning. A zero-width space did the same. In `fl oz`, a no-break space
    flagged the dish, and in `1 1/2 cup` it stopped the report.
 3. **Some regular plurals are taken for another unit.** With `case = 40 patties`, a portion of
    `1 patty` should be costed, by NOTES.md. The dish was flagged for "1 pattie = ? patty". So were
@@ -29,10 +29,10 @@ All four have since been fixed.
 
 ### For the owner to decide
 - **A changed conversion has no effect of its own,** so an unchanged line can still be blamed. With
-  only `bottle = 5 glasses` and then `4 glasses`, the loss is supplier price. So is a new density for
-  oil that's bought by the liter and served by the gram. If the bottle also goes from 750 to 700 ml,
-  all of the $1.00 is price when glasses are given per bottle, but only $0.31 when they're in ml. The
-  alternatives are a fifth effect, or flagging the dish.
+  only `bottle = 5 glasses` and then `4 glasses`, the loss is supplier price. So is a new density
+  for oil that's bought by the liter and served by the gram. If the bottle also goes from 750 to 700
+  ml, all of the $1.00 is price when glasses are given per bottle, but only $0.31 when they're in
+  ml. The alternatives are a fifth effect, or flagging the dish.
 - **A misspelled dish on one recipe line gives a wrong margin, with exit code 0.** `Dsh,Lamb,8 oz`
   showed as a portion gain of $8.00, and the only sign is a list at the end of the report. It could
   be a mistake instead, but then a recipe couldn't be kept for a dish that's off the menu.
