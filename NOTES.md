@@ -1,19 +1,7 @@
 # Notes
 
 ## Open questions about the spec
-- **Which effect takes a changed density or piece weight?** The spec has four effects and none is
-  for conversions, yet the cost moves. A pack that keeps its size is like buying that amount loose,
-  so fewer glasses from a 750 ml bottle, or a heavier "each" of something bought by the pound, are a
-  portion effect. A lighter case at the same price is a supplier price effect. So are fewer slices
-  from a loaf of unknown weight, as fewer rolls in a case are. In full, an ingredient is compared by
-  the first of these that both periods can convert to:
-  1. the first of weight, volume and count that both know, if the pack kept its size in it;
-  2. a weight, volume or count that all of its costing passes through, or else that it's served in;
-  3. a unit of the chef's own that it's served in: one in which the pack kept its size, then one
-     that all of its costing passes through, and then by name;
-  4. any weight, volume or count.
-- **Is the "actual change" taken before or after rounding?** After. Each period's plate cost is
-  rounded once, to the nearest cent, so the change is the difference of the two printed margins.
+None.
 
 ## Rules that must always hold
 1. A dish's four effects add up to the change in its margin, to the cent.
@@ -27,6 +15,18 @@
 6. No dish goes missing from the report.
 
 ## Other rules that a user would notice
+- The change is the difference of the two rounded margins, as they're printed.
+- There are four effects, and none is for a changed conversion. A pack that keeps its size is like
+  buying that amount loose, so fewer glasses from a 750 ml bottle, or a heavier "each" of something
+  bought by the pound, are a portion effect. A lighter case at the same price is a supplier price
+  effect. So are fewer slices from a loaf of unknown weight, as fewer rolls in a case are. In full,
+  an ingredient is compared by the first of these that both periods can convert to:
+  1. the first of weight, volume and count that both know, if the pack kept its size in it;
+  2. a weight, volume or count that all of its costing passes through, or else that it's served in;
+  3. a unit of the chef's own that it's served in: one in which the pack kept its size, then one
+     that all of its costing passes through, and then by name;
+  4. any weight, volume or count.
+- A renamed ingredient is dropped and added.
 - Names match whatever their capitals. In any cell, a run of spaces of any kind is one space, and
   invisible characters are dropped.
 - Columns can be in any order, others are ignored, and so are blank rows. Every other row needs as
@@ -47,8 +47,8 @@
   dish is flagged, even if both are bought by the case, since a case may have changed size.
 - The order of a file's lines changes no figure. Costing follows the shortest chain of conversions,
   and a tie goes to the one through weight, volume, count, and then the chef's units by name.
-- A dish twice on a menu, an ingredient with two prices, or conversions that don't agree exactly are
-  mistakes. Any mistake in a file stops the whole report.
+- A dish twice on a menu, an ingredient with two prices, or conversions that disagree, even by
+  rounding, are mistakes. Any mistake in a file stops the whole report.
 - A recipe for a dish that isn't on that period's menu is listed, since it may be a misspelling. It
   doesn't change the exit code.
 - The biggest loss is listed first. A plate cost that ends in half a cent rounds up. A tie for a

@@ -48,9 +48,14 @@ Each period is a folder of CSV files, saved as UTF-8. Start a new period by copy
 ## How the change is divided
 An ingredient costs price × portion ÷ yield. When several of those move at once, each gets its
 average effect over the six orders in which they could have changed (its Shapley value). An added or
-dropped ingredient is all portion effect. A smaller pack at the same price is a price rise, and
+dropped ingredient is all portion effect. A renamed one is dropped and added, so keep an
+ingredient's name when you change supplier.
+
+A changed conversion has no effect of its own. A smaller pack at the same price is a price rise, and
 fewer servings from a pack of the same size are a bigger portion. Give the pack's weight or volume
-as well as its servings, since otherwise fewer servings look like a smaller pack.
+as well as its servings, since otherwise fewer servings look like a smaller pack. If a pack and its
+number of servings both change, all of it is supplier price unless you give the serving's own weight
+or volume (`1 glass,150 ml`). A new density can count as supplier price too.
 
 The arithmetic is exact. Each plate's cost is rounded once, to the nearest cent. Each effect is then
 rounded up or down so that they add up, with the largest fractions of a cent going up, and so is

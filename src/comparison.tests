@@ -86,6 +86,27 @@ test "a bigger serving from the same pack isn't the supplier's doing" {
     == "1600 to 1400: -90 0 -110"
 }
 
+test "if a pack and its servings both change, only the serving's own size can tell them apart" {
+  (was, now, effects) = each(
+    ("bottle,5 glasses", "bottle,4 glasses", "-100 0 0"),
+    ("glass,150 ml", "glass,175 ml", "-31 0 -69"),
+  )
+  before = serving("Wine,1 glass", "Wine,20,bottle,", "Wine,bottle,750 ml;Wine,{was}")
+  after = serving("Wine,1 glass", "Wine,20,bottle,", "Wine,bottle,700 ml;Wine,{now}")
+  expect outcome(before, after) == "1600 to 1500: {effects}"
+}
+
+test "a new density can count as supplier price" {
+  before = serving("Oil,100 g", "Oil,9,L,", "Oil,1 L,1000 g")
+  after = serving("Oil,100 g", "Oil,9,L,", "Oil,1 L,900 g")
+  expect outcome(before, after) == "1910 to 1900: -10 0 0"
+}
+
+test "a renamed ingredient is dropped and added" {
+  before = serving("Lamb,8 oz", "Lamb,16,lb,")
+  expect outcome(before, serving("NZ lamb,8 oz", "NZ lamb,20,lb,")) == "1200 to 1000: 0 0 -200"
+}
+
 test "a loaf that still has as many slices costs the same, whatever else it's cut into" {
   piece = each("cubes", "wedges")
   before = serving("Bread,5 {piece}", "Bread,4,loaf,", "Bread,loaf,20 slices;Bread,loaf,50 {piece}")

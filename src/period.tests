@@ -44,6 +44,11 @@ test "every mistake in a file is reported, with its line" {
   ) == "4: case = 8 lb disagrees with the lines above it"
 }
 
+test "conversions that disagree only by rounding are still a mistake" {
+  expect mistakes_in(:conversions, "ingredient,amount,equals\nA,case,12 lb\nA,case,5.44 kg")
+    == "3: case = 5.44 kg disagrees with the lines above it"
+}
+
 test "a misspelled yield column isn't taken for 100%" {
   expect mistakes_in(:prices, each("ingredient,price,per,yeild\nA,1,lb,70%\n", ""))
     == "1: the header needs the columns ingredient,price,per,yield"
