@@ -47,10 +47,12 @@ None.
   dish is flagged, even if both are bought by the case, since a case may have changed size.
 - The order of a file's lines changes no figure. Costing follows the shortest chain of conversions,
   and a tie goes to the one through weight, volume, count, and then the chef's units by name.
-- A dish twice on a menu, an ingredient with two prices, or conversions that disagree, even by
-  rounding, are mistakes. Any mistake in a file stops the whole report.
-- A recipe for a dish that isn't on that period's menu is listed, since it may be a misspelling. It
-  doesn't change the exit code.
+- A dish twice on a menu, off or not, an ingredient with two prices, or conversions that disagree,
+  even by rounding, are mistakes. Any mistake in a file stops the whole report.
+- `off` can be in any capitals. A dish that's off in one period and has a price in the other is
+  added or dropped. With a price in neither, it has no margin in the report.
+- A recipe for a dish that its own period's menu.csv doesn't name is listed, since it may be a
+  misspelling. It doesn't change the exit code.
 - The biggest loss is listed first. A plate cost that ends in half a cent rounds up. A tie for a
   rounding cent favors the margin of the earliest: price, yield, portion, and ingredients by name.
 - A file that's a link to somewhere outside its period's folder is refused.

@@ -37,6 +37,8 @@ Each period is a folder of CSV files, saved as UTF-8. Start a new period by copy
 | prices.csv | `ingredient,price,per,yield` | `Lamb rack,216.00,case,75%` |
 | conversions.csv, if needed | `ingredient,amount,equals` | `Lamb rack,1 case,12 lb` |
 
+- To keep a recipe that you're not selling, give the dish the price **`off`** in menu.csv. It's then
+  not on that period's menu, and needs no recipe or prices there.
 - A **portion** is what goes into one plate after trimming, such as `6 oz`, `1/2 each` or `1 1/2 tsp`.
 - A **yield** needs its percent sign, and a blank one is 100%.
 - A **conversion** gives a pack size (`1 case,4 x 5 lb`), a density (`1 cup,238 g`) or a piece size

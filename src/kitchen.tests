@@ -52,6 +52,7 @@ pub type Hole =
   | links_to_standard_units(Id)
   | recipe(Id)
   | menu_item(Id)
+  | menu_price(Id)  // The dish is named, as off.
 
 pub data Period { foods: [Food; 3], dishes: [Dish; 3], holes: List<Hole> }
 
@@ -95,7 +96,9 @@ fn Kitchen.holes_in(self, period: When) -> List<Hole> {
   @holes.filter_map(((when, hole)) => if when == period or when == :both { hole } else { none })
 }
 
-pub fn Period.sells(self, dish: Id) -> Bool { not @holes.has(:menu_item(dish)) }
+pub fn Period.is_off(self, dish: Id) -> Bool { @holes.has(:menu_price(dish)) }
+pub fn Period.sells(self, dish: Id) -> Bool { not (@is_off(dish) or @holes.has(:menu_item(dish))) }
+pub fn Period.names(self, dish: Id) -> Bool { @sells(dish) or @is_off(dish) }
 
 // What the period's conversions say that one of a measure equals.
 pub fn Period.size_of(self, food: Id, measure: Measure) -> Amount? {
@@ -112,6 +115,7 @@ pub fn Period.write(self, folder: Str, is_upside_down: Bool = false) {
   var menu = List<Text>(), recipes = List<Text>()
   for id, dish in @dishes {
     if @sells(id) { menu.push("{dish_names[id]},{dollars(dish.cents)}") }
+    if @is_off(id) { menu.push("{dish_names[id]},{["off", "OFF", "Off"][id]}") }
     if @holes.has(:recipe(id)) { continue }
     for line in dish.lines {
       recipes.push("{dish_names[id]},{food_names[line.food]},{line.amount.written()}")

@@ -16,6 +16,8 @@ import ./report
 //   recipes.csv      dish,ingredient,portion      Rack of lamb,Lamb rack,8 oz
 //   prices.csv       ingredient,price,per,yield   Lamb rack,216.00,case,75%
 //   conversions.csv  ingredient,amount,equals     Lamb rack,1 case,12 lb
+//
+// To keep a recipe that you're not selling, give the dish the price off in menu.csv.
 data Options {
   before: cli.File,
   after: cli.File,

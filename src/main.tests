@@ -75,6 +75,48 @@ test "no dish or recipe goes missing, and no name can control the terminal" with
   })
 }
 
+// Writes one period's files. Their lines are separated by semicolons.
+fn write_period(folder: Str, menu: Str, recipes: Str, prices: Str, conversions: Str = "") {
+  for i, lines in [menu, recipes, prices, conversions] {
+    sheet = Sheet.all[i]
+    write_file("{folder}/{sheet.file_name}", "{sheet.header}\n{lines.replace(";", "\n")}\n")
+  }
+}
+
+test "a dish that's off isn't on that period's menu, and needs nothing there" with scenarios {
+  with_kitchen(() => {
+    recipes = "Steak,Beef,8 oz;Soup,Leeks,4 oz;Salad,Kale,4 oz;Stew,Venison,6 oz;Tart,Leeks,8 oz"
+    write_period(
+      "a",
+      "Steak,30;Soup,9;Salad,off;Stew,off;Tart,12",
+      recipes,
+      "Beef,16,lb,;Leeks,2,lb,",
+    )
+    write_period(
+      "b",
+      "Steak,30;Soup,OFF;Salad,11;Stew,Off;Pie,off",
+      recipes,
+      "Beef,18,lb,;Kale,3,lb,",
+    )
+    stdout = """
+      Margin per plate, from a to b
+
+      Dish   Before  After  Change  Supplier price  Yield  Portion  Selling price
+      Steak   22.00  21.00   -1.00           -1.00   0.00     0.00           0.00
+
+      On only one menu
+        Salad: added, with a margin of 10.25
+        Soup: dropped, and had a margin of 8.50
+        Tart: dropped, and had a margin of 11.00
+
+      Recipes that aren't on the menu
+        Tart, in b/recipes.csv
+
+      """
+    expect run_command("a b") == CommandResult { stdout }
+  })
+}
+
 test "mistakes in the files are all listed, and there's no report" with scenarios {
   with_kitchen(() => {
     write_file("q1/menu.csv", "dish,price\nSoup,nine\n")

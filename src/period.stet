@@ -27,6 +27,7 @@ pub data Supply {
 pub data Period {
   name: Text,
   menu: Map<Key, MenuItem> = Map(),
+  off_menu: Set<Key> = Set(),  // the dishes whose price is `off`
   recipes: Map<Key, Recipe> = Map(),
   supplies: Map<Key, Supply> = Map(),
   conversions: Map<Key, Conversions> = Map(),
@@ -40,6 +41,9 @@ pub table Sheet | file_name: Str    | header: Str                  | is_optional
 }
 
 pub fn Period.path_of(self, sheet: Sheet) -> Text { "{@name.trim_suffix("/")}/{sheet.file_name}" }
+
+// The dish is in menu.csv, with a price or as `off`.
+pub fn Period.names(self, dish: Key) -> Bool { @menu.has(dish) or @off_menu.has(dish) }
 
 pub data Mistake { line: Int, message: Text }
 
@@ -96,8 +100,13 @@ fn Period.add_row(edit self, sheet: Sheet, row: Row) {
 
 fn Period.add_menu_item(edit self, row: Row) {
   name = name_in(row, "dish")
-  if @menu.has(key_of(name)) { fail BadCell { message: "{name} is on the menu twice" } }
-  @menu[key_of(name)] = MenuItem { name, price: cells.read_menu_price(cell_in(row, "price")) }
+  price = cell_in(row, "price")
+  if @names(key_of(name)) { fail BadCell { message: "{name} is on the menu twice" } }
+  if price.equals_no_case_ascii("off") {
+    @off_menu.add(key_of(name))
+  } else {
+    @menu[key_of(name)] = MenuItem { name, price: cells.read_menu_price(price) }
+  }
 }
 
 // A portion of 0 is the same as no line, so that it counts as a dropped ingredient.

@@ -44,6 +44,11 @@ test "every mistake in a file is reported, with its line" {
   ) == "4: case = 8 lb disagrees with the lines above it"
 }
 
+test "a dish can't be named twice, off or not" {
+  expect mistakes_in(:menu, "dish,price\nSteak,{each("off", "30")}\nsteak,{each("OFF", "30")}\n")
+    == "3: steak is on the menu twice"
+}
+
 test "conversions that disagree only by rounding are still a mistake" {
   expect mistakes_in(:conversions, "ingredient,amount,equals\nA,case,12 lb\nA,case,5.44 kg")
     == "3: case = 5.44 kg disagrees with the lines above it"

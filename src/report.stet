@@ -67,7 +67,7 @@ fn summary(dishes: [Explained]) -> Text {
 // A misspelled dish on one line of a recipe would otherwise lose that ingredient without a word.
 fn unsold(period: Period) -> List<Text> {
   period.recipes.filter_map((key, recipe) => {
-    if period.menu.has(key) { none } else { "{recipe.name}, in {period.path_of(:recipes)}" }
+    if period.names(key) { none } else { "{recipe.name}, in {period.path_of(:recipes)}" }
   })
 }
 

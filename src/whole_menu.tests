@@ -203,7 +203,7 @@ fn check_report(kitchen: Kitchen) {
     for dish, name in dish_names {
       if check_dish(report, before, after, dish) { is_any_flagged = true }
       for (folder, period) in [("a", before), ("b", after)] {
-        is_unsold = not period.sells(dish) and not period.holes.has(:recipe(dish))
+        is_unsold = not period.names(dish) and not period.holes.has(:recipe(dish))
         expect (unsold else "").contains("{name}, in {folder}/") == is_unsold
       }
     }
