@@ -117,6 +117,21 @@ test "a dish that's off isn't on that period's menu, and needs nothing there" wi
   })
 }
 
+fn unknown_dish(place: Str, dish: Str) -> Text {
+  "dish-margin: {place}: {dish} is in neither period's menu.csv: "
+    + "check its spelling, or add it there with the price off\n"
+}
+
+test "a misspelled dish on one recipe line stops the report" with scenarios {
+  with_kitchen(() => {
+    prices = "Lamb rack,18.00,lb,;Salt,1.00,kg,"
+    write_period("a", "Lamb,20.00", "Lamb,Lamb rack,8 oz;Lamb,Salt,1 g", prices)
+    write_period("b", "Lamb,20.00", "Lmab,Lamb rack,8 oz;Lamb,Salt,1 g", prices)
+    stderr = unknown_dish("b/recipes.csv:2", "Lmab")
+    expect run_command("a b") == CommandResult { exit_code: 2, stderr }
+  })
+}
+
 test "mistakes in the files are all listed, and there's no report" with scenarios {
   with_kitchen(() => {
     write_file("q1/menu.csv", "dish,price\nSoup,nine\n")
