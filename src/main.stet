@@ -6,7 +6,7 @@ import io
 import printf
 import ./change { Change }
 import ./comparison
-import ./period { Period, Sheet }
+import ./period { Key, Period, Sheet }
 import ./report
 
 // Explains each dish's change in margin by supplier price, yield, portion and selling price.
@@ -26,6 +26,16 @@ data Options {
 
 Options is cli.Cli {
   before as "BEFORE", after as "AFTER", detail as "-d --detail"
+}
+
+// No ingredient is lost to a misspelled dish: there's no report while a recipe is for a dish that
+// neither menu.csv names.
+claim before report.write(periods, _, _) {
+  every dish: Key {
+    if periods.before.recipes.has(dish) or periods.after.recipes.has(dish) {
+      periods.before.names(dish) or periods.after.names(dish)
+    }
+  }
 }
 
 const exit_flagged: u8 = 1

@@ -132,6 +132,47 @@ test "a misspelled dish on one recipe line stops the report" with scenarios {
   })
 }
 
+type Listing = priced | off | absent
+type DishId = Int where 0 <= it < 3
+data DrawnLine { dish: DishId, is_in_capitals: Bool, is_zero: Bool }
+type DrawnLines = List<DrawnLine> where it.size <= 6
+data DrawnPeriod { menu: [Listing; 3], lines: DrawnLines }
+
+fn DrawnLine.name(self) -> Text { "{if @is_in_capitals { "DISH" } else { "Dish" }} {@dish}" }
+
+fn DrawnPeriod.write(self, folder: Str) {
+  menu = [0, 1, 2].filter_map(dish => match @menu[dish] {
+    :priced => "Dish {dish},9"
+    :off => "Dish {dish},off"
+    :absent => none
+  })
+
+  recipes = @lines.map(line => "{line.name()},Leek,{if line.is_zero { 0 } else { 8 }} oz")
+  write_period(folder, menu.join(";"), recipes.join(";"), "Leek,2,lb,")
+}
+
+test "just the recipe lines whose dish is in neither menu.csv stop the report" (
+  a: DrawnPeriod,
+  b: DrawnPeriod,
+) with scenarios {
+  with_kitchen(() => {
+    var stderr = ""
+    for (folder, drawn) in [("a", a), ("b", b)] {
+      drawn.write(folder)
+      for i, line in drawn.lines {
+        if a.menu[line.dish] == :absent and b.menu[line.dish] == :absent {
+          stderr.add(unknown_dish("{folder}/recipes.csv:{i + 2}", line.name()))
+        }
+      }
+    }
+
+    run = run_command("a b")
+    expect run.stderr == stderr
+    expect (run.exit_code == 2) == not stderr.is_empty()
+    expect run.stdout.is_empty() == not stderr.is_empty()
+  })
+}
+
 test "mistakes in the files are all listed, and there's no report" with scenarios {
   with_kitchen(() => {
     write_file("q1/menu.csv", "dish,price\nSoup,nine\n")
