@@ -13,6 +13,7 @@ None.
 5. Nothing is guessed. A dish that needs a pack size, a density or a price that I haven't given is
    flagged and gets no figures, and the other dishes are still explained.
 6. No dish goes missing from the report.
+7. A recipe line whose dish is named in neither menu.csv always stops the report.
 
 ## Other rules that a user would notice
 - The change is the difference of the two rounded margins, as they're printed.
@@ -36,7 +37,7 @@ None.
   (pounds), since c, T and t are too easily confused.
 - A size with a slash is refused, since an invoice's 4/5 lb means 4 x 5 lb. Only a portion can be a
   fraction, and it has to be a proper one, so 11/2 is refused.
-- An ingredient on several lines of one recipe has its portions added. A portion of 0 is no line.
+- An ingredient on several lines of one recipe has its portions added. A portion of 0 adds nothing.
 - The yield applies in every unit, so 1 each at 50% costs two.
 - A supplier price may be 0, or have parts of a cent. A menu price is in whole cents. Either may
   start with $, and neither may have a comma.
@@ -51,8 +52,10 @@ None.
   even by rounding, are mistakes. Any mistake in a file stops the whole report.
 - `off` can be in any capitals. A dish that's off in one period and has a price in the other is
   added or dropped. With a price in neither, it has no margin in the report.
-- A recipe for a dish that its own period's menu.csv doesn't name is listed, since it may be a
-  misspelling. It doesn't change the exit code.
+- Each recipe line whose dish is named in neither menu.csv is listed after the other mistakes, even
+  if its portion is 0. That check is skipped if either menu.csv has mistakes or can't be read.
+- "Recipes that aren't on the menu" lists a recipe whose dish is named in just the other period's
+  menu.csv, with a price or as off. It doesn't change the exit code.
 - The biggest loss is listed first. A plate cost that ends in half a cent rounds up. A tie for a
   rounding cent favors the margin of the earliest: price, yield, portion, and ingredients by name.
 - A file that's a link to somewhere outside its period's folder is refused.

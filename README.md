@@ -38,7 +38,8 @@ Each period is a folder of CSV files, saved as UTF-8. Start a new period by copy
 | conversions.csv, if needed | `ingredient,amount,equals` | `Lamb rack,1 case,12 lb` |
 
 - To keep a recipe that you're not selling, give the dish the price **`off`** in menu.csv. It's then
-  not on that period's menu, and needs no recipe or prices there.
+  not on that period's menu, and needs no recipe or prices there. A recipe line whose dish is named
+  in neither period's menu.csv is a mistake, since it's probably misspelled.
 - A **portion** is what goes into one plate after trimming, such as `6 oz`, `1/2 each` or `1 1/2 tsp`.
 - A **yield** needs its percent sign, and a blank one is 100%.
 - A **conversion** gives a pack size (`1 case,4 x 5 lb`), a density (`1 cup,238 g`) or a piece size
@@ -87,9 +88,12 @@ They assume the claims of Stet's own libraries.
 - Each dish on either menu gets exactly one outcome. It's flagged, with a reason and no figures,
   just when it lacks a recipe, a price, a conversion, or a unit to compare its two portions in.
   Otherwise it's explained, added or dropped, by the menus that it's on (src/comparison.stet).
+- There's no report while a recipe that was read is for a dish that neither menu.csv names
+  (src/main.stet).
 
 **Only tested:**
-- Reading the files: numbers, the sizes of the built-in units, matching names and listing mistakes.
+- Reading the files: numbers, the sizes of the built-in units, matching names, `off`, and listing
+  mistakes, including an unknown dish on a line whose portion is 0.
 - Which unit an ingredient is compared in. When a conversion changes, that decides whether price or
   portion is blamed, though never the margin. The tests check that the supplier isn't blamed for a
   pack of the same price and size. They also check that nothing is blamed when the same amount is

@@ -74,8 +74,9 @@ pub type Holes = List<(When, Hole)> where it.size <= 4
 pub data Kitchen { foods: [Food; 3], dishes: [Dish; 3], edits: Edits, holes: Holes }
 
 pub fn Kitchen.periods(self) -> (Period, Period) {
-  before = Period { foods: @foods, dishes: @dishes, holes: @holes_in(:before) }
+  var before = Period { foods: @foods, dishes: @dishes, holes: @holes_in(:before) }
   var after = Period { ..before, holes: @holes_in(:after) }
+  before.name_every_dish(after)
   for change in @edits {
     match change {
       :price(food, cents) => after.foods[food].cents = cents
@@ -99,6 +100,14 @@ fn Kitchen.holes_in(self, period: When) -> List<Hole> {
 pub fn Period.is_off(self, dish: Id) -> Bool { @holes.has(:menu_price(dish)) }
 pub fn Period.sells(self, dish: Id) -> Bool { not (@is_off(dish) or @holes.has(:menu_item(dish))) }
 pub fn Period.names(self, dish: Id) -> Bool { @sells(dish) or @is_off(dish) }
+
+// A recipe whose dish neither period names would stop the report, which main.tests checks.
+pub fn Period.name_every_dish(edit self, other: Period) {
+  for dish in 0..3 {
+    has_recipe = not (@holes.has(:recipe(dish)) and other.holes.has(:recipe(dish)))
+    if has_recipe and not (@names(dish) or other.names(dish)) { @holes.push(:menu_price(dish)) }
+  }
+}
 
 // What the period's conversions say that one of a measure equals.
 pub fn Period.size_of(self, food: Id, measure: Measure) -> Amount? {

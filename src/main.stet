@@ -6,7 +6,7 @@ import io
 import printf
 import ./change { Change }
 import ./comparison
-import ./period { Key, Period, Sheet }
+import ./period { Key, Mistake, Period, Sheet }
 import ./report
 
 // Explains each dish's change in margin by supplier price, yield, portion and selling price.
@@ -41,17 +41,30 @@ claim before report.write(periods, _, _) {
 const exit_flagged: u8 = 1
 const exit_failed: u8 = 2
 
-fn read_period(folder: cli.File, edit errors: List<Text>) -> Period {
+data Error { sheet: Sheet, message: Text }
+
+fn errors_in(period: Period, sheet: Sheet, mistakes: [Mistake]) -> List<Error> {
+  mistakes.map(each => Error {
+    sheet,
+    message: "{period.path_of(sheet)}:{each.line}: {each.message}",
+  })
+}
+
+fn read_period(folder: cli.File, edit errors: List<Error>) -> Period {
+  claim result.has_line_for_each_recipe()
+
   var period = Period { name: folder.text() }
   for sheet in Sheet.all {
     text = io.read_text("{folder.path()}/{sheet.file_name}") catch e {
-      if not (sheet.is_optional and e.reason is :missing) { errors.push("{e.unquoted()}") }
+      if not (sheet.is_optional and e.reason is :missing) {
+        errors.push(Error { sheet, message: "{e.unquoted()}" })
+      }
+
       continue
     }
 
-    for mistake in period.load(sheet, text) {
-      errors.push("{period.path_of(sheet)}:{mistake.line}: {mistake.message}")
-    }
+    mistakes = period.load(sheet, text)
+    errors += errors_in(period, sheet, mistakes)
   }
 
   period
@@ -59,12 +72,19 @@ fn read_period(folder: cli.File, edit errors: List<Text>) -> Period {
 
 fn main() -> u8 {
   options = cli.read<Options>("dish-margin") catch e { return cli.report(e) }
-  var errors = List<Text>()
+  var errors = List<Error>()
   before = read_period(options.before, edit errors)
   after = read_period(options.after, edit errors)
+
+  // A menu that wasn't read in full would make sound recipes look misspelled.
+  if not errors.any(error => error.sheet == :menu) {
+    errors += errors_in(before, :recipes, before.unknown_dishes(after))
+    errors += errors_in(after, :recipes, after.unknown_dishes(before))
+  }
+
   if not errors.is_empty() {
     for error in errors {
-      io.print_error("dish-margin: {printf.replace_control_chars(error)}")
+      io.print_error("dish-margin: {printf.replace_control_chars(error.message)}")
     }
 
     return exit_failed

@@ -56,7 +56,7 @@ test "a flagged dish gets no figures, and the others are still explained" with s
 test "no dish or recipe goes missing, and no name can control the terminal" with scenarios {
   with_kitchen(() => {
     write_file("q2/menu.csv", "dish,price\nPie\u{1b}[2J,5\n")
-    write_file("q2/recipes.csv", "dish,ingredient,portion\nPie\u{1b}[2J,Leg,6 oz\nPei,Leek,1 oz\n")
+    write_file("q2/recipes.csv", "dish,ingredient,portion\nPie\u{1b}[2J,Leg,6 oz\nSoup,Leek,1 oz\n")
     stdout = """
       Margin per plate, from q1 to q2/
 
@@ -68,7 +68,7 @@ test "no dish or recipe goes missing, and no name can control the terminal" with
         Soup: dropped, and had a margin of 7.00
 
       Recipes that aren't on the menu
-        Pei, in q2/recipes.csv
+        Soup, in q2/recipes.csv
 
       """
     expect run_command("q1 q2/") == CommandResult { stdout }
@@ -129,6 +129,26 @@ test "a misspelled dish on one recipe line stops the report" with scenarios {
     write_period("b", "Lamb,20.00", "Lmab,Lamb rack,8 oz;Lamb,Salt,1 g", prices)
     stderr = unknown_dish("b/recipes.csv:2", "Lmab")
     expect run_command("a b") == CommandResult { exit_code: 2, stderr }
+  })
+}
+
+test "an unknown dish is listed with the other mistakes, unless a menu has its own" with scenarios {
+  with_kitchen(() => {
+    write_file("q1/recipes.csv", "dish,ingredient,portion\n\nPei\u{1b}[2J,Leek,some\n")
+    portion = "dish-margin: q1/recipes.csv:3: \"some\" isn't a portion, such as 6 oz or 1/2 cup\n"
+    stderr = portion + unknown_dish("q1/recipes.csv:3", "Pei\u{fffd}[2J")
+    expect run_command("q1 q2") == CommandResult { exit_code: 2, stderr }
+
+    (menu, fault) = each(
+      (concat(["dish,price\nSoup,\n"]), ":2: \"\" isn't a price, such as 12.50"),
+      (concat(["dish\n"]), ":1: the header needs the columns dish,price"),
+      ([0xe9], ": it isn't UTF-8 text"),
+    )
+    folder = each("q1", "q2")
+    write_file("{folder}/menu.csv", menu)
+    own = "dish-margin: {folder}/menu.csv{fault}\n"
+    both = if folder == "q1" { own + portion } else { portion + own }
+    expect run_command("q1 q2") == CommandResult { exit_code: 2, stderr: both }
   })
 }
 

@@ -15,6 +15,9 @@ pub data Recipe { name: Text, ingredients: Map<Key, Ingredient> = Map() }
 // An ingredient has a portion for each line that it's on, such as butter to baste and to finish.
 pub data Ingredient { name: Text, portions: List<Quantity> = [] }
 
+// Where recipes.csv names a dish. Both menus have to be read before that can be checked.
+pub data RecipeLine { line: Int, dish: Key, name: Text }
+
 // `price` is in cents, and buys the quantity `per`.
 pub data Supply {
   price: Fraction,
@@ -29,6 +32,7 @@ pub data Period {
   menu: Map<Key, MenuItem> = Map(),
   off_menu: Set<Key> = Set(),  // the dishes whose price is `off`
   recipes: Map<Key, Recipe> = Map(),
+  recipe_lines: List<RecipeLine> = [],
   supplies: Map<Key, Supply> = Map(),
   conversions: Map<Key, Conversions> = Map(),
 }
@@ -45,17 +49,36 @@ pub fn Period.path_of(self, sheet: Sheet) -> Text { "{@name.trim_suffix("/")}/{s
 // The dish is in menu.csv, with a price or as `off`.
 pub fn Period.names(self, dish: Key) -> Bool { @menu.has(dish) or @off_menu.has(dish) }
 
+pub spec fn Period.has_line_for_each_recipe(self) -> Bool {
+  every dish: Key {
+    if @recipes.has(dish) { @recipe_lines.any(each => each.dish == dish) }
+  }
+}
+
 pub data Mistake { line: Int, message: Text }
+
+// A misspelled dish on one line of a recipe would otherwise lose that ingredient.
+pub fn Period.unknown_dishes(self, other: Period) -> List<Mistake> {
+  claim result.is_empty()
+    == every each in @recipe_lines { @names(each.dish) or other.names(each.dish) }
+
+  advice = "check its spelling, or add it there with the price off"
+  @recipe_lines.filter(each => not (@names(each.dish) or other.names(each.dish))).map(each => {
+    Mistake { line: each.line, message: "{each.name} is in neither period's menu.csv: {advice}" }
+  })
+}
 
 // Adds a file's rows, and returns its mistakes, so that they can all be mended in one go.
 pub fn Period.load(edit self, sheet: Sheet, text: Str) -> List<Mistake> {
+  claim if (old self).has_line_for_each_recipe() { @has_line_for_each_recipe() }
+
   var mistakes = List<Mistake>()
   {
     var reader = csv.reader(text, ',')
     columns = (next_cells(edit reader) else []).map(name => unicode.name_key(name))
     if sheet.fault_in(columns) is some(message) { return [Mistake { line: reader.line, message }] }
     while next_cells(edit reader) is some(cells_in_row) {
-      @add_row(sheet, Row { columns, cells: cells_in_row }) catch e {
+      @add_row(sheet, Row { line: reader.line, columns, cells: cells_in_row }) catch e {
         mistakes.push(Mistake { line: reader.line, message: e.message })
       }
     }
@@ -82,7 +105,7 @@ fn Sheet.fault_in(self, columns: [Text]) -> Text? {
   if counts.any(count => count > 1) { "two columns have the same name" } else { none }
 }
 
-data Row { columns: [Text], cells: [Text] }
+data Row { line: Int, columns: [Text], cells: [Text] }
 
 fn Period.add_row(edit self, sheet: Sheet, row: Row) {
   // A comma in a price, as in 1,200, would otherwise move each later cell to the wrong column.
@@ -109,13 +132,16 @@ fn Period.add_menu_item(edit self, row: Row) {
   }
 }
 
-// A portion of 0 is the same as no line, so that it counts as a dropped ingredient.
+// A portion of 0 is the same as no line, so that it counts as a dropped ingredient. Its dish is
+// still checked.
 fn Period.add_portion(edit self, row: Row) {
   dish = name_in(row, "dish")
+  key = key_of(dish)
+  @recipe_lines.push(RecipeLine { line: row.line, dish: key, name: dish })
   name = name_in(row, "ingredient")
   portion = cells.read_portion(cell_in(row, "portion"))
   if portion.amount.is_zero() { return }
-  edit recipe = @recipes.get_or_insert(key_of(dish), Recipe { name: dish })
+  edit recipe = @recipes.get_or_insert(key, Recipe { name: dish })
   recipe.ingredients.get_or_insert(key_of(name), Ingredient { name }).portions.push(portion)
 }
 

@@ -74,12 +74,14 @@ const sample_lines: List<Text> = [
 fn read_sample(rewrite: fn(Str) -> Text) -> Period {
   var period = Period { name: "q1" }
   for i, sheet in Sheet.all {
-    var text = ""
-    for line in [sheet.header, sample_lines[i]] {
-      text.add("{line.split(',').map(cell => "\"{rewrite(cell)}\"").join(",")}\n")
-    }
+    rows = [sheet.header, sample_lines[i]].map(line => {
+      "{line.split(',').map(cell => "\"{rewrite(cell)}\"").join(",")}\n"
+    })
 
-    expect period.load(sheet, text).is_empty()
+    expect period.load(sheet, rows.join("")).is_empty()
+
+    // A line break in the header's cells rightly moves the recipe down the file.
+    if sheet == :recipes { period.recipe_lines[0].line -= rows[0].count("\n") }
   }
 
   period

@@ -64,7 +64,7 @@ fn summary(dishes: [Explained]) -> Text {
   unicode.format_table(rows, [:left, :right, :right, :right, :right, :right, :right, :right])
 }
 
-// A misspelled dish on one line of a recipe would otherwise lose that ingredient without a word.
+// Only the other period's menu.csv names these dishes, so this one may have forgotten them.
 fn unsold(period: Period) -> List<Text> {
   period.recipes.filter_map((key, recipe) => {
     if period.names(key) { none } else { "{recipe.name}, in {period.path_of(:recipes)}" }

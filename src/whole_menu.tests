@@ -319,6 +319,7 @@ test "a food whose lines didn't change is never blamed" (kitchen: Kitchen, food:
     with scenarios {
   with_files(kitchen, (before, after) => {
     var steady = Period { ..after, holes: before.holes }
+    steady.name_every_dish(before)
     steady.foods[food] = before.foods[food]
     for dish in 0..3 {
       if [before, after].any(period => period.dishes[dish].lines.any(line => line.food == food)) {
