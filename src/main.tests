@@ -256,3 +256,55 @@ test "--detail names each ingredient that changed, and no other" with scenarios 
     expect run_command("q1 q2 --detail") == CommandResult { stdout }
   })
 }
+
+test "a 50 lb sack is 50 lb, and --detail quotes it as it's written" with scenarios {
+  with_kitchen(() => {
+    menu = "Mash,6.00;Fries,5.00;Wine,12.00;Batter,4.00"
+    recipes =
+      "Mash,Potatoes,8 oz;Fries,Frozen fries,8 oz;Wine,Rioja,150 ml;Batter,Beer,12 oz bottle"
+    was = "Potatoes,30.00,50 lb sack,;Frozen fries,30.00,case,;"
+      + "Rioja,120.00,12 x 750 ml bottles,;Beer,36.00,24 x 12 oz cans,"
+    now = "Potatoes,30.00,40# Bag,;Frozen fries,36.00,case,;Rioja,120.00,9 L,;Beer,36.00,18 lb,"
+    write_period("a", menu, recipes, was, "Frozen fries,case,6 x 5 lb bags")
+    write_period("b", menu, recipes, now, "Frozen fries,case,30 lb box")
+    stdout = """
+      Margin per plate, from a to b
+
+      Dish    Before  After  Change  Supplier price  Yield  Portion  Selling price
+      Fries     4.50   4.40   -0.10           -0.10   0.00     0.00           0.00
+      Mash      5.70   5.62   -0.08           -0.08   0.00     0.00           0.00
+      Batter    2.50   2.50    0.00            0.00   0.00     0.00           0.00
+      Wine     10.00  10.00    0.00            0.00   0.00     0.00           0.00
+
+      Fries             -0.10
+        Supplier price  -0.10
+          Frozen fries  -0.10  30.00 per case (case = 6 x 5 lb bags) -> 36.00 per case (case = 30 lb box)
+
+      Mash              -0.08
+        Supplier price  -0.08
+          Potatoes      -0.08  30.00 per 50 lb sack -> 30.00 per 40# Bag
+
+      """
+    expect run_command("--detail a b") == CommandResult { stdout }
+  })
+}
+
+test "a sack's whole weight isn't taken for each of its pounds" with scenarios {
+  with_kitchen(() => {
+    conversions = "Potatoes,1 lb sack,800 oz"
+    write_period("a", "Mash,6.00", "Mash,Potatoes,8 oz", "Potatoes,30.00,50 lb sack,", conversions)
+    line =
+      "dish-margin: a/conversions.csv:2: 1 lb sack = 800 oz disagrees with those units' sizes\n"
+    expect run_command("a a") == CommandResult { exit_code: 2, stderr: line + line }
+  })
+}
+
+test "a 10# can isn't taken for ten pounds, nor for ten cans" with scenarios {
+  with_kitchen(() => {
+    write_period("a", "Pasta,15.00", "Pasta,Tomatoes,6 oz", "Tomatoes,5.10,102 oz can,")
+    write_period("b", "Pasta,15.00", "Pasta,Tomatoes,6 oz", "Tomatoes,5.10,10# can,")
+    stderr = "dish-margin: b/prices.csv:2: \"10# can\" is ambiguous: "
+      + "write a can's size as #10 can, and a weight as 10 lb\n"
+    expect run_command("a b") == CommandResult { exit_code: 2, stderr }
+  })
+}
