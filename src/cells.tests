@@ -75,6 +75,58 @@ test "an ounce is a weight, and a word that isn't known is its own measure" {
   expect read_size("tubes").measure != read_size("tubs").measure
 }
 
+const pack_words: List<Text> = [
+  "bag", "block", "bottle", "box", "can", "carton", "case", "jar", "jug", "pail", "sack", "tub",
+]
+
+const weights_and_volumes: List<Text> = [
+  "mg", "g", "grams", "kg", "kilo", "oz", "OZ.", "ounces", "lb", "lbs.", "pound", "#", "ml", "cl",
+  "dl", "L", "litres", "tsp", "tbsp", "fl oz", "Fl. Oz.", "fluid ounces", "cups", "pt", "qt", "gal",
+]
+
+test "a weight or volume is the same with a pack word as without it" {
+  pack = each(pack_words)
+  for word in [pack, regular_plurals(pack)[0], pack.upper_ascii()] {
+    for unit in weights_and_volumes {
+      if unit == "#" and pack == "can" { continue }  // The next test has this one.
+      for size in [unit, "50{unit}", "6 x 2.5 {unit}"] {
+        expect is_same(read_size("{size} {word}"), read_size(size))
+      }
+
+      expect is_same(read_portion("1 1/2 {unit} {word}"), read_portion("1 1/2 {unit}"))
+    }
+
+    if pack != "can" { expect is_same(read_size("50#{word}"), read_size("50 lb")) }
+  }
+}
+
+test "# followed by can is refused, however it's written" {
+  text = "10{each("#", " #", "# ", " # ")}{each("can", "cans", "CAN", "Cans.", "can crushed")}"
+  expect read_portion(text) fails BadCell { .. }
+  expect read_size(each(text, "6 x {text}")) fails BadCell { .. }
+}
+
+test "anything else is so many of the chef's own unit" {
+  unit = each(
+    "sack",
+    "#10 can",
+    "# 10 can",
+    "#2 bag",
+    "# cane",
+    "oz ladle",
+    "cup chopped",
+    "oz tube",
+    "lb sandbag",
+    "lb bag chopped",
+    "big sack",
+    "dozen case",
+    "ct box",
+    "bag lb",
+  )
+  portion = read_portion("2 {unit}")
+  expect portion.measure == :named(unit) and portion.amount.equals(Fraction.of(2))
+}
+
 test "a case isn't taken for a cup, nor a tablespoon for a teaspoon" {
   expect read_size("cs").measure == :named("cs")
   expect read_portion(each("1 c", "1 T", "1 t")) fails BadCell { .. }

@@ -308,3 +308,24 @@ test "a 10# can isn't taken for ten pounds, nor for ten cans" with scenarios {
     expect run_command("a b") == CommandResult { exit_code: 2, stderr }
   })
 }
+
+test "a #10 can and a 2 oz ladle are still the chef's own units" with scenarios {
+  with_kitchen(() => {
+    (menu, recipes) = ("Pasta,15.00;Roast,25.00", "Pasta,Tomatoes,6 oz;Roast,Gravy,2 oz ladle")
+    (gravy, can) = ("Gravy,16.00,1 gal jug,", "Tomatoes,#10 can,102 oz")
+    ladle = "Gravy,2 oz ladle,2 fl oz"
+    write_period("a", menu, recipes, "Tomatoes,30.60,6 #10 cans,;{gravy}", "{can};{ladle}")
+    write_period("b", menu, recipes, "Tomatoes,36.72,6 #10 cans,;{gravy}", can)
+    stdout = """
+      Margin per plate, from a to b
+
+      Dish   Before  After  Change  Supplier price  Yield  Portion  Selling price
+      Pasta   14.70  14.64   -0.06           -0.06   0.00     0.00           0.00
+
+      Flagged and left uncosted
+        Roast: Gravy needs a piece size (1 oz ladle = ? fl oz) in b/conversions.csv
+
+      """
+    expect run_command("a b") == CommandResult { exit_code: 1, stdout }
+  })
+}
