@@ -1,7 +1,10 @@
 # Notes
 
 ## Open questions about the spec
-None.
+- **Should a pack word after a count be ignored too?** Only a weight or volume takes one, so
+  `15 dozen case` and `24 ct box` are 15 of "dozen case" and 24 of "ct box". Answering the flag with
+  the whole pack's size makes the food too cheap, as it would for any unlisted word (`5 kg drum`) or
+  for two pack words (`12 x 750 ml bottle case`).
 
 ## Rules that must always hold
 1. A dish's four effects add up to the change in its margin, to the cent.
@@ -14,6 +17,8 @@ None.
    flagged and gets no figures, and the other dishes are still explained.
 6. No dish goes missing from the report.
 7. A recipe line whose dish is named in neither menu.csv always stops the report.
+8. A built-in weight or volume gives the same figures with a pack word as without it, unless it's
+   refused.
 
 ## Other rules that a user would notice
 - The change is the difference of the two rounded margins, as they're printed.
@@ -35,6 +40,8 @@ None.
 - Units ignore capitals, periods and a regular plural of their last word. So patties are a patty's
   plural, but loaves aren't a loaf's. A unit of one letter is refused, apart from g, L and #
   (pounds), since c, T and t are too easily confused.
+- `#` needs no space after it, so `50#sack` is 50 lb. `#` followed by can or cans is a mistake, even
+  with more words after it.
 - A size with a slash is refused, since an invoice's 4/5 lb means 4 x 5 lb. Only a portion can be a
   fraction, and it has to be a proper one, so 11/2 is refused.
 - An ingredient on several lines of one recipe has its portions added. A portion of 0 adds nothing.

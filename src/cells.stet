@@ -56,7 +56,12 @@ fn cut_number(text: Str) -> (Str, Str) {
 }
 
 fn measured(number: Fraction?, unit_name: Str, written: Str) -> Quantity? {
-  unit = try Unit.read(unit_name)
+  found = Unit.read(unit_name) catch _ {
+    advice = "write a can's size as #10 can, and a weight as 10 lb"
+    fail BadCell { message: "\"{written}\" is ambiguous: {advice}" }
+  }
+
+  unit = try found
   Quantity { amount: (try number).times(unit.size), measure: unit.measure, written }
 }
 

@@ -30,14 +30,33 @@ table Standard | measure: Measure | size: Str        | spellings: Str {
   dozen        | :count           | "12"             | "dozen,doz,dz"
 }
 
+const pack_words: List<Text> = [
+  "bag", "block", "bottle", "box", "can", "carton", "case", "jar", "jug", "pail", "sack", "tub",
+]
+
+// People write 10# can for #10 can, which doesn't hold ten pounds.
+pub data AmbiguousCan {}
+
 // Ignores capitals, periods and plural endings. Returns none if the text can't be a unit's name.
 pub fn Unit.read(text: Str) -> Unit? {
   name = singular(unicode.name_key(text).replace(".", " ").words().list().join(" "))
   if not is_unit_name(name) { return none }
-  standard =
-    Standard.all.first_where(unit => unit.spellings.split(',').has(name)) else return named(name)
+  if name.strip_prefix("#")?.words().first() is some("can" | "cans") { fail AmbiguousCan {} }
+  standard = standard_unit(name) else packed_unit(name) else return named(name)
   size = Fraction.read(standard.size) else panic("the table's sizes are decimals")
   Unit { measure: standard.measure, size }
+}
+
+fn standard_unit(name: Str) -> Standard? {
+  Standard.all.first_where(unit => unit.spellings.split(',').has(name))
+}
+
+// A weight or volume followed by a pack word is just that weight or volume, as in 50 lb sack.
+fn packed_unit(name: Str) -> Standard? {
+  (size, word) = name.replace("#", "# ").cut_last(' ')  // 50#sack needs no space.
+  if not pack_words.has(try word) { return none }
+  unit = try standard_unit(singular(size.trim()))
+  if unit.measure is :weight | :volume { unit } else { none }
 }
 
 // One letter isn't enough, since capitals are ignored, and T is a tablespoon where t is a teaspoon.
