@@ -329,3 +329,21 @@ test "a #10 can and a 2 oz ladle are still the chef's own units" with scenarios 
     expect run_command("a b") == CommandResult { exit_code: 1, stdout }
   })
 }
+
+test "loaves, leaves and halves are a loaf's, a leaf's and a half's plurals" with scenarios {
+  with_kitchen(() => {
+    recipes = "Toast,Bread,2 slices;Toast,Sage,3 leaves;Toast,Peach,2 halves"
+    prices = "Sage,2.00,bunch,;Peach,0.25,half,"
+    conversions = "Bread,case,12 loaves;Bread,loaf,20 slices;Sage,bunch,40 leaf"
+    write_period("a", "Toast,8.00", recipes, "Bread,36.00,case,;{prices}", conversions)
+    write_period("b", "Toast,8.00", recipes, "Bread,48.00,case,;{prices}", conversions)
+    stdout = """
+      Margin per plate, from a to b
+
+      Dish   Before  After  Change  Supplier price  Yield  Portion  Selling price
+      Toast    7.05   6.95   -0.10           -0.10   0.00     0.00           0.00
+
+      """
+    expect run_command("a b") == CommandResult { stdout }
+  })
+}
