@@ -68,6 +68,19 @@ test "a word and its regular plural are one unit, whatever letters it ends in" {
   }
 }
 
+test "loaves, leaves and halves match their singulars wherever a regular plural would" {
+  (one, many) = each(("loaf", "loaves"), ("leaf", "leaves"), ("half", "halves"))
+  start = each("", "small ", "meat", "mini-", "#2 ")
+  for word in [Text(one), Text(many), many.upper_ascii(), "{many}.", "{one}s"] {
+    expect read_portion("2 {start}{word}").measure == :named("{start}{one}")
+  }
+}
+
+test "other words in -ves keep their v" {
+  word = each("clove", "olive", "endive", "chive", "sleeve", "serve", "valve")
+  expect read_size("2 {word}s").measure == :named(word)
+}
+
 test "an ounce is a weight, and a word that isn't known is its own measure" {
   expect read_size("oz").measure == :weight
   expect read_size("fl oz").measure == :volume
