@@ -38,8 +38,9 @@
 - Columns can be in any order, others are ignored, and so are blank rows. Every other row needs as
   many cells as the header. Nothing is read past a fault in a file's header, quotes or line endings.
 - Units ignore capitals, periods and a regular plural of their last word. So patties are a patty's
-  plural, but loaves aren't a loaf's. A unit of one letter is refused, apart from g, L and #
-  (pounds), since c, T and t are too easily confused.
+  plural. Loaves, leaves and halves match loaf, leaf and half too, even in meatloaves, but no other
+  irregular plural does. A unit of one letter is refused, apart from g, L and # (pounds), since c, T
+  and t are too easily confused.
 - `#` needs no space after it, so `50#sack` is 50 lb. `#` followed by can or cans is a mistake, even
   with more words after it.
 - A size with a slash is refused, since an invoice's 4/5 lb means 4 x 5 lb. Only a portion can be a

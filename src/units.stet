@@ -81,10 +81,15 @@ fn singular(name: Str) -> Text {
 
 // A plural doesn't say how its singular ends: patties and cookies, or bunches and quiches. So both
 // kinds of singular get the same stem. A word of two letters is an abbreviation, as cs is for case.
+// Loaves, leaves and halves are picked out by name, since cloves and olives are regular.
 fn stem_of(word: Str) -> Text {
   if word.size <= 2 or word.ends_with("ss") or word.ends_with("us") { return word }
   bare = word.trim_suffix("s")
   if bare.ends_with("ie") { return "{bare.trim_suffix("ie")}y" }
+  if bare.strip_suffix("ve") is some(start) {
+    if ["loa", "lea", "hal"].any(ending => start.ends_with(ending)) { return "{start}f" }
+  }
+
   if bare.ends_with("u") { return "{bare}s" }
   short = bare.trim_suffix("e")
   adds_es = ["ch", "sh", "ss", "us", "x", "tz", "zz", "o"].any(ending => short.ends_with(ending))
