@@ -1,10 +1,10 @@
 # Notes
 
 ## Open questions about the spec
-- **Should a pack word after a count be ignored too?** Only a weight or volume takes one, so
-  `15 dozen case` and `24 ct box` are 15 of "dozen case" and 24 of "ct box". Answering the flag with
-  the whole pack's size makes the food too cheap, as it would for any unlisted word (`5 kg drum`) or
-  for two pack words (`12 x 750 ml bottle case`).
+- **Should a pack word after a count be ignored too?** Only a weight or volume takes one, so rule 8
+  covers just those, and `15 dozen case` and `24 ct box` are 15 of "dozen case" and 24 of "ct box".
+  Answering the flag with the whole pack's size makes the food too cheap, as it would for any
+  unlisted word (`5 kg drum`) or for two pack words (`12 x 750 ml bottle case`).
 
 ## Rules that must always hold
 1. A dish's four effects add up to the change in its margin, to the cent.
@@ -15,7 +15,7 @@
    converted exactly.
 5. Nothing is guessed. A dish that needs a pack size, a density or a price that I haven't given is
    flagged and gets no figures, and the other dishes are still explained.
-6. No dish goes missing from the report.
+6. No dish with a price on either menu goes missing from the report.
 7. A recipe line whose dish is named in neither menu.csv always stops the report.
 8. A built-in weight or volume gives the same figures with a pack word as without it, unless it's
    refused.

@@ -28,6 +28,9 @@ All four have since been fixed.
    And a row with too few cells hid the mistakes below it, which README.md says are listed.
 
 ### For the owner to decide
+All five have since been decided, and NOTES.md has the rules. A misspelled dish is now a mistake,
+`50 lb bag` is 50 lb, and the other three stay as they are.
+
 - **A changed conversion has no effect of its own,** so an unchanged line can still be blamed. With
   only `bottle = 5 glasses` and then `4 glasses`, the loss is supplier price. So is a new density
   for oil that's bought by the liter and served by the gram. If the bottle also goes from 750 to 700
