@@ -1,10 +1,9 @@
 # Notes
 
 ## Open questions about the spec
-- **Should a pack word after a count be ignored too?** Only a weight or volume takes one, so rule 8
-  covers just those, and `15 dozen case` and `24 ct box` are 15 of "dozen case" and 24 of "ct box".
-  Answering the flag with the whole pack's size makes the food too cheap, as it would for any
-  unlisted word (`5 kg drum`) or for two pack words (`12 x 750 ml bottle case`).
+- **Has `makes` changed if only its conversion has?** The ticket goes by `makes`, so with `1 pot` in
+  both periods, a pot that goes from 2 qt to 1.5 qt is a portion effect. Writing `2 qt` and `1.5 qt`
+  in preps.csv makes it yield.
 
 ## Rules that must always hold
 1. A dish's four effects add up to the change in its margin, to the cent.
@@ -16,9 +15,16 @@
 5. Nothing is guessed. A dish that needs a pack size, a density or a price that I haven't given is
    flagged and gets no figures, and the other dishes are still explained.
 6. No dish with a price on either menu goes missing from the report.
-7. A recipe line whose dish is named in neither menu.csv always stops the report.
-8. A built-in weight or volume gives the same figures with a pack word as without it, unless it's
-   refused.
+7. A recipe line whose dish is named in neither menu.csv, and in neither preps.csv, always stops the
+   report.
+8. A built-in weight, volume or count gives the same figures with a pack word as without it, unless
+   it's refused.
+9. A dish's margin is exactly what it would be with its share of each bought ingredient written on
+   its own recipe. A batch's cost is never rounded.
+10. Multiplying a batch's size and all its amounts by one number, and changing nothing else in it,
+    gets no blame.
+
+They all hold for dishes with preparations too.
 
 ## Other rules that a user would notice
 - The change is the difference of the two rounded margins, as they're printed.
@@ -60,10 +66,26 @@
   even by rounding, are mistakes. Any mistake in a file stops the whole report.
 - `off` can be in any capitals. A dish that's off in one period and has a price in the other is
   added or dropped. With a price in neither, it has no margin in the report.
-- Each recipe line whose dish is named in neither menu.csv is listed after the other mistakes, even
-  if its portion is 0. That check is skipped if either menu.csv has mistakes or can't be read.
+- Each recipe line whose dish is named in no menu.csv or preps.csv is listed after the other
+  mistakes, even if its portion is 0. That check is skipped if any of those files has mistakes or
+  can't be read.
 - "Recipes that aren't on the menu" lists a recipe whose dish is named in just the other period's
-  menu.csv, with a price or as off. It doesn't change the exit code.
+  menu.csv, with a price or as off, and in neither preps.csv. It doesn't change the exit code.
 - The biggest loss is listed first. A plate cost that ends in half a cent rounds up. A tie for a
   rounding cent favors the margin of the earliest: price, yield, portion, and ingredients by name.
 - A file that's a link to somewhere outside its period's folder is refused.
+- A preparation's mistakes are listed at its line of preps.csv, and count as that file's. Only those
+  in a circle are said to contain themselves, and they aren't counted in a chain. A portion of 0
+  makes no circle or chain, and a line of prices.csv with a blank price is ignored, yield and all.
+- Something is made in a period just when that period's preps.csv lists it. Otherwise it needs a
+  price, even if its recipe is still there.
+- A gap is listed once for each route to the plate. A preparation is compared in a unit that's
+  chosen as for any ingredient, with `makes` as its pack. A dish is flagged if there's none, for the
+  preparation or for an ingredient that's in both periods' batches.
+- With `--detail`, a preparation's quotes go a level at a time, and by name within a batch. Each
+  names just its own batch, however deep. A change that's reached twice, such as the trim of
+  something in two batches, is quoted where it's nearest to the plate.
+- An amount that kept in step with its batch's size isn't quoted, and nor is `makes` if they all
+  did. Changes that only cancel out on the plate are quoted, beside 0.00.
+- For something that's made in just one period, `--detail` shows the batch's cost to the nearest
+  cent, as in `8.00 per 2 qt`.
