@@ -46,13 +46,13 @@ Each period is a folder of CSV files, saved as UTF-8. Start a new period by copy
   (`1 each,50 g`). They chain, so a case can hold cans that hold ounces.
 - The built-in **units** are mg, g, kg, oz and lb; ml, cl, dl, L, tsp, tbsp, fl oz, cup, pt, qt and
   gal, in US sizes; and each and dozen. `oz` is always a weight.
-- A built-in weight or volume followed by a **pack word**, or its plural, is just that weight or
-  volume, as in `50 lb sack`, `50# sack` or `12 x 750 ml bottles`. The pack words are bag, block,
-  bottle, box, can, carton, case, jar, jug, pail, sack and tub. `10# can` is a mistake: write
-  `#10 can` for the size of can, or `10 lb` for the weight.
+- A built-in unit followed by a **pack word**, or its plural, is just that unit, as in `50 lb sack`,
+  `50# sack`, `12 x 750 ml bottles` or `15 dozen case`. The pack words are bag, block, bottle, box,
+  can, carton, case, jar, jug, pail, sack and tub. `10# can` is a mistake: write `#10 can` for the
+  size of can, or `10 lb` for the weight.
 - Anything else, such as `sack`, `#10 can` or `1 cup chopped`, is a **unit of your own**, and means
   what that ingredient's conversions say. So `2 oz ladle` counts as two of "oz ladle", and
-  `15 dozen case` as 15 of "dozen case". Convert those as they're written: `2 oz ladle,2 fl oz`.
+  `5 kg drum` as five of "kg drum". Convert those as they're written: `2 oz ladle,2 fl oz`.
 
 ## How the change is divided
 An ingredient costs price × portion ÷ yield. When several of those move at once, each gets its
@@ -98,8 +98,8 @@ They assume the claims of Stet's own libraries.
   (src/main.stet).
 
 **Only tested:**
-- Reading the files: numbers, the sizes of the built-in units, that a pack word changes no weight or
-  volume, matching names, `off`, and listing mistakes, including an unknown dish on a line whose
+- Reading the files: numbers, the sizes of the built-in units, that a pack word changes no built-in
+  unit, matching names, `off`, and listing mistakes, including an unknown dish on a line whose
   portion is 0.
 - Which unit an ingredient is compared in. When a conversion changes, that decides whether price or
   portion is blamed, though never the margin. The tests check that the supplier isn't blamed for a

@@ -34,6 +34,8 @@ test "a size can be written in several ways" {
     ("2 bunch", "2 bunches"),
     ("2 glass", "2 glasses"),
     ("6 #10 can", "6 x #10 cans"),
+    ("48 each", "48 ct case"),
+    ("180 each", "15 dozen case"),
   )
   expect is_same(read_size(a), read_size(b))
 }
@@ -92,15 +94,16 @@ const pack_words: List<Text> = [
   "bag", "block", "bottle", "box", "can", "carton", "case", "jar", "jug", "pail", "sack", "tub",
 ]
 
-const weights_and_volumes: List<Text> = [
+const built_in_units: List<Text> = [
   "mg", "g", "grams", "kg", "kilo", "oz", "OZ.", "ounces", "lb", "lbs.", "pound", "#", "ml", "cl",
   "dl", "L", "litres", "tsp", "tbsp", "fl oz", "Fl. Oz.", "fluid ounces", "cups", "pt", "qt", "gal",
+  "each", "ea.", "ct", "CT", "count", "dozen", "dozens", "doz", "dz",
 ]
 
-test "a weight or volume is the same with a pack word as without it" {
+test "a weight, volume or count is the same with a pack word as without it" {
   pack = each(pack_words)
   for word in [pack, regular_plurals(pack)[0], pack.upper_ascii()] {
-    for unit in weights_and_volumes {
+    for unit in built_in_units {
       if unit == "#" and pack == "can" { continue }  // The next test has this one.
       for size in [unit, "50{unit}", "6 x 2.5 {unit}"] {
         expect is_same(read_size("{size} {word}"), read_size(size))
@@ -132,8 +135,9 @@ test "anything else is so many of the chef's own unit" {
     "lb sandbag",
     "lb bag chopped",
     "big sack",
-    "dozen case",
-    "ct box",
+    "dozen flat",
+    "ct box case",
+    "ml bottle case",
     "bag lb",
   )
   portion = read_portion("2 {unit}")

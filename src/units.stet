@@ -51,12 +51,11 @@ fn standard_unit(name: Str) -> Standard? {
   Standard.all.first_where(unit => unit.spellings.split(',').has(name))
 }
 
-// A weight or volume followed by a pack word is just that weight or volume, as in 50 lb sack.
+// A built-in unit followed by a pack word is just that unit, as in 50 lb sack or 48 ct case.
 fn packed_unit(name: Str) -> Standard? {
   (size, word) = name.replace("#", "# ").cut_last(' ')  // 50#sack needs no space.
   if not pack_words.has(try word) { return none }
-  unit = try standard_unit(singular(size.trim()))
-  if unit.measure is :weight | :volume { unit } else { none }
+  standard_unit(singular(size.trim()))
 }
 
 // One letter isn't enough, since capitals are ignored, and T is a tablespoon where t is a teaspoon.
