@@ -16,6 +16,7 @@ import ./report
 //   recipes.csv      dish,ingredient,portion      Rack of lamb,Lamb rack,8 oz
 //   prices.csv       ingredient,price,per,yield   Lamb rack,216.00,case,75%
 //   conversions.csv  ingredient,amount,equals     Lamb rack,1 case,12 lb
+//   preps.csv        prep,makes                   Demi-glace,2 qt
 //
 // To keep a recipe that you're not selling, give the dish the price off in menu.csv.
 data Options {
@@ -28,12 +29,12 @@ Options is cli.Cli {
   before as "BEFORE", after as "AFTER", detail as "-d --detail"
 }
 
-// No ingredient is lost to a misspelled dish: there's no report while a recipe is for a dish that
-// neither menu.csv names.
+// No ingredient is lost to a misspelled dish: there's no report while a recipe is for something
+// that no menu.csv or preps.csv names.
 claim before report.write(periods, _, _) {
   every dish: Key {
     if periods.before.recipes.has(dish) or periods.after.recipes.has(dish) {
-      periods.before.names(dish) or periods.after.names(dish)
+      periods.before.lists(dish) or periods.after.lists(dish)
     }
   }
 }
@@ -76,8 +77,8 @@ fn main() -> u8 {
   before = read_period(options.before, edit errors)
   after = read_period(options.after, edit errors)
 
-  // A menu that wasn't read in full would make sound recipes look misspelled.
-  if not errors.any(error => error.sheet == :menu) {
+  // A menu or a preps.csv that wasn't read in full would make sound recipes look misspelled.
+  if not errors.any(error => error.sheet is :menu | :preps) {
     errors += errors_in(before, :recipes, before.unknown_dishes(after))
     errors += errors_in(after, :recipes, after.unknown_dishes(before))
   }

@@ -206,7 +206,7 @@ test "mistakes in the files are all listed, and there's no report" with scenario
   })
 }
 
-test "only conversions.csv may be missing, and even that may not be unreadable" with scenarios {
+test "only an optional file may be missing, and even that may not be unreadable" with scenarios {
   with_kitchen(() => {
     write_file("q1/conversions.csv", [0xe9])
     write_file("q3/menu.csv", "dish,price\n")

@@ -1,4 +1,4 @@
-// One period's menu, recipes, supplier prices and conversions, and how they're read from CSV.
+// One period's menu, recipes, prices, conversions and preparations, and how they're read from CSV.
 import csv
 import unicode
 import ./cells { BadCell, Quantity }
@@ -15,7 +15,7 @@ pub data Recipe { name: Text, ingredients: Map<Key, Ingredient> = Map() }
 // An ingredient has a portion for each line that it's on, such as butter to baste and to finish.
 pub data Ingredient { name: Text, portions: List<Quantity> = [] }
 
-// Where recipes.csv names a dish. Both menus have to be read before that can be checked.
+// Where recipes.csv names a dish. Both periods have to be read before that can be checked.
 pub data RecipeLine { line: Int, dish: Key, name: Text }
 
 // `price` is in cents, and buys the quantity `per`.
@@ -27,6 +27,9 @@ pub data Supply {
   written_yield: Text,
 } where not per.amount.is_zero(), not trim_yield.is_zero()
 
+// A stock, a sauce or the like that's made in batches. Its recipe is for one batch.
+pub data Prep { name: Text, line: Int, makes: Quantity? }
+
 pub data Period {
   name: Text,
   menu: Map<Key, MenuItem> = Map(),
@@ -35,6 +38,7 @@ pub data Period {
   recipe_lines: List<RecipeLine> = [],
   supplies: Map<Key, Supply> = Map(),
   conversions: Map<Key, Conversions> = Map(),
+  preps: Map<Key, Prep> = Map(),
 }
 
 pub table Sheet | file_name: Str    | header: Str                  | is_optional: Bool {
@@ -42,12 +46,16 @@ pub table Sheet | file_name: Str    | header: Str                  | is_optional
   recipes       | "recipes.csv"     | "dish,ingredient,portion"    | false
   prices        | "prices.csv"      | "ingredient,price,per,yield" | false
   conversions   | "conversions.csv" | "ingredient,amount,equals"   | true
+  preps         | "preps.csv"       | "prep,makes"                 | true
 }
 
 pub fn Period.path_of(self, sheet: Sheet) -> Text { "{@name.trim_suffix("/")}/{sheet.file_name}" }
 
 // The dish is in menu.csv, with a price or as `off`.
 pub fn Period.names(self, dish: Key) -> Bool { @menu.has(dish) or @off_menu.has(dish) }
+
+// A recipe can be for a dish or for a preparation.
+pub fn Period.lists(self, name: Key) -> Bool { @names(name) or @preps.has(name) }
 
 pub spec fn Period.has_line_for_each_recipe(self) -> Bool {
   every dish: Key {
@@ -60,10 +68,10 @@ pub data Mistake { line: Int, message: Text }
 // A misspelled dish on one line of a recipe would otherwise lose that ingredient.
 pub fn Period.unknown_dishes(self, other: Period) -> List<Mistake> {
   claim result.is_empty()
-    == every each in @recipe_lines { @names(each.dish) or other.names(each.dish) }
+    == every each in @recipe_lines { @lists(each.dish) or other.lists(each.dish) }
 
   advice = "check its spelling, or add it there with the price off"
-  @recipe_lines.filter(each => not (@names(each.dish) or other.names(each.dish))).map(each => {
+  @recipe_lines.filter(each => not (@lists(each.dish) or other.lists(each.dish))).map(each => {
     Mistake { line: each.line, message: "{each.name} is in neither period's menu.csv: {advice}" }
   })
 }
@@ -118,6 +126,7 @@ fn Period.add_row(edit self, sheet: Sheet, row: Row) {
     :recipes => @add_portion(row)
     :prices => @add_supply(row)
     :conversions => @add_conversion(row)
+    :preps => @add_prep(row)
   }
 }
 
@@ -168,6 +177,15 @@ fn Period.add_conversion(edit self, row: Row) {
   amount = cells.read_size(cell_in(row, "amount"))
   equals = cells.read_size(cell_in(row, "equals"))
   @conversions.get_or_insert(key_of(name), Conversions.new()).add(amount, equals)
+}
+
+// Nor has a blank batch size.
+fn Period.add_prep(edit self, row: Row) {
+  name = name_in(row, "prep")
+  if @preps.has(key_of(name)) { fail BadCell { message: "{name} is listed twice" } }
+  size = cell_in(row, "makes")
+  makes: Quantity? = if size.is_empty() { none } else { cells.read_size(size) }
+  @preps[key_of(name)] = Prep { name, line: row.line, makes }
 }
 
 fn cell_in(row: Row, column: Str) -> Text {

@@ -49,6 +49,17 @@ test "a dish can't be named twice, off or not" {
     == "3: steak is on the menu twice"
 }
 
+test "a preparation is listed once, with a size or a blank" {
+  expect mistakes_in(:preps, "makes,Prep\n2 qt,Jus\n,Stock\n,JUS\n1 gal,stock\n1/2 gal,Ragu\n1 L,")
+    == """
+      4: JUS is listed twice
+      5: stock is listed twice
+      6: "1/2 gal" is ambiguous: write packs as 4 x 5 lb, and parts as 0.5 lb
+      7: the prep has no name
+      """
+  expect mistakes_in(:preps, "prep,makes\nJus,0 qt") == "2: the size \"0 qt\" is zero"
+}
+
 test "conversions that disagree only by rounding are still a mistake" {
   expect mistakes_in(:conversions, "ingredient,amount,equals\nA,case,12 lb\nA,case,5.44 kg")
     == "3: case = 5.44 kg disagrees with the lines above it"
@@ -68,6 +79,7 @@ const sample_lines: List<Text> = [
   "Rack of lamb,Olive oil,1 1/2 fl oz",
   "Olive oil,42.00,4 x 1 qt,95 %",
   "Olive oil,1 #10 can,3 lb",
+  "Herb oil,2 x 8 fl oz",
 ]
 
 // Reads the sample with each cell rewritten, including those of the headers.
@@ -80,7 +92,11 @@ fn read_sample(rewrite: fn(Str) -> Text) -> Period {
 
     expect period.load(sheet, rows.join("")).is_empty()
 
-    // A line break in the header's cells rightly moves the recipe down the file.
+    // A line break in the header's cells rightly moves the line down the file.
+    if sheet == :preps {
+      for _, edit prep in period.preps { prep.line -= rows[0].count("\n") }
+    }
+
     if sheet == :recipes { period.recipe_lines[0].line -= rows[0].count("\n") }
   }
 

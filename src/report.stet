@@ -33,7 +33,10 @@ pub fn write(periods: Change<Period>, dishes: [Dish], with_detail: Bool) -> Text
   parts += [
     section("On only one menu", unmatched),
     section("Flagged and left uncosted", flagged),
-    section("Recipes that aren't on the menu", unsold(periods.before) + unsold(periods.after)),
+    section(
+      "Recipes that aren't on the menu",
+      unsold(periods.before, periods.after) + unsold(periods.after, periods.before),
+    ),
   ]
   parts.filter(part => not part.is_empty()).join("\n")
 }
@@ -65,9 +68,10 @@ fn summary(dishes: [Explained]) -> Text {
 }
 
 // Only the other period's menu.csv names these dishes, so this one may have forgotten them.
-fn unsold(period: Period) -> List<Text> {
+fn unsold(period: Period, other: Period) -> List<Text> {
   period.recipes.filter_map((key, recipe) => {
-    if period.names(key) { none } else { "{recipe.name}, in {period.path_of(:recipes)}" }
+    if period.lists(key) or other.preps.has(key) { return none }
+    "{recipe.name}, in {period.path_of(:recipes)}"
   })
 }
 
