@@ -59,3 +59,38 @@ test "a misspelled preparation stops the report, unless a preps.csv has mistakes
   expect run(Files { ..steak, preps: "Stock,;stock," }, misspelled)
     == refusal(["a/preps.csv:3: stock is listed twice"])
 }
+
+test "a preparation can't also be bought, or be on the menu" with scenarios {
+  expect run(steak, Files { ..steak, prices: "{steak.prices};stock,3.00,qt," })
+    == refusal(["b/preps.csv:3: the preparation Stock has a supplier price in prices.csv"])
+  expect run(Files { ..steak, menu: "{steak.menu};Stock,{each("4", "off")}" }, steak)
+    == refusal(["a/preps.csv:3: the preparation Stock is named in menu.csv"])
+}
+
+test "a preparation can't contain itself, even through others" with scenarios {
+  expect run(steak, Files { ..steak, recipes: "{steak.recipes};Stock,Demi-glace,1 cup" })
+    == refusal([
+      "b/preps.csv:2: the preparation Demi-glace contains itself",
+      "b/preps.csv:3: the preparation Stock contains itself",
+    ])
+  expect run(steak, Files { ..steak, recipes: "{steak.recipes};Stock,Stock,1 cup" })
+    == refusal(["b/preps.csv:3: the preparation Stock contains itself"])
+}
+
+test "a blank price or a portion of 0 makes no mistake" with scenarios {
+  recipes = "{steak.recipes};Stock,Stock,0 cups"
+  expect run(steak, Files { ..steak, recipes, prices: "{steak.prices};Stock,,qt,50%" })
+    == run(steak, steak)
+}
+
+test "a chain can have six preparations, and no more, even if it's unused" with scenarios {
+  var files = steak
+  for i in 1..=5 {
+    expect run(steak, files).stderr == ""
+    files.preps.add(";Sauce {i},1 qt")
+    files.recipes.add(";Sauce {i},{if i == 1 { "Demi-glace" } else { "Sauce {i - 1}" }},1 cup")
+  }
+
+  fault = "heads a chain of 7 preparations, and the most is 6"
+  expect run(steak, files) == refusal(["b/preps.csv:8: the preparation Sauce 5 {fault}"])
+}

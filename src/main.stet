@@ -7,6 +7,7 @@ import printf
 import ./change { Change }
 import ./comparison
 import ./period { Key, Mistake, Period, Sheet }
+import ./preps
 import ./report
 
 // Explains each dish's change in margin by supplier price, yield, portion and selling price.
@@ -68,6 +69,7 @@ fn read_period(folder: cli.File, edit errors: List<Error>) -> Period {
     errors += errors_in(period, sheet, mistakes)
   }
 
+  errors += errors_in(period, :preps, preps.mistakes_in(period))
   period
 }
 
