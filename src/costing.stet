@@ -13,7 +13,7 @@ import ./units { Measure }
 // Something that the chef has to supply before a dish can be costed.
 pub data Gap { message: Text }
 
-// An ingredient of one dish in one period. Each portion converts to the unit that it's bought in.
+// An ingredient of a recipe in one period. Each portion converts to the unit that it's bought in.
 pub type Usage {
   pub readonly name: Text,
   pub readonly portions: List<Quantity>,
@@ -64,7 +64,13 @@ pub fn Usage.find(period: Period, key: Key, ingredient: Ingredient) -> Usage {
   Usage { name, portions: ingredient.portions, supply, conversions }
 }
 
-// An ingredient's history in a dish. One that's kept is compared in the given measure.
+// What the portions cost, in cents.
+pub fn Usage.cost(self) -> Fraction {
+  measure = @supply.per.measure
+  @price_of(measure).times(Fraction.of(1).over(@supply.trim_yield)).times(@portion_in(measure))
+}
+
+// An ingredient's history in a recipe. One that's kept is compared in the given measure.
 pub type History = added(Usage) | dropped(Usage) | kept(Change<Usage>, Measure)
 
 pub spec fn History.before(self) -> Usage? {

@@ -56,6 +56,14 @@ pub fn Fraction.plus(self, other: Fraction) -> Fraction {
   }
 }
 
+// Adds them over their least common denominator, since `plus` would multiply all the denominators.
+pub fn Fraction.sum(terms: [Fraction]) -> Fraction {
+  var denominator = Nat.from_u64(1), numerator = Nat.zero()
+  for term in terms { denominator = term.common_denominator(denominator) }
+  for term in terms { numerator = numerator.add(term.numerator_over(denominator)) }
+  Fraction { numerator, denominator }
+}
+
 pub fn Fraction.times(self, other: Fraction) -> Fraction {
   claim result.value().equals(@value().times(other.value()))
 

@@ -28,3 +28,10 @@ test "only a whole number converts to one" {
   expect Fraction.of(12, 4).to_whole() == Nat.from_u64(3)
   expect Fraction.of(13, 4).to_whole() is none
 }
+
+test "a sum is the same as adding one term at a time" (drawn: List<(u16, u8)>) {
+  terms = drawn.map(((above, below)) => Fraction.of(above, u64(below) + 1))
+  var total = Fraction.of(0)
+  for term in terms { total = total.plus(term) }
+  expect Fraction.sum(terms).equals(total)
+}

@@ -94,3 +94,66 @@ test "a chain can have six preparations, and no more, even if it's unused" with 
   fault = "heads a chain of 7 preparations, and the most is 6"
   expect run(steak, files) == refusal(["b/preps.csv:8: the preparation Sauce 5 {fault}"])
 }
+
+// The figures of the first dish in the report.
+fn figures(before: Files, after: Files) -> Text {
+  run(before, after).stdout.lines()[3].words().list()[1..].join(" ")
+}
+
+test "a dish pays for its share of each batch, however the preparations are listed" with scenarios {
+  // A batch of stock costs $50, half of it goes into the demi-glace, and a plate gets 1/32 of that.
+  reordered = Files { ..steak, preps: "Stock,4 gal;Demi-glace,2 qt" }
+  expect figures(steak, reordered) == "33.22 33.22 0.00 0.00 0.00 0.00 0.00"
+}
+
+test "a batch's cost is never rounded" with scenarios {
+  files = Files {
+    menu: "Dish,20",
+    preps: "Brine,1 cup",
+    recipes: "Dish,Brine,1000 cups;Brine,Salt,4 g",
+    prices: "Salt,1.00,kg,",
+  }
+
+  expect figures(files, files) == "16.00 16.00 0.00 0.00 0.00 0.00 0.00"
+}
+
+test "something made in one period and bought in the other is one ingredient" with scenarios {
+  batches = "Mayonnaise,Eggs,8 each;Mayonnaise,Oil,1.5 qt;Guacamole,Avocados,8 each"
+  plates = "Club,Mayonnaise,2 fl oz;Club,Bread,3 slices;Fries,Potatoes,8 oz"
+  prices =
+    "Bread,4.00,20 slices,;Potatoes,30.00,50 lb sack,;Eggs,45.00,15 dozen case,;Oil,16.00,gal,"
+  made = Files {
+    menu: "Club,15.00;Fries,6.00",
+    preps: "Mayonnaise,2 qt;Guacamole,4 lb",
+    recipes: "{plates};Fries,Guacamole,2 oz;{batches}",
+    prices: "{prices};Avocados,48.00,48 ct case,",
+  }
+
+  bought = Files {
+    ..made,
+    preps: "Guacamole,4 lb",
+    recipes: "{plates};{batches}",
+    prices: "Mayonnaise,25.60,gal,;{prices};Avocados,60.00,48 ct case,",
+  }
+
+  stdout = """
+    Margin per plate, from a to b
+
+    Dish   Before  After  Change  Supplier price  Yield  Portion  Selling price
+    Club    14.15  14.00   -0.15           -0.15   0.00     0.00           0.00
+    Fries    5.45   5.70   +0.25            0.00   0.00    +0.25           0.00
+
+    """
+  expect run(made, bought) == CommandResult { stdout }
+  expect run(made, bought, "--detail").stdout == stdout + """
+
+    Club              -0.15
+      Supplier price  -0.15
+        Mayonnaise    -0.15  8.00 per 2 qt -> 25.60 per gal
+
+    Fries          +0.25
+      Portion      +0.25
+        Guacamole  +0.25  dropped, was 2 oz
+
+    """
+}

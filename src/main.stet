@@ -76,8 +76,8 @@ fn read_period(folder: cli.File, edit errors: List<Error>) -> Period {
 fn main() -> u8 {
   options = cli.read<Options>("dish-margin") catch e { return cli.report(e) }
   var errors = List<Error>()
-  before = read_period(options.before, edit errors)
-  after = read_period(options.after, edit errors)
+  var before = read_period(options.before, edit errors)
+  var after = read_period(options.after, edit errors)
 
   // A menu or a preps.csv that wasn't read in full would make sound recipes look misspelled.
   if not errors.any(error => error.sheet is :menu | :preps) {
@@ -93,6 +93,8 @@ fn main() -> u8 {
     return exit_failed
   }
 
+  preps.price_batches(edit before)
+  preps.price_batches(edit after)
   periods = Change { before, after }
   dishes = comparison.compare(periods)
   io.with_stdout(add => add(report.write(periods, dishes, options.detail))) catch e {

@@ -18,7 +18,7 @@ pub data Ingredient { name: Text, portions: List<Quantity> = [] }
 // Where recipes.csv names a dish. Both periods have to be read before that can be checked.
 pub data RecipeLine { line: Int, dish: Key, name: Text }
 
-// `price` is in cents, and buys the quantity `per`.
+// `price` is in cents, and buys the quantity `per`. A preparation's is what one batch costs.
 pub data Supply {
   price: Fraction,
   per: Quantity,

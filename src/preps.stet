@@ -1,6 +1,9 @@
 // The stocks, sauces and the like that one period makes for itself.
 import graph
-import ./period { Key, Mistake, Period }
+import ./cents
+import ./costing { Usage }
+import ./fraction { Fraction }
+import ./period { Key, Mistake, Period, Supply }
 
 pub const max_chain = 6
 
@@ -48,4 +51,38 @@ fn chain_lengths(period: Period) -> Map<Key, Int> {
 fn preps_in(period: Period, prep: Key) -> List<Key> {
   recipe = period.recipes.get(prep) else return []
   recipe.ingredients.keys().filter(key => period.preps.has(key))
+}
+
+// Lets a recipe use a preparation like any ingredient: its price is the exact cost of a batch, and
+// its yield is 100%. One that lacks something gets no price.
+pub fn price_batches(edit period: Period) {
+  var is_done = false
+  while not is_done {  // Each round prices at least one more level of every chain.
+    is_done = true
+    for key in period.preps.keys() {
+      if period.supplies.has(key) { continue }
+      period.supplies[key] = batch_supply(period, key) else continue
+      is_done = false
+    }
+  }
+}
+
+fn batch_supply(period: Period, prep: Key) -> Supply? {
+  per = try (try period.preps.get(prep)).makes
+  recipe = try period.recipes.get(prep)
+  var costs = List<Fraction>()
+  for key, ingredient in recipe.ingredients {
+    usage = Usage.find(period, key, ingredient) catch _ { return none }
+    costs.push(usage.cost())
+  }
+
+  price = Fraction.sum(costs)
+  shown = cents.nearest(price.numerator.to_integer(), price.denominator.to_integer())
+  Supply {
+    price,
+    per,
+    trim_yield: Fraction.of(1),
+    written_price: cents.text(shown),
+    written_yield: "100%",
+  }
 }
