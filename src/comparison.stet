@@ -4,10 +4,11 @@ part proofs/comparison
 import big { Integer }
 import ./cents { Cents }
 import ./change { Change }
-import ./costing { History, Usage, are_comparable, usage_in }
+import ./costing { Gap, History, Usage, are_comparable, usage_in }
 import ./effects { Effect, Explanation }
 import ./fraction { Fraction }
 import ./period { Key, Period }
+import ./preps
 
 pub data Dish { key: Key, name: Text, outcome: Outcome }
 
@@ -70,12 +71,14 @@ fn compare_dish(periods: Change<Period>, dish: Key) -> Dish {
   after = periods.after.menu.get(dish)
   name = after?.name else before?.name else panic("the dish is on a menu")
 
-  var gaps = List<Text>()
+  var gaps = List<Gap>()
   usages_before = find_usages(periods.before, dish, edit gaps)
   usages_after = find_usages(periods.after, dish, edit gaps)
   keys = keys_of_both(usages_before, usages_after)
   histories = match_up(keys, usages_before, usages_after, edit gaps)
-  if not gaps.is_empty() { return Dish { key: dish, name, outcome: :flagged(gaps) } }
+  if not gaps.is_empty() {
+    return Dish { key: dish, name, outcome: :flagged(gaps.map(gap => gap.message())) }
+  }
 
   // While a dish is off the menu, it has no price and no ingredients, so it earns nothing.
   unsold = Integer.from_int(0)
@@ -93,14 +96,14 @@ fn compare_dish(periods: Change<Period>, dish: Key) -> Dish {
   Dish { key: dish, name, outcome: :explained(found) }
 }
 
-fn find_usages(period: Period, dish: Key, edit gaps: List<Text>) -> Map<Key, Usage> {
+fn find_usages(period: Period, dish: Key, edit gaps: List<Gap>) -> Map<Key, Usage> {
   claim gaps.size >= old gaps.size and (gaps.size == old gaps.size) == is_supplied(period, dish)
   claim every key: Key { result.get(key) == usage_of(period, dish, key) }
 
   var usages = Map<Key, Usage>()
   if not period.menu.has(dish) { return usages }
   recipe = period.recipes.get(dish) else {
-    gaps.push("it needs a recipe in {period.path_of(:recipes)}")
+    gaps.push(Gap { name: "it", need: "a recipe in {period.path_of(:recipes)}" })
     return usages
   }
 
@@ -114,8 +117,8 @@ fn find_usages(period: Period, dish: Key, edit gaps: List<Text>) -> Map<Key, Usa
       usages.get(other) == if _rest.has(other) { none } else { usage_of(period, dish, other) }
     }
 
-    usages[key] = Usage.find(period, key, ingredient) catch gap {
-      gaps.push(gap.message)
+    usages[key] = Usage.find(period, key, ingredient) catch _ {
+      gaps += preps.gaps_in(period, key, ingredient)
       continue
     }
   }
@@ -127,7 +130,7 @@ fn match_up(
   keys: [Key],
   before: Map<Key, Usage>,
   after: Map<Key, Usage>,
-  edit gaps: List<Text>,
+  edit gaps: List<Gap>,
 ) -> List<History> {
   proved require are_keys_of_both(keys, before, after)
   claim if gaps.size == old gaps.size { are_matched(result, keys, before, after) }
@@ -143,7 +146,7 @@ fn match_up(
     if before.get(key) is some(was) {
       if after.get(key) is some(now) {
         histories.push(History.of_kept(Change { before: was, after: now })) catch gap {
-          gaps.push(gap.message)
+          gaps.push(gap)
         }
       } else {
         histories.push(:dropped(was))

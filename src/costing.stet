@@ -11,7 +11,10 @@ import ./ratio { Ratio, whole }
 import ./units { Measure }
 
 // Something that the chef has to supply before a dish can be costed.
-pub data Gap { message: Text }
+pub data Gap { name: Text, need: Text }
+
+pub fn Gap.message(self) -> Text { "{@name} needs {@need}" }
+pub fn Gap.inside(self, prep: Str) -> Gap { Gap { name: "{@name} in {prep}", need: @need } }
 
 // An ingredient of a recipe in one period. Each portion converts to the unit that it's bought in.
 pub type Usage {
@@ -52,16 +55,23 @@ pub fn Usage.find(period: Period, key: Key, ingredient: Ingredient) -> Usage {
 
   name = ingredient.name
   supply = period.supplies.get(key)
-    else fail Gap { message: "{name} needs a price in {period.path_of(:prices)}" }
+    else fail Gap { name, need: "a price in {period.path_of(:prices)}" }
+  conversions = period.conversions.get(key) else Conversions.new()
+  if conversion_gap(period, key, ingredient, supply.per.measure) is some(gap) { fail gap }
+  Usage { name, portions: ingredient.portions, supply, conversions }
+}
+
+// Returns what's missing, unless each portion converts to the measure that's bought or made.
+pub fn conversion_gap(period: Period, key: Key, ingredient: Ingredient, pack: Measure) -> Gap? {
   conversions = period.conversions.get(key) else Conversions.new()
   for portion in ingredient.portions {
-    if conversions.route(portion.measure, supply.per.measure) is none {
-      link = conversions.missing_link(supply.per.measure, portion.measure)
-      fail Gap { message: "{name} needs {link} in {period.path_of(:conversions)}" }
+    if conversions.route(portion.measure, pack) is none {
+      link = conversions.missing_link(pack, portion.measure)
+      return Gap { name: ingredient.name, need: "{link} in {period.path_of(:conversions)}" }
     }
   }
 
-  Usage { name, portions: ingredient.portions, supply, conversions }
+  none
 }
 
 // What the portions cost, in cents.
@@ -115,7 +125,7 @@ pub fn History.of_kept(take usage: Change<Usage>) -> History {
   measure = shared_measure(usage) else {
     link = usage.after.conversions.missing_link(usage.after.served_in(), usage.before.served_in())
     file = Sheet.conversions.file_name
-    fail Gap { message: "{usage.after.name} needs {link} in {file}, to compare its two portions" }
+    fail Gap { name: usage.after.name, need: "{link} in {file}, to compare its two portions" }
   }
 
   :kept(usage, measure)

@@ -157,3 +157,66 @@ test "something made in one period and bought in the other is one ingredient" wi
 
     """
 }
+
+test "a gap flags only the dishes that need it" with scenarios {
+  plates = "Fries,Potatoes,8 oz;Gnocchi,Pesto,2 fl oz;Prawns,Aioli,1 fl oz;Steak,Demi-glace,2 fl oz"
+  batches = "Aioli,Oil,3 cup;Demi-glace,Stock,2 gal;Salsa,Tomatoes,4 lb;Stock,Bones,25 lb"
+  prices = "Potatoes,30.00,50 lb sack,;Oil,16.00,gal,;Tomatoes,2.00,lb,"
+  before = Files {
+    menu: "Fries,6.00;Gnocchi,19.00;Prawns,22.00;Steak,34.00;Tacos,14.00",
+    preps: "Aioli,1 qt;Demi-glace,2 qt;Pesto,1 qt;Salsa,2 qt;Stock,4 gal",
+    recipes: "{plates};Tacos,Salsa,2 fl oz;{batches};Pesto,Oil,2 cup",
+    prices: "{prices};Bones,2.00,lb,",
+  }
+
+  after = Files {
+    ..before,
+    preps: "Aioli,;Demi-glace,2 qt;Pesto,1 qt;Salsa,2 qt;Stock,4 gal;Gravy,",
+    recipes: "{plates};Tacos,Salsa,2 oz;{batches}",
+    prices,
+  }
+
+  stdout = """
+    Margin per plate, from a to b
+
+    Dish   Before  After  Change  Supplier price  Yield  Portion  Selling price
+    Fries    5.70   5.70    0.00            0.00   0.00     0.00           0.00
+
+    Flagged and left uncosted
+      Gnocchi: Pesto needs a recipe in b/recipes.csv
+      Prawns: Aioli needs a batch size in b/preps.csv
+      Steak: Bones in Stock in Demi-glace needs a price in b/prices.csv
+      Tacos: Salsa needs a density (1 cup = ? g) in b/conversions.csv
+
+    """
+  expect run(before, after) == CommandResult { exit_code: 1, stdout }
+}
+
+fn flags(before: Files, after: Files) -> List<Text> {
+  outcome = run(before, after)
+  expect outcome.exit_code == 1
+  (outcome.stdout.cut_text("uncosted\n").1 else "").lines().map(line => Text(line.trim()))
+}
+
+test "a dish is flagged with everything that its preparations lack" with scenarios {
+  lacking = Files {
+    ..steak,
+    preps: "Demi-glace,1 pot;Stock,;Roux,",
+    recipes: "{steak.recipes};Demi-glace,Roux,1 lb;Stock,Mint,1 g",
+    prices: "Bones,2.00,case,",
+  }
+
+  expect flags(steak, lacking) == [
+    "Steak: Demi-glace needs a pack size (1 pot = ? fl oz) in b/conversions.csv",
+    "Steak: Stock in Demi-glace needs a batch size in b/preps.csv",
+    "Steak: Bones in Stock in Demi-glace needs a pack size (1 case = ? oz) in b/conversions.csv",
+    "Steak: Mint in Stock in Demi-glace needs a price in b/prices.csv",
+    "Steak: Roux in Demi-glace needs a recipe in b/recipes.csv",
+    "Steak: Roux in Demi-glace needs a batch size in b/preps.csv",
+  ]
+}
+
+test "one period's preps.csv isn't used to cost the other" with scenarios {
+  expect flags(Files { ..steak, preps: "Demi-glace,2 qt" }, steak)
+    == ["Steak: Stock in Demi-glace needs a price in a/prices.csv"]
+}

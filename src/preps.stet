@@ -1,9 +1,9 @@
 // The stocks, sauces and the like that one period makes for itself.
 import graph
 import ./cents
-import ./costing { Usage }
+import ./costing { Gap, Usage }
 import ./fraction { Fraction }
-import ./period { Key, Mistake, Period, Supply }
+import ./period { Ingredient, Key, Mistake, Period, Supply }
 
 pub const max_chain = 6
 
@@ -85,4 +85,33 @@ fn batch_supply(period: Period, prep: Key) -> Supply? {
     written_price: cents.text(shown),
     written_yield: "100%",
   }
+}
+
+// Returns all that a recipe's ingredient lacks. A preparation lacks whatever its own ingredients
+// do.
+pub fn gaps_in(period: Period, key: Key, ingredient: Ingredient) -> List<Gap> {
+  prep = period.preps.get(key) else {
+    _ = Usage.find(period, key, ingredient) catch gap { return [gap] }
+    return []
+  }
+
+  name = ingredient.name
+  var gaps = List<Gap>()
+  if not period.recipes.has(key) {
+    gaps.push(Gap { name, need: "a recipe in {period.path_of(:recipes)}" })
+  }
+
+  if prep.makes is some(size) {
+    if costing.conversion_gap(period, key, ingredient, size.measure) is some(gap) { gaps.push(gap) }
+  } else {
+    gaps.push(Gap { name, need: "a batch size in {period.path_of(:preps)}" })
+  }
+
+  if not period.supplies.has(key) and period.recipes.get(key) is some(recipe) {
+    for inner, its in recipe.ingredients {
+      gaps += gaps_in(period, inner, its).map(gap => gap.inside(name))
+    }
+  }
+
+  gaps
 }
