@@ -5,14 +5,14 @@ import big { Integer }
 import ./cents { Cents }
 import ./change { Change }
 import ./costing { Gap, History, Usage, are_comparable, usage_in }
-import ./effects { Effect, Explanation }
+import ./effects { Effect, Explanation, Plate }
 import ./fraction { Fraction }
 import ./period { Key, Period }
 import ./preps
 
 pub data Dish { key: Key, name: Text, outcome: Outcome }
 
-// The explanation's `by_ingredient` lists are in the same order as the histories.
+// The explanation's `parts` lists are in the same order as the histories.
 pub data Breakdown {
   explanation: Explanation,
   selling_price: Change<Cents>,
@@ -24,7 +24,9 @@ fn Breakdown.of(take selling_price: Change<Cents>, take histories: List<History>
   claim result.is_explained() and result.spares_the_unchanged()
 
   factors = histories.map(history => history.factors())
-  explanation = effects.explain(selling_price, factors)
+  var plate = Plate.new()
+  for each in factors { plate.add_ingredient([each]) }
+  explanation = effects.explain(selling_price, plate)
   proof {
     fair_spares(
       explanation.supplier_price,

@@ -35,7 +35,7 @@ fn effect_rows(factor: Factor, effect: Effect, histories: [History]) -> List<Lis
   for i, history in histories {
     values = factor.values(history)
     if values.before.equals(values.after) { continue }
-    rows.push(["    {history.name()}", signed_text(effect.by_ingredient[i]), factor.story(history)])
+    rows.push(["    {history.name()}", signed_text(effect.parts[i]), factor.story(history)])
   }
 
   if not rows.is_empty() {

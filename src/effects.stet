@@ -70,8 +70,23 @@ spec fn gain(factor: Change<Fraction>, a: Fraction, b: Fraction) -> Ratio {
   product(factor.before, a, b).minus(product(factor.after, a, b))
 }
 
-// What one factor did to the margin, so a loss is negative.
-pub data Effect { total: Cents, by_ingredient: List<Cents> }
+// The food on a plate, by each route that it takes there. Most of a dish's ingredients are one
+// route, but a preparation has one for each thing that's bought for it.
+pub type Plate {
+  pub readonly routes: List<Factors>,
+  pub readonly bounds: List<Size>,  // where each ingredient's routes start, and then the end
+}
+
+pub fn Plate.new() -> Plate { Plate { routes: [], bounds: [0] } }
+
+pub fn Plate.add_ingredient(edit self, take routes: List<Factors>) {
+  @routes.append(routes)
+  @bounds.push(@routes.size)
+}
+
+// What one factor did to the margin, so a loss is negative. The supplier price has a part for each
+// route. Yield and portion have one for each of the dish's own ingredients.
+pub data Effect { total: Cents, parts: List<Cents> }
 
 pub data Explanation {
   margin: Change<Cents>,
@@ -87,7 +102,7 @@ pub fn Explanation.change(self) -> Cents {
   @margin.after.sub(@margin.before)
 }
 
-pub fn explain(selling_price: Change<Cents>, ingredients: [Factors]) -> Explanation {
+pub fn explain(selling_price: Change<Cents>, plate: Plate) -> Explanation {
   // The four effects add up to the change in margin.
   claim result.supplier_price.total.value()
       + result.trim_yield.total.value()
@@ -95,13 +110,13 @@ pub fn explain(selling_price: Change<Cents>, ingredients: [Factors]) -> Explanat
       + result.selling_price.value()
     == result.margin.after.value() - result.margin.before.value()
   claim result.selling_price.value() == selling_price.after.value() - selling_price.before.value()
-  claim is_fair(result.supplier_price, ingredients.map(each => each.price))
-  claim is_fair(result.trim_yield, ingredients.map(each => each.bought_per_served))
-  claim is_fair(result.portion, ingredients.map(each => each.portion))
+  claim is_fair(result.supplier_price, plate.routes.map(each => each.price))
+  claim is_fair(result.trim_yield, plate.routes.map(each => each.bought_per_served))
+  claim is_fair(result.portion, plate.routes.map(each => each.portion))
 
   // A margin is the selling price less the plate's exact cost, to the nearest cent.
-  spec costs_before = ingredients.map(each => each.cost_before())
-  spec costs_after = ingredients.map(each => each.cost_after())
+  spec costs_before = plate.routes.map(each => each.cost_before())
+  spec costs_after = plate.routes.map(each => each.cost_after())
   claim is_nearest_to(
     selling_price.before.value() - result.margin.before.value(),
     sum_of(costs_before),
@@ -112,22 +127,22 @@ pub fn explain(selling_price: Change<Cents>, ingredients: [Factors]) -> Explanat
   )
 
   // Each effect, and each ingredient's part of it, is less than a cent from its Shapley value.
-  spec price_effects = ingredients.map(each => each.price_effect())
-  spec yield_effects = ingredients.map(each => each.yield_effect())
-  spec portion_effects = ingredients.map(each => each.portion_effect())
+  spec price_effects = plate.routes.map(each => each.price_effect())
+  spec yield_effects = plate.routes.map(each => each.yield_effect())
+  spec portion_effects = plate.routes.map(each => each.portion_effect())
   claim is_rounded_from(result.supplier_price, price_effects)
   claim is_rounded_from(result.trim_yield, yield_effects)
   claim is_rounded_from(result.portion, portion_effects)
 
-  prices = on_one_scale(ingredients.map(each => each.price))
-  trims = on_one_scale(ingredients.map(each => each.bought_per_served))
-  portions = on_one_scale(ingredients.map(each => each.portion))
+  prices = on_one_scale(plate.routes.map(each => each.price))
+  trims = on_one_scale(plate.routes.map(each => each.bought_per_served))
+  portions = on_one_scale(plate.routes.map(each => each.portion))
   exact = split_exactly(prices.values, trims.values, portions.values)
   scale = prices.scale.mul(trims.scale).mul(portions.scale).to_integer().mul_int(orders)
-  prove every i in 0..ingredients.size {
-    is_split(ingredients[i], prices.values[i], trims.values[i], portions.values[i], scale.value())
+  prove every i in 0..plate.routes.size {
+    is_split(plate.routes[i], prices.values[i], trims.values[i], portions.values[i], scale.value())
   } by {
-    split_is_exact(ingredients[i], prices, trims, portions, i)
+    split_is_exact(plate.routes[i], prices, trims, portions, i)
   }
 
   cost_before = cents.nearest(cents.total(exact.cost.before), scale)
@@ -146,28 +161,42 @@ pub fn explain(selling_price: Change<Cents>, ingredients: [Factors]) -> Explanat
       after: selling_price.after.sub(cost_after),
     },
     supplier_price: itemize(totals[0], exact.price, scale, proof_only(price_effects)),
-    trim_yield: itemize(totals[1], exact.trim, scale, proof_only(yield_effects)),
-    portion: itemize(totals[2], exact.portion, scale, proof_only(portion_effects)),
+    trim_yield: itemize(
+      totals[1],
+      subtotals(exact.trim, plate.bounds),
+      scale,
+      proof_only(yield_effects),
+    ),
+    portion: itemize(
+      totals[2],
+      subtotals(exact.portion, plate.bounds),
+      scale,
+      proof_only(portion_effects),
+    ),
     selling_price: selling_price.after.sub(selling_price.before),
   }
+}
+
+fn subtotals(amounts: [Integer], bounds: [Size]) -> List<Integer> {
+  List.filled_by(bounds.size - 1, i => cents.total(amounts[bounds[i]..bounds[i + 1]]))
 }
 
 // The ingredients' parts add up to the effect. A factor that didn't fall is never a gain, and one
 // that didn't rise is never a loss, so one that did neither gets exactly 0.
 pub spec fn is_fair(effect: Effect, factors: [Change<Fraction>]) -> Bool {
-  effect.by_ingredient.size == factors.size
-    and total_of(effect.by_ingredient) == effect.total.value()
+  effect.parts.size == factors.size
+    and total_of(effect.parts) == effect.total.value()
     and every i in 0..factors.size {
-      (rise(factors[i]) < 0 or effect.by_ingredient[i].value() <= 0)
-        and (rise(factors[i]) > 0 or effect.by_ingredient[i].value() >= 0)
+      (rise(factors[i]) < 0 or effect.parts[i].value() <= 0)
+        and (rise(factors[i]) > 0 or effect.parts[i].value() >= 0)
     }
 }
 
 pub spec fn is_rounded_from(effect: Effect, exact: [Ratio]) -> Bool {
   opaque
-  effect.by_ingredient.size == exact.size
+  effect.parts.size == exact.size
     and is_close_to(effect.total.value(), sum_of(exact))
-    and every i in 0..exact.size { is_close_to(effect.by_ingredient[i].value(), exact[i]) }
+    and every i in 0..exact.size { is_close_to(effect.parts[i].value(), exact[i]) }
 }
 
 // This has the sign of `after - before`.
@@ -180,7 +209,7 @@ pub spec fn rise(factor: Change<Fraction>) -> Int {
 pub proof fn unchanged_gets_no_blame(effect: Effect, factors: [Change<Fraction>]) {
   require is_fair(effect, factors)
   claim every i in 0..factors.size {
-    if rise(factors[i]) == 0 { effect.by_ingredient[i].value() == 0 }
+    if rise(factors[i]) == 0 { effect.parts[i].value() == 0 }
   }
 
   claim if factors.all(factor => rise(factor) == 0) { effect.total.value() == 0 }
@@ -196,14 +225,14 @@ fn itemize(
   proved require is_within_a_cent(total.value(), total_of(exact_parts), scale.value())
   proved require are_scaled(terms, exact_parts, scale.value())
   claim is_rounded_from(result, terms)
-  claim result.total == total and total_of(result.by_ingredient) == total.value()
-  claim result.by_ingredient.size == exact_parts.size
+  claim result.total == total and total_of(result.parts) == total.value()
+  claim result.parts.size == exact_parts.size
   claim every i in 0..exact_parts.size {
-    (exact_parts[i].value() > 0 or result.by_ingredient[i].value() <= 0)
-      and (exact_parts[i].value() < 0 or result.by_ingredient[i].value() >= 0)
+    (exact_parts[i].value() > 0 or result.parts[i].value() <= 0)
+      and (exact_parts[i].value() < 0 or result.parts[i].value() >= 0)
   }
 
-  by_ingredient = cents.round_to_total(exact_parts, scale, total)
+  parts = cents.round_to_total(exact_parts, scale, total)
   proof cents.total_is_scaled(terms, exact_parts, scale.value())
   proof cents.rounding_ignores_scale(
     total.value(),
@@ -211,16 +240,11 @@ fn itemize(
     total_of(exact_parts),
     scale.value(),
   )
-  prove every i in 0..terms.size { is_close_to(by_ingredient[i].value(), terms[i]) } by {
-    cents.rounding_ignores_scale(
-      by_ingredient[i].value(),
-      terms[i],
-      exact_parts[i].value(),
-      scale.value(),
-    )
+  prove every i in 0..terms.size { is_close_to(parts[i].value(), terms[i]) } by {
+    cents.rounding_ignores_scale(parts[i].value(), terms[i], exact_parts[i].value(), scale.value())
   }
 
-  Effect { total, by_ingredient }
+  Effect { total, parts }
 }
 
 // Fractions over a common denominator, which is `scale`.

@@ -68,7 +68,10 @@ spec fn Breakdown.is_of(self, periods: Change<Period>, dish: Key) -> Bool {
 // So all that's claimed of `History.factors` and `effects.explain` is true of these figures.
 spec fn Breakdown.is_explained(self) -> Bool {
   opaque
-  @explanation == effects.explain(@selling_price, @histories.map(history => history.factors()))
+  any plate: Plate {
+    plate.routes == @histories.map(history => history.factors())
+      and @explanation == effects.explain(@selling_price, plate)
+  }
 }
 
 spec fn Breakdown.spares_the_unchanged(self) -> Bool {
@@ -80,10 +83,10 @@ spec fn Breakdown.spares_the_unchanged(self) -> Bool {
 
 spec fn spares(effect: Effect, is_same: [Bool]) -> Bool {
   opaque
-  effect.by_ingredient.size == is_same.size
+  effect.parts.size == is_same.size
     and (is_same.has(false) or effect.total.value() == 0)
     and every i in 0..is_same.size {
-      if is_same[i] { effect.by_ingredient[i].value() == 0 }
+      if is_same[i] { effect.parts[i].value() == 0 }
     }
 }
 
