@@ -2,12 +2,13 @@
 part proofs/comparison
 
 import big { Integer }
+import ./batches { Batch, Batches }
 import ./cents { Cents }
 import ./change { Change }
 import ./costing { Gap, History, Usage, are_comparable, usage_in }
 import ./effects { Effect, Explanation, Plate }
 import ./fraction { Fraction }
-import ./period { Key, Period }
+import ./period { Key, Period, Recipe }
 import ./preps
 
 pub data Dish { key: Key, name: Text, outcome: Outcome }
@@ -61,10 +62,28 @@ pub fn compare(periods: Change<Period>) -> List<Dish> {
   claim every dish in result { is_flagged_fairly(periods, dish) }
   claim every dish in result { has_own_figures(periods, dish) }
 
-  keys_of_both(periods.before.menu, periods.after.menu).map(key => compare_dish(periods, key))
+  batches = compare_batches(periods)
+  keys = keys_of_both(periods.before.menu, periods.after.menu)
+  keys.map(key => compare_dish(periods, batches, key))
 }
 
-fn compare_dish(periods: Change<Period>, dish: Key) -> Dish {
+// Each preparation is compared just once, however many dishes use it.
+fn compare_batches(periods: Change<Period>) -> Batches {
+  var by_prep = Map<Key, Batch>()
+  for prep in periods.before.preps.keys() {
+    was = preps.priced_recipe(periods.before, prep) else continue
+    now = preps.priced_recipe(periods.after, prep) else continue
+    var gaps = List<Gap>()
+    before = recipe_usages(periods.before, was, edit gaps)
+    after = recipe_usages(periods.after, now, edit gaps)
+    histories = match_up(keys_of_both(before, after), before, after, edit gaps)
+    by_prep[prep] = Batch { histories, gaps }
+  }
+
+  Batches { by_prep }
+}
+
+fn compare_dish(periods: Change<Period>, batches: Batches, dish: Key) -> Dish {
   claim result.key == dish
   claim is_flagged_fairly(periods, result)
   claim has_own_figures(periods, result)
@@ -78,6 +97,7 @@ fn compare_dish(periods: Change<Period>, dish: Key) -> Dish {
   usages_after = find_usages(periods.after, dish, edit gaps)
   keys = keys_of_both(usages_before, usages_after)
   histories = match_up(keys, usages_before, usages_after, edit gaps)
+  gaps += batches.gaps_behind(histories)
   if not gaps.is_empty() {
     return Dish { key: dish, name, outcome: :flagged(gaps.map(gap => gap.message())) }
   }
@@ -102,13 +122,20 @@ fn find_usages(period: Period, dish: Key, edit gaps: List<Gap>) -> Map<Key, Usag
   claim gaps.size >= old gaps.size and (gaps.size == old gaps.size) == is_supplied(period, dish)
   claim every key: Key { result.get(key) == usage_of(period, dish, key) }
 
-  var usages = Map<Key, Usage>()
-  if not period.menu.has(dish) { return usages }
+  if not period.menu.has(dish) { return Map() }
   recipe = period.recipes.get(dish) else {
     gaps.push(Gap { name: "it", need: "a recipe in {period.path_of(:recipes)}" })
-    return usages
+    return Map()
   }
 
+  recipe_usages(period, recipe, edit gaps)
+}
+
+fn recipe_usages(period: Period, recipe: Recipe, edit gaps: List<Gap>) -> Map<Key, Usage> {
+  claim gaps.size >= old gaps.size and (gaps.size == old gaps.size) == is_complete(period, recipe)
+  claim every key: Key { result.get(key) == usage_on(period, recipe, key) }
+
+  var usages = Map<Key, Usage>()
   for key, ingredient in recipe.ingredients {
     invariant gaps.size >= old gaps.size
     invariant (gaps.size == old gaps.size) == every done, its in recipe.ingredients {
@@ -116,7 +143,7 @@ fn find_usages(period: Period, dish: Key, edit gaps: List<Gap>) -> Map<Key, Usag
     }
 
     invariant every other: Key {
-      usages.get(other) == if _rest.has(other) { none } else { usage_of(period, dish, other) }
+      usages.get(other) == if _rest.has(other) { none } else { usage_on(period, recipe, other) }
     }
 
     usages[key] = Usage.find(period, key, ingredient) catch _ {

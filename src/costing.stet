@@ -18,6 +18,7 @@ pub fn Gap.inside(self, prep: Str) -> Gap { Gap { name: "{@name} in {prep}", nee
 
 // An ingredient of a recipe in one period. Each portion converts to the unit that it's bought in.
 pub type Usage {
+  pub readonly key: Key,
   pub readonly name: Text,
   pub readonly portions: List<Quantity>,
   pub readonly supply: Supply,
@@ -46,7 +47,7 @@ pub spec fn usage_in(period: Period, key: Key, ingredient: Ingredient) -> Usage?
     return none
   }
 
-  Usage { name: ingredient.name, portions: ingredient.portions, supply, conversions }
+  Usage { key, name: ingredient.name, portions: ingredient.portions, supply, conversions }
 }
 
 pub fn Usage.find(period: Period, key: Key, ingredient: Ingredient) -> Usage {
@@ -58,7 +59,7 @@ pub fn Usage.find(period: Period, key: Key, ingredient: Ingredient) -> Usage {
     else fail Gap { name, need: "a price in {period.path_of(:prices)}" }
   conversions = period.conversions.get(key) else Conversions.new()
   if conversion_gap(period, key, ingredient, supply.per.measure) is some(gap) { fail gap }
-  Usage { name, portions: ingredient.portions, supply, conversions }
+  Usage { key, name, portions: ingredient.portions, supply, conversions }
 }
 
 // Returns what's missing, unless each portion converts to the measure that's bought or made.

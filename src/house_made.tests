@@ -220,3 +220,26 @@ test "one period's preps.csv isn't used to cost the other" with scenarios {
   expect flags(Files { ..steak, preps: "Demi-glace,2 qt" }, steak)
     == ["Steak: Stock in Demi-glace needs a price in a/prices.csv"]
 }
+
+test "amounts that move to another measure need a conversion, at any depth" with scenarios {
+  by_count = Files {
+    ..steak,
+    recipes: steak.recipes.replace("25 lb", "10 each"),
+    prices: "Bones,5.00,each,",
+  }
+
+  reason = "in conversions.csv, to compare its two portions"
+  expect flags(steak, by_count)
+    == ["Steak: Bones in Stock in Demi-glace needs a piece size (1 each = ? oz) {reason}"]
+  expect figures(steak, Files { ..by_count, conversions: "Bones,each,2.5 lb" })
+    == "33.22 33.22 0.00 0.00 0.00 0.00 0.00"
+
+  by_weight = Files {
+    ..steak,
+    preps: "Demi-glace,2 qt;Stock,32 lb",
+    recipes: steak.recipes.replace("2 gal", "16 lb"),
+  }
+
+  expect flags(steak, by_weight)
+    == ["Steak: Stock in Demi-glace needs a density (1 cup = ? g) {reason}"]
+}

@@ -3,7 +3,7 @@ import graph
 import ./cents
 import ./costing { Gap, Usage }
 import ./fraction { Fraction }
-import ./period { Ingredient, Key, Mistake, Period, Supply }
+import ./period { Ingredient, Key, Mistake, Period, Recipe, Supply }
 
 pub const max_chain = 6
 
@@ -85,6 +85,11 @@ fn batch_supply(period: Period, prep: Key) -> Supply? {
     written_price: cents.text(shown),
     written_yield: "100%",
   }
+}
+
+// Returns none unless the period makes this, and can cost it.
+pub fn priced_recipe(period: Period, prep: Key) -> read Recipe? {
+  if period.preps.has(prep) and period.supplies.has(prep) { period.recipes.get(prep) } else { none }
 }
 
 // Returns all that a recipe's ingredient lacks. A preparation lacks whatever its own ingredients

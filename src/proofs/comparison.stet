@@ -20,6 +20,10 @@ pub spec fn is_flagged_fairly(periods: Change<Period>, dish: Dish) -> Bool {
 spec fn is_supplied(period: Period, dish: Key) -> Bool {
   if not period.menu.has(dish) { return true }
   recipe = period.recipes.get(dish) else return false
+  is_complete(period, recipe)
+}
+
+spec fn is_complete(period: Period, recipe: Recipe) -> Bool {
   every key, ingredient in recipe.ingredients { usage_in(period, key, ingredient) is not none }
 }
 
@@ -36,6 +40,10 @@ spec fn can_match(before: Usage?, after: Usage?) -> Bool {
 spec fn usage_of(period: Period, dish: Key, key: Key) -> Usage? {
   if not period.menu.has(dish) { return none }
   recipe = period.recipes.get(dish) else return none
+  usage_on(period, recipe, key)
+}
+
+spec fn usage_on(period: Period, recipe: Recipe, key: Key) -> Usage? {
   ingredient = recipe.ingredients.get(key) else return none
   usage_in(period, key, ingredient)
 }
