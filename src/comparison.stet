@@ -13,20 +13,24 @@ import ./preps
 
 pub data Dish { key: Key, name: Text, outcome: Outcome }
 
-// The explanation's `parts` lists are in the same order as the histories.
+// The explanation's parts are in the same order as the histories, and the routes behind them.
 pub data Breakdown {
   explanation: Explanation,
   selling_price: Change<Cents>,
   histories: List<History>,
+  batches: Frozen<Batches>,
 }
 
-fn Breakdown.of(take selling_price: Change<Cents>, take histories: List<History>) -> Breakdown {
+fn Breakdown.of(
+  take selling_price: Change<Cents>,
+  take histories: List<History>,
+  take batches: Frozen<Batches>,
+) -> Breakdown {
   claim result.selling_price == selling_price and result.histories == histories
   claim result.is_explained() and result.spares_the_unchanged()
 
-  factors = histories.map(history => history.factors())
-  var plate = Plate.new()
-  for each in factors { plate.add_ingredient([each]) }
+  plate = batches.plate(histories)
+  spec factors = plate.routes
   explanation = effects.explain(selling_price, plate)
   proof {
     fair_spares(
@@ -46,7 +50,7 @@ fn Breakdown.of(take selling_price: Change<Cents>, take histories: List<History>
     )
   }
 
-  Breakdown { explanation, selling_price, histories }
+  Breakdown { explanation, selling_price, histories, batches }
 }
 
 pub type Outcome =
@@ -62,7 +66,7 @@ pub fn compare(periods: Change<Period>) -> List<Dish> {
   claim every dish in result { is_flagged_fairly(periods, dish) }
   claim every dish in result { has_own_figures(periods, dish) }
 
-  batches = compare_batches(periods)
+  batches = Frozen.of(compare_batches(periods))
   keys = keys_of_both(periods.before.menu, periods.after.menu)
   keys.map(key => compare_dish(periods, batches, key))
 }
@@ -83,7 +87,7 @@ fn compare_batches(periods: Change<Period>) -> Batches {
   Batches { by_prep }
 }
 
-fn compare_dish(periods: Change<Period>, batches: Batches, dish: Key) -> Dish {
+fn compare_dish(periods: Change<Period>, batches: Frozen<Batches>, dish: Key) -> Dish {
   claim result.key == dish
   claim is_flagged_fairly(periods, result)
   claim has_own_figures(periods, result)
@@ -106,7 +110,7 @@ fn compare_dish(periods: Change<Period>, batches: Batches, dish: Key) -> Dish {
   unsold = Integer.from_int(0)
   selling_price = Change { before: before?.price else unsold, after: after?.price else unsold }
   prove are_ingredients(histories, keys, periods, dish)
-  found = Breakdown.of(selling_price, histories)
+  found = Breakdown.of(selling_price, histories, batches)
   if before is none {
     return Dish { key: dish, name, outcome: :added(found.explanation.margin.after) }
   }

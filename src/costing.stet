@@ -194,6 +194,11 @@ fn passed_through(usage: Change<Usage>, measures: [Measure]) -> List<Measure> {
   measures.filter(each => usage.before.passes(each) and usage.after.passes(each))
 }
 
+// What one batch of a preparation makes, in the measure that it's compared in.
+pub fn Usage.size_in(self, measure: Measure) -> Fraction {
+  @conversions.convert(@supply.per, measure)
+}
+
 pub fn History.name(self) -> Text {
   match self {
     :added(usage) | :dropped(usage) => usage.name

@@ -1,5 +1,6 @@
 // Writes what --detail adds: the ingredients behind each of a dish's effects.
 import unicode
+import ./batches { Batches }
 import ./cents { signed_text }
 import ./change { Change }
 import ./comparison { Breakdown }
@@ -16,9 +17,9 @@ table Factor | title: Str {
 // Lists all that changed, even by less than a cent. Returns "" if nothing did.
 pub fn write(name: Str, breakdown: Breakdown) -> Text {
   found = breakdown.explanation
-  var rows = effect_rows(:price, found.supplier_price, breakdown.histories)
-    + effect_rows(:trim_yield, found.trim_yield, breakdown.histories)
-    + effect_rows(:portion, found.portion, breakdown.histories)
+  var rows = effect_rows(:price, found.supplier_price, breakdown)
+    + effect_rows(:trim_yield, found.trim_yield, breakdown)
+    + effect_rows(:portion, found.portion, breakdown)
   if not found.selling_price.is_zero() {
     price = breakdown.selling_price
     story = "{cents.text(price.before)} -> {cents.text(price.after)}"
@@ -30,12 +31,11 @@ pub fn write(name: Str, breakdown: Breakdown) -> Text {
   unicode.format_table(rows, [:left, :right])
 }
 
-fn effect_rows(factor: Factor, effect: Effect, histories: [History]) -> List<List<Text>> {
+fn effect_rows(factor: Factor, effect: Effect, breakdown: Breakdown) -> List<List<Text>> {
   var rows = List<List<Text>>()
-  for i, history in histories {
-    values = factor.values(history)
-    if values.before.equals(values.after) { continue }
-    rows.push(["    {history.name()}", signed_text(effect.parts[i]), factor.story(history)])
+  for i, line in factor.lines(breakdown.batches.value, breakdown.histories, "") {
+    changed = line else continue
+    rows.push(["    {changed.name}", signed_text(effect.parts[i]), changed.story])
   }
 
   if not rows.is_empty() {
@@ -44,6 +44,31 @@ fn effect_rows(factor: Factor, effect: Effect, histories: [History]) -> List<Lis
 
   rows
 }
+
+data Line { name: Text, story: Text }
+
+// Returns a line for each of the effect's parts, or none for one that didn't change. `place` says
+// which batch the ingredients are in, as in " in Stock in Demi-glace".
+fn Factor.lines(self, batches: Batches, histories: [History], place: Str) -> List<Line?> {
+  var lines = List<Line?>()
+  for history in histories {
+    name = "{history.name()}{place}"
+    if batches.behind(history) is some(batch) {
+      if self == :price {
+        lines += @lines(batches, batch.histories, " in {name}")
+      } else {
+        lines.push(Line { name, story: "" })
+      }
+    } else {
+      lines.push(if @has_changed(history) { Line { name, story: @story(history) } } else { none })
+    }
+  }
+
+  lines
+}
+
+fn Factor.has_changed(self, history: History) -> Bool { differs(@values(history)) }
+fn differs(values: Change<Fraction>) -> Bool { not values.before.equals(values.after) }
 
 fn Factor.values(self, history: History) -> Change<Fraction> {
   factors = history.factors()

@@ -243,3 +243,65 @@ test "amounts that move to another measure need a conversion, at any depth" with
   expect flags(steak, by_weight)
     == ["Steak: Stock in Demi-glace needs a density (1 cup = ? g) {reason}"]
 }
+
+test "more in each unit is yield if the batch's size changed, and otherwise portion"
+    with scenarios {
+  before = Files {
+    menu: "Lamb,30.00;Sole,28.00;Pasta,18.00;Nachos,12.00;Bisque,14.00",
+    preps: "Jus,2 qt;Beurre blanc,1 qt;Ragu,1 gal;Salsa,2 qt;Bisque base,1 gal",
+    recipes: "Lamb,Jus,2 fl oz;Jus,Bones,24 lb;"
+      + "Sole,Beurre blanc,2 fl oz;Beurre blanc,Butter,1 lb;Beurre blanc,Shallots,8 oz;"
+      + "Pasta,Ragu,1 ladle;Ragu,Beef,6 lb;Ragu,Tomatoes,4 lb;"
+      + "Nachos,Salsa,1/2 cup;Salsa,Tomatoes,4 lb;Salsa,Limes,4 each;"
+      + "Bisque,Bisque base,8 fl oz;Bisque base,Shrimp,2 lb;Bisque base,Butter,1 lb",
+    prices: "Bones,2.00,lb,;Butter,4.00,lb,;Shallots,3.60,lb,90%;Beef,4.00,lb,;Tomatoes,2.00,lb,;"
+      + "Limes,0.40,each,;Shrimp,10.00,lb,",
+    conversions: "Ragu,ladle,4 fl oz",
+  }
+
+  after = Files {
+    ..before,
+    preps: "Jus,1.5 qt;Beurre blanc,32 fl oz;Ragu,1 gal;Salsa,1 gal;Bisque base,2 gal",
+    recipes: "Lamb,Jus,2 fl oz;Jus,Bones,24 lb;"
+      + "Sole,Beurre blanc,2 fl oz;Beurre blanc,Butter,2 lb;Beurre blanc,Shallots,8 oz;"
+      + "Pasta,Ragu,6 fl oz;Ragu,Beef,6 lb;Ragu,Tomatoes,4 lb;"
+      + "Nachos,Salsa,1/2 cup;Salsa,Tomatoes,8 lb;Salsa,Limes,8 each;"
+      + "Bisque,Bisque base,8 fl oz;Bisque base,Shrimp,5 lb;Bisque base,Butter,2 lb",
+  }
+
+  stdout = """
+    Margin per plate, from a to b
+
+    Dish    Before  After  Change  Supplier price  Yield  Portion  Selling price
+    Lamb     28.50  28.00   -0.50            0.00  -0.50     0.00           0.00
+    Pasta    17.00  16.50   -0.50            0.00   0.00    -0.50           0.00
+    Bisque   12.50  12.19   -0.31            0.00  -0.31     0.00           0.00
+    Sole     27.62  27.37   -0.25            0.00   0.00    -0.25           0.00
+    Nachos   11.40  11.40    0.00            0.00   0.00     0.00           0.00
+
+    """
+  expect run(before, after) == CommandResult { stdout }
+}
+
+test "a move to another measure resizes a batch, but a new conversion doesn't" with scenarios {
+  richer = Files { ..steak, recipes: steak.recipes.replace("25 lb", "50 lb") }
+  weighed = Files { ..richer, preps: "Demi-glace,2 qt;Stock,32 lb", conversions: "Stock,gal,8 lb" }
+  expect figures(steak, richer) == "33.22 32.44 -0.78 0.00 0.00 -0.78 0.00"
+  expect figures(steak, weighed) == "33.22 32.44 -0.78 0.00 -0.78 0.00 0.00"
+
+  potted = Files { ..steak, preps: "Demi-glace,2 qt;Stock,1 pot", conversions: "Stock,pot,4 gal" }
+  expect figures(potted, Files { ..potted, conversions: "Stock,pot,2 gal" })
+    == "33.22 32.44 -0.78 0.00 0.00 -0.78 0.00"
+}
+
+test "what's added or dropped is all portion, even deep in a batch that shrank" with scenarios {
+  swapped = Files {
+    ..steak,
+    preps: "Demi-glace,1 qt;Stock,2 gal",
+    recipes: steak.recipes.replace("Bones", "Veal"),
+    prices: "Veal,4.00,lb,50%",
+  }
+
+  expect figures(steak, swapped) == "33.22 21.50 -11.72 0.00 0.00 -11.72 0.00"
+  expect figures(swapped, steak) == "21.50 33.22 +11.72 0.00 0.00 +11.72 0.00"
+}
