@@ -30,6 +30,12 @@ pub fn Batches.gaps_behind(self, histories: [History]) -> List<Gap> {
   gaps
 }
 
+// Returns false if all that's bought for this ingredient was added or dropped.
+pub fn Batches.has_kept_route(self, history: History) -> Bool {
+  batch = @behind(history) else return history is :kept(_, _)
+  batch.histories.any(inner => @has_kept_route(inner))
+}
+
 // The routes are in the order of their names, from the plate inward.
 pub fn Batches.plate(self, histories: [History]) -> Plate {
   var plate = Plate.new()

@@ -1,12 +1,14 @@
 // Writes what --detail adds: the ingredients behind each of a dish's effects.
 import unicode
-import ./batches { Batches }
+import ./batches { BatchSize, Batches }
 import ./cents { signed_text }
 import ./change { Change }
 import ./comparison { Breakdown }
 import ./costing { History, Usage }
 import ./effects { Effect }
 import ./fraction { Fraction }
+import ./period { Key }
+import ./units { Measure }
 
 table Factor | title: Str {
   price      | "Supplier price"
@@ -57,7 +59,8 @@ fn Factor.lines(self, batches: Batches, histories: [History], place: Str) -> Lis
       if self == :price {
         lines += @lines(batches, batch.histories, " in {name}")
       } else {
-        lines.push(Line { name, story: "" })
+        story = @quotes(batches, history).join("; ")
+        lines.push(if story.is_empty() { none } else { Line { name, story } })
       }
     } else {
       lines.push(if @has_changed(history) { Line { name, story: @story(history) } } else { none })
@@ -65,6 +68,71 @@ fn Factor.lines(self, batches: Batches, histories: [History], place: Str) -> Lis
   }
 
   lines
+}
+
+// Quotes each change behind a preparation's yield or portion effect once, a level at a time.
+fn Factor.quotes(self, batches: Batches, served: History) -> List<Text> {
+  var quotes = Set<Text>(), seen = Set<(Key, Measure)>(), retrimmed = Set<Key>()
+  if self == :portion and @has_changed(served) { quotes.add(@story(served)) }
+
+  var waiting = Deque<History>()
+  waiting.push_back(served)
+  while waiting.pop_front() is some(prep) {
+    batch = batches.behind(prep) else continue
+    :kept(usage, measure) = prep else panic("only a preparation that's kept has a batch")
+    (owner, place) = if seen.is_empty() {
+      ("", "")
+    } else {
+      ("{prep.name()} ", " in {prep.name()}")
+    }
+
+    if not seen.add((usage.after.key, measure)) { continue }
+
+    size = BatchSize.of(prep)
+    shifted = batch.histories.map(inner => @is_shifted(batches, size, inner))
+    if shifted.has(true) and (size.is_resized or differs(size.amount)) {
+      quotes.add("{owner}makes {size_story(usage, measure)}")
+    }
+
+    for i, inner in batch.histories {
+      name = "{inner.name()}{place}"
+      :kept(kept, _) = inner else {
+        if self == :portion { quotes.add("{name} {@story(inner)}") }
+        continue
+      }
+
+      if shifted[i] and Factor.portion.has_changed(inner) {
+        quotes.add("{name} {Factor.portion.story(inner)}")
+      }
+
+      if self == :trim_yield and @has_changed(inner) and retrimmed.add(kept.after.key) {
+        quotes.add("{name} {@story(inner)}")
+      }
+
+      waiting.push_back(inner)
+    }
+  }
+
+  quotes.keys()
+}
+
+// More or less of this ingredient goes into each unit made, and that's blamed on this factor.
+fn Factor.is_shifted(self, batches: Batches, size: BatchSize, inner: History) -> Bool {
+  is_blamed = match self {
+    :price => false
+    :trim_yield => size.is_resized and batches.has_kept_route(inner)
+    :portion => not size.is_resized and inner is :kept(_, _)
+  }
+
+  is_blamed and differs(size.per_unit(inner.factors().portion))
+}
+
+// After a move to another measure, the conversions would differ without being the cause.
+fn size_story(usage: Change<Usage>, measure: Measure) -> Text {
+  makes = usage.map(each => each.supply.per)
+  is_moved = makes.before.measure != makes.after.measure
+  links = usage.map(each => if is_moved { List<Text>() } else { each.price_links(measure) })
+  from_to(makes.map(each => each.written), links)
 }
 
 fn Factor.has_changed(self, history: History) -> Bool { differs(@values(history)) }
@@ -90,14 +158,18 @@ fn Factor.story(self, history: History) -> Text {
         :portion => usage.map(each => each.portion_links(measure))
       }
 
-      // Conversions are only mentioned if they differ, since they may then be the cause.
-      notes = links.map(each => {
-        if each.is_empty() or links.before == links.after { "" } else { " ({each.join(", ")})" }
-      })
-
-      "{@written(usage.before)}{notes.before} -> {@written(usage.after)}{notes.after}"
+      from_to(usage.map(each => @written(each)), links)
     }
   }
+}
+
+// Conversions are only mentioned if they differ, since they may then be the cause.
+fn from_to(written: Change<Text>, links: Change<List<Text>>) -> Text {
+  notes = links.map(each => {
+    if each.is_empty() or links.before == links.after { "" } else { " ({each.join(", ")})" }
+  })
+
+  "{written.before}{notes.before} -> {written.after}{notes.after}"
 }
 
 fn Factor.written(self, usage: Usage) -> Text {

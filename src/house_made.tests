@@ -305,3 +305,147 @@ test "what's added or dropped is all portion, even deep in a batch that shrank" 
   expect figures(steak, swapped) == "33.22 21.50 -11.72 0.00 0.00 -11.72 0.00"
   expect figures(swapped, steak) == "21.50 33.22 +11.72 0.00 0.00 +11.72 0.00"
 }
+
+test "--detail follows a new price along each route to the plate" with scenarios {
+  before = Files {
+    ..steak,
+    recipes: "Steak,Sirloin,10 oz;Steak,Butter,1 oz;Steak,Demi-glace,2 fl oz;"
+      + "Demi-glace,Stock,2 gal;Demi-glace,Red wine,750 ml;Demi-glace,Butter,1 lb;"
+      + "Stock,Bones,25 lb;Stock,Onions,3 lb",
+    prices: "Sirloin,14.00,lb,;Butter,4.00,lb,;Red wine,9.00,750 ml bottle,;Bones,2.00,lb,;"
+      + "Onions,30.00,50 lb sack,90%",
+  }
+
+  prices = before.prices.replace("Butter,4.00", "Butter,4.96").replace("Bones,2.00", "Bones,2.64")
+  stdout = """
+    Margin per plate, from a to b
+
+    Dish   Before  After  Change  Supplier price  Yield  Portion  Selling price
+    Steak   23.78  23.44   -0.34           -0.34   0.00     0.00           0.00
+
+    Steak                             -0.34
+      Supplier price                  -0.34
+        Butter                        -0.06  4.00 per lb -> 4.96 per lb
+        Butter in Demi-glace          -0.03  4.00 per lb -> 4.96 per lb
+        Bones in Stock in Demi-glace  -0.25  2.00 per lb -> 2.64 per lb
+
+    """
+  expect run(before, Files { ..before, prices }, "--detail") == CommandResult { stdout }
+}
+
+test "--detail gives a preparation one line under yield, and one under portion" with scenarios {
+  others = "Sole,Sole fillet,6 oz;Beurre blanc,Shallots,8 oz;Lamb,Jus,2 fl oz;Jus,Bones,24 lb"
+  prices = "Sole fillet,16.00,lb,;Butter,4.00,lb,;Saffron,8.00,g,"
+  before = Files {
+    menu: "Sole,28.00;Lamb,30.00",
+    preps: "Beurre blanc,1 qt;Jus,2 qt",
+    recipes: "{others};Sole,Beurre blanc,2 fl oz;Beurre blanc,Butter,2 lb",
+    prices: "{prices};Shallots,3.60,lb,90%;Bones,2.00,lb,",
+  }
+
+  after = Files {
+    ..before,
+    preps: "Beurre blanc,1 qt;Jus,1.5 qt",
+    recipes: "{others};Sole,Beurre blanc,3 fl oz;Beurre blanc,Butter,3 lb;Beurre blanc,Saffron,1 g",
+    prices: "{prices};Shallots,3.60,lb,60%;Bones,2.40,lb,",
+  }
+
+  stdout = """
+    Margin per plate, from a to b
+
+    Dish  Before  After  Change  Supplier price  Yield  Portion  Selling price
+    Sole   21.37  19.84   -1.53            0.00  -0.08    -1.45           0.00
+    Lamb   28.50  27.60   -0.90           -0.35  -0.55     0.00           0.00
+
+    Sole              -1.53
+      Yield           -0.08
+        Beurre blanc  -0.08  Shallots 90% -> 60%
+      Portion         -1.45
+        Beurre blanc  -1.45  2 fl oz -> 3 fl oz; Butter 2 lb -> 3 lb; Saffron added, 1 g
+
+    Lamb              -0.90
+      Supplier price  -0.35
+        Bones in Jus  -0.35  2.00 per lb -> 2.40 per lb
+      Yield           -0.55
+        Jus           -0.55  makes 2 qt -> 1.5 qt
+
+    """
+  expect run(before, after, "--detail") == CommandResult { stdout }
+}
+
+// The stock is in the sauce twice, once by way of the glaze, and there are shallots in two batches.
+const duck = Files {
+  menu: "Duck,30",
+  preps: "Sauce,2 qt;Glaze,1 qt;Stock,4 gal",
+  recipes: "Duck,Sauce,2 fl oz;Sauce,Glaze,1 cup;Sauce,Stock,1 gal;Sauce,Wine,1 L;"
+    + "Glaze,Stock,2 gal;Glaze,Shallots,1 lb;Stock,Bones,25 lb;Stock,Shallots,2 lb",
+  prices: "Wine,9,L,100%;Bones,2,lb,;Shallots,3,lb,90%;Salt,1,kg,",
+}
+
+// Replaces each first text with the second, wherever it's found.
+fn Files.with_edits(self, edits: [(Str, Str)]) -> Files {
+  var files = self
+  for (was, now) in edits {
+    files.preps = files.preps.replace(was, now)
+    files.recipes = files.recipes.replace(was, now)
+    files.prices = files.prices.replace(was, now)
+    files.conversions = files.conversions.replace(was, now)
+  }
+
+  files
+}
+
+// The lines of --detail below the dish's name, without their figures.
+fn quoted(before: Files, edits: [(Str, Str)]) -> List<Text> {
+  outcome = run(before, before.with_edits(edits), "--detail")
+  expect outcome.exit_code == 0
+  outcome.stdout.lines().filter(line => line.starts_with(" ")).map(line => {
+    cells = line.split_text("  ").map(cell => Text(cell.trim())).filter(cell => cell != "")
+    (cells[..1] + cells[2..]).join(": ")
+  })
+}
+
+test "each change is quoted once, from the plate inward" with scenarios {
+  expect quoted(duck, [("4 gal", "3 gal"), ("90%", "60%"), ("100%", "95%"), ("2 qt", "1 qt")]) == [
+    "Yield",
+    "Sauce: makes 2 qt -> 1 qt; Wine 100% -> 95%; Shallots in Glaze 90% -> 60%; "
+      + "Stock makes 4 gal -> 3 gal",
+  ]
+
+  expect quoted(duck, [("25 lb", "30 lb"), ("Stock,Shallots", "Stock,Salt"), ("1 cup", "2 cups")])
+    == [
+      "Portion",
+      "Sauce: Glaze 1 cup -> 2 cups; Bones in Stock 25 lb -> 30 lb; Salt in Stock added, 2 lb; "
+        + "Shallots in Stock dropped, was 2 lb",
+    ]
+}
+
+test "an amount that keeps in step with its batch isn't quoted" with scenarios {
+  expect quoted(duck, [("4 gal", "8 gal"), ("25 lb", "50 lb"), ("2 lb", "64 oz")]) == []
+  expect quoted(duck, [("4 gal", "8 gal"), ("25 lb", "60 lb"), ("2 lb", "4 lb")])
+    == ["Yield", "Sauce: Stock makes 4 gal -> 8 gal; Bones in Stock 25 lb -> 60 lb"]
+  expect quoted(duck, [("4 gal", "8 gal"), ("25 lb", "50 lb"), ("2 lb", "4 lb"), ("2 fl", "3 fl")])
+    == ["Portion", "Sauce: 2 fl oz -> 3 fl oz"]
+}
+
+test "a batch's size isn't quoted if all that's bought for it is new" with scenarios {
+  salted = Files { ..steak, prices: "{steak.prices};Salt,1,kg," }
+  expect quoted(salted, [("2 qt", "1 qt"), ("Stock,Bones", "Stock,Salt")])
+    == ["Portion", "Demi-glace: Bones in Stock dropped, was 25 lb; Salt in Stock added, 25 lb"]
+}
+
+test "a conversion is quoted if it's what changed a batch's size" with scenarios {
+  potted = Files { ..steak.with_edits([("2 qt", "1 pot")]), conversions: "Demi-glace,pot,2 qt" }
+  expect quoted(potted, [("2 qt", "1 qt")])
+    == ["Portion", "Demi-glace: makes 1 pot (pot = 2 qt) -> 1 pot (pot = 1 qt)"]
+  expect quoted(potted, [("1 pot", "1 qt")]) == ["Yield", "Demi-glace: makes 1 pot -> 1 qt"]
+}
+
+test "something in a batch that's made in only one period is one ingredient" with scenarios {
+  expect quoted(steak, [(";Stock,4 gal", ""), ("Bones,2.00,lb,", "Stock,14,gal,80%")]) == [
+    "Supplier price",
+    "Stock in Demi-glace: 50.00 per 4 gal -> 14 per gal",
+    "Yield",
+    "Demi-glace: Stock 100% -> 80%",
+  ]
+}
