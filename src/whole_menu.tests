@@ -120,11 +120,11 @@ fn part_of(before: Period, after: Period, dish: Id, food: Id) -> Part? {
 }
 
 // The margin of error is for the model's floating point, and grows with the terms.
-fn is_near(cents: Int, terms: [F64], limit: F64) -> Bool {
+pub fn is_near(cents: Int, terms: [F64], limit: F64) -> Bool {
   (F64(cents) - terms.sum()).abs() < limit + 1e-4 + 1e-13 * terms.sum(term => term.abs())
 }
 
-fn figures_in(line: Str) -> List<Int> {
+pub fn figures_in(line: Str) -> List<Int> {
   line.words().filter_map(word => if word.has('.') { word.replace(".", "").to_int() } else { none })
 }
 
@@ -245,7 +245,7 @@ test "the measure is right however a food is bought and served" with scenarios {
 const effect_titles: List<Text> = ["Supplier price", "Yield", "Portion", "Selling price"]
 
 // The figure and the story that follow a label of --detail.
-fn entry(line: Str, label: Str) -> (Int, Text) {
+pub fn entry(line: Str, label: Str) -> (Int, Text) {
   expect line.starts_with("{label}  ")
   (figure, story) = line.trim_prefix(label).trim().cut(' ')
   (figures_in(figure)[0], (story else "").trim())
