@@ -95,19 +95,32 @@ pub fn round_to_total(parts: [Integer], scale: Integer, target: Cents) -> List<C
     remainders.push(division.remainder)
   }
 
+  order = largest_first(remainders)
+  spec at_first = remainders
   var missing = target.sub(total(shares))
-  while not missing.is_zero() {
+  for turn, at in order {
     invariant is_divided(parts, scale.value(), shares, remainders)
     invariant missing.value() >= 0 and total_of(shares) + missing.value() == target.value()
+    invariant every i in 0..turn { remainders[order[i]].value() < 0 }
+    invariant every i in turn..order.size { remainders[order[i]] == at_first[order[i]] }
+
+    if missing.is_zero() { return shares }
 
     // While a cent is missing, some part is still rounded down, so an exact part is never raised.
     prove total_of(remainders) > 0
-    at = find_largest(remainders)
+    prove every i in 0..parts.size {
+      order.has(i)
+        and (remainders[i].value() < 0 or remainders[i].value() <= remainders[at].value())
+    }
+
+    prove remainders[at].value() > 0
     shares[at] = shares[at].add_int(1)
     remainders[at] = remainders[at].sub(scale)
     missing = missing.sub_int(1)
   }
 
+  prove every i in 0..parts.size { order.has(i) and remainders[i].value() < 0 }
+  prove total_of(remainders) <= 0
   shares
 }
 
@@ -122,17 +135,16 @@ spec fn is_divided(parts: [Integer], scale: Int, shares: [Cents], remainders: [I
     }
 }
 
-fn find_largest(amounts: [Integer]) -> Size {
-  require amounts.size > 0
-  claim result < amounts.size
-  claim every amount in amounts { amount.value() <= amounts[result].value() }
-
-  var largest: Size = 0
-  for at, amount in amounts {
-    if amount.compare(amounts[largest]) > 0 { largest = at }
+// Returns the amounts' positions. Of two that are equal, the earlier comes first.
+fn largest_first(amounts: [Integer]) -> List<Int> {
+  claim result.size == amounts.size and result.all_distinct(at => at)
+  claim every at in result { 0 <= at < amounts.size }
+  claim every at in 0..amounts.size { result.has(at) }
+  claim every i in 0..result.size {
+    every j in 0..i { amounts[result[i]].value() <= amounts[result[j]].value() }
   }
 
-  largest
+  amounts.sorted_indexes((a, b) => a.compare(b) > 0)
 }
 
 // Writes an amount as in 12.50 or -0.05.

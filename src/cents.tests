@@ -26,3 +26,17 @@ test "amounts are written with two places" {
   expect amounts.map(amount => text(amount)).join(" ") == "0.00 0.05 -0.05 1.00 -1234.56"
   expect amounts.map(amount => signed_text(amount)).join(" ") == "0.00 +0.05 -0.05 +1.00 -1234.56"
 }
+
+test "no part goes up ahead of a larger fraction, or of an earlier one that ties" (
+  drawn: List<i8>,
+) {
+  tenths = drawn.map(each => Int(each))
+  rounded = round_tenths(tenths, tenths.sum().floor_div(10))
+  went_up = List.filled_by(tenths.size, i => rounded[i].to_int() != tenths[i].floor_div(10))
+  for i, raised in tenths {
+    for j, other in tenths {
+      if not went_up[i] or went_up[j] { continue }
+      expect (raised.floor_mod(10), j) > (other.floor_mod(10), i)
+    }
+  }
+}
