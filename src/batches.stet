@@ -1,10 +1,13 @@
 // Follows each bought ingredient to the plate, through the preparations that both periods make.
+part proofs/batches
+
 import ./change { Change }
 import ./costing { Gap, History, Usage }
-import ./effects { Factors, Plate }
+import ./effects { Factors, Plate, product, rise }
 import ./fraction { Fraction }
 import ./period { Key }
-import ./units { Measure }
+import ./preps { max_chain }
+import ./ratio { Ratio, sum_of, whole }
 
 // One preparation's ingredients, in the order of their names. `gaps` has any that can't be
 // compared.
@@ -19,12 +22,17 @@ pub fn Batches.behind(self, history: History) -> read Batch? {
   @by_prep.get(usage.after.key)
 }
 
-// Returns what can't be compared inside these ingredients, at any depth.
-pub fn Batches.gaps_behind(self, histories: [History]) -> List<Gap> {
+// Returns what can't be compared inside these ingredients, which head chains of at most `levels`.
+pub fn Batches.gaps_behind(self, histories: [History], levels: Size) -> List<Gap> {
+  claim result.is_empty() == every history in histories { @is_clear(history, levels) }
+
   var gaps = List<Gap>()
-  for history in histories {
+  for at, history in histories {
+    invariant gaps.is_empty() == every i in 0..at { @is_clear(histories[i], levels) }
+
     batch = @behind(history) else continue
-    gaps += (batch.gaps + @gaps_behind(batch.histories)).map(gap => gap.inside(history.name()))
+    inside = batch.gaps + @gaps_behind(batch.histories, levels - 1)
+    gaps += inside.map(gap => gap.inside(history.name()))
   }
 
   gaps
@@ -38,59 +46,128 @@ pub fn Batches.has_kept_route(self, history: History) -> Bool {
 
 // The routes are in the order of their names, from the plate inward.
 pub fn Batches.plate(self, histories: [History]) -> Plate {
+  claim @is_plate_of(result, histories)
+
   var plate = Plate.new()
-  for history in histories { plate.add_ingredient(@routes(history, history.factors())) }
+  for at, history in histories {
+    invariant @is_plate_of(plate, histories[..at])
+
+    own = history.factors()
+    routes = @routes(history, own, max_chain)
+    spec (earlier, added) = (plate, routes)
+    plate.add_ingredient(routes)
+    proof plate_grows(self, earlier, added, plate, histories[..at], history, own)
+  }
+
   plate
 }
 
 // `served` is this ingredient's factors for one plate.
-fn Batches.routes(self, history: History, take served: Factors) -> List<Factors> {
-  batch = @behind(history) else return [served]
-  size = BatchSize.of(history)
-  var routes = List<Factors>()
-  for inner in batch.histories {
-    routes.append(@routes(inner, size.share(served, inner.factors(), inner is :kept(_, _))))
+fn Batches.routes(self, history: History, served: Factors, levels: Size) -> List<Factors> {
+  proved require has_price_of(served, history)
+  claim @are_routes(result, history, served, levels)
+
+  batch = @behind(history) else {
+    proof one_route(self, history, served, levels)
+    return [served]
   }
 
+  size = BatchSize.of(history) else panic("a preparation with a batch is kept")
+  below: Size = levels - 1
+  var routes = List<Factors>()
+  for at, inner in batch.histories {
+    invariant @are_inner_routes(routes, batch.histories[..at], size, served, below)
+
+    own = inner.factors()
+    share = size.share(served, own, inner is :kept(_, _))
+    more = @routes(inner, share, below)
+    proof routes_grow(
+      self,
+      routes,
+      more,
+      batch.histories[..at],
+      inner,
+      own,
+      size,
+      served,
+      share,
+      below,
+    )
+    routes.append(more)
+  }
+
+  proof routes_are_complete(self, routes, history, batch, size, served, levels)
   routes
 }
 
 // `amount` is in the measure that the preparation is compared in.
 pub data BatchSize { amount: Change<Fraction>, is_resized: Bool }
+  where not amount.before.is_zero(), not amount.after.is_zero()
 
 // It's `makes` itself that says whether a batch was resized, and not its conversions.
-pub fn BatchSize.of(prep: History) -> BatchSize {
-  :kept(usage, measure) = prep else panic("only a preparation that's kept has a batch")
+pub fn BatchSize.of(prep: History) -> BatchSize? {
+  claim if prep is :kept(usage, measure) and result is some(size) {
+    usage.before.is_size(size.amount.before, measure)
+      and usage.after.is_size(size.amount.after, measure)
+  }
+
+  :kept(usage, measure) = prep else return none
   (was, now) = (usage.before.supply.per, usage.after.supply.per)
   BatchSize {
-    amount: usage.map(each => each.size_in(measure)),
+    amount: Change { before: usage.before.size_in(measure), after: usage.after.size_in(measure) },
     is_resized: was.measure != now.measure or not was.amount.equals(now.amount),
   }
 }
 
 // How much of an ingredient goes into each unit that's made.
 pub fn BatchSize.per_unit(self, in_batch: Change<Fraction>) -> Change<Fraction> {
+  claim every when: When {
+    when.of(result).times(when.of(@amount)).equals(when.of(in_batch))
+  }
+
   Change { before: in_batch.before.over(@amount.before), after: in_batch.after.over(@amount.after) }
 }
 
 // Turns an ingredient's factors for one batch into those for one plate, given the preparation's.
 fn BatchSize.share(self, prep: Factors, inner: Factors, is_kept: Bool) -> Factors {
+  claim @is_share(result, prep, inner, is_kept)
+
   per_unit = @per_unit(inner.portion)
+  var (trim, portion) = (inner.bought_per_served, prep.portion)
   if not is_kept {  // What's added or dropped is all portion, whatever else happened to its batch.
-    return Factors {
-      ..inner,
-      portion: times(times(prep.bought_per_served, prep.portion), per_unit),
-    }
+    portion = times(times(portion, prep.bought_per_served), per_unit)
+  } else if @is_resized {
+    trim = times(times(trim, prep.bought_per_served), per_unit)
+  } else {
+    trim = times(trim, prep.bought_per_served)
+    portion = times(portion, per_unit)
   }
 
-  trim = times(prep.bought_per_served, inner.bought_per_served)
-  if @is_resized {
-    Factors { price: inner.price, bought_per_served: times(trim, per_unit), portion: prep.portion }
-  } else {
-    Factors { price: inner.price, bought_per_served: trim, portion: times(prep.portion, per_unit) }
+  proof steps_alike(inner.portion, @amount, per_unit)
+  shared = Factors { price: inner.price, bought_per_served: trim, portion }
+  prove every when: When { @is_scaled(shared, prep, inner, when) } by {
+    factors_regroup(
+      when.of(prep.bought_per_served),
+      when.of(prep.portion),
+      when.of(inner.bought_per_served),
+      when.of(per_unit),
+    )
+    scale_is_exact(
+      when.bought(shared),
+      when.bought(prep),
+      when.of(inner.bought_per_served),
+      when.of(per_unit),
+      when.of(inner.portion),
+      when.of(@amount),
+    )
   }
+
+  shared
 }
 
 fn times(a: Change<Fraction>, b: Change<Fraction>) -> Change<Fraction> {
+  claim every when: When { when.of(result) == when.of(a).times(when.of(b)) }
+  claim if rise(a) == 0 and rise(b) == 0 { rise(result) == 0 }
+
   Change { before: a.before.times(b.before), after: a.after.times(b.after) }
 }

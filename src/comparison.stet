@@ -9,7 +9,7 @@ import ./costing { Gap, History, Usage, are_comparable, usage_in }
 import ./effects { Effect, Explanation, Plate }
 import ./fraction { Fraction }
 import ./period { Key, Period, Recipe }
-import ./preps
+import ./preps { are_priced, is_complete, max_chain, priced_recipe }
 
 pub data Dish { key: Key, name: Text, outcome: Outcome }
 
@@ -27,29 +27,14 @@ fn Breakdown.of(
   take batches: Frozen<Batches>,
 ) -> Breakdown {
   claim result.selling_price == selling_price and result.histories == histories
+  claim identical(result.batches, batches)
   claim result.is_explained() and result.spares_the_unchanged()
 
   plate = batches.plate(histories)
-  spec factors = plate.routes
   explanation = effects.explain(selling_price, plate)
-  proof {
-    fair_spares(
-      explanation.supplier_price,
-      factors.map(each => each.price),
-      histories.map(each => each.has_same_price()),
-    )
-    fair_spares(
-      explanation.trim_yield,
-      factors.map(each => each.bought_per_served),
-      histories.map(each => each.has_same_yield()),
-    )
-    fair_spares(
-      explanation.portion,
-      factors.map(each => each.portion),
-      histories.map(each => each.has_same_portions()),
-    )
-  }
-
+  proof price_is_spared(batches.value, histories, plate, explanation.supplier_price)
+  proof yield_is_spared(batches.value, histories, plate, explanation.trim_yield)
+  proof portion_is_spared(batches.value, histories, plate, explanation.portion)
   Breakdown { explanation, selling_price, histories, batches }
 }
 
@@ -61,6 +46,8 @@ pub type Outcome =
 
 // Returns each dish that's on either menu, in the order of their names.
 pub fn compare(periods: Change<Period>) -> List<Dish> {
+  proved require are_priced(periods.before) and are_priced(periods.after)
+
   // No dish is lost, repeated or made up.
   claim are_keys_of_both(result.map(dish => dish.key), periods.before.menu, periods.after.menu)
   claim every dish in result { is_flagged_fairly(periods, dish) }
@@ -73,14 +60,25 @@ pub fn compare(periods: Change<Period>) -> List<Dish> {
 
 // Each preparation is compared just once, however many dishes use it.
 fn compare_batches(periods: Change<Period>) -> Batches {
+  proved require are_priced(periods.before) and are_priced(periods.after)
+  claim are_batches_of(result, periods)
+
   var by_prep = Map<Key, Batch>()
-  for prep in periods.before.preps.keys() {
-    was = preps.priced_recipe(periods.before, prep) else continue
-    now = preps.priced_recipe(periods.after, prep) else continue
+  listed = periods.before.preps.keys()
+  for at, prep in listed {
+    invariant every key, batch in by_prep { is_batch_of(batch, periods, key) }
+    invariant every i in 0..at {
+      by_prep.has(listed[i]) or not is_made_in_both(periods, listed[i])
+    }
+
+    was = priced_recipe(periods.before, prep) else continue
+    now = priced_recipe(periods.after, prep) else continue
     var gaps = List<Gap>()
     before = recipe_usages(periods.before, was, edit gaps)
     after = recipe_usages(periods.after, now, edit gaps)
-    histories = match_up(keys_of_both(before, after), before, after, edit gaps)
+    keys = keys_of_both(before, after)
+    histories = match_up(keys, before, after, edit gaps)
+    prove if gaps.is_empty() { are_lines(histories, keys, periods, was, now) }
     by_prep[prep] = Batch { histories, gaps }
   }
 
@@ -88,6 +86,8 @@ fn compare_batches(periods: Change<Period>) -> Batches {
 }
 
 fn compare_dish(periods: Change<Period>, batches: Frozen<Batches>, dish: Key) -> Dish {
+  proved require are_priced(periods.before) and are_priced(periods.after)
+  proved require are_batches_of(batches.value, periods)
   claim result.key == dish
   claim is_flagged_fairly(periods, result)
   claim has_own_figures(periods, result)
@@ -101,7 +101,8 @@ fn compare_dish(periods: Change<Period>, batches: Frozen<Batches>, dish: Key) ->
   usages_after = find_usages(periods.after, dish, edit gaps)
   keys = keys_of_both(usages_before, usages_after)
   histories = match_up(keys, usages_before, usages_after, edit gaps)
-  gaps += batches.gaps_behind(histories)
+  gaps += batches.gaps_behind(histories, max_chain)
+  proof clear_just_if_comparable(periods, batches.value, histories, max_chain)
   if not gaps.is_empty() {
     return Dish { key: dish, name, outcome: :flagged(gaps.map(gap => gap.message())) }
   }
@@ -123,6 +124,7 @@ fn compare_dish(periods: Change<Period>, batches: Frozen<Batches>, dish: Key) ->
 }
 
 fn find_usages(period: Period, dish: Key, edit gaps: List<Gap>) -> Map<Key, Usage> {
+  proved require are_priced(period)
   claim gaps.size >= old gaps.size and (gaps.size == old gaps.size) == is_supplied(period, dish)
   claim every key: Key { result.get(key) == usage_of(period, dish, key) }
 
@@ -136,6 +138,7 @@ fn find_usages(period: Period, dish: Key, edit gaps: List<Gap>) -> Map<Key, Usag
 }
 
 fn recipe_usages(period: Period, recipe: Recipe, edit gaps: List<Gap>) -> Map<Key, Usage> {
+  proved require are_priced(period)
   claim gaps.size >= old gaps.size and (gaps.size == old gaps.size) == is_complete(period, recipe)
   claim every key: Key { result.get(key) == usage_on(period, recipe, key) }
 

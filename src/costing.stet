@@ -39,6 +39,9 @@ pub spec fn Usage.true_cost(self, sizes: Sizes) -> Ratio {
 // The ingredient as this period's files have it, or none if they lack its price or a conversion.
 pub spec fn usage_in(period: Period, key: Key, ingredient: Ingredient) -> Usage? {
   opaque
+
+  claim if result is some(usage) { usage.key == key }
+
   supply = period.supplies.get(key) else return none
   conversions = period.conversions.get(key) else Conversions.new()
   if ingredient.portions.any(
@@ -64,6 +67,10 @@ pub fn Usage.find(period: Period, key: Key, ingredient: Ingredient) -> Usage {
 
 // Returns what's missing, unless each portion converts to the measure that's bought or made.
 pub fn conversion_gap(period: Period, key: Key, ingredient: Ingredient, pack: Measure) -> Gap? {
+  claim (result is none) == ingredient.portions.all(portion => {
+    (period.conversions.get(key) else Conversions.new()).connect(portion.measure, pack)
+  })
+
   conversions = period.conversions.get(key) else Conversions.new()
   for portion in ingredient.portions {
     if conversions.route(portion.measure, pack) is none {
@@ -77,8 +84,28 @@ pub fn conversion_gap(period: Period, key: Key, ingredient: Ingredient, pack: Me
 
 // What the portions cost, in cents.
 pub fn Usage.cost(self) -> Fraction {
-  measure = @supply.per.measure
-  @price_of(measure).times(Fraction.of(1).over(@supply.trim_yield)).times(@portion_in(measure))
+  claim is_cost_of(self, result.value())
+
+  Factors { price, bought_per_served, portion } = factors_in(@supply.per.measure, self, self)
+  usable = price.after.times(bought_per_served.after)
+  cost = usable.times(portion.after)
+  proof ratio.equals_combine(
+    usable.value(),
+    price.after.value().times(bought_per_served.after.value()),
+    portion.after.value(),
+    portion.after.value(),
+  )
+  proof ratio.equals_chain(
+    cost.value(),
+    usable.value().times(portion.after.value()),
+    product(price.after, bought_per_served.after, portion.after),
+  )
+  proof equal_costs_alike(
+    self,
+    product(price.after, bought_per_served.after, portion.after),
+    cost.value(),
+  )
+  cost
 }
 
 // An ingredient's history in a recipe. One that's kept is compared in the given measure.
@@ -196,7 +223,16 @@ fn passed_through(usage: Change<Usage>, measures: [Measure]) -> List<Measure> {
 
 // What one batch of a preparation makes, in the measure that it's compared in.
 pub fn Usage.size_in(self, measure: Measure) -> Fraction {
+  claim @is_size(result, measure)
+
   @conversions.convert(@supply.per, measure)
+}
+
+pub spec fn Usage.is_size(self, amount: Fraction, measure: Measure) -> Bool {
+  opaque
+  every sizes: Sizes {
+    if @conversions.fit(sizes) { sizes.come_to(amount, measure, sizes.of_all(@supply.per)) }
+  }
 }
 
 pub fn History.name(self) -> Text {

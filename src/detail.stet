@@ -79,7 +79,8 @@ fn Factor.quotes(self, batches: Batches, served: History) -> List<Text> {
   waiting.push_back(served)
   while waiting.pop_front() is some(prep) {
     batch = batches.behind(prep) else continue
-    :kept(usage, measure) = prep else panic("only a preparation that's kept has a batch")
+    (:kept(usage, measure), some(size)) =
+      (prep, BatchSize.of(prep)) else panic("a preparation with a batch is kept")
     (owner, place) = if seen.is_empty() {
       ("", "")
     } else {
@@ -88,7 +89,6 @@ fn Factor.quotes(self, batches: Batches, served: History) -> List<Text> {
 
     if not seen.add((usage.after.key, measure)) { continue }
 
-    size = BatchSize.of(prep)
     shifted = batch.histories.map(inner => @is_shifted(batches, size, inner))
     if shifted.has(true) and (size.is_resized or differs(size.amount)) {
       quotes.add("{owner}makes {size_story(usage, measure)}")

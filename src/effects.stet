@@ -76,10 +76,17 @@ pub type Plate {
   pub readonly routes: List<Factors>,
   pub readonly bounds: List<Size>,  // where each ingredient's routes start, and then the end
 }
+  claim are_bounds(@bounds, @routes.size)
 
-pub fn Plate.new() -> Plate { Plate { routes: [], bounds: [0] } }
+pub fn Plate.new() -> Plate {
+  claim result.routes == [] and result.bounds == [0]
+
+  Plate { routes: [], bounds: [0] }
+}
 
 pub fn Plate.add_ingredient(edit self, take routes: List<Factors>) {
+  claim @routes == old @routes + old routes and @bounds == old @bounds + [@routes.size]
+
   @routes.append(routes)
   @bounds.push(@routes.size)
 }
@@ -111,8 +118,12 @@ pub fn explain(selling_price: Change<Cents>, plate: Plate) -> Explanation {
     == result.margin.after.value() - result.margin.before.value()
   claim result.selling_price.value() == selling_price.after.value() - selling_price.before.value()
   claim is_fair(result.supplier_price, plate.routes.map(each => each.price))
-  claim is_fair(result.trim_yield, plate.routes.map(each => each.bought_per_served))
-  claim is_fair(result.portion, plate.routes.map(each => each.portion))
+  claim is_fair_by_ingredient(
+    result.trim_yield,
+    plate.routes.map(each => each.bought_per_served),
+    plate.bounds,
+  )
+  claim is_fair_by_ingredient(result.portion, plate.routes.map(each => each.portion), plate.bounds)
 
   // A margin is the selling price less the plate's exact cost, to the nearest cent.
   spec costs_before = plate.routes.map(each => each.cost_before())
@@ -131,8 +142,8 @@ pub fn explain(selling_price: Change<Cents>, plate: Plate) -> Explanation {
   spec yield_effects = plate.routes.map(each => each.yield_effect())
   spec portion_effects = plate.routes.map(each => each.portion_effect())
   claim is_rounded_from(result.supplier_price, price_effects)
-  claim is_rounded_from(result.trim_yield, yield_effects)
-  claim is_rounded_from(result.portion, portion_effects)
+  claim is_rounded_by_ingredient(result.trim_yield, yield_effects, plate.bounds)
+  claim is_rounded_by_ingredient(result.portion, portion_effects, plate.bounds)
 
   prices = on_one_scale(plate.routes.map(each => each.price))
   trims = on_one_scale(plate.routes.map(each => each.bought_per_served))
@@ -161,24 +172,22 @@ pub fn explain(selling_price: Change<Cents>, plate: Plate) -> Explanation {
       after: selling_price.after.sub(cost_after),
     },
     supplier_price: itemize(totals[0], exact.price, scale, proof_only(price_effects)),
-    trim_yield: itemize(
+    trim_yield: by_ingredient(
       totals[1],
-      subtotals(exact.trim, plate.bounds),
+      exact.trim,
       scale,
+      plate.bounds,
       proof_only(yield_effects),
     ),
-    portion: itemize(
+    portion: by_ingredient(
       totals[2],
-      subtotals(exact.portion, plate.bounds),
+      exact.portion,
       scale,
+      plate.bounds,
       proof_only(portion_effects),
     ),
     selling_price: selling_price.after.sub(selling_price.before),
   }
-}
-
-fn subtotals(amounts: [Integer], bounds: [Size]) -> List<Integer> {
-  List.filled_by(bounds.size - 1, i => cents.total(amounts[bounds[i]..bounds[i + 1]]))
 }
 
 // The ingredients' parts add up to the effect. A factor that didn't fall is never a gain, and one
@@ -190,6 +199,40 @@ pub spec fn is_fair(effect: Effect, factors: [Change<Fraction>]) -> Bool {
       (rise(factors[i]) < 0 or effect.parts[i].value() <= 0)
         and (rise(factors[i]) > 0 or effect.parts[i].value() >= 0)
     }
+}
+
+// The same, of each ingredient's routes together.
+pub spec fn is_fair_by_ingredient(
+  effect: Effect,
+  factors: [Change<Fraction>],
+  bounds: [Size],
+) -> Bool {
+  are_bounds(bounds, factors.size)
+    and effect.parts.size == bounds.size - 1
+    and total_of(effect.parts) == effect.total.value()
+    and every i in 0..effect.parts.size {
+      (any j in bounds[i]..bounds[i + 1] { rise(factors[j]) < 0 } or effect.parts[i].value() <= 0)
+        and (any j in bounds[i]..bounds[i + 1] { rise(factors[j]) > 0 }
+          or effect.parts[i].value() >= 0)
+    }
+}
+
+pub spec fn is_rounded_by_ingredient(effect: Effect, exact: [Ratio], bounds: [Size]) -> Bool {
+  opaque
+  are_bounds(bounds, exact.size)
+    and effect.parts.size == bounds.size - 1
+    and is_close_to(effect.total.value(), sum_of(exact))
+    and every i in 0..effect.parts.size {
+      is_close_to(effect.parts[i].value(), sum_of(exact[bounds[i]..bounds[i + 1]]))
+    }
+}
+
+// They cut a list of this size into runs.
+pub spec fn are_bounds(bounds: [Size], size: Int) -> Bool {
+  bounds.size > 0
+    and bounds[0] == 0
+    and bounds[bounds.size - 1] == size
+    and every i in 0..bounds.size - 1 { bounds[i] <= bounds[i + 1] <= size }
 }
 
 pub spec fn is_rounded_from(effect: Effect, exact: [Ratio]) -> Bool {
@@ -242,6 +285,48 @@ fn itemize(
   )
   prove every i in 0..terms.size { is_close_to(parts[i].value(), terms[i]) } by {
     cents.rounding_ignores_scale(parts[i].value(), terms[i], exact_parts[i].value(), scale.value())
+  }
+
+  Effect { total, parts }
+}
+
+// Like `itemize`, but each ingredient's routes are added up before they're rounded.
+fn by_ingredient(
+  total: Cents,
+  exact_parts: [Integer],
+  scale: Integer,
+  bounds: [Size],
+  terms: ProofOnly<List<Ratio>>,
+) -> Effect {
+  proved require scale.value() > 0 and are_bounds(bounds, exact_parts.size)
+  proved require is_within_a_cent(total.value(), total_of(exact_parts), scale.value())
+  proved require are_scaled(terms, exact_parts, scale.value())
+  claim is_rounded_by_ingredient(result, terms, bounds)
+  claim result.total == total and total_of(result.parts) == total.value()
+  claim result.parts.size == bounds.size - 1
+  claim every i in 0..bounds.size - 1 {
+    (any j in bounds[i]..bounds[i + 1] { exact_parts[j].value() > 0 }
+        or result.parts[i].value() <= 0)
+      and (any j in bounds[i]..bounds[i + 1] { exact_parts[j].value() < 0 }
+        or result.parts[i].value() >= 0)
+  }
+
+  var subtotals = List<Integer>()
+  for i in 0..bounds.size - 1 {
+    invariant subtotals.size == i and total_of(subtotals) == total_of(exact_parts[..bounds[i]])
+    invariant every k in 0..i {
+      subtotals[k].value() == total_of(exact_parts[bounds[k]..bounds[k + 1]])
+    }
+
+    subtotals.push(cents.total(exact_parts[bounds[i]..bounds[i + 1]]))
+  }
+
+  parts = cents.round_to_total(subtotals, scale, total)
+  proof run_is_rounded(total, terms, exact_parts, 0, terms.size, scale.value())
+  prove every i in 0..parts.size {
+    is_rounded_run(parts[i], terms, exact_parts, bounds[i], bounds[i + 1])
+  } by {
+    run_is_rounded(parts[i], terms, exact_parts, bounds[i], bounds[i + 1], scale.value())
   }
 
   Effect { total, parts }

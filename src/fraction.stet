@@ -1,7 +1,7 @@
 // Exact arithmetic for prices, portions and yields. The numbers have no size limit, so nothing is
 // rounded until a result is turned into cents.
 import big { Nat }
-import ./ratio { Ratio }
+import ./ratio { Ratio, sum_of }
 
 // A number that's 0 or more. It isn't kept in lowest terms, so compare with `equals` and not `==`.
 pub data Fraction { numerator: Nat, denominator: Nat } where not denominator.is_zero()
@@ -58,9 +58,26 @@ pub fn Fraction.plus(self, other: Fraction) -> Fraction {
 
 // Adds them over their least common denominator, since `plus` would multiply all the denominators.
 pub fn Fraction.sum(terms: [Fraction]) -> Fraction {
+  claim result.value().equals(sum_of(terms.map(term => term.value())))
+
   var denominator = Nat.from_u64(1), numerator = Nat.zero()
   for term in terms { denominator = term.common_denominator(denominator) }
-  for term in terms { numerator = numerator.add(term.numerator_over(denominator)) }
+
+  spec values = terms.map(term => term.value())
+  for at, term in terms {
+    invariant sum_of(values[..at]).is_share(numerator.value(), denominator.value())
+
+    scaled = term.numerator_over(denominator)
+    proof ratio.shares_add(
+      sum_of(values[..at]),
+      numerator.value(),
+      values[at],
+      scaled.value(),
+      denominator.value(),
+    )
+    numerator = numerator.add(scaled)
+  }
+
   Fraction { numerator, denominator }
 }
 

@@ -54,6 +54,8 @@ fn errors_in(period: Period, sheet: Sheet, mistakes: [Mistake]) -> List<Error> {
 
 fn read_period(folder: cli.File, edit errors: List<Error>) -> Period {
   claim result.has_line_for_each_recipe()
+  claim if errors.is_empty() { preps.are_neither_bought_nor_sold(result) }
+  claim errors.size >= old errors.size
 
   var period = Period { name: folder.text() }
   for sheet in Sheet.all {

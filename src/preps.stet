@@ -1,15 +1,20 @@
 // The stocks, sauces and the like that one period makes for itself.
+part proofs/preps
+
 import graph
 import ./cents
-import ./costing { Gap, Usage }
+import ./costing { Gap, Usage, is_cost_of, usage_in }
 import ./fraction { Fraction }
 import ./period { Ingredient, Key, Mistake, Period, Recipe, Supply }
+import ./ratio { sum_of }
 
 pub const max_chain = 6
 
 // Returns the mistakes that only show once all of the period's files are read. They're checked for
 // every preparation, whether or not a dish uses it.
 pub fn mistakes_in(period: Period) -> List<Mistake> {
+  claim if result.is_empty() { are_neither_bought_nor_sold(period) }
+
   chains = chain_lengths(period)
   var mistakes = List<Mistake>()
   for key, prep in period.preps {
@@ -56,27 +61,57 @@ fn preps_in(period: Period, prep: Key) -> List<Key> {
 // Lets a recipe use a preparation like any ingredient: its price is the exact cost of a batch, and
 // its yield is 100%. One that lacks something gets no price.
 pub fn price_batches(edit period: Period) {
+  proved require are_neither_bought_nor_sold(period)
+  claim are_priced(period)
+  claim only_batch_prices_differ(old period, period)
+
+  keys = period.preps.keys()
   var is_done = false
   while not is_done {  // Each round prices at least one more level of every chain.
+    invariant only_batch_prices_differ(old period, period) and prices_are_right(period)
+    invariant if is_done {
+      every key in keys { period.supplies.has(key) or not can_cost(period, key) }
+    }
+
     is_done = true
-    for key in period.preps.keys() {
+    for at, key in keys {
+      invariant only_batch_prices_differ(old period, period) and prices_are_right(period)
+      invariant if is_done {
+        every i in 0..at {
+          period.supplies.has(keys[i]) or not can_cost(period, keys[i])
+        }
+      }
+
       if period.supplies.has(key) { continue }
-      period.supplies[key] = batch_supply(period, key) else continue
+      supply = batch_supply(period, key) else continue
+      spec earlier = period
+      period.supplies[key] = supply
+      proof prices_stay_right(earlier, period, key)
       is_done = false
     }
   }
 }
 
 fn batch_supply(period: Period, prep: Key) -> Supply? {
+  claim (result is not none) == can_cost(period, prep)
+  claim if result is some(supply) { is_batch_supply(period, prep, supply) }
+
   per = try (try period.preps.get(prep)).makes
   recipe = try period.recipes.get(prep)
   var costs = List<Fraction>()
-  for key, ingredient in recipe.ingredients {
-    usage = Usage.find(period, key, ingredient) catch _ { return none }
+  lines = recipe.ingredients.entry_list()
+  for at, line in lines {
+    invariant costs.size == at and every i in 0..at {
+      usages_in(period, recipe)[i] is not none
+        and is_cost_of(usages_in(period, recipe)[i], costs[i].value())
+    }
+
+    usage = Usage.find(period, line.key, line.value) catch _ { return none }
     costs.push(usage.cost())
   }
 
   price = Fraction.sum(costs)
+  prove are_costs(usages_in(period, recipe), costs, price)
   shown = cents.nearest(price.numerator.to_integer(), price.denominator.to_integer())
   Supply {
     price,
@@ -95,6 +130,9 @@ pub fn priced_recipe(period: Period, prep: Key) -> read Recipe? {
 // Returns all that a recipe's ingredient lacks. A preparation lacks whatever its own ingredients
 // do.
 pub fn gaps_in(period: Period, key: Key, ingredient: Ingredient) -> List<Gap> {
+  proved require are_priced(period)
+  claim result.is_empty() == (usage_in(period, key, ingredient) is not none)
+
   prep = period.preps.get(key) else {
     _ = Usage.find(period, key, ingredient) catch gap { return [gap] }
     return []
@@ -113,7 +151,13 @@ pub fn gaps_in(period: Period, key: Key, ingredient: Ingredient) -> List<Gap> {
   }
 
   if not period.supplies.has(key) and period.recipes.get(key) is some(recipe) {
+    spec own = gaps.size
     for inner, its in recipe.ingredients {
+      invariant gaps.size >= own
+      invariant gaps.size > own or every done, line in recipe.ingredients {
+        _rest.has(done) or usage_in(period, done, line) is not none
+      }
+
       gaps += gaps_in(period, inner, its).map(gap => gap.inside(name))
     }
   }

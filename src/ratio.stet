@@ -78,6 +78,16 @@ pub proof fn equals_combine(a: Ratio, x: Ratio, b: Ratio, y: Ratio) {
   claim a.plus(b).equals(x.plus(y)) and a.times(b).equals(x.times(y))
 }
 
+pub proof fn sums_join(a: [Ratio], b: [Ratio]) {
+  claim sum_of(a + b) == sum_of(a).plus(sum_of(b))
+
+  if b.size > 0 { sums_join(a, b[..b.size - 1]) }
+}
+
+pub proof fn times_associates(a: Ratio, b: Ratio, c: Ratio) {
+  claim a.times(b).times(c) == a.times(b.times(c))
+}
+
 pub proof fn times_distributes(a: Ratio, b: Ratio, sum: Ratio, unit: Ratio, x: Ratio, y: Ratio) {
   require a.times(unit).equals(x), b.times(unit).equals(y), sum.equals(a.plus(b))
   claim sum.times(unit).equals(x.plus(y))

@@ -1,4 +1,4 @@
-// What the claims in comparison.stet mean, and the lemma that they need.
+// What the claims in comparison.stet mean, and the lemmas that they need.
 part of comparison
 
 pub spec fn are_keys_of_both<T>(keys: [Key], a: Map<Key, T>, b: Map<Key, T>) -> Bool {
@@ -23,14 +23,88 @@ spec fn is_supplied(period: Period, dish: Key) -> Bool {
   is_complete(period, recipe)
 }
 
-spec fn is_complete(period: Period, recipe: Recipe) -> Bool {
-  every key, ingredient in recipe.ingredients { usage_in(period, key, ingredient) is not none }
-}
-
 spec fn portions_compare(periods: Change<Period>, dish: Key) -> Bool {
   every key: Key {
-    can_match(usage_of(periods.before, dish, key), usage_of(periods.after, dish, key))
+    compares(
+      periods,
+      key,
+      usage_of(periods.before, dish, key),
+      usage_of(periods.after, dish, key),
+      max_chain,
+    )
   }
+}
+
+// The two amounts of an ingredient compare, and so do all those inside it if both periods make it.
+spec fn compares(
+  periods: Change<Period>,
+  key: Key,
+  before: Usage?,
+  after: Usage?,
+  levels: Int,
+) -> Bool {
+  can_match(before, after)
+    and (before is none or after is none or compares_inside(periods, key, levels))
+}
+
+spec fn compares_inside(periods: Change<Period>, prep: Key, levels: Int) -> Bool {
+  decreases max(levels, 0)
+
+  was = priced_recipe(periods.before, prep) else return true
+  now = priced_recipe(periods.after, prep) else return true
+  levels > 0 and every key: Key {
+    (before, after) = (usage_on(periods.before, was, key), usage_on(periods.after, now, key))
+    can_match(before, after)
+      and (before is none or after is none or compares_inside(periods, key, levels - 1))
+  }
+}
+
+spec fn is_made_in_both(periods: Change<Period>, prep: Key) -> Bool {
+  priced_recipe(periods.before, prep) is not none and priced_recipe(periods.after, prep) is not none
+}
+
+spec fn are_batches_of(batches: Batches, periods: Change<Period>) -> Bool {
+  opaque
+  every prep: Key {
+    if batches.by_prep.get(prep) is some(batch) {
+      is_batch_of(batch, periods, prep)
+    } else {
+      not is_made_in_both(periods, prep)
+    }
+  }
+}
+
+spec fn is_batch_of(batch: Batch, periods: Change<Period>, prep: Key) -> Bool {
+  opaque
+  was = priced_recipe(periods.before, prep) else return false
+  now = priced_recipe(periods.after, prep) else return false
+  can_be_matched = every key: Key {
+    can_match(usage_on(periods.before, was, key), usage_on(periods.after, now, key))
+  }
+
+  batch.gaps.is_empty() == can_be_matched
+    and (not can_be_matched
+      or any keys: List<Key> { are_lines(batch.histories, keys, periods, was, now) })
+}
+
+// There's one history for each ingredient of either batch, with each period's own lines.
+spec fn are_lines(
+  histories: [History],
+  keys: [Key],
+  periods: Change<Period>,
+  was: Recipe,
+  now: Recipe,
+) -> Bool {
+  opaque
+  histories.size == keys.size
+    and every i, key in keys {
+      histories[i].before() == usage_on(periods.before, was, key)
+        and histories[i].after() == usage_on(periods.after, now, key)
+    }
+    and every key: Key {
+      usage = usage_on(periods.before, was, key) else usage_on(periods.after, now, key)
+      keys.count_of(key) == if usage is none { 0 } else { 1 }
+    }
 }
 
 spec fn can_match(before: Usage?, after: Usage?) -> Bool {
@@ -68,25 +142,42 @@ spec fn Breakdown.is_of(self, periods: Change<Period>, dish: Key) -> Bool {
   opaque
   @is_explained()
     and @spares_the_unchanged()
+    and are_batches_of(@batches.value, periods)
     and is_menu_price(@selling_price.before, periods.before, dish)
     and is_menu_price(@selling_price.after, periods.after, dish)
     and any keys: List<Key> { are_ingredients(@histories, keys, periods, dish) }
 }
 
-// So all that's claimed of `History.factors` and `effects.explain` is true of these figures.
+// So all that's claimed of `History.factors`, `Batches.plate` and `effects.explain` is true of
+// these figures.
 spec fn Breakdown.is_explained(self) -> Bool {
   opaque
   any plate: Plate {
-    plate.routes == @histories.map(history => history.factors())
+    @batches.is_plate_of(plate, @histories)
       and @explanation == effects.explain(@selling_price, plate)
   }
 }
 
 spec fn Breakdown.spares_the_unchanged(self) -> Bool {
   opaque
-  spares(@explanation.supplier_price, @histories.map(history => history.has_same_price()))
-    and spares(@explanation.trim_yield, @histories.map(history => history.has_same_yield()))
-    and spares(@explanation.portion, @histories.map(history => history.has_same_portions()))
+  spares_prices(@batches.value, @histories, @explanation.supplier_price)
+    and spares_yields(@batches.value, @histories, @explanation.trim_yield)
+    and spares_portions(@batches.value, @histories, @explanation.portion)
+}
+
+spec fn spares_prices(batches: Batches, histories: [History], effect: Effect) -> Bool {
+  opaque
+  spares(effect, batches.ends(histories, max_chain).map(each => each.has_same_price()))
+}
+
+spec fn spares_yields(batches: Batches, histories: [History], effect: Effect) -> Bool {
+  opaque
+  spares(effect, histories.map(each => batches.keeps_yield(each, max_chain)))
+}
+
+spec fn spares_portions(batches: Batches, histories: [History], effect: Effect) -> Bool {
+  opaque
+  spares(effect, histories.map(each => batches.keeps_portion(each)))
 }
 
 spec fn spares(effect: Effect, is_same: [Bool]) -> Bool {
@@ -132,6 +223,46 @@ spec fn are_matched(
   }
 }
 
+proof fn price_is_spared(batches: Batches, histories: [History], plate: Plate, effect: Effect) {
+  require batches.is_plate_of(plate, histories)
+  require effects.is_fair(effect, plate.routes.map(each => each.price))
+  claim spares_prices(batches, histories, effect)
+
+  is_same = batches.ends(histories, max_chain).map(each => each.has_same_price())
+  fair_spares(effect, plate.routes.map(each => each.price), is_same)
+}
+
+proof fn yield_is_spared(batches: Batches, histories: [History], plate: Plate, effect: Effect) {
+  require batches.is_plate_of(plate, histories)
+  require effects.is_fair_by_ingredient(
+    effect,
+    plate.routes.map(each => each.bought_per_served),
+    plate.bounds,
+  )
+  claim spares_yields(batches, histories, effect)
+
+  is_same = histories.map(each => batches.keeps_yield(each, max_chain))
+  fair_spares_ingredients(
+    effect,
+    plate.routes.map(each => each.bought_per_served),
+    plate.bounds,
+    is_same,
+  )
+}
+
+proof fn portion_is_spared(batches: Batches, histories: [History], plate: Plate, effect: Effect) {
+  require batches.is_plate_of(plate, histories)
+  require effects.is_fair_by_ingredient(
+    effect,
+    plate.routes.map(each => each.portion),
+    plate.bounds,
+  )
+  claim spares_portions(batches, histories, effect)
+
+  is_same = histories.map(each => batches.keeps_portion(each))
+  fair_spares_ingredients(effect, plate.routes.map(each => each.portion), plate.bounds, is_same)
+}
+
 proof fn fair_spares(effect: Effect, factors: [Change<Fraction>], is_same: [Bool]) {
   require effects.is_fair(effect, factors), is_same.size == factors.size
   require every i in 0..factors.size {
@@ -139,4 +270,63 @@ proof fn fair_spares(effect: Effect, factors: [Change<Fraction>], is_same: [Bool
   }
 
   claim spares(effect, is_same)
+}
+
+proof fn fair_spares_ingredients(
+  effect: Effect,
+  factors: [Change<Fraction>],
+  bounds: [Size],
+  is_same: [Bool],
+) {
+  require effects.is_fair_by_ingredient(effect, factors, bounds), is_same.size == bounds.size - 1
+  require every i in 0..is_same.size {
+    if is_same[i] {
+      every j in bounds[i]..bounds[i + 1] { effects.rise(factors[j]) == 0 }
+    }
+  }
+
+  claim spares(effect, is_same)
+}
+
+proof fn clear_just_if_comparable(
+  periods: Change<Period>,
+  batches: Batches,
+  histories: [History],
+  levels: Int,
+) {
+  require are_batches_of(batches, periods)
+  claim every history in histories {
+    batches.is_clear(history, levels)
+      == if history is :kept(usage, _) {
+        compares_inside(periods, usage.after.key, levels)
+      } else {
+        true
+      }
+  } by {
+    is_clear_inside(periods, batches, history, levels)
+  }
+}
+
+proof fn is_clear_inside(periods: Change<Period>, batches: Batches, history: History, levels: Int) {
+  require are_batches_of(batches, periods)
+  decreases max(levels, 0)
+  claim batches.is_clear(history, levels)
+    == if history is :kept(usage, _) {
+      compares_inside(periods, usage.after.key, levels)
+    } else {
+      true
+    }
+
+  if levels > 0 and batches.behind(history) is some(batch) {
+    prove every inner in batch.histories {
+      batches.is_clear(inner, levels - 1)
+        == if inner is :kept(usage, _) {
+          compares_inside(periods, usage.after.key, levels - 1)
+        } else {
+          true
+        }
+    } by {
+      is_clear_inside(periods, batches, inner, levels - 1)
+    }
+  }
 }

@@ -146,3 +146,36 @@ proof fn cost_is_rounded(cost: Cents, terms: [Ratio], amounts: [Integer], scale:
   cents.total_is_scaled(terms, amounts, scale)
   cents.rounding_ignores_scale(cost.value(), sum_of(terms), total_of(amounts), scale)
 }
+
+spec fn is_rounded_run(
+  part: Cents,
+  terms: [Ratio],
+  amounts: [Integer],
+  start: Int,
+  end: Int,
+) -> Bool {
+  0 <= start <= end <= terms.size
+    and amounts.size == terms.size
+    and is_close_to(part.value(), sum_of(terms[start..end]))
+    and (any j in start..end { amounts[j].value() > 0 } or part.value() <= 0)
+    and (any j in start..end { amounts[j].value() < 0 } or part.value() >= 0)
+}
+
+proof fn run_is_rounded(
+  part: Cents,
+  terms: [Ratio],
+  amounts: [Integer],
+  start: Int,
+  end: Int,
+  scale: Int,
+) {
+  require scale > 0, are_scaled(terms, amounts, scale), 0 <= start <= end <= terms.size
+  require is_within_a_cent(part.value(), total_of(amounts[start..end]), scale)
+  claim is_rounded_run(part, terms, amounts, start, end)
+
+  exact = total_of(amounts[start..end])
+  cents.total_is_scaled(terms[start..end], amounts[start..end], scale)
+  cents.rounding_ignores_scale(part.value(), sum_of(terms[start..end]), exact, scale)
+  prove any j in start..end { amounts[j].value() > 0 } or exact <= 0
+  prove any j in start..end { amounts[j].value() < 0 } or exact >= 0
+}
