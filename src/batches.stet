@@ -27,9 +27,7 @@ pub fn Batches.gaps_behind(self, histories: [History], levels: Size) -> List<Gap
   claim result.is_empty() == every history in histories { @is_clear(history, levels) }
 
   var gaps = List<Gap>()
-  for at, history in histories {
-    invariant gaps.is_empty() == every i in 0..at { @is_clear(histories[i], levels) }
-
+  for history in histories {
     batch = @behind(history) else continue
     inside = batch.gaps + @gaps_behind(batch.histories, levels - 1)
     gaps += inside.map(gap => gap.inside(history.name()))

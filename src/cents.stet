@@ -108,12 +108,13 @@ pub fn round_to_total(parts: [Integer], scale: Integer, target: Cents) -> List<C
 
     // While a cent is missing, some part is still rounded down, so an exact part is never raised.
     prove total_of(remainders) > 0
+
+    // Each part has either been raised already, or has no more left over than this one.
     prove every i in 0..parts.size {
       order.has(i)
         and (remainders[i].value() < 0 or remainders[i].value() <= remainders[at].value())
     }
 
-    prove remainders[at].value() > 0
     shares[at] = shares[at].add_int(1)
     remainders[at] = remainders[at].sub(scale)
     missing = missing.sub_int(1)

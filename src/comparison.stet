@@ -144,15 +144,6 @@ fn recipe_usages(period: Period, recipe: Recipe, edit gaps: List<Gap>) -> Map<Ke
 
   var usages = Map<Key, Usage>()
   for key, ingredient in recipe.ingredients {
-    invariant gaps.size >= old gaps.size
-    invariant (gaps.size == old gaps.size) == every done, its in recipe.ingredients {
-      _rest.has(done) or usage_in(period, done, its) is not none
-    }
-
-    invariant every other: Key {
-      usages.get(other) == if _rest.has(other) { none } else { usage_on(period, recipe, other) }
-    }
-
     usages[key] = Usage.find(period, key, ingredient) catch _ {
       gaps += preps.gaps_in(period, key, ingredient)
       continue

@@ -87,25 +87,7 @@ pub fn Usage.cost(self) -> Fraction {
   claim is_cost_of(self, result.value())
 
   Factors { price, bought_per_served, portion } = factors_in(@supply.per.measure, self, self)
-  usable = price.after.times(bought_per_served.after)
-  cost = usable.times(portion.after)
-  proof ratio.equals_combine(
-    usable.value(),
-    price.after.value().times(bought_per_served.after.value()),
-    portion.after.value(),
-    portion.after.value(),
-  )
-  proof ratio.equals_chain(
-    cost.value(),
-    usable.value().times(portion.after.value()),
-    product(price.after, bought_per_served.after, portion.after),
-  )
-  proof equal_costs_alike(
-    self,
-    product(price.after, bought_per_served.after, portion.after),
-    cost.value(),
-  )
-  cost
+  price.after.times(bought_per_served.after).times(portion.after)
 }
 
 // An ingredient's history in a recipe. One that's kept is compared in the given measure.

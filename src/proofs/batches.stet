@@ -273,9 +273,6 @@ proof fn quotients_agree(p: Ratio, a: Ratio, x: Ratio, q: Ratio, b: Ratio, y: Ra
   claim p.equals(q)
 
   prove p.equals(a.over(x)) and b.over(y).equals(q) and a.over(x).equals(b.over(y))
-
-  ratio.equals_chain(p, a.over(x), b.over(y))
-  ratio.equals_chain(p, b.over(y), q)
 }
 
 proof fn factors_regroup(a: Ratio, b: Ratio, trim: Ratio, per_unit: Ratio) {
@@ -336,7 +333,6 @@ proof fn routes_grow(
       .equals(batches.cost(done + [inner], when, levels).times(size.batches_in(prep, when)))
   } by {
     costs_join(routes, more, when)
-    cost_grows(batches, done, inner, own, when, levels)
     shares_join(
       cost_of(routes, when),
       cost_of(more, when),
@@ -348,7 +344,6 @@ proof fn routes_grow(
     )
   }
 
-  prices_join(batches, routes, more, done, inner, levels)
   prove if rise(prep.bought_per_served) == 0
       and size.spares_yield(inner)
       and batches.keeps_yield(inner, levels) {
@@ -360,19 +355,6 @@ proof fn routes_grow(
       and batches.keeps_recipe(inner, levels) {
     have_steady_portions(more)
   }
-}
-
-proof fn cost_grows(
-  batches: Batches,
-  done: [History],
-  last: History,
-  own: Factors,
-  when: When,
-  levels: Int,
-) {
-  require own_factors(last) == own
-  claim batches.cost(done + [last], when, levels) == batches.cost(done, when, levels)
-    .plus(batches.price(last, when, levels).times(when.bought(own)))
 }
 
 proof fn prices_join(
@@ -403,14 +385,7 @@ proof fn shares_join(
   claim first.plus(second).equals(cost.plus(price.times(in_batch)).times(part))
 
   added = price.times(in_batch.times(part))
-  ratio.equals_combine(price, price, served, in_batch.times(part))
   ratio.equals_chain(second, price.times(served), added)
-  ratio.equals_combine(first, cost.times(part), second, added)
-  ratio.equals_chain(
-    first.plus(second),
-    cost.times(part).plus(added),
-    cost.plus(price.times(in_batch)).times(part),
-  )
 }
 
 proof fn costs_join(a: [Factors], b: [Factors], when: When) {
@@ -471,7 +446,6 @@ proof fn plate_grows(
     cost_of(later.routes, when).equals(batches.cost(done + [history], when, max_chain))
   } by {
     costs_join(earlier.routes, routes, when)
-    cost_grows(batches, done, history, own, when, max_chain)
     ratio.equals_combine(
       cost_of(earlier.routes, when),
       batches.cost(done, when, max_chain),

@@ -92,14 +92,3 @@ proof fn unit_cancels(
   spent = price.times(bought).times(portion)
   ratio.equals_chain(spent, paid.times(unit).times(portion), paid.times(served))
 }
-
-proof fn equal_costs_alike(usage: Usage, cost: Ratio, other: Ratio) {
-  require is_cost_of(usage, cost), other.equals(cost)
-  claim is_cost_of(usage, other)
-
-  prove every sizes: Sizes {
-    if usage.conversions.fit(sizes) { other.equals(usage.true_cost(sizes)) }
-  } by {
-    ratio.equals_chain(other, cost, usage.true_cost(sizes))
-  }
-}

@@ -176,6 +176,4 @@ proof fn run_is_rounded(
   exact = total_of(amounts[start..end])
   cents.total_is_scaled(terms[start..end], amounts[start..end], scale)
   cents.rounding_ignores_scale(part.value(), sum_of(terms[start..end]), exact, scale)
-  prove any j in start..end { amounts[j].value() > 0 } or exact <= 0
-  prove any j in start..end { amounts[j].value() < 0 } or exact >= 0
 }

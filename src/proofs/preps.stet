@@ -73,12 +73,6 @@ proof fn prices_stay_right(earlier: Period, later: Period, added: Key) {
   require later.supplies.get(added) is some(supply) and is_batch_supply(earlier, added, supply)
   claim prices_are_right(later)
 
-  prove every key: Key, ingredient: Ingredient {
-    if usage_in(earlier, key, ingredient) is not none {
-      usage_in(later, key, ingredient) == usage_in(earlier, key, ingredient)
-    }
-  }
-
   prove every _, recipe in earlier.recipes {
     if is_complete(earlier, recipe) {
       is_complete(later, recipe) and usages_in(later, recipe) == usages_in(earlier, recipe)
