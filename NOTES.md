@@ -85,7 +85,7 @@ They all hold for dishes with preparations too.
 - With `--detail`, a preparation's quotes go a level at a time, and by name within a batch. Each
   names just its own batch, however deep. A change that's reached twice, such as the trim of
   something in two batches, is quoted where it's nearest to the plate.
-- An amount that kept in step with its batch's size isn't quoted, and nor is `makes` if they all
-  did. Changes that only cancel out on the plate are quoted, beside 0.00.
+- An amount that kept in step with its batch's size isn't quoted. Nor is `makes`, if each amount
+  did or was added or dropped. Changes that only cancel out on the plate are quoted, beside 0.00.
 - For something that's made in just one period, `--detail` shows the batch's cost to the nearest
   cent, as in `8.00 per 2 qt`.

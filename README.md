@@ -13,6 +13,7 @@ The first run prints:
 
     Dish           Before  After  Change  Supplier price  Yield  Portion  Selling price
     Rack of lamb    29.49  25.76   -3.73           -1.88  -0.97    -1.88          +1.00
+    Steak           24.34  23.71   -0.63           -0.29  -0.34     0.00           0.00
     Fries            5.50   5.50    0.00            0.00   0.00     0.00           0.00
     Roast chicken   20.85  22.09   +1.24           -0.26   0.00     0.00          +1.50
 
@@ -36,11 +37,13 @@ Each period is a folder of CSV files, saved as UTF-8. Start a new period by copy
 | recipes.csv | `dish,ingredient,portion` | `Rack of lamb,Lamb rack,8 oz` |
 | prices.csv | `ingredient,price,per,yield` | `Lamb rack,216.00,case,75%` |
 | conversions.csv, if needed | `ingredient,amount,equals` | `Lamb rack,1 case,12 lb` |
+| preps.csv, if needed | `prep,makes` | `Demi-glace,2 qt` |
 
 - To keep a recipe that you're not selling, give the dish the price **`off`** in menu.csv. It's then
   not on that period's menu, and needs no recipe or prices there. A recipe line whose dish is named
-  in neither period's menu.csv is a mistake, since it's probably misspelled.
-- A **portion** is what goes into one plate after trimming, such as `6 oz`, `1/2 each` or `1 1/2 tsp`.
+  in neither period's menu.csv or preps.csv is a mistake, since it's probably misspelled.
+- A **portion** is what goes into one plate or batch after trimming, such as `6 oz`, `1/2 each` or
+  `1 1/2 tsp`.
 - A **yield** needs its percent sign, and a blank one is 100%.
 - A **conversion** gives a pack size (`1 case,4 x 5 lb`), a density (`1 cup,238 g`) or a piece size
   (`1 each,50 g`). They chain, so a case can hold cans that hold ounces.
@@ -53,6 +56,12 @@ Each period is a folder of CSV files, saved as UTF-8. Start a new period by copy
 - Anything else, such as `sack`, `#10 can` or `1 cup chopped`, is a **unit of your own**, and means
   what that ingredient's conversions say. So `2 oz ladle` counts as two of "oz ladle", and
   `5 kg drum` as five of "kg drum". Convert those as they're written: `2 oz ladle,2 fl oz`.
+- A **preparation** is something house-made. List it in preps.csv with the size of one batch, and
+  put that batch's ingredients in recipes.csv under its name (`Demi-glace,Stock,2 gal`). A dish or
+  another preparation then uses it like any ingredient, with any conversions under its name, and
+  pays for its share of the batch. It can't also have a supplier price, be named in menu.csv, be
+  listed twice, contain itself or head a chain of more than six preparations, even if it's unused.
+  Anything that it lacks flags only the dishes that need it.
 
 ## How the change is divided
 An ingredient costs price × portion ÷ yield. When several of those move at once, each gets its
@@ -68,7 +77,25 @@ or volume (`1 glass,150 ml`). A new density can count as supplier price too.
 
 The arithmetic is exact. Each plate's cost is rounded once, to the nearest cent. Each effect is then
 rounded up or down so that they add up, with the largest fractions of a cent going up, and so is
-each ingredient's part of an effect.
+each line of `--detail`. A batch's cost is never rounded.
+
+### Preparations
+Each bought ingredient is followed along each route to the plate, such as Bones in Stock in
+Demi-glace. Its price and pack are supplier price, and its trim is yield. How much of the
+preparation goes on the plate is portion.
+
+Within a batch, what counts is how much of an ingredient goes into each unit made. A change in that
+is yield if the batch's `makes` changed, and otherwise portion. So reducing a sauce further is
+yield, more butter in the same batch is portion, and doubling the whole batch is neither. **If a
+batch's size and recipe both change, the net change is yield,** since the files can't tell the two
+apart.
+
+Anything that's added or dropped, at any depth, is one ingredient, and all portion. Something that's
+made in one period and bought in the other is one ingredient too. While it's made, its price is the
+batch's cost, and its yield is 100%.
+
+With `--detail`, Supplier price has a line for each route whose price changed. Yield and Portion
+have one line for a preparation on the plate, which quotes the changes inside it.
 
 ## What's proved and what's tested
 The proofs start from the two periods as they've been read, with names matched and ounces, cups and
@@ -81,37 +108,53 @@ They assume the claims of Stet's own libraries.
 - A margin is the menu price less the plate's exact cost, to the nearest cent. The plate has each
   ingredient of that period's recipe once (src/comparison.stet), at that period's price, yield and
   conversions (src/costing.stet).
+- A preparation's price is the exact cost of its batch (src/preps.stet). Where both periods make it,
+  its routes together cost exactly the plate's share of the batch, at any depth (src/batches.stet).
 - Every pack size, density or piece size that's used follows from your conversions, and one is found
   whenever a chain of them leads to it. A conversion is refused as a contradiction only if it is
   one, and a line between units that already convert has to agree (src/conversions.stet).
 - A yield that's written the same in both periods gets exactly 0. So does a price or a portion, but
   only if all of that ingredient's conversions are written the same too. An added or dropped
-  ingredient gets no price or yield effect.
+  ingredient of a dish gets no price or yield effect. In a batch, it gets no price effect.
+- The rule for a price holds on each route. A preparation that both periods make gets exactly 0 for
+  yield if no trim inside it changed, and each resized batch has as much of each ingredient in each
+  unit made. It gets exactly 0 for portion if it's served as before, nothing inside it was added or
+  dropped, and the same is true of each batch that wasn't resized.
 - Each ingredient is compared in one unit for both periods, such as grams or slices, and its price
   and portion are converted to that exactly. Counted in that unit, a higher price, a lower yield or
   a bigger portion is never a gain, nor the reverse a loss. Each effect, and each ingredient's part
-  of it, is less than a cent from its Shapley value.
+  of it, is less than a cent from its Shapley value. For a preparation, this is proved of the price,
+  yield and portion that each route is given. Its yield or portion line adds up its routes, so that
+  line's direction is proved when none of them goes the other way.
 - Each dish on either menu gets exactly one outcome. It's flagged, with a reason and no figures,
-  just when it lacks a recipe, a price, a conversion, or a unit to compare its two portions in.
-  Otherwise it's explained, added or dropped, by the menus that it's on (src/comparison.stet).
-- There's no report while a recipe that was read is for a dish that neither menu.csv names
+  just when it, or a preparation in it, lacks a recipe, a price, a batch size, a conversion, or a
+  unit to compare two portions in. Otherwise it's explained, added or dropped, by the menus that
+  it's on (src/comparison.stet).
+- There's no report while a recipe that was read is for something that no menu.csv or preps.csv
+  names, or while a preparation has a supplier price or is named in its period's menu.csv
   (src/main.stet).
 
 **Only tested:**
 - Reading the files: numbers, the sizes of the built-in units, that a pack word changes no built-in
   unit, matching names, `off`, and listing mistakes, including an unknown dish on a line whose
-  portion is 0.
+  portion is 0, and a preparation that's listed twice, contains itself or heads too long a chain.
+- Whether a batch counts as resized, and which of yield and portion a change inside it goes to.
+  That includes something added to or dropped from a batch being all portion.
+- From the files to the page, that a margin is the same with each bought
+  share written on the dish's own recipe, and that scaling a whole batch changes nothing.
 - Which unit an ingredient is compared in. When a conversion changes, that decides whether price or
   portion is blamed, though never the margin. The tests check that the supplier isn't blamed for a
   pack of the same price and size. They also check that nothing is blamed when the same amount is
   rewritten in other units, or when only a conversion that the dish doesn't need changes.
 - Printing: that no dish is missing from the page, that each figure stands beside the right dish or
-  ingredient, what a flag says, the order of the rows and the exit code.
+  ingredient, what a flag or a quote says, the order of the rows and the exit code.
 - Which part gets a rounding cent, and that a run finishes without a crash.
 
-src/model.tests and src/whole_menu.tests compare the printed report with separate models, on
-generated kitchens. The second has several dishes, repeated ingredients, the chef's own units,
-conversions that change or are missing, and `--detail`.
+src/model.tests, src/whole_menu.tests and src/nested_model.tests compare the printed report with
+separate models, on generated kitchens. The second has several dishes, repeated ingredients, the
+chef's own units, conversions that change or are missing, and `--detail`. The third has preparations
+inside preparations.
 
 **Checked on every call,** where a failure would stop the program: that a common denominator divides
-exactly, that no divisor is 0, and that each portion converts to the chosen unit.
+exactly, that no divisor is 0, that each portion and batch size converts to the chosen unit, and
+that no route passes through more than six preparations.

@@ -2,6 +2,7 @@ Margin per plate, from q1 to q2
 
 Dish           Before  After  Change  Supplier price  Yield  Portion  Selling price
 Rack of lamb    29.49  25.76   -3.73           -1.88  -0.97    -1.88          +1.00
+Steak           24.34  23.71   -0.63           -0.29  -0.34     0.00           0.00
 Fries            5.50   5.50    0.00            0.00   0.00     0.00           0.00
 Roast chicken   20.85  22.09   +1.24           -0.26   0.00     0.00          +1.50
 
@@ -15,6 +16,12 @@ Rack of lamb      -3.73
     Lamb rack     -1.66  8 oz -> 9 oz
     Mint          -0.22  added, 5 g
   Selling price   +1.00  42.00 -> 43.00
+
+Steak                             -0.63
+  Supplier price                  -0.29
+    Bones in Stock in Demi-glace  -0.29  2.00 per lb -> 2.64 per lb
+  Yield                           -0.34
+    Demi-glace                    -0.34  makes 2 qt -> 1.5 qt
 
 Roast chicken     +1.24
   Supplier price  -0.26

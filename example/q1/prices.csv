@@ -8,3 +8,5 @@ Olive oil,42.00,3 L,
 Butter,144.00,36 x 1 lb,
 Cream,5.20,qt,
 Eggs,54.00,case,
+Sirloin,14.00,lb,
+Bones,2.00,lb,

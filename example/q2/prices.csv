@@ -8,3 +8,5 @@ Olive oil,42.00,2.5 L,
 Butter,144.00,36 x 1 lb,
 Cream,2.40,lb,
 Eggs,57.00,case,
+Sirloin,14.00,lb,
+Bones,2.64,lb,

@@ -10,3 +10,8 @@ Tomato soup,Cream,1/4 cup
 Fries,Potatoes,10 oz
 Omelette,Eggs,3 each
 Omelette,Butter,1 tbsp
+Steak,Sirloin,10 oz
+Steak,Demi-glace,2 fl oz
+Demi-glace,Stock,2 gal
+Demi-glace,Butter,1 lb
+Stock,Bones,25 lb

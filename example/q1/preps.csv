@@ -1,0 +1,3 @@
+prep,makes
+Demi-glace,2 qt
+Stock,4 gal
