@@ -1,13 +1,14 @@
 # Notes
 
 ## Open questions about the spec
-- **Has `makes` changed if only its conversion has?** The ticket goes by `makes`, so with `1 pot` in
-  both periods, a pot that goes from 2 qt to 1.5 qt is a portion effect. Writing `2 qt` and `1.5 qt`
-  in preps.csv makes it yield.
+- **Should a row in dollars add up, even if an effect then isn't its nearest dollar?** Two effects
+  of -0.25 on 10 plates are each -3 to the nearest dollar, but the change is -5. Rule 1 outranks the
+  ticket's rounding, so they're shown as -2 and -3. A row that adds up anyway is never adjusted.
 
 ## Rules that must always hold
-1. A dish's four effects add up to the change in its margin, to the cent.
-2. Something that didn't change gets none of the blame, not even a rounding cent.
+1. A dish's four effects add up to the change in its margin, to the cent. On the plates sold, they
+   add up to the change as it's printed, in dollars.
+2. Something that didn't change gets none of the blame, not even a rounding cent or dollar.
 3. An effect never points the wrong way: dearer food, more waste or a bigger portion is never a
    gain.
 4. A margin is the selling price less the true cost of the plate, with cases, ounces and cups
@@ -23,6 +24,9 @@
    its own recipe. A batch's cost is never rounded.
 10. Multiplying a batch's size and all its amounts by one number, and changing nothing else in it,
     gets no blame.
+11. A valid count of plates sold changes nothing in the report but the table in dollars, nor the
+    exit code.
+12. Each figure in that table's Total is the sum of those printed above it.
 
 They all hold for dishes with preparations too.
 
@@ -73,6 +77,11 @@ They all hold for dishes with preparations too.
   menu.csv, with a price or as off, and in neither preps.csv. It doesn't change the exit code.
 - The biggest loss is listed first. A plate cost that ends in half a cent rounds up. A tie for a
   rounding cent favors the margin of the earliest: price, yield, portion, and ingredients by name.
+- In dollars, a dish's change is always the nearest dollar. If its effects' nearest dollars don't
+  add up to that, as few as possible are rounded the other way, starting with the closest to a half.
+  A tie favors the margin of the earliest column.
+- A count can be of any size, and `007` is 7. It's checked even if its dish is off. Two `sold`
+  columns in a menu.csv are a mistake.
 - A file that's a link to somewhere outside its period's folder is refused.
 - A preparation's mistakes are listed at its line of preps.csv, and count as that file's. Only those
   in a circle are said to contain themselves, and they aren't counted in a chain. A portion of 0
@@ -82,6 +91,8 @@ They all hold for dishes with preparations too.
 - A gap is listed once for each route to the plate. A preparation is compared in a unit that's
   chosen as for any ingredient, with `makes` as its pack. A dish is flagged if there's none, for the
   preparation or for an ingredient that's in both periods' batches.
+- A pan that's cut into fewer pieces is a smaller batch, and so yield, unless both periods give its
+  weight or volume, since it's otherwise compared in pieces.
 - With `--detail`, a preparation's quotes go a level at a time, and by name within a batch. Each
   names just its own batch, however deep. A change that's reached twice, such as the trim of
   something in two batches, is quoted where it's nearest to the plate.
