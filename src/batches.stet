@@ -102,19 +102,20 @@ fn Batches.routes(self, history: History, served: Factors, levels: Size) -> List
 pub data BatchSize { amount: Change<Fraction>, is_resized: Bool }
   where not amount.before.is_zero(), not amount.after.is_zero()
 
-// It's `makes` itself that says whether a batch was resized, and not its conversions.
+// A batch was resized if `makes` changed, or if a conversion changed what it comes to.
 pub fn BatchSize.of(prep: History) -> BatchSize? {
   claim if prep is :kept(usage, measure) and result is some(size) {
     usage.before.is_size(size.amount.before, measure)
       and usage.after.is_size(size.amount.after, measure)
   }
 
+  claim if result is some(size) { size.is_resized or rise(size.amount) == 0 }
+
   :kept(usage, measure) = prep else return none
   (was, now) = (usage.before.supply.per, usage.after.supply.per)
-  BatchSize {
-    amount: Change { before: usage.before.size_in(measure), after: usage.after.size_in(measure) },
-    is_resized: was.measure != now.measure or not was.amount.equals(now.amount),
-  }
+  is_rewritten = was.measure != now.measure or not was.amount.equals(now.amount)
+  amount = Change { before: usage.before.size_in(measure), after: usage.after.size_in(measure) }
+  BatchSize { amount, is_resized: is_rewritten or not amount.before.equals(amount.after) }
 }
 
 // How much of an ingredient goes into each unit that's made.

@@ -90,7 +90,7 @@ fn Factor.quotes(self, batches: Batches, served: History) -> List<Text> {
     if not seen.add((usage.after.key, measure)) { continue }
 
     shifted = batch.histories.map(inner => @is_shifted(batches, size, inner))
-    if shifted.has(true) and (size.is_resized or differs(size.amount)) {
+    if shifted.has(true) and size.is_resized {
       quotes.add("{owner}makes {size_story(usage, measure)}")
     }
 

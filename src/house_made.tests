@@ -283,7 +283,7 @@ test "more in each unit is yield if the batch's size changed, and otherwise port
   expect run(before, after) == CommandResult { stdout }
 }
 
-test "a move to another measure resizes a batch, but a new conversion doesn't" with scenarios {
+test "a move to another measure resizes a batch, and so does a smaller pot" with scenarios {
   richer = Files { ..steak, recipes: steak.recipes.replace("25 lb", "50 lb") }
   weighed = Files { ..richer, preps: "Demi-glace,2 qt;Stock,32 lb", conversions: "Stock,gal,8 lb" }
   expect figures(steak, richer) == "33.22 32.44 -0.78 0.00 0.00 -0.78 0.00"
@@ -291,7 +291,28 @@ test "a move to another measure resizes a batch, but a new conversion doesn't" w
 
   potted = Files { ..steak, preps: "Demi-glace,2 qt;Stock,1 pot", conversions: "Stock,pot,4 gal" }
   expect figures(potted, Files { ..potted, conversions: "Stock,pot,2 gal" })
-    == "33.22 32.44 -0.78 0.00 0.00 -0.78 0.00"
+    == "33.22 32.44 -0.78 0.00 -0.78 0.00 0.00"
+}
+
+test "a conversion resizes a batch only in the unit that it's compared in" with scenarios {
+  (portion, trim) = ("0.00 -0.40", "-0.40 0.00")
+  (was, now, blame) = each(
+    ("Pasta,pan,9 lb", "Pasta,pan,9 lb", portion),
+    ("Pasta,pan,9 lb", "Pasta,pan,144 oz", portion),
+    ("Pasta,pan,9 lb;Pasta,pan,4 qt", "Pasta,pan,9 lb;Pasta,pan,5 qt", portion),
+    ("Pasta,pan,9 lb", "Pasta,pan,7.5 lb", trim),
+    ("", "", trim),
+  )
+  before = Files {
+    menu: "Lasagna,18",
+    preps: "Pasta,1 pan",
+    recipes: "Lasagna,Pasta,1 piece;Pasta,Beef,6 lb",
+    prices: "Beef,4,lb,",
+    conversions: "Pasta,pan,12 pieces;{was}",
+  }
+
+  expect figures(before, Files { ..before, conversions: "Pasta,pan,10 pieces;{now}" })
+    == "16.00 15.60 -0.40 0.00 {blame} 0.00"
 }
 
 test "what's added or dropped is all portion, even deep in a batch that shrank" with scenarios {
@@ -437,7 +458,7 @@ test "a batch's size isn't quoted if all that's bought for it is new" with scena
 test "a conversion is quoted if it's what changed a batch's size" with scenarios {
   potted = Files { ..steak.with_edits([("2 qt", "1 pot")]), conversions: "Demi-glace,pot,2 qt" }
   expect quoted(potted, [("2 qt", "1 qt")])
-    == ["Portion", "Demi-glace: makes 1 pot (pot = 2 qt) -> 1 pot (pot = 1 qt)"]
+    == ["Yield", "Demi-glace: makes 1 pot (pot = 2 qt) -> 1 pot (pot = 1 qt)"]
   expect quoted(potted, [("1 pot", "1 qt")]) == ["Yield", "Demi-glace: makes 1 pot -> 1 qt"]
 }
 

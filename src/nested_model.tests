@@ -23,7 +23,10 @@ type Count = Int where 0 <= it <= 4
 type Multiple = Int where 1 <= it <= 4
 
 data Amount { count: Count, unit: Unit }
-data Batch { count: Multiple, unit: Unit, recipe: [Amount; 5], scale: Multiple }
+
+// A batch that's potted makes 1 pot, and a conversion gives its size.
+data Batch { count: Multiple, unit: Unit, recipe: [Amount; 5], scale: Multiple, is_potted: Bool }
+
 data Purchase { cents: Price, percent: Percent }
 data Period { plate: [Amount; 5], batches: [Batch; 3], purchases: [Purchase; 5], bought: Prep? }
 
@@ -34,6 +37,7 @@ type Edit =
   | amount(Prep, Id, Amount)
   | makes(Prep, Multiple, Unit)
   | scale(Prep, Multiple)
+  | potted(Prep, Bool)
   | bought(Prep?)
 
 type Edits = List<Edit> where it.size <= 10
@@ -52,6 +56,7 @@ fn Period.with_edits(self, edits: [Edit]) -> Period {
         unit,
       }
       :scale(prep, scale) => period.batches[prep].scale = scale
+      :potted(prep, is_potted) => period.batches[prep].is_potted = is_potted
       :bought(prep) => period.bought = prep
     }
   }
@@ -91,7 +96,9 @@ fn Period.files(self) -> Files {
     }
 
     batch = @batches[id]
-    files.preps.add(";{name},{batch.count * batch.scale} {batch.unit.text}")
+    size = "{batch.count * batch.scale} {batch.unit.text}"
+    files.preps.add(";{name},{if batch.is_potted { "1 pot" } else { size }}")
+    if batch.is_potted { files.conversions.add(";{name},pot,{size}") }
     for inner in id + 1..5 {
       amount = batch.recipe[inner]
       files.recipes.add(";{name},{names[inner]},{amount.count * batch.scale} {amount.unit.text}")
@@ -126,7 +133,11 @@ fn paths(a: Period, b: Period, start: [Id]) -> List<List<Id>> {
 }
 
 fn is_resized(a: Period, b: Period, prep: Id) -> Bool {
-  a.makes(prep) != b.makes(prep) or a.batches[prep].unit.is_weight != b.batches[prep].unit.is_weight
+  a.makes(prep) != b.makes(prep) or a.batches[prep].measure() != b.batches[prep].measure()
+}
+
+fn Batch.measure(self) -> Text {
+  if @is_potted { "pot" } else if @unit.is_weight { "weight" } else { "volume" }
 }
 
 // The price, the yield and the portion of what's at the end of the path.
