@@ -1,4 +1,5 @@
 // Reads the amounts in a file's cells. Anything that could be read two ways is refused.
+import big { Nat }
 import unicode
 import ./cents { Cents }
 import ./fraction { Fraction }
@@ -92,6 +93,16 @@ pub fn read_menu_price(text: Str) -> Cents {
   price = read_price(text).to_whole()
     else fail BadCell { message: "the menu price \"{text}\" isn't a whole number of cents" }
   price.to_integer()
+}
+
+// Reads how many plates were sold. A blank means that it isn't known, and not that it's 0.
+pub fn read_count(text: Str) -> Nat? {
+  claim succeeds == every c in text.bytes { '0' <= c <= '9' }
+  claim if succeeds { (result is none) == text.is_empty() }
+
+  if text.is_empty() { return none }
+  Nat.parse_decimal(text, text.size)
+    else fail BadCell { message: "\"{text}\" isn't a count of plates in digits only, such as 1200" }
 }
 
 // Reads a percentage, and returns it as a share of 1. The sign is needed, since 0.8 could be 80%.

@@ -1,4 +1,5 @@
 // One period's menu, recipes, prices, conversions and preparations, and how they're read from CSV.
+import big { Nat }
 import csv
 import unicode
 import ./cells { BadCell, Quantity }
@@ -9,7 +10,7 @@ import ./fraction { Fraction }
 // A name without the differences in capitals and spacing that creep in between files.
 pub type Key = distinct Text
 
-pub data MenuItem { name: Text, price: Cents }
+pub data MenuItem { name: Text, price: Cents, sold: Nat? }
 pub data Recipe { name: Text, ingredients: Map<Key, Ingredient> = Map() }
 
 // An ingredient has a portion for each line that it's on, such as butter to baste and to finish.
@@ -48,6 +49,8 @@ pub table Sheet | file_name: Str    | header: Str                  | is_optional
   conversions   | "conversions.csv" | "ingredient,amount,equals"   | true
   preps         | "preps.csv"       | "prep,makes"                 | true
 }
+
+const sold_column = "sold"  // menu.csv may have this one too.
 
 pub fn Period.path_of(self, sheet: Sheet) -> Text { "{@name.trim_suffix("/")}/{sheet.file_name}" }
 
@@ -110,7 +113,9 @@ fn next_cells(edit reader: csv.Reader) -> List<Text>? {
 fn Sheet.fault_in(self, columns: [Text]) -> Text? {
   counts = @header.split(',').map(needed => columns.count(column => column == needed))
   if counts.has(0) { return "the header needs the columns {@header}" }
-  if counts.any(count => count > 1) { "two columns have the same name" } else { none }
+  is_repeated = counts.any(count => count > 1)
+    or (self == :menu and columns.count(column => column == sold_column) > 1)
+  if is_repeated { "two columns have the same name" } else { none }
 }
 
 data Row { line: Int, columns: [Text], cells: [Text] }
@@ -134,10 +139,11 @@ fn Period.add_menu_item(edit self, row: Row) {
   name = name_in(row, "dish")
   price = cell_in(row, "price")
   if @names(key_of(name)) { fail BadCell { message: "{name} is on the menu twice" } }
+  sold = cells.read_count(if row.columns.has(sold_column) { cell_in(row, sold_column) } else { "" })
   if price.equals_no_case_ascii("off") {
     @off_menu.add(key_of(name))
   } else {
-    @menu[key_of(name)] = MenuItem { name, price: cells.read_menu_price(price) }
+    @menu[key_of(name)] = MenuItem { name, price: cells.read_menu_price(price), sold }
   }
 }
 

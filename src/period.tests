@@ -161,3 +161,24 @@ test "each row is read or reported by itself, whatever is around it" (
 test "a column that's needed can't be there twice" {
   expect mistakes_in(:menu, "dish,price,Price\nSoup,9,10\n") == "1: two columns have the same name"
 }
+
+test "a count of plates is digits, of any size, or a blank" {
+  var period = Period { name: "q1" }
+  huge = "9".repeat(6000)
+  text = " SOLD,dish,price\n900,A,1\n0,B,1\n 007 ,C,1\n ,D,1\n{huge},E,1\n30,F,off\n"
+  expect period.load(:menu, text).is_empty()
+  expect period.menu.map((_, item) => item.sold?.decimal() else "unknown")
+    == ["900", "0", "7", "unknown", huge]
+}
+
+test "any other count is a mistake, even if the dish is off" {
+  count = each("12.5", "12.0", "-3", "+3", "1,200", "1 200", "1_200", "1e3", "$5", "off", "-", "١٢")
+  expect mistakes_in(:menu, "dish,price,sold\nSoup,{each("9", "off")},\"{count}\"\n")
+    == "2: \"{count}\" isn't a count of plates in digits only, such as 1200"
+}
+
+test "sold can't be in menu.csv twice, and means nothing in another file" {
+  expect mistakes_in(:menu, "dish,price,sold,Sold\nSoup,9,1,2\n")
+    == "1: two columns have the same name"
+  expect mistakes_in(:preps, "prep,makes,sold,sold\nJus,2 qt,no,never\n") == ""
+}
