@@ -137,7 +137,7 @@ spec fn is_divided(parts: [Integer], scale: Int, shares: [Cents], remainders: [I
 }
 
 // Returns the amounts' positions. Of two that are equal, the earlier comes first.
-fn largest_first(amounts: [Integer]) -> List<Int> {
+pub fn largest_first(amounts: [Integer]) -> List<Int> {
   claim result.size == amounts.size and result.all_distinct(at => at)
   claim every at in result { 0 <= at < amounts.size }
   claim every at in 0..amounts.size { result.has(at) }
