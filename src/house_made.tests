@@ -3,14 +3,21 @@ import server/scenarios { CommandResult, run_command, write_file }
 import ./main
 
 // One period's files. Their lines are separated by semicolons.
-pub data Files { menu: Text, preps: Text, recipes: Text, prices: Text, conversions: Text = "" }
+pub data Files {
+  menu: Text,
+  preps: Text,
+  recipes: Text,
+  prices: Text,
+  conversions: Text = "",
+  menu_header: Text = "dish,price",
+}
 
 pub fn run(before: Files, after: Files, options: Str = "") -> CommandResult {
   var outcome = CommandResult {}
   scenarios.run(main.main, autostart: false, scene: () => {
     for (folder, files) in [("a", before), ("b", after)] {
       for (name, header, lines) in [
-        ("menu", "dish,price", files.menu),
+        ("menu", files.menu_header[..], files.menu),
         ("preps", "prep,makes", files.preps),
         ("recipes", "dish,ingredient,portion", files.recipes),
         ("prices", "ingredient,price,per,yield", files.prices),
@@ -33,7 +40,7 @@ const steak = Files {
   prices: "Bones,2.00,lb,",
 }
 
-fn refusal(mistakes: [Str]) -> CommandResult {
+pub fn refusal(mistakes: [Str]) -> CommandResult {
   CommandResult { exit_code: 2, stderr: mistakes.map(each => "dish-margin: {each}\n").join("") }
 }
 

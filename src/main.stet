@@ -20,6 +20,7 @@ import ./report
 //   preps.csv        prep,makes                   Demi-glace,2 qt
 //
 // To keep a recipe that you're not selling, give the dish the price off in menu.csv.
+// To see each change in dollars too, add a sold column to AFTER's menu.csv, with a count of plates.
 data Options {
   before: cli.File,
   after: cli.File,

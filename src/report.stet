@@ -5,7 +5,9 @@ import ./cents { Cents, signed_text }
 import ./change { Change }
 import ./comparison { Breakdown, Dish }
 import ./detail
+import ./dollars
 import ./period { Period }
+import ./sales
 
 // The biggest loss comes first, and the rest of the report is in the order of the dishes' names.
 pub fn write(periods: Change<Period>, dishes: [Dish], with_detail: Bool) -> Text {
@@ -25,6 +27,7 @@ pub fn write(periods: Change<Period>, dishes: [Dish], with_detail: Bool) -> Text
   var parts: List<Text> = [
     line("Margin per plate, from {periods.before.name} to {periods.after.name}"),
     summary(explained),
+    on_plates_sold(periods.after, dishes),
   ]
   if with_detail {
     parts += explained.map(dish => detail.write(dish.name, dish.breakdown))
@@ -65,6 +68,21 @@ fn summary(dishes: [Explained]) -> Text {
   }
 
   unicode.format_table(rows, [:left, :right, :right, :right, :right, :right, :right, :right])
+}
+
+fn on_plates_sold(period: Period, dishes: [Dish]) -> Text {
+  counted = sales.rows_in(period, dishes)
+  if counted.is_empty() { return "" }
+  var rows: List<List<Text>> = [
+    ["Dish", "Sold", "Change", "Supplier price", "Yield", "Portion", "Selling price"],
+  ]
+  for row in counted + [sales.total(counted)] {
+    figures = [row.change, row.supplier_price, row.trim_yield, row.portion, row.selling_price]
+    rows.push([row.name, row.sold.decimal()] + figures.map(each => dollars.signed_text(each)))
+  }
+
+  heading = line("In dollars, on the plates sold in {period.name}")
+  "{heading}\n{unicode.format_table(rows, [:left, :right, :right, :right, :right, :right, :right])}"
 }
 
 // Only the other period's menu.csv names these dishes, so this one may have forgotten them.
