@@ -186,7 +186,7 @@ fn check_dish(report: Str, before: Period, after: Period, dish: Id) -> Bool {
   false
 }
 
-fn with_files(kitchen: Kitchen, scene: fn(Period, Period)) {
+pub fn with_files(kitchen: Kitchen, scene: fn(Period, Period)) {
   (before, after) = kitchen.periods()
   scenarios.run(main.main, autostart: false, scene: () => {
     before.write("a")
@@ -300,7 +300,7 @@ fn check_detail(report: Str, row: [Int], before: Period, after: Period, dish: Id
   expect lines.is_empty()
 }
 
-fn row_of(report: Str, dish: Id) -> List<Int>? {
+pub fn row_of(report: Str, dish: Id) -> List<Int>? {
   figures_in(try paragraph(report, "Dish ").first_where(line => line.starts_with(dish_names[dish])))
 }
 

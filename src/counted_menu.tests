@@ -1,0 +1,80 @@
+// Adds counts to generated kitchens, and checks the table in dollars against the rest of the page.
+import big { Integer }
+import server/scenarios { CommandResult, read_file, run_command, write_file }
+import ./kitchen { Kitchen, dish_names }
+import ./whole_menu { row_of, with_files }
+
+type Plates = Int where 0 <= it <= 1000
+
+fn add_counts(folder: Str, counts: [Plates?]) {
+  menu = read_file("{folder}/menu.csv") else panic("it was written")
+  var counted = "dish,price,sold\n"
+  for line in menu.lines()[1..] {
+    dish = dish_names.find_where(name => line.starts_with(name)) else continue
+    counted.add("{line},{counts[dish].map(count => "{count}") else ""}\n")
+  }
+
+  write_file("{folder}/menu.csv", counted)
+}
+
+data Row { name: Text, figures: List<i128> }
+
+fn Row.read(line: Str) -> Row {
+  words = line.words().list()
+  figures = words[1..].map(word => {
+    Integer.parse_decimal(word.trim_prefix("+"))?.to_i128() else panic("it's a whole number")
+  })
+
+  Row { name: words[0], figures }
+}
+
+fn nearest_dollar(cents: i128) -> i128 {
+  (cents + if cents < 0 { -50 } else { 50 }) / 100
+}
+
+// `plate` has the first table's change and four effects, in cents.
+fn check_row(row: Row, plate: [Int], count: Plates) {
+  exact = plate.map(cents => i128(cents) * count)
+  nearest = exact.map(cents => nearest_dollar(cents))
+  shown = row.figures[1..]
+  expect row.figures[0] == count and shown[0] == nearest[0] and shown[0] == shown[1..].sum()
+  if nearest[0] == nearest[1..].sum() { expect shown == nearest }
+  for i, cents in exact { expect -100 < shown[i] * 100 - cents < 100 }
+}
+
+test "counts add a table that follows from the first, and change nothing else" (
+  kitchen: Kitchen,
+  earlier: [Plates?; 3],
+  later: [Plates?; 3],
+  with_detail: Bool,
+) with scenarios {
+  with_files(kitchen, (_, _) => {
+    command = if with_detail { "a b --detail" } else { "a b" }
+    plain = run_command(command)
+    add_counts("a", earlier)
+    add_counts("b", later)
+    counted = run_command(command)
+    expected = [0, 1, 2].filter_map(dish => {
+      (dish_names[dish], try row_of(plain.stdout, dish), try later[dish])
+    })
+
+    if expected.is_empty() {
+      expect counted == plain
+      return
+    }
+
+    lines = counted.stdout.split_text("\n\n").list()[3].lines()
+    added = "\nIn dollars, on the plates sold in b\n\n{lines.join("\n")}\n"
+    expect CommandResult { ..counted, stdout: counted.stdout.replace(added, "") } == plain
+
+    var rows = lines[1..].map(line => Row.read(line))
+    total = rows.pop() else panic("there's a Total")
+    expect total.name == "Total" and rows.size == expected.size
+    expect total.figures == List.filled_by(6, i => rows.sum(row => row.figures[i]))
+    expect rows.map(row => (row.figures[1], row.name)).is_sorted()
+    for (name, plate, count) in expected {
+      row = rows.first_where(each => each.name == name) else panic("the dish has a row")
+      check_row(row, plate[2..], count)
+    }
+  })
+}
