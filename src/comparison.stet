@@ -13,6 +13,10 @@ import ./preps { are_priced, is_complete, max_chain, priced_recipe }
 
 pub data Dish { key: Key, name: Text, outcome: Outcome }
 
+pub spec fn Dish.adds_up(self) -> Bool {
+  if @outcome is :explained(found) { found.explanation.adds_up() } else { true }
+}
+
 // The explanation's parts are in the same order as the histories, and the routes behind them.
 pub data Breakdown {
   explanation: Explanation,
@@ -29,6 +33,7 @@ fn Breakdown.of(
   claim result.selling_price == selling_price and result.histories == histories
   claim identical(result.batches, batches)
   claim result.is_explained() and result.spares_the_unchanged()
+  claim result.explanation.adds_up()
 
   plate = batches.plate(histories)
   explanation = effects.explain(selling_price, plate)
@@ -52,6 +57,7 @@ pub fn compare(periods: Change<Period>) -> List<Dish> {
   claim are_keys_of_both(result.map(dish => dish.key), periods.before.menu, periods.after.menu)
   claim every dish in result { is_flagged_fairly(periods, dish) }
   claim every dish in result { has_own_figures(periods, dish) }
+  claim every dish in result { dish.adds_up() }
 
   batches = Frozen.of(compare_batches(periods))
   keys = keys_of_both(periods.before.menu, periods.after.menu)
@@ -91,6 +97,7 @@ fn compare_dish(periods: Change<Period>, batches: Frozen<Batches>, dish: Key) ->
   claim result.key == dish
   claim is_flagged_fairly(periods, result)
   claim has_own_figures(periods, result)
+  claim result.adds_up()
 
   before = periods.before.menu.get(dish)
   after = periods.after.menu.get(dish)

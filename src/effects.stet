@@ -109,13 +109,17 @@ pub fn Explanation.change(self) -> Cents {
   @margin.after.sub(@margin.before)
 }
 
+pub spec fn Explanation.adds_up(self) -> Bool {
+  @supplier_price.total.value()
+      + @trim_yield.total.value()
+      + @portion.total.value()
+      + @selling_price.value()
+    == @margin.after.value() - @margin.before.value()
+}
+
 pub fn explain(selling_price: Change<Cents>, plate: Plate) -> Explanation {
   // The four effects add up to the change in margin.
-  claim result.supplier_price.total.value()
-      + result.trim_yield.total.value()
-      + result.portion.total.value()
-      + result.selling_price.value()
-    == result.margin.after.value() - result.margin.before.value()
+  claim result.adds_up()
   claim result.selling_price.value() == selling_price.after.value() - selling_price.before.value()
   claim is_fair(result.supplier_price, plate.routes.map(each => each.price))
   claim is_fair_by_ingredient(

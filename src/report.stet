@@ -11,6 +11,8 @@ import ./sales
 
 // The biggest loss comes first, and the rest of the report is in the order of the dishes' names.
 pub fn write(periods: Change<Period>, dishes: [Dish], with_detail: Bool) -> Text {
+  proved require every dish in dishes { dish.adds_up() }
+
   var explained = List<Explained>(), unmatched = List<Text>(), flagged = List<Text>()
   for dish in dishes {
     match dish.outcome {
@@ -71,6 +73,8 @@ fn summary(dishes: [Explained]) -> Text {
 }
 
 fn on_plates_sold(period: Period, dishes: [Dish]) -> Text {
+  proved require every dish in dishes { dish.adds_up() }
+
   counted = sales.rows_in(period, dishes)
   if counted.is_empty() { return "" }
   var rows: List<List<Text>> = [
