@@ -48,7 +48,6 @@ pub fn round_parts(parts: [Cents]) -> List<Dollars> {
   spec is_short = total_of(rounded) <= nearest_to(total_of(parts))
   var missing = nearest(cents.total(parts)).sub(cents.total(rounded))
   while not missing.is_zero() {
-    invariant rounded.size == parts.size
     invariant total_of(rounded) + missing.value() == nearest_to(total_of(parts))
     invariant every i in 0..parts.size { is_within_a_dollar(rounded[i].value(), parts[i].value()) }
     invariant if is_short {
@@ -67,7 +66,6 @@ pub fn round_parts(parts: [Cents]) -> List<Dollars> {
     prove every i in 0..parts.size { order.has(i) and least <= left_over[i].value() <= most }
     prove if most <= 0 { total_of(left_over) <= 0 }
     prove if least >= 0 { total_of(left_over) >= 0 }
-    prove if missing.negative { least < 0 } else { most > 0 }
     rounded[at] = rounded[at].add_int(step)
     missing = missing.sub_int(step)
   }

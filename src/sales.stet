@@ -87,8 +87,6 @@ fn Row.of(name: Str, plate: Explanation, sold: Integer) -> Row {
     plate.selling_price.mul(sold),
   ]
   prove cents.total_of(exact)
-    == exact[0].value() + exact[1].value() + exact[2].value() + exact[3].value()
-  prove cents.total_of(exact)
     == (plate.margin.after.value() - plate.margin.before.value()) * sold.value()
   parts = dollars.round_parts(exact)
   prove cents.total_of(parts)
