@@ -17,6 +17,14 @@ The first run prints:
     Fries            5.50   5.50    0.00            0.00   0.00     0.00           0.00
     Roast chicken   20.85  22.09   +1.24           -0.26   0.00     0.00          +1.50
 
+    In dollars, on the plates sold in example/q2
+
+    Dish           Sold  Change  Supplier price  Yield  Portion  Selling price
+    Steak           900    -567            -261   -306        0              0
+    Rack of lamb    120    -448            -226   -116     -226           +120
+    Roast chicken   450    +558            -117      0        0           +675
+    Total          1470    -457            -604   -422     -226           +795
+
     On only one menu
       Crab cakes: dropped, and had a margin of 10.70
       Omelette: added, with a margin of 12.92
@@ -33,7 +41,7 @@ Each period is a folder of CSV files, saved as UTF-8. Start a new period by copy
 
 | File | Columns | A line |
 |-|-|-|
-| menu.csv | `dish,price` | `Rack of lamb,42.00` |
+| menu.csv | `dish,price`, and `sold` if you like | `Rack of lamb,42.00,120` |
 | recipes.csv | `dish,ingredient,portion` | `Rack of lamb,Lamb rack,8 oz` |
 | prices.csv | `ingredient,price,per,yield` | `Lamb rack,216.00,case,75%` |
 | conversions.csv, if needed | `ingredient,amount,equals` | `Lamb rack,1 case,12 lb` |
@@ -42,6 +50,8 @@ Each period is a folder of CSV files, saved as UTF-8. Start a new period by copy
 - To keep a recipe that you're not selling, give the dish the price **`off`** in menu.csv. It's then
   not on that period's menu, and needs no recipe or prices there. A recipe line whose dish is named
   in neither period's menu.csv or preps.csv is a mistake, since it's probably misspelled.
+- **`sold`** is a count of plates, in digits only, or blank if you don't know it. Anything else is a
+  mistake in either period, but only the later period's counts are used.
 - A **portion** is what goes into one plate or batch after trimming, such as `6 oz`, `1/2 each` or
   `1 1/2 tsp`.
 - A **yield** needs its percent sign, and a blank one is 100%.
@@ -79,6 +89,16 @@ The arithmetic is exact. Each plate's cost is rounded once, to the nearest cent.
 rounded up or down so that they add up, with the largest fractions of a cent going up, and so is
 each line of `--detail`. A batch's cost is never rounded.
 
+### On the plates sold
+The second table has each dish of the first that has a count, even 0, and is left out if there's
+none. The biggest loss comes first, and ties go by name. Total adds up the figures printed above it.
+`--detail` is always per plate.
+
+Each figure is the first table's times the count, to the nearest dollar, with a half going away from
+zero. **But a row always adds up,** so where it otherwise wouldn't, the effects that are closest to
+a half are rounded the other way. Effects of -1.30 and -1.40 are shown as -1 and -2, since the
+change is -3.
+
 ### Preparations
 Each bought ingredient is followed along each route to the plate, such as Bones in Stock in
 Demi-glace. Its price and pack are supplier price, and its trim is yield. How much of the
@@ -89,6 +109,10 @@ is yield if the batch's `makes` changed, and otherwise portion. So reducing a sa
 yield, more butter in the same batch is portion, and doubling the whole batch is neither. **If a
 batch's size and recipe both change, the net change is yield,** since the files can't tell the two
 apart.
+
+A batch has also changed size if a conversion changes what `makes` comes to, in the unit that the
+preparation is compared in. So `1 pot` going from 2 qt to 1.5 qt is yield. A pan of the same weight
+that's cut into fewer pieces is portion, so give its weight as well as its pieces.
 
 Anything that's added or dropped, at any depth, is one ingredient, and all portion. Something that's
 made in one period and bought in the other is one ingredient too. While it's made, its price is the
@@ -130,6 +154,11 @@ They assume the claims of Stet's own libraries.
   just when it, or a preparation in it, lacks a recipe, a price, a batch size, a conversion, or a
   unit to compare two portions in. Otherwise it's explained, added or dropped, by the menus that
   it's on (src/comparison.stet).
+- The table in dollars has one row for each explained dish with a count, biggest loss first. Its
+  change is the nearest dollar to the plate's times the count, and its effects add up to that. Each
+  effect is less than a dollar from the plate's times the count, so 0 stays 0 and a loss is never a
+  gain. They're the nearest dollars whenever those add up. Each figure in Total is the sum of the
+  rows' (src/sales.stet).
 - There's no report while a recipe that was read is for something that no menu.csv or preps.csv
   names, or while a preparation has a supplier price or is named in its period's menu.csv
   (src/main.stet).
@@ -139,7 +168,10 @@ They assume the claims of Stet's own libraries.
   unit, matching names, `off`, and listing mistakes, including an unknown dish on a line whose
   portion is 0, and a preparation that's listed twice, contains itself or heads too long a chain.
 - Whether a batch counts as resized, and which of yield and portion a change inside it goes to.
-  That includes something added to or dropped from a batch being all portion.
+  That includes something added to or dropped from a batch being all portion. (It's proved only that
+  a batch counts as resized if its size differs in the unit that it's compared in.)
+- That the counts used are the later period's, and that a valid count changes nothing else in the
+  report, nor the exit code.
 - From the files to the page, that a margin is the same with each bought
   share written on the dish's own recipe, and that scaling a whole batch changes nothing.
 - Which unit an ingredient is compared in. When a conversion changes, that decides whether price or
@@ -148,12 +180,13 @@ They assume the claims of Stet's own libraries.
   rewritten in other units, or when only a conversion that the dish doesn't need changes.
 - Printing: that no dish is missing from the page, that each figure stands beside the right dish or
   ingredient, what a flag or a quote says, the order of the rows and the exit code.
-- Which part gets a rounding cent, and that a run finishes without a crash.
+- Which part gets a rounding cent or dollar, and that a run finishes without a crash.
 
 src/model.tests, src/whole_menu.tests and src/nested_model.tests compare the printed report with
 separate models, on generated kitchens. The second has several dishes, repeated ingredients, the
 chef's own units, conversions that change or are missing, and `--detail`. The third has preparations
-inside preparations.
+inside preparations. src/counted_menu.tests adds counts to the second's kitchens, and checks the
+table in dollars against the rest of the page.
 
 **Checked on every call,** where a failure would stop the program: that a common denominator divides
 exactly, that no divisor is 0, that each portion and batch size converts to the chosen unit, and

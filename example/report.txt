@@ -6,6 +6,14 @@ Steak           24.34  23.71   -0.63           -0.29  -0.34     0.00           0
 Fries            5.50   5.50    0.00            0.00   0.00     0.00           0.00
 Roast chicken   20.85  22.09   +1.24           -0.26   0.00     0.00          +1.50
 
+In dollars, on the plates sold in q2
+
+Dish           Sold  Change  Supplier price  Yield  Portion  Selling price
+Steak           900    -567            -261   -306        0              0
+Rack of lamb    120    -448            -226   -116     -226           +120
+Roast chicken   450    +558            -117      0        0           +675
+Total          1470    -457            -604   -422     -226           +795
+
 Rack of lamb      -3.73
   Supplier price  -1.88
     Lamb rack     -1.84  216.00 per case -> 246.00 per case
