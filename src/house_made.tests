@@ -469,6 +469,22 @@ test "a conversion is quoted if it's what changed a batch's size" with scenarios
   expect quoted(potted, [("1 pot", "1 qt")]) == ["Yield", "Demi-glace: makes 1 pot -> 1 qt"]
 }
 
+test "doubling a pot and its recipe gets no blame, though it's compared in another unit"
+    with scenarios {
+  glazed = Files {
+    ..steak,
+    preps: "Glaze,1 pot",
+    recipes: "Steak,Glaze,1 oz;Glaze,Bones,2 lb",
+    conversions: "Glaze,1 fl oz,2 oz;Glaze,pot,2 cups",
+  }
+
+  doubled: List<(Str, Str)> = [("2 cups", "4 cups"), ("2 lb", "4 lb")]
+  more: List<(Str, Str)> = [("1 oz", "1 cup")]
+  expect quoted(glazed, doubled) == []
+  expect quoted(glazed, more) == ["Portion", "Glaze: 1 oz -> 1 cup (1 fl oz = 2 oz)"]
+  expect quoted(glazed, more + doubled) == ["Portion", "Glaze: 1 oz (1 fl oz = 2 oz) -> 1 cup"]
+}
+
 test "something in a batch that's made in only one period is one ingredient" with scenarios {
   expect quoted(steak, [(";Stock,4 gal", ""), ("Bones,2.00,lb,", "Stock,14,gal,80%")]) == [
     "Supplier price",

@@ -252,7 +252,17 @@ test "scaling a batch changes nothing in the report, whatever else has changed" 
 
   // If it's bought in the earlier period, --detail rightly quotes the later batch's size.
   options = if a.is_made(prep) { "--detail" } else { "" }
-  expect run(a.files(), scaled.files(), options) == run(a.files(), b.files(), options)
+  var reports = [run(a.files(), scaled.files(), options), run(a.files(), b.files(), options)]
+
+  // A pot that keeps its size is compared by weight, and a scaled one may be by volume. So in the
+  // quote of another change, the density can stand beside a different amount.
+  if a.batches[prep].is_potted {
+    for edit report in reports {
+      report.stdout = report.stdout.replace(" (1 fl oz = 2 oz)", "")
+    }
+  }
+
+  expect reports[0] == reports[1]
 }
 
 test "one change inside a batch gets all the blame, and never points the wrong way" (
