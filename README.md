@@ -137,28 +137,28 @@ They assume the claims of Stet's own libraries.
 - Every pack size, density or piece size that's used follows from your conversions, and one is found
   whenever a chain of them leads to it. A conversion is refused as a contradiction only if it is
   one, and a line between units that already convert has to agree (src/conversions.stet).
-- A yield that's written the same in both periods gets exactly 0. So does a price or a portion, but
-  only if all of that ingredient's conversions are written the same too. An added or dropped
-  ingredient of a dish gets no price or yield effect. In a batch, it gets no price effect.
-- The rule for a price holds on each route. A preparation that both periods make gets exactly 0 for
-  yield if no trim inside it changed, and each resized batch has as much of each ingredient in each
-  unit made. It gets exactly 0 for portion if it's served as before, nothing inside it was added or
-  dropped, and the same is true of each batch that wasn't resized.
-- Each ingredient is compared in one unit for both periods, such as grams or slices, and its price
-  and portion are converted to that exactly. Counted in that unit, a higher price, a lower yield or
-  a bigger portion is never a gain, nor the reverse a loss. Each effect, and each ingredient's part
-  of it, is less than a cent from its Shapley value. For a preparation, this is proved of the price,
-  yield and portion that each route is given. Its yield or portion line adds up its routes, so that
-  line's direction is proved when none of them goes the other way.
+- Each ingredient or preparation is compared in one unit for both periods, such as grams, slices or
+  pots, and its price and amounts are converted to that exactly. The next three rules count in that
+  unit, even if it's a pot or a bottle that changed size.
+- A bought ingredient's yield gets exactly 0 if it's written the same in both periods. So does its
+  price or portion, but only if all of its conversions are written the same too. If it's added or
+  dropped, it gets no price or yield effect. Inside a batch, just the rules for price are proved.
+- A preparation that both periods make gets exactly 0 for yield if no trim inside it changed, and
+  each resized batch kept its proportions: as much of each ingredient goes into each unit made. It
+  gets exactly 0 for portion if its portion and conversions are written the same, nothing inside it
+  was added or dropped, and each batch that wasn't resized kept its proportions.
+- A bought ingredient's higher price, lower yield or bigger portion is never a gain, nor the reverse
+  a loss. Inside a batch, that's proved only of the price. On a plate with no preparation, each
+  effect, and each ingredient's part of it, is less than a cent from its Shapley value.
 - Each dish on either menu gets exactly one outcome. It's flagged, with a reason and no figures,
   just when it, or a preparation in it, lacks a recipe, a price, a batch size, a conversion, or a
   unit to compare two portions in. Otherwise it's explained, added or dropped, by the menus that
   it's on (src/comparison.stet).
-- The table in dollars has one row for each explained dish with a count, biggest loss first. Its
-  change is the nearest dollar to the plate's times the count, and its effects add up to that. Each
-  effect is less than a dollar from the plate's times the count, so 0 stays 0 and a loss is never a
-  gain. They're the nearest dollars whenever those add up. Each figure in Total is the sum of the
-  rows' (src/sales.stet).
+- The table in dollars has one row for each explained dish with a count, biggest loss first. A row
+  is the first table's figures, already rounded to the cent, times the count. Its change is rounded
+  to the nearest dollar, and its effects add up to that. Each effect is rounded up or down, so 0
+  stays 0 and a loss is never a gain, and they're the nearest dollars whenever those add up. Each
+  figure in Total is the sum of the rows' (src/sales.stet).
 - There's no report while a recipe that was read is for something that no menu.csv or preps.csv
   names, or while a preparation has a supplier price or is named in its period's menu.csv
   (src/main.stet).
@@ -167,19 +167,25 @@ They assume the claims of Stet's own libraries.
 - Reading the files: numbers, the sizes of the built-in units, that a pack word changes no built-in
   unit, matching names, `off`, and listing mistakes, including an unknown dish on a line whose
   portion is 0, and a preparation that's listed twice, contains itself or heads too long a chain.
-- Whether a batch counts as resized, and which of yield and portion a change inside it goes to.
-  That includes something added to or dropped from a batch being all portion. (It's proved only that
-  a batch counts as resized if its size differs in the unit that it's compared in.)
+- How a change in a preparation is divided among the effects. That includes that reducing a sauce
+  further, or serving more of it, is never a gain, and that something added to or dropped from a
+  batch is all portion.
+- Whether a batch counts as resized. It's proved only that it does if its size differs in the unit
+  that it's compared in.
 - That the counts used are the later period's, and that a valid count changes nothing else in the
   report, nor the exit code.
-- From the files to the page, that a margin is the same with each bought
-  share written on the dish's own recipe, and that scaling a whole batch changes nothing.
-- Which unit an ingredient is compared in. When a conversion changes, that decides whether price or
-  portion is blamed, though never the margin. The tests check that the supplier isn't blamed for a
-  pack of the same price and size. They also check that nothing is blamed when the same amount is
+- From the files to the page, that a margin is the same with each bought share written on the dish's
+  own recipe, and that scaling a whole batch changes nothing.
+- Which unit something is compared in. When a conversion changes, that decides whether price, yield
+  or portion is blamed, though never the margin. The tests check that the supplier isn't blamed for
+  a pack of the same price and size. They also check that nothing is blamed when the same amount is
   rewritten in other units, or when only a conversion that the dish doesn't need changes.
+  **The blame can be wrong if a recipe measures by a pot or a pack that changes size,** as in
+  `1/2 pot`, even when a batch is only doubled ([REVIEWS.md](REVIEWS.md)). Write that line as a
+  weight or a volume.
 - Printing: that no dish is missing from the page, that each figure stands beside the right dish or
-  ingredient, what a flag or a quote says, the order of the rows and the exit code.
+  ingredient, that Total covers just the rows above it, what a flag or a quote says, the order of
+  the rows and the exit code.
 - Which part gets a rounding cent or dollar, and that a run finishes without a crash.
 
 src/model.tests, src/whole_menu.tests and src/nested_model.tests compare the printed report with
