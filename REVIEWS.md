@@ -105,3 +105,67 @@ units allows these answers, but its rules 2 and 10, and README.md, don't.
   0.105 shows as -9, and from 0.105 to 0.114 as 0. The true losses are 0.90 and 8.10.
 - **NOTES.md's open question isn't rare.** In 7% of my random rows, an effect wasn't the nearest
   dollar that the ticket asks for, so that the row would add up.
+
+## 2027-01-06: third review, where the second didn't look
+The code is the same as in the second review, so its two bugs are still open. I ran some 90 small
+kitchens: packs under other names, lookalike names, odd portions, and what spreadsheets export. I
+also tried odd folder names and arguments, and a full disk. On 1,285 random kitchens, answering each
+flag in its own units always got the dish costed, and `--detail` added up. On 2,000 more, changing
+only conversions that the dish doesn't need blamed nothing. 100,000 prices take 0.7 s, and 100
+dishes on preparations six deep, with 14-place decimals, take 3.8 s. Nothing panicked.
+
+### Bugs, worst first
+In both, the margin is right, but the wrong thing is blamed, with exit code 0. Unlike in the second
+review's, no recipe line changes, or measures by the pack.
+
+1. **A smaller pack is called a bigger portion, if it's bought by `each`.** The earlier period has:
+
+       menu.csv         Toast,9.00,900
+       recipes.csv      Toast,Bread,2 slices
+       prices.csv       Bread,8.00,each,
+       conversions.csv  Bread,each,20 oz    Bread,each,20 slices
+
+   The later one has `Bread,each,16 oz` and `Bread,each,16 slices`. The plate has 2 slices and 2 oz
+   both times, and README.md says that a smaller pack at the same price is a price rise. So that's
+   -0.20 of supplier price, as it is with `loaf` in place of `each`. The program gave -0.20 of
+   portion, or -180 in dollars. NOTES.md's order of units allows that, but its rule 2 doesn't.
+   Adding `Bread,slice,1 oz` doesn't help, and buying by a case of `12 ct` goes wrong too.
+
+   So does a preparation that makes `1 each`. Let 12 lb of meat at 5.00 a pound make 10 lb and 20
+   slices, and then 8 lb and 16 slices. On `1 slice`, that's -0.75 of yield, by the ticket, as it is
+   with `1 roast`. The program gave -0.75 of portion.
+2. **Another word for the same pack blames the supplier, and can make dearer food a gain.** A plate
+   has `1 each` of Chop, which is `120,case`, with `case,12 lb` and `case,24 each`. Later it's
+   `120,box`, with `box,12 lb` and `box,20 each`. It's 120.00 for 12 lb both times, and the chop is
+   heavier, so that's -1.00 of portion: README.md says so of fewer servings from a pack of the same
+   size. The program gave -1.00 of supplier price, against rule 2, and did so for `cs` too. It says
+   portion if the word is still `case`, or if an unused `case,12 lb` is left in the later file.
+
+   With `132,box` and `box,30 each`, the same 12 lb costs 10% more. That's -0.45 of supplier price
+   and +1.05 of portion, as it is with `case`. The program gave +0.60 of supplier price, against
+   rule 3.
+
+### For the owner to decide
+The first three give a wrong margin, with exit code 0.
+
+- **Two ditto marks in an unused column swallow a recipe line.** With a notes column in recipes.csv,
+  `Steak,Butter,1 oz,"` and then `Steak,Morels,2 oz,"` are read as one row, which is valid CSV. The
+  morels cost nothing, and the margin was 4.00 too high. This needs a file that's typed by hand. A
+  line break in a cell could be refused, but a spreadsheet's notes can have those.
+- **A shrimp's grade is read as a fraction.** `5 16/20 shrimp` and `5 16/20 ct` are 5.8 shrimp, so
+  5.00 of them was costed at 5.80. A fraction with an unusual denominator could be refused.
+- **`1 bottle` isn't the bottle that the price names.** Wine at 120.00 per `12 x 750 ml bottles` is
+  flagged until `bottle,750 ml` is given too. If that line is copied to a period that buys
+  `12 x 500 ml bottles` for 120.00, `1 bottle` is costed at 15.00, and not 10.00. Two sizes for one
+  pack word could be a mistake.
+- **A small second line can bring large effects that cancel.** A 48.00 case of 96 lemons goes from
+  24 to 18 lb. With `2 each`, nothing is blamed. With `5 g` as well, in both periods, supplier price
+  is -0.30 and portion +0.29. Each line could be compared in its own unit.
+- **Starting to make something can show a gain in yield, with the same waste.** Fish at 10.00 a
+  pound and 50% becomes a preparation of only that fish, at the same price and yield. On 8 oz,
+  supplier price is -7.50 and yield +7.50. That follows the ticket, but sits badly with rule 2.
+- **A pan that's renamed and cut into fewer pieces is yield.** `1 pan` of 12 pieces and then
+  `1 tray` of 10, both 9 lb, gave -0.40 of yield. One ticket says that a move to another measure is
+  a change of size, and the next that such a pan is portion.
+- **A price with a blank `per` stops the whole report,** even if no dish uses it. It could flag just
+  the dishes that need it, as a blank price, conversion or batch size does.
