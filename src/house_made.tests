@@ -67,6 +67,48 @@ test "a misspelled preparation stops the report, unless a preps.csv has mistakes
     == refusal(["a/preps.csv:3: stock is listed twice"])
 }
 
+test "a line that's left under a preparation's old name stops the report" with scenarios {
+  jus = Files {
+    menu: "Lamb,40.00",
+    preps: "Jus,2 qt",
+    recipes: "Lamb,Jus,2 fl oz;Jus,Wine,1 qt;Jus,Bones,24 lb",
+    prices: "Bones,2.00,lb,;Wine,8.00,qt,",
+  }
+
+  renamed = Files {
+    ..jus,
+    preps: "Lamb jus,2 qt",
+    recipes: "Lamb,Lamb jus,2 fl oz;Lamb jus,Wine,1 qt;Jus,Bones,24 lb",
+  }
+
+  fault = "Jus is only in the other period's preps.csv, and has no price or use in this one: "
+    + "check its name, or add it to this period's preps.csv"
+  expect run(jus, renamed) == refusal(["b/recipes.csv:4: {fault}"])
+  expect run(renamed, jus) == refusal(["a/recipes.csv:4: {fault}"])
+}
+
+test "the recipe of something that's now bought, or still used, can stay" with scenarios {
+  made = Files {
+    menu: "Lamb,40.00;Fries,6.00",
+    preps: "Jus,2 qt;Aioli,1 qt",
+    recipes: "Lamb,Jus,2 fl oz;Fries,Aioli,1 fl oz;Jus,Bones,24 lb;Aioli,Oil,1 qt",
+    prices: "Bones,2.00,lb,;Oil,8.00,qt,",
+  }
+
+  stdout = """
+    Margin per plate, from a to b
+
+    Dish  Before  After  Change  Supplier price  Yield  Portion  Selling price
+    Lamb   38.50  38.00   -0.50           -0.50   0.00     0.00           0.00
+
+    Flagged and left uncosted
+      Fries: Aioli needs a price in b/prices.csv
+
+    """
+  expect run(made, Files { ..made, preps: "", prices: "Jus,32.00,qt,;Oil,8.00,qt," })
+    == CommandResult { exit_code: 1, stdout }
+}
+
 test "a preparation can't also be bought, or be on the menu" with scenarios {
   expect run(steak, Files { ..steak, prices: "{steak.prices};stock,3.00,qt," })
     == refusal(["b/preps.csv:3: the preparation Stock has a supplier price in prices.csv"])
