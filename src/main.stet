@@ -41,6 +41,12 @@ claim before report.write(periods, _, _) {
   }
 }
 
+// Nor is one lost to a name that only the other period knows.
+claim before report.write(periods, _, _) {
+  periods.before.accounts_for_recipes(periods.after)
+    and periods.after.accounts_for_recipes(periods.before)
+}
+
 const exit_flagged: u8 = 1
 const exit_failed: u8 = 2
 

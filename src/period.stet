@@ -66,6 +66,18 @@ pub spec fn Period.has_line_for_each_recipe(self) -> Bool {
   }
 }
 
+// Each recipe is for a dish in either menu.csv, or for something that this period makes, buys or
+// uses.
+pub spec fn Period.accounts_for_recipes(self, other: Period) -> Bool {
+  every name: Key {
+    if @recipes.has(name) and not (@names(name) or other.names(name)) {
+      @preps.has(name)
+        or @supplies.has(name)
+        or any _, recipe in @recipes { recipe.ingredients.has(name) }
+    }
+  }
+}
+
 pub data Mistake { line: Int, message: Text }
 
 // A misspelled dish on one line of a recipe would otherwise lose that ingredient.
