@@ -17,7 +17,8 @@
    flagged and gets no figures, and the other dishes are still explained.
 6. No dish with a price on either menu goes missing from the report.
 7. A recipe line whose dish is named in neither menu.csv, and in neither preps.csv, always stops the
-   report.
+   report. So does one whose dish only the other period's preps.csv names, unless its own period has
+   a price for that name or uses it in a recipe.
 8. A built-in weight, volume or count gives the same figures with a pack word as without it, unless
    it's refused.
 9. A dish's margin is exactly what it would be with its share of each bought ingredient written on
@@ -70,9 +71,9 @@ They all hold for dishes with preparations too.
   even by rounding, are mistakes. Any mistake in a file stops the whole report.
 - `off` can be in any capitals. A dish that's off in one period and has a price in the other is
   added or dropped. With a price in neither, it has no margin in the report.
-- Each recipe line whose dish is named in no menu.csv or preps.csv is listed after the other
-  mistakes, even if its portion is 0. That check is skipped if any of those files has mistakes or
-  can't be read.
+- Each recipe line that breaks rule 7 is listed after the other mistakes, even if its portion is 0.
+  That check is skipped if a menu.csv or a preps.csv has mistakes or can't be read. A use in any
+  recipe counts, even one that's off. A portion of 0, a blank price or a line with a mistake doesn't.
 - "Recipes that aren't on the menu" lists a recipe whose dish is named in just the other period's
   menu.csv, with a price or as off, and in neither preps.csv. It doesn't change the exit code.
 - The biggest loss is listed first. A plate cost that ends in half a cent rounds up. A tie for a

@@ -49,7 +49,9 @@ Each period is a folder of CSV files, saved as UTF-8. Start a new period by copy
 
 - To keep a recipe that you're not selling, give the dish the price **`off`** in menu.csv. It's then
   not on that period's menu, and needs no recipe or prices there. A recipe line whose dish is named
-  in neither period's menu.csv or preps.csv is a mistake, since it's probably misspelled.
+  in neither period's menu.csv or preps.csv is a mistake, since it's probably misspelled. So is one
+  that's left under a name from the other period's preps.csv, as after renaming a sauce, unless its
+  own period has a price for that name or uses it in a recipe.
 - **`sold`** is a count of plates, in digits only, or blank if you don't know it. Anything else is a
   mistake in either period, but only the later period's counts are used.
 - A **portion** is what goes into one plate or batch after trimming, such as `6 oz`, `1/2 each` or
@@ -160,8 +162,9 @@ They assume the claims of Stet's own libraries.
   stays 0 and a loss is never a gain, and they're the nearest dollars whenever those add up. Each
   figure in Total is the sum of the rows' (src/sales.stet).
 - There's no report while a recipe that was read is for something that no menu.csv or preps.csv
-  names, or while a preparation has a supplier price or is named in its period's menu.csv
-  (src/main.stet).
+  names, or for something that's in neither menu.csv and that its own period doesn't make, buy or
+  use. Nor is there one while a preparation has a supplier price or is named in its period's
+  menu.csv (src/main.stet).
 
 **Only tested:**
 - Reading the files: numbers, the sizes of the built-in units, that a pack word changes no built-in

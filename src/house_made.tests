@@ -46,7 +46,7 @@ pub fn refusal(mistakes: [Str]) -> CommandResult {
 
 test "a name in either preps.csv isn't misspelled, nor off the menu" with scenarios {
   listed = Files { ..steak, recipes: "Steak,Bones,1 lb;STOCK,Bones,25 lb" }
-  unlisted = Files { ..listed, preps: "" }
+  unlisted = Files { ..listed, preps: "", prices: "{steak.prices};Stock,3.00,qt," }
   (before, after) = each((listed, listed), (listed, unlisted), (unlisted, listed))
   stdout = """
     Margin per plate, from a to b
@@ -60,9 +60,9 @@ test "a name in either preps.csv isn't misspelled, nor off the menu" with scenar
 
 test "a misspelled preparation stops the report, unless a preps.csv has mistakes" with scenarios {
   misspelled = Files { ..steak, recipes: "{steak.recipes};Stcok,Bones,5 lb" }
-  advice = "check its spelling, or add it there with the price off"
+  advice = "check its spelling, or add it to menu.csv with the price off"
   expect run(steak, misspelled)
-    == refusal(["b/recipes.csv:5: Stcok is in neither period's menu.csv: {advice}"])
+    == refusal(["b/recipes.csv:5: Stcok is in neither period's menu.csv or preps.csv: {advice}"])
   expect run(Files { ..steak, preps: "Stock,;stock," }, misspelled)
     == refusal(["a/preps.csv:3: stock is listed twice"])
 }
@@ -107,6 +107,23 @@ test "the recipe of something that's now bought, or still used, can stay" with s
     """
   expect run(made, Files { ..made, preps: "", prices: "Jus,32.00,qt,;Oil,8.00,qt," })
     == CommandResult { exit_code: 1, stdout }
+}
+
+test "any recipe's use counts, but not a portion of 0 or a blank price" with scenarios {
+  (recipe, price, exit_code) = each(
+    ("Soup,stock,1 cup", "", 0),
+    ("Soup,Stock,0 cups", "", 2),
+    ("", "stock,0,qt,", 0),
+    ("", "Stock,,qt,", 2),
+  )
+  after = Files {
+    menu: "Steak,34.00;Soup,off",
+    preps: "",
+    recipes: "Steak,Bones,1 lb;Stock,Bones,{each(0, 25)} lb;{recipe}",
+    prices: "{steak.prices};{price}",
+  }
+
+  expect run(steak, after).exit_code == exit_code
 }
 
 test "a preparation can't also be bought, or be on the menu" with scenarios {

@@ -118,8 +118,8 @@ test "a dish that's off isn't on that period's menu, and needs nothing there" wi
 }
 
 fn unknown_dish(place: Str, dish: Str) -> Text {
-  "dish-margin: {place}: {dish} is in neither period's menu.csv: "
-    + "check its spelling, or add it there with the price off\n"
+  "dish-margin: {place}: {dish} is in neither period's menu.csv or preps.csv: "
+    + "check its spelling, or add it to menu.csv with the price off\n"
 }
 
 test "a misspelled dish on one recipe line stops the report" with scenarios {

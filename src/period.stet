@@ -80,15 +80,35 @@ pub spec fn Period.accounts_for_recipes(self, other: Period) -> Bool {
 
 pub data Mistake { line: Int, message: Text }
 
-// A misspelled dish on one line of a recipe would otherwise lose that ingredient.
+// A misspelled dish on one line of a recipe would otherwise lose that ingredient, and so would a
+// line that was missed when its preparation was renamed.
 pub fn Period.unknown_dishes(self, other: Period) -> List<Mistake> {
-  claim result.is_empty()
-    == every each in @recipe_lines { @lists(each.dish) or other.lists(each.dish) }
+  claim result.is_empty() == every each in @recipe_lines {
+    @lists(each.dish)
+      or other.names(each.dish)
+      or (other.preps.has(each.dish) and @buys_or_uses(each.dish))
+  }
 
-  advice = "check its spelling, or add it there with the price off"
-  @recipe_lines.filter(each => not (@lists(each.dish) or other.lists(each.dish))).map(each => {
-    Mistake { line: each.line, message: "{each.name} is in neither period's menu.csv: {advice}" }
+  @recipe_lines.filter_map(each => Mistake {
+    line: each.line,
+    message: "{each.name} {try @fault_in_name(each.dish, other)}",
   })
+}
+
+fn Period.fault_in_name(self, dish: Key, other: Period) -> Text? {
+  if @lists(dish) or other.names(dish) { return none }
+  if not other.preps.has(dish) {
+    return "is in neither period's menu.csv or preps.csv: "
+      + "check its spelling, or add it to menu.csv with the price off"
+  }
+
+  if @buys_or_uses(dish) { return none }
+  "is only in the other period's preps.csv, and has no price or use in this one: "
+    + "check its name, or add it to this period's preps.csv"
+}
+
+fn Period.buys_or_uses(self, name: Key) -> Bool {
+  @supplies.has(name) or @recipes.any((_, recipe) => recipe.ingredients.has(name))
 }
 
 // Adds a file's rows, and returns its mistakes, so that they can all be mended in one go.
