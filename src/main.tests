@@ -309,6 +309,16 @@ test "a 10# can isn't taken for ten pounds, nor for ten cans" with scenarios {
   })
 }
 
+test "1.5 1/2 oz isn't taken for 2 oz" with scenarios {
+  with_kitchen(() => {
+    write_period("a", "Steak,34.00", "Steak,Butter,1 1/2 oz", "Butter,8.00,lb,")
+    write_period("b", "Steak,34.00", "Steak,Butter,1.5 1/2 oz", "Butter,8.00,lb,")
+    stderr =
+      "dish-margin: b/recipes.csv:2: \"1.5 1/2 oz\" isn't a portion, such as 6 oz or 1/2 cup\n"
+    expect run_command("a b") == CommandResult { exit_code: 2, stderr }
+  })
+}
+
 test "a #10 can and a 2 oz ladle are still the chef's own units" with scenarios {
   with_kitchen(() => {
     (menu, recipes) = ("Pasta,15.00;Roast,25.00", "Pasta,Tomatoes,6 oz;Roast,Gravy,2 oz ladle")
