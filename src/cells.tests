@@ -161,6 +161,16 @@ test "a portion can be a fraction" {
   expect read_portion("0 oz").amount.is_zero()
 }
 
+test "only digits can come before a fraction, and they're added to it" {
+  marks: List<Text> = ["", "0", "5", "."]
+  number = "{each(marks)}{each(marks)}{each(marks)}"
+  if "0{number}".parse_digits(10) is some(whole) {
+    expect is_same(read_portion("{number} 1/4 oz"), read_size("{whole}.25 oz"))
+  } else {
+    expect read_portion("{number} 1/4 oz") fails BadCell { .. }
+  }
+}
+
 test "a portion that's unclear is refused" {
   text =
     each("", "oz", "6", "1/0 cup", "0/0 cup", "11/2 cup", "1½ cup", "1-2 oz", "1 2 oz", "1e3 g")
