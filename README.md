@@ -55,7 +55,7 @@ Each period is a folder of CSV files, saved as UTF-8. Start a new period by copy
 - **`sold`** is a count of plates, in digits only, or blank if you don't know it. Anything else is a
   mistake in either period, but only the later period's counts are used.
 - A **portion** is what goes into one plate or batch after trimming, such as `6 oz`, `1/2 each` or
-  `1 1/2 tsp`.
+  `1 1/2 tsp`. Only a whole number, with no decimal point, may come before a fraction.
 - A **yield** needs its percent sign, and a blank one is 100%.
 - A **conversion** gives a pack size (`1 case,4 x 5 lb`), a density (`1 cup,238 g`) or a piece size
   (`1 each,50 g`). They chain, so a case can hold cans that hold ounces.

@@ -69,7 +69,8 @@ fn measured(number: Fraction?, unit_name: Str, written: Str) -> Quantity? {
 fn read_mixed_number(text: Str) -> Fraction? {
   match text.words().list() {
     [number] => Fraction.read(number) else read_proper_fraction(number)
-    [whole, part] => (try Fraction.read(whole)).plus(try read_proper_fraction(part))
+    [whole, part] if not whole.has('.') =>
+      (try Fraction.read(whole)).plus(try read_proper_fraction(part))
     else => none
   }
 }
