@@ -45,3 +45,45 @@ test "a pan that's renamed and cut into fewer pieces is yield" with scenarios {
   tray = Files { ..pan, preps: "Pasta,1 tray", conversions: "Pasta,tray,10 pieces;Pasta,tray,9 lb" }
   expect rows(pan, tray) == ["Lasagna 16.00 15.60 -0.40 0.00 -0.40 0.00 0.00"]
 }
+
+// The numbers are small, so that a pack often keeps one size while another changes.
+type Few = Int where 1 <= it <= 3
+type Choice = Int where 0 <= it < 5
+
+const units: List<Text> = ["slices", "lb", "cups", "cubes", "each"]
+
+// One period's pack has a size in the unit that's served, and in any others that aren't left out.
+data Pack { price: Few, per: Few, sizes: [Few; 5], is_left_out: [Bool; 5], served: Few }
+
+fn Pack.files(self, word: Str, served_in: Choice) -> Files {
+  var conversions = ""
+  for i, unit in units {
+    if i == served_in or not @is_left_out[i] { conversions.add(";Food,{word},{@sizes[i]} {unit}") }
+  }
+
+  Files {
+    menu: "Dish,90",
+    preps: "",
+    recipes: "Dish,Food,{@served} {units[served_in]}",
+    prices: "Food,{@price},{@per} {word},",
+    conversions,
+  }
+}
+
+// The dish's figures, or the line that says that it has none.
+fn verdict(before: Files, after: Files) -> Text {
+  outcome = run(before, after)
+  outcome.stdout.lines()[if outcome.exit_code == 0 { 3 } else { 2 }]
+}
+
+test "a new name for the pack that's bought changes no figure" (
+  was: Pack,
+  now: Pack,
+  first: Choice,
+  second: Choice?,
+) with scenarios {
+  later = second else first
+  same = verdict(was.files("case", first), now.files("case", later))
+  expect verdict(was.files("case", first), now.files("box", later)) == same
+  expect verdict(was.files("tray", first), now.files("case", later)) == same
+}
