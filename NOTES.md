@@ -28,6 +28,8 @@
 11. A valid count of plates sold changes nothing in the report but the table in dollars, nor the
     exit code.
 12. Each figure in that table's Total is the sum of those printed above it.
+13. If both periods buy by the same word of my own, giving it a new name in one changes no figure,
+    unless a recipe measures by it.
 
 They all hold for dishes with preparations too.
 
@@ -43,6 +45,9 @@ They all hold for dishes with preparations too.
   3. a unit of the chef's own that it's served in: one in which the pack kept its size, then one
      that all of its costing passes through, and then by name;
   4. any weight, volume or count.
+- A pack has kept its size if the old and new packs are the same size, whatever they're called. So
+  has one that's swapped for another, if both periods give a size for either and no such size
+  changed. But a preparation's `1 pan` that becomes `1 tray` is resized, even at the same weight.
 - A renamed ingredient is dropped and added.
 - Names match whatever their capitals. In any cell, a run of spaces of any kind is one space, and
   invisible characters are dropped.

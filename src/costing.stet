@@ -182,7 +182,8 @@ fn candidates(usage: Change<Usage>) -> List<Measure> {
     + standard
 }
 
-// The pack is the unit that's bought. If that changed, either one may have a size in both periods.
+// The pack is the unit that's bought. If that changed, either one may have a size in both periods,
+// or the new one may be the old one by another name.
 fn keeping_pack_size(usage: Change<Usage>, measures: [Measure]) -> List<Measure> {
   claim every measure in result { measures.has(measure) }
 
@@ -193,8 +194,19 @@ fn keeping_pack_size(usage: Change<Usage>, measures: [Measure]) -> List<Measure>
       after: (try usage.after.conversions.route(pack, measure)).factor,
     })
 
-    not sizes.is_empty() and sizes.all(size => size.before.equals(size.after))
+    (not sizes.is_empty() and sizes.all(size => size.before.equals(size.after)))
+      or is_renamed_pack(usage, measure)
   })
+}
+
+// This isn't for a batch that both periods make, since a move to another measure resizes that.
+fn is_renamed_pack(usage: Change<Usage>, measure: Measure) -> Bool {
+  (was, now) = (usage.before.supply.per.measure, usage.after.supply.per.measure)
+  if was == now or not (was.is_item() and now.is_item()) { return false }
+  if usage.before.supply.is_made and usage.after.supply.is_made { return false }
+  before = usage.before.conversions.route(was, measure) else return false
+  after = usage.after.conversions.route(now, measure) else return false
+  before.factor.equals(after.factor)
 }
 
 fn passed_through(usage: Change<Usage>, measures: [Measure]) -> List<Measure> {

@@ -26,6 +26,7 @@ pub data Supply {
   trim_yield: Fraction,
   written_price: Text,
   written_yield: Text,
+  is_made: Bool = false,
 } where not per.amount.is_zero(), not trim_yield.is_zero()
 
 // A stock, a sauce or the like that's made in batches. Its recipe is for one batch.

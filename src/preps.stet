@@ -119,6 +119,7 @@ fn batch_supply(period: Period, prep: Key) -> Supply? {
     trim_yield: Fraction.of(1),
     written_price: cents.text(shown),
     written_yield: "100%",
+    is_made: true,
   }
 }
 

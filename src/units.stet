@@ -101,6 +101,9 @@ const respelled_words: List<Text> = [
   "smoothie", "tiramisu", "veggie", "yuzu",
 ]
 
+// Unlike a gram or a milliliter, an item can be another size in the other period.
+pub fn Measure.is_item(self) -> Bool { self is :count | :named(_) }
+
 pub fn Measure.usual_unit(self) -> Text {
   match self {
     :weight => "oz"

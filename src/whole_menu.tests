@@ -70,7 +70,18 @@ fn rank(measure: Measure, a: Use, b: Use) -> Int? {
   preference(is_standard, is_served, is_steady, a.passes(measure) and b.passes(measure))
 }
 
+// The size of one of the items that are bought, whatever they're called.
+fn Use.pack_size(self, measure: Measure) -> F64? {
+  pack = @per().unit.measure
+  if pack is :weight | :volume { none } else { (try @walk(pack, measure)).1 }
+}
+
+fn is_same(a: F64?, b: F64?) -> Bool {
+  a is some(x) and b is some(y) and (x - y).abs() <= 1e-14 * x
+}
+
 fn keeps_pack_size(measure: Measure, a: Use, b: Use) -> Bool {
+  if is_same(a.pack_size(measure), b.pack_size(measure)) { return true }
   ratios = [a.per(), b.per()].filter_map(per => {
     (try a.convert(per, measure)) / (try b.convert(per, measure))
   })
