@@ -87,3 +87,34 @@ test "a new name for the pack that's bought changes no figure" (
   expect verdict(was.files("case", first), now.files("box", later)) == same
   expect verdict(was.files("tray", first), now.files("case", later)) == same
 }
+
+test "a smaller loaf is supplier price, and a smaller roast is yield, even by each" with scenarios {
+  before = Files {
+    menu: "Toast,9.00;Melt,12.00;Carvery,20.00",
+    preps: "Roast beef,1 each",
+    recipes: "Toast,Bread,2 slices;Melt,Rye,2 slices;Carvery,Roast beef,1 slice;"
+      + "Roast beef,Beef,12 lb",
+    prices: "Bread,8.00,each,;Rye,48.00,case,;Beef,5.00,lb,",
+    conversions: "Bread,each,20 oz;Bread,each,20 slices;"
+      + "Rye,case,12 ct;Rye,each,20 oz;Rye,each,20 slices;"
+      + "Roast beef,each,10 lb;Roast beef,each,20 slices",
+  }
+
+  after = Files {
+    ..before,
+    menu_header: "dish,price,sold",
+    menu: "Toast,9.00,900;Melt,12.00,;Carvery,20.00,100",
+    conversions: before.conversions.replace("20", "16").replace("10 lb", "8 lb"),
+  }
+
+  expect rows(before, after) == [
+    "Carvery 17.00 16.25 -0.75 0.00 -0.75 0.00 0.00",
+    "Toast 8.20 8.00 -0.20 -0.20 0.00 0.00 0.00",
+    "Melt 11.60 11.50 -0.10 -0.10 0.00 0.00 0.00",
+    "In dollars, on the plates sold in b",
+    "Dish Sold Change Supplier price Yield Portion Selling price",
+    "Toast 900 -180 -180 0 0 0",
+    "Carvery 100 -75 0 -75 0 0",
+    "Total 1000 -255 -180 -75 0 0",
+  ]
+}
