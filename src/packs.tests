@@ -118,3 +118,47 @@ test "a smaller loaf is supplier price, and a smaller roast is yield, even by ea
     "Total 1000 -255 -180 -75 0 0",
   ]
 }
+
+type Source = bought | by_the_case | made
+
+// The pack has a weight or a volume, which is in the unit `sized_in`.
+fn Pack.sourced(self, word: Str, source: Source, served_in: Choice, sized_in: Choice) -> Files {
+  var pack = self
+  pack.is_left_out[sized_in] = false
+  pack.is_left_out[4] = true  // It can't also hold a count, since it may be called each itself.
+  files = pack.files(word, served_in)
+  match source {
+    :bought => files
+    :by_the_case => Files {
+      ..files,
+      prices: "Food,{@price},case,",
+      conversions: "{files.conversions};Food,case,{@per} {word}",
+    }
+    :made => Files {
+      ..files,
+      preps: "Food,{@per} {word}",
+      recipes: "{files.recipes};Food,Beef,{@price} lb",
+      prices: "Beef,5,lb,",
+    }
+  }
+}
+
+type Uncounted = Int where 0 <= it < 4
+
+test "an each that has a weight or a volume gives the same figures as a loaf" (
+  was: Pack,
+  now: Pack,
+  source: Source,
+  new_source: Source?,
+  first: Uncounted,
+  second: Uncounted?,
+) with scenarios {
+  sized_in = each(1, 2)
+  verdicts = ["each", "loaf"].map(
+    word => verdict(
+      was.sourced(word, source, first, sized_in),
+      now.sourced(word, new_source else source, second else first, sized_in),
+    )
+  )
+  expect verdicts[0] == verdicts[1]
+}
