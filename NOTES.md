@@ -45,6 +45,9 @@ They all hold for dishes with preparations too.
   3. a unit of the chef's own that it's served in: one in which the pack kept its size, then one
      that all of its costing passes through, and then by name;
   4. any weight, volume or count.
+
+  If both periods give the weight or volume of an `each`, and the recipe doesn't measure by count,
+  count waits until step 4. So a dish that `loaf` would leave flagged is still explained by `each`.
 - A pack has kept its size if the old and new packs are the same size, whatever they're called. So
   has one that's swapped for another, if both periods give a size for either and no such size
   changed. But a preparation's `1 pan` that becomes `1 tray` is resized, even at the same weight.

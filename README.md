@@ -87,6 +87,9 @@ as well as its servings, since otherwise fewer servings look like a smaller pack
 number of servings both change, all of it is supplier price unless you give the serving's own weight
 or volume (`1 glass,150 ml`). A new density can count as supplier price too.
 
+A pack is known by its size, so a 12 lb `case` can become a 12 lb `box`. An `each` is a pack like a
+`loaf`, if both periods give its weight or volume and the recipe doesn't measure by count.
+
 The arithmetic is exact. Each plate's cost is rounded once, to the nearest cent. Each effect is then
 rounded up or down so that they add up, with the largest fractions of a cent going up, and so is
 each line of `--detail`. A batch's cost is never rounded.

@@ -172,14 +172,23 @@ fn candidates(usage: Change<Usage>) -> List<Measure> {
   own = served.filter(each => each is :named(_))
 
   // Only the first size that's known counts, since a lighter case of as many items is smaller.
-  known = standard.filter(each => both_reach(usage, each))
+  known = standard.filter(each => both_reach(usage, each) and not is_word_for_pack(usage, each))
   keeping_pack_size(usage, known.first_items(1))
-    + passed_through(usage, standard)
+    + passed_through(usage, known)
     + standard.filter(each => served.has(each))
     + keeping_pack_size(usage, own)
     + passed_through(usage, own)
     + served
     + standard
+}
+
+// An each that has a size and isn't served is like a loaf, which may have shrunk.
+fn is_word_for_pack(usage: Change<Usage>, measure: Measure) -> Bool {
+  measure == :count and usage.before.only_packs_by_count() and usage.after.only_packs_by_count()
+}
+
+fn Usage.only_packs_by_count(self) -> Bool {
+  @portions.all(portion => portion.measure != :count) and (@reaches(:weight) or @reaches(:volume))
 }
 
 // The pack is the unit that's bought. If that changed, either one may have a size in both periods,

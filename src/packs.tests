@@ -162,3 +162,16 @@ test "an each that has a weight or a volume gives the same figures as a loaf" (
   )
   expect verdicts[0] == verdicts[1]
 }
+
+test "an each is still compared by count if the periods share nothing else" with scenarios {
+  before = Files {
+    menu: "Dish,20",
+    preps: "",
+    recipes: "Dish,Melon,4 oz",
+    prices: "Melon,4,each,",
+    conversions: "Melon,each,2 lb",
+  }
+
+  after = Files { ..before, recipes: "Dish,Melon,1 cup", conversions: "Melon,each,4 cups" }
+  expect rows(before, after) == ["Dish 19.50 19.00 -0.50 0.00 0.00 -0.50 0.00"]
+}

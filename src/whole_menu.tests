@@ -62,6 +62,11 @@ fn rank(measure: Measure, a: Use, b: Use) -> Int? {
   if a.factors(measure) is none or b.factors(measure) is none { return none }
   is_standard = measure is :weight | :volume | :count
   is_served = (a.portions + b.portions).any(portion => portion.unit.measure == measure)
+  is_like_a_loaf = measure == :count and not is_served and [a, b].all(use => {
+    use.walk(:count, :weight) is not none or use.walk(:count, :volume) is not none
+  })
+
+  if is_like_a_loaf { return 8 }  // It's still the last resort, so that no dish is newly flagged.
   is_shadowed = is_standard and tie_order[..Int(measure)].any(earlier => {
     a.factors(earlier) is not none and b.factors(earlier) is not none
   })
