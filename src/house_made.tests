@@ -470,7 +470,7 @@ const duck = Files {
 }
 
 // Replaces each first text with the second, wherever it's found.
-fn Files.with_edits(self, edits: [(Str, Str)]) -> Files {
+pub fn Files.with_edits(self, edits: [(Str, Str)]) -> Files {
   var files = self
   for (was, now) in edits {
     files.preps = files.preps.replace(was, now)

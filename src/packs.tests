@@ -175,3 +175,48 @@ test "an each is still compared by count if the periods share nothing else" with
   after = Files { ..before, recipes: "Dish,Melon,1 cup", conversions: "Melon,each,4 cups" }
   expect rows(before, after) == ["Dish 19.50 19.00 -0.50 0.00 0.00 -0.50 0.00"]
 }
+
+const potted = Files {
+  menu: "Steak,34.00",
+  preps: "Demi-glace,2 qt;Stock,1 pot",
+  recipes: "Steak,Demi-glace,2 fl oz;Demi-glace,Stock,1 pot;Stock,Bones,24 lb",
+  prices: "Bones,2.00,lb,",
+  conversions: "Stock,pot,2 gal",
+}
+
+test "doubling both batches gets no blame, though one takes the other by the pot" with scenarios {
+  doubled = potted.with_edits([("2 qt", "4 qt"), ("2 gal", "4 gal"), ("24 lb", "48 lb")])
+  expect rows(potted, doubled, "--detail") == ["Steak 32.50 32.50 0.00 0.00 0.00 0.00 0.00"]
+}
+
+test "the same gallon from a smaller pot is yield" with scenarios {
+  before = potted.with_edits([("glace,Stock,1 pot", "glace,Stock,1/2 pot")])
+  after = before.with_edits([("1/2 pot", "2/3 pot"), ("2 gal", "1.5 gal")])
+  expect rows(before, after, "--detail") == [
+    "Steak 33.25 33.00 -0.25 0.00 -0.25 0.00 0.00",
+    "Steak -0.25",
+    "Yield -0.25",
+    "Demi-glace -0.25 Stock makes 1 pot (pot = 2 gal) -> 1 pot (pot = 1.5 gal)",
+  ]
+}
+
+test "the same pour from a smaller bottle is supplier price" with scenarios {
+  before = Files {
+    menu: "Red,12.00;White,12.00;Sherry,12.00;Salad,12.00",
+    preps: "",
+    recipes: "Red,Merlot,1/5 bottle;White,Chablis,1/5 bottle;Sherry,Fino,1/5 bottle;"
+      + "Salad,Kale,2 bunches",
+    prices: "Merlot,20.00,bottle,;Chablis,240.00,case,;Fino,20.00,bottle,;Kale,1.00,bunch,",
+    conversions: "Merlot,bottle,750 ml;Chablis,case,12 bottles;Chablis,bottle,750 ml;"
+      + "Fino,bottle,750 ml;Kale,bunch,50 g",
+  }
+
+  after =
+    before.with_edits([("Fino,1/5", "Fino,1/3"), ("1/5", "1/4"), ("750", "600"), ("50 g", "60 g")])
+  expect rows(before, after) == [
+    "Sherry 8.00 5.33 -2.67 -1.17 0.00 -1.50 0.00",
+    "Red 8.00 7.00 -1.00 -1.00 0.00 0.00 0.00",
+    "White 8.00 7.00 -1.00 -1.00 0.00 0.00 0.00",
+    "Salad 10.00 10.00 0.00 0.00 0.00 0.00 0.00",
+  ]
+}
