@@ -220,3 +220,86 @@ test "the same pour from a smaller bottle is supplier price" with scenarios {
     "Salad 10.00 10.00 0.00 0.00 0.00 0.00 0.00",
   ]
 }
+
+// The plate takes the first, each batch takes the next, and the last is bought.
+const chain: List<Text> = ["Sauce", "Glaze", "Stock", "Wine"]
+
+// Something comes in `pots` pots of `size` units each, and the recipe above it takes `taken` units.
+data Link { pots: Int, size: Int, taken: Int }
+data SmallLink { pots: Few, size: Few, taken: Few }
+
+fn SmallLink.link(self) -> Link { Link { pots: @pots, size: @size, taken: @taken } }
+
+// How a period words one link. Without `is_sized`, it doesn't say what a pot holds.
+data Wording { is_each: Bool, is_made_loose: Bool, is_taken_loose: Bool, is_sized: Bool }
+
+fn chain_files(links: [Link], wordings: [Wording], unit: Str) -> Files {
+  var files = Files { menu: "Dish,90", preps: "", recipes: "", prices: "" }
+  for i, name in chain {
+    (Link { pots, size, taken }, wording) = (links[i], wordings[i])
+    pot = if wording.is_each { "each" } else { "pot" }
+    made = if wording.is_made_loose { "{pots * size} {unit}" } else { "{pots} {pot}" }
+    in_pots = "{taken / size} {taken % size}/{size} {pot}"
+    portion = if wording.is_taken_loose { "{taken} {unit}" } else { in_pots }
+    files.recipes.add(";{if i == 0 { "Dish" } else { chain[i - 1] }},{name},{portion}")
+    if wording.is_sized { files.conversions.add(";{name},{pot},{size} {unit}") }
+    if name == "Wine" {
+      files.prices = "Wine,12,{made},"
+    } else {
+      files.preps.add(";{name},{made}")
+    }
+  }
+
+  files
+}
+
+data Scaling { pots: Few, size: Few }
+
+test "scaling whole batches gets no blame, however one takes another" (
+  start: [SmallLink; 4],
+  scalings: [Scaling; 3],
+  wordings: [Wording; 4],
+) with scenarios {
+  before = start.map(each => each.link())
+  var after = copy before
+  for i, scaling in scalings {
+    after[i].pots *= scaling.pots
+    after[i].size *= scaling.size
+    after[i + 1].taken *= scaling.pots * scaling.size
+  }
+
+  sized = wordings.map(wording => Wording { ..wording, is_sized: true })
+  unit = each("lb", "gal")
+  (was, now) = (chain_files(before, sized, unit), chain_files(after, sized, unit))
+  margin = rows(was, was)[0].words().list()[1]
+  expect rows(was, now, "--detail") == ["Dish {margin} {margin} 0.00 0.00 0.00 0.00 0.00"]
+}
+
+test "a new number of pots counts by what they hold, and the same number by the pot" (
+  was: [SmallLink; 4],
+  now: [SmallLink; 4],
+  is_each: [Bool; 4],
+) with scenarios {
+  (before, after) = (was.map(each => each.link()), now.map(each => each.link()))
+  var by_the_pot = List<Wording>(), plain = List<Wording>(), made = (1, 1)
+  for i in 0..4 {
+    (a, b) = (before[i], after[i])
+    is_new = a.taken * b.size * made.1 != b.taken * a.size * made.0
+    made = if is_new { (a.pots * a.size, b.pots * b.size) } else { (a.pots, b.pots) }
+    wording = Wording {
+      is_each: is_each[i],
+      is_made_loose: false,
+      is_taken_loose: false,
+      is_sized: true,
+    }
+
+    by_the_pot.push(wording)
+
+    // This wording leaves only one unit to compare in.
+    plain.push(Wording { ..wording, is_each: false, is_taken_loose: is_new, is_sized: is_new })
+  }
+
+  unit = each("lb", "gal")
+  expect rows(chain_files(before, by_the_pot, unit), chain_files(after, by_the_pot, unit))
+    == rows(chain_files(before, plain, unit), chain_files(after, plain, unit))
+}
