@@ -1,9 +1,13 @@
 # Notes
 
 ## Open questions about the spec
-- **Should a row in dollars add up, even if an effect then isn't its nearest dollar?** Two effects
-  of -0.25 on 10 plates are each -3 to the nearest dollar, but the change is -5. Rule 1 outranks the
-  ticket's rounding, so they're shown as -2 and -3. A row that adds up anyway is never adjusted.
+- **Should something that both periods buy or make by volume be compared by weight, when its number
+  of ladles changes?** Oil at 20.00 a liter in both periods would then get supplier price for a new
+  density that its cost doesn't depend on. Rule 2 outranks the ticket, so it's compared as if the
+  number were the same. That only matters if its density changed.
+- **Should a pot's count of ladles or pieces stand in for its size?** It doesn't, since they may have
+  changed size too. So rule 10 needs the weight or volume of a pot that grows, if a recipe takes it
+  by the pot. Without that, doubling both batches shows yield and portion effects that cancel.
 
 ## Rules that must always hold
 1. A dish's four effects add up to the change in its margin, to the cent. On the plates sold, they
@@ -24,7 +28,7 @@
 9. A dish's margin is exactly what it would be with its share of each bought ingredient written on
    its own recipe. A batch's cost is never rounded.
 10. Multiplying a batch's size and all its amounts by one number, and changing nothing else in it,
-    gets no blame.
+    gets no blame, even when one batch takes another by the pot.
 11. A valid count of plates sold changes nothing in the report but the table in dollars, nor the
     exit code.
 12. Each figure in that table's Total is the sum of those printed above it.
@@ -48,6 +52,11 @@ They all hold for dishes with preparations too.
 
   If both periods give the weight or volume of an `each`, and the recipe doesn't measure by count,
   count waits until step 4. So a dish that `loaf` would leave flagged is still explained by `each`.
+- A new number of items, per plate or per unit made, is compared by weight or volume ahead of that
+  order. An item is `each` or any unit of the chef's own, even a slice. Its number is new if the
+  lines in that unit add up to another number, and so does the whole portion when it's converted to
+  that unit. So `1 bottle` can become `1/12 case` of 12 and be the same number.
+- A batch's unit made is the one that it's compared in, which can differ from dish to dish.
 - A pack has kept its size if the old and new packs are the same size, whatever they're called. So
   has one that's swapped for another, if both periods give a size for either and no such size
   changed. But a preparation's `1 pan` that becomes `1 tray` is resized, even at the same weight.

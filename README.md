@@ -90,6 +90,15 @@ or volume (`1 glass,150 ml`). A new density can count as supplier price too.
 A pack is known by its size, so a 12 lb `case` can become a 12 lb `box`. An `each` is a pack like a
 `loaf`, if both periods give its weight or volume and the recipe doesn't measure by count.
 
+When a recipe's number of pots, bottles or other items changes, per plate or per unit made, they're
+compared by weight, or else by volume, if both periods give it. So `1/5 bottle` of 750 ml and
+`1/4 bottle` of 600 ml are the same pour, and the loss is supplier price. But a new number
+doesn't move something to weight if both periods buy or make it by volume.
+
+If the number is the same, a change in the item's size can go unseen: `2 bunches` of kale, bought by
+the bunch, get no blame when a bunch gets heavier. To see that, write the line as a weight or a
+volume. A pot with no weight or volume is taken to be the same size in both periods.
+
 The arithmetic is exact. Each plate's cost is rounded once, to the nearest cent. Each effect is then
 rounded up or down so that they add up, with the largest fractions of a cent going up, and so is
 each line of `--detail`. A batch's cost is never rounded.
@@ -181,14 +190,13 @@ They assume the claims of Stet's own libraries.
 - That the counts used are the later period's, and that a valid count changes nothing else in the
   report, nor the exit code.
 - From the files to the page, that a margin is the same with each bought share written on the dish's
-  own recipe, and that scaling a whole batch changes nothing.
+  own recipe, and that scaling whole batches changes nothing, even if one takes another by the pot.
 - Which unit something is compared in. When a conversion changes, that decides whether price, yield
   or portion is blamed, though never the margin. The tests check that the supplier isn't blamed for
   a pack of the same price and size. They also check that nothing is blamed when the same amount is
   rewritten in other units, or when only a conversion that the dish doesn't need changes.
-  **The blame can be wrong if a recipe measures by a pot or a pack that changes size,** as in
-  `1/2 pot`, even when a batch is only doubled ([REVIEWS.md](REVIEWS.md)). Write that line as a
-  weight or a volume.
+  They check that a new name for the pack changes no figure, that an `each` is like a `loaf`, and
+  that a new number of pots or bottles is compared by what they hold.
 - Printing: that no dish is missing from the page, that each figure stands beside the right dish or
   ingredient, that Total covers just the rows above it, what a flag or a quote says, the order of
   the rows and the exit code.

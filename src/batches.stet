@@ -13,6 +13,11 @@ import ./ratio { Ratio, sum_of, whole }
 // compared.
 pub data Batch { histories: List<History>, gaps: List<Gap> }
 
+// The ingredients as they're compared. That can differ by dish, since the size's measure does.
+pub fn Batch.ingredients(self, size: BatchSize) -> List<History> {
+  @histories.map(each => each.for_recipe(size.amount))
+}
+
 // There's a batch for each preparation that both periods make, and can cost.
 pub data Batches { by_prep: Map<Key, Batch> }
 
@@ -71,26 +76,16 @@ fn Batches.routes(self, history: History, served: Factors, levels: Size) -> List
   }
 
   size = BatchSize.of(history) else panic("a preparation with a batch is kept")
+  ingredients = batch.ingredients(size)
   below: Size = levels - 1
   var routes = List<Factors>()
-  for at, inner in batch.histories {
-    invariant @are_inner_routes(routes, batch.histories[..at], size, served, below)
+  for at, inner in ingredients {
+    invariant @are_inner_routes(routes, ingredients[..at], size, served, below)
 
     own = inner.factors()
     share = size.share(served, own, inner is :kept(_, _))
     more = @routes(inner, share, below)
-    proof routes_grow(
-      self,
-      routes,
-      more,
-      batch.histories[..at],
-      inner,
-      own,
-      size,
-      served,
-      share,
-      below,
-    )
+    proof routes_grow(self, routes, more, ingredients[..at], inner, own, size, served, share, below)
     routes.append(more)
   }
 

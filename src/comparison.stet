@@ -107,7 +107,9 @@ fn compare_dish(periods: Change<Period>, batches: Frozen<Batches>, dish: Key) ->
   usages_before = find_usages(periods.before, dish, edit gaps)
   usages_after = find_usages(periods.after, dish, edit gaps)
   keys = keys_of_both(usages_before, usages_after)
-  histories = match_up(keys, usages_before, usages_after, edit gaps)
+  one_plate = Change { before: Fraction.of(1), after: Fraction.of(1) }
+  histories =
+    match_up(keys, usages_before, usages_after, edit gaps).map(each => each.for_recipe(one_plate))
   gaps += batches.gaps_behind(histories, max_chain)
   proof clear_just_if_comparable(periods, batches.value, histories, max_chain)
   if not gaps.is_empty() {

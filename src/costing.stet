@@ -224,6 +224,42 @@ fn passed_through(usage: Change<Usage>, measures: [Measure]) -> List<Measure> {
   measures.filter(each => usage.before.passes(each) and usage.after.passes(each))
 }
 
+// Settles the measure, given how much the recipe makes. A pot or a bottle may have changed size, so
+// a new number of them is compared by what they hold.
+pub fn History.for_recipe(self, made: Change<Fraction>) -> History {
+  claim result.before() == @before() and result.after() == @after()
+
+  :kept(usage, _) = self else return self
+  served = usage.before.measures() + usage.after.measures()
+  if not served.any(each => is_recounted(usage, each, made)) { return self }
+
+  // A liter can't change size, so weighing it would blame a density that the costing may not use.
+  if usage.before.supply.per.measure == :volume and usage.after.supply.per.measure == :volume {
+    return self
+  }
+
+  sizes: List<Measure> = [:weight, :volume]
+  :kept(usage, sizes.first_where(each => both_reach(usage, each)) else return self)
+}
+
+// The recipe asks for another number of this item for each unit made, and hasn't just written the
+// same number in another unit.
+fn is_recounted(usage: Change<Usage>, item: Measure, made: Change<Fraction>) -> Bool {
+  item.is_item()
+    and not keeps_step(usage.map(each => each.written_in(item)), made)
+    and both_reach(usage, item)
+    and not keeps_step(usage.map(each => each.portion_in(item)), made)
+}
+
+fn keeps_step(amount: Change<Fraction>, made: Change<Fraction>) -> Bool {
+  amount.before.times(made.after).equals(amount.after.times(made.before))
+}
+
+// Adds up just the portions that are written in this measure.
+fn Usage.written_in(self, measure: Measure) -> Fraction {
+  Fraction.sum(@portions.filter(each => each.measure == measure).map(each => each.amount))
+}
+
 // What one batch of a preparation makes, in the measure that it's compared in.
 pub fn Usage.size_in(self, measure: Measure) -> Fraction {
   claim @is_size(result, measure)
@@ -379,6 +415,7 @@ fn Usage.route(self, source: Measure, target: Measure) -> Route {
   @conversions.route(source, target) else panic("both measures convert to the purchase unit")
 }
 
+fn Usage.measures(self) -> List<Measure> { @portions.map(portion => portion.measure) }
 fn Usage.served_in(self) -> Measure { @portions[0].measure }
 
 fn Usage.reaches(self, measure: Measure) -> Bool {

@@ -57,7 +57,8 @@ fn Factor.lines(self, batches: Batches, histories: [History], place: Str) -> Lis
     name = "{history.name()}{place}"
     if batches.behind(history) is some(batch) {
       if self == :price {
-        lines += @lines(batches, batch.histories, " in {name}")
+        size = BatchSize.of(history) else panic("a preparation with a batch is kept")
+        lines += @lines(batches, batch.ingredients(size), " in {name}")
       } else {
         story = @quotes(batches, history).join("; ")
         lines.push(if story.is_empty() { none } else { Line { name, story } })
@@ -89,12 +90,13 @@ fn Factor.quotes(self, batches: Batches, served: History) -> List<Text> {
 
     if not seen.add((usage.after.key, measure)) { continue }
 
-    shifted = batch.histories.map(inner => @is_shifted(batches, size, inner))
+    ingredients = batch.ingredients(size)
+    shifted = ingredients.map(inner => @is_shifted(batches, size, inner))
     if shifted.has(true) and size.is_resized {
       quotes.add("{owner}makes {size_story(usage, measure)}")
     }
 
-    for i, inner in batch.histories {
+    for i, inner in ingredients {
       name = "{inner.name()}{place}"
       :kept(kept, _) = inner else {
         if self == :portion { quotes.add("{name} {@story(inner)}") }

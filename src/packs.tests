@@ -303,3 +303,80 @@ test "a new number of pots counts by what they hold, and the same number by the 
   expect rows(chain_files(before, by_the_pot, unit), chain_files(after, by_the_pot, unit))
     == rows(chain_files(before, plain, unit), chain_files(after, plain, unit))
 }
+
+// The effects on a plate of food that costs 20.00 `per` in both periods.
+fn effects(per: Str, portions: (Str, Str), conversions: (Str, Str)) -> Text {
+  files = [(portions.0, conversions.0), (portions.1, conversions.1)].map(
+    ((portion, sizes)) => Files {
+      menu: "Dish,50",
+      preps: "",
+      recipes: "Dish,Food,{portion.replace(";", ";Dish,Food,")}",
+      prices: "Food,20,{per},",
+      conversions: "Food,{sizes.replace(";", ";Food,")}",
+    }
+  )
+
+  rows(files[0], files[1])[0].words().list()[4..7].join(" ")
+}
+
+test "a new number of items goes by weight, or else volume, if both periods give it"
+    with scenarios {
+  (was, now, blame) = each(
+    ("bottle,750 ml;bottle,700 g", "bottle,750 ml;bottle,560 g", "-1.00 0.00 0.00"),
+    ("bottle,750 ml;bottle,700 g", "bottle,600 ml;bottle,700 g", "0.00 0.00 -1.00"),
+    ("bottle,750 ml;bottle,700 g", "bottle,600 ml", "-1.00 0.00 0.00"),
+    ("bottle,700 g", "bottle,600 ml", "0.00 0.00 -1.00"),
+    ("bottle,5 each", "bottle,4 each", "0.00 0.00 -1.00"),
+  )
+  expect effects("bottle", ("1/5 bottle", "1/4 bottle"), (was, now)) == blame
+}
+
+test "the same pour from a smaller bottle is supplier price, however it's written" with scenarios {
+  sizes = ("bottle,750 ml;glass,150 ml", "bottle,600 ml;glass,150 ml")
+  pour = each("1/4 bottle", "1 glass", "150 ml", "1/8 bottle;1/2 glass")
+  expect effects("bottle", ("1/5 bottle", pour), sizes) == "-1.00 0.00 0.00"
+}
+
+test "the same number of bottles gets no blame, however it's written" with scenarios {
+  sizes = ("bottle,750 ml;case,12 bottles", "bottle,600 ml;case,12 bottles")
+  same = each("1 bottle", "1/2 bottle;1/2 bottle", "1/12 case")
+  expect effects("case", ("1 bottle", same), sizes) == "0.00 0.00 0.00"
+}
+
+test "a heavier bunch gets no blame in a batch that's doubled" with scenarios {
+  pesto = Files {
+    menu: "Pasta,18",
+    preps: "Pesto,1 qt",
+    recipes: "Pasta,Pesto,1 cup;Pesto,Kale,2 bunches",
+    prices: "Kale,4,bunch,",
+    conversions: "Kale,bunch,50 g",
+  }
+
+  doubled = pesto.with_edits([("1 qt", "2 qt"), ("2 bunches", "4 bunches"), ("50 g", "60 g")])
+  expect rows(pesto, doubled, "--detail") == ["Pasta 16.00 16.00 0.00 0.00 0.00 0.00 0.00"]
+}
+
+test "another ladle doesn't blame the price of a liter for a density that isn't used"
+    with scenarios {
+  sizes = ("ladle,100 ml;L,1000 g", "ladle,100 ml;L,900 g")
+  expect effects("L", ("1 ladle", "2 ladles"), sizes) == "0.00 0.00 -2.00"
+}
+
+test "each dish counts a batch's bottles by the unit that it takes the batch in" with scenarios {
+  before = Files {
+    menu: "Ladled,30;Shared,30",
+    preps: "Sauce,1 pot",
+    recipes: "Ladled,Sauce,1 cup;Shared,Sauce,1/4 pot;Sauce,Wine,1 bottle",
+    prices: "Wine,8,bottle,",
+    conversions: "Sauce,pot,1 qt;Wine,bottle,750 ml",
+  }
+
+  after = before.with_edits([("1 qt", "2 qt"), ("750 ml", "1500 ml")])
+  expect rows(before, after, "--detail") == [
+    "Shared 28.00 28.00 0.00 0.00 0.00 0.00 0.00",
+    "Ladled 28.00 29.00 +1.00 +1.00 0.00 0.00 0.00",
+    "Ladled +1.00",
+    "Supplier price +1.00",
+    "Wine in Sauce +1.00 8 per bottle (bottle = 750 ml) -> 8 per bottle (bottle = 1500 ml)",
+  ]
+}

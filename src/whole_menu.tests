@@ -107,6 +107,25 @@ table preference(is_standard: Bool, is_served: Bool, is_steady: Bool, is_passed:
 
 const tie_order: List<Measure> = [:weight, :volume, :count, :bunch, :case, :slice]
 
+// The dish's lines in this measure add up to another number, and it isn't only rewritten.
+fn is_recounted(measure: Measure, a: Use, b: Use) -> Bool {
+  if measure is :weight | :volume { return false }
+  written = [a, b].map(use => use.portions.sum(portion => {
+    if portion.unit.measure == measure { F64(portion.count) * portion.unit.size } else { 0.0 }
+  }))
+
+  (some(was), some(now)) = (a.factors(measure), b.factors(measure)) else return false
+  written[0] != written[1] and not is_same(was[2], now[2])
+}
+
+// A new number of items is compared by weight, or else by volume.
+fn size_of_items(a: Use, b: Use) -> Measure? {
+  if [a, b].all(use => use.per().unit.measure == :volume) { return none }
+  if not tie_order.any(each => is_recounted(each, a, b)) { return none }
+  sizes = tie_order[..2]
+  sizes.first_where(each => a.factors(each) is not none and b.factors(each) is not none)
+}
+
 // What one food does to one dish, in cents, and which of its three factors changed.
 data Part { food: Id, cost_before: F64, cost_after: F64, effects: [F64; 3], changed: [Bool; 3] }
 
@@ -124,7 +143,7 @@ fn part_of(before: Period, after: Period, dish: Id, food: Id) -> Part? {
 
   if was is some(a) and now is some(b) {
     ranked = tie_order.filter_map(each => (try rank(each, a, b), each))
-    (_, measure) = try ranked.min_by(pair => pair.0)
+    measure = size_of_items(a, b) else (try ranked.min_by(pair => pair.0)).1
     (first, second) = (try a.factors(measure), try b.factors(measure))
     part.effects = average_effects(first, second)
     for i in 0..3 {
