@@ -15,6 +15,10 @@ pub data Batch { histories: List<History>, gaps: List<Gap> }
 
 // The ingredients as they're compared. That can differ by dish, since the size's measure does.
 pub fn Batch.ingredients(self, size: BatchSize) -> List<History> {
+  claim result.size == @histories.size and every i, each in @histories {
+    result[i].before() == each.before() and result[i].after() == each.after()
+  }
+
   @histories.map(each => each.for_recipe(size.amount))
 }
 

@@ -173,13 +173,13 @@ fn candidates(usage: Change<Usage>) -> List<Measure> {
 
   // Only the first size that's known counts, since a lighter case of as many items is smaller.
   known = standard.filter(each => both_reach(usage, each) and not is_word_for_pack(usage, each))
-  keeping_pack_size(usage, known.first_items(1))
+  preferred = keeping_pack_size(usage, known.first_items(1))
     + passed_through(usage, known)
     + standard.filter(each => served.has(each))
     + keeping_pack_size(usage, own)
     + passed_through(usage, own)
-    + served
-    + standard
+  prove every measure in preferred { served.has(measure) or standard.has(measure) }
+  preferred + served + standard
 }
 
 // An each that has a size and isn't served is like a loaf, which may have shrunk.

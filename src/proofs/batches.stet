@@ -45,7 +45,7 @@ spec fn Batches.price(self, history: History, when: When, levels: Int) -> Ratio 
 
   size = BatchSize.of(history) else return whole(0)
   if levels <= 0 { return whole(0) }
-  @cost(batch.histories, when, levels - 1).over(when.of(size.amount))
+  @cost(batch.ingredients(size), when, levels - 1).over(when.of(size.amount))
 }
 
 // What's at the end of each route: something that's bought, added or dropped.
@@ -60,7 +60,8 @@ spec fn Batches.ends_of(self, history: History, levels: Int) -> [History] {
   decreases (max(levels, 0), 0)
 
   batch = @behind(history) else return [history]
-  if levels <= 0 { [] } else { @ends(batch.histories, levels - 1) }
+  size = BatchSize.of(history) else return []
+  if levels <= 0 { [] } else { @ends(batch.ingredients(size), levels - 1) }
 }
 
 // As much goes into each unit made as before, as it does if both were multiplied by one number.
@@ -90,7 +91,7 @@ pub spec fn Batches.keeps_yield(self, history: History, levels: Int) -> Bool {
 
   batch = @behind(history) else return history.has_same_yield()
   size = BatchSize.of(history) else return false
-  history.has_same_yield() and levels > 0 and every inner in batch.histories {
+  history.has_same_yield() and levels > 0 and every inner in batch.ingredients(size) {
     size.spares_yield(inner) and @keeps_yield(inner, levels - 1)
   }
 }
@@ -105,7 +106,7 @@ spec fn Batches.keeps_recipe(self, history: History, levels: Int) -> Bool {
 
   batch = @behind(history) else return true
   size = BatchSize.of(history) else return false
-  levels > 0 and every inner in batch.histories {
+  levels > 0 and every inner in batch.ingredients(size) {
     size.spares_portion(inner) and @keeps_recipe(inner, levels - 1)
   }
 }
@@ -404,16 +405,16 @@ proof fn routes_are_complete(
   levels: Int,
 ) {
   require levels > 0, batches.behind(history) == batch, BatchSize.of(history) == size
-  require batches.are_inner_routes(routes, batch.histories, size, served, levels - 1)
+  require batches.are_inner_routes(routes, batch.ingredients(size), size, served, levels - 1)
   claim batches.are_routes(routes, history, served, levels)
 
   prove every when: When {
     cost_of(routes, when).equals(batches.price(history, when, levels).times(when.bought(served)))
   } by {
     prove batches.price(history, when, levels)
-      == batches.cost(batch.histories, when, levels - 1).over(when.of(size.amount))
+      == batches.cost(batch.ingredients(size), when, levels - 1).over(when.of(size.amount))
     division_moves(
-      batches.cost(batch.histories, when, levels - 1),
+      batches.cost(batch.ingredients(size), when, levels - 1),
       when.bought(served),
       when.of(size.amount),
     )
