@@ -5,9 +5,10 @@
   of ladles changes?** Oil at 20.00 a liter in both periods would then get supplier price for a new
   density that its cost doesn't depend on. Rule 2 outranks the ticket, so it's compared as if the
   number were the same. That only matters if its density changed.
-- **Should a pot's count of ladles or pieces stand in for its size?** It doesn't, since they may have
-  changed size too. So rule 10 needs the weight or volume of a pot that grows, if a recipe takes it
-  by the pot. Without that, doubling both batches shows yield and portion effects that cancel.
+- **Should a pot's count of ladles or pieces stand in for its size?** It doesn't, since they may
+  have changed size too. So rule 10 needs the weight or volume of a pot that grows, if a recipe
+  takes it by the pot. Without that, doubling both batches shows yield and portion effects that
+  cancel.
 
 ## Rules that must always hold
 1. A dish's four effects add up to the change in its margin, to the cent. On the plates sold, they
@@ -90,7 +91,8 @@ They all hold for dishes with preparations too.
   added or dropped. With a price in neither, it has no margin in the report.
 - Each recipe line that breaks rule 7 is listed after the other mistakes, even if its portion is 0.
   That check is skipped if a menu.csv or a preps.csv has mistakes or can't be read. A use in any
-  recipe counts, even one that's off. A portion of 0, a blank price or a line with a mistake doesn't.
+  recipe counts, even one that's off. A portion of 0, a blank price or a line with a mistake
+  doesn't.
 - "Recipes that aren't on the menu" lists a recipe whose dish is named in just the other period's
   menu.csv, with a price or as off, and in neither preps.csv. It doesn't change the exit code.
 - The biggest loss is listed first. A plate cost that ends in half a cent rounds up. A tie for a

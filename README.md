@@ -75,6 +75,22 @@ Each period is a folder of CSV files, saved as UTF-8. Start a new period by copy
   listed twice, contain itself or head a chain of more than six preparations, even if it's unused.
   Anything that it lacks flags only the dishes that need it.
 
+### What can spoil a margin
+These are accepted with no warning, but may not mean what you intended.
+
+- **A yield on a preparation is ignored,** whether it's in prices.csv or in an extra column of
+  preps.csv. Give the usable amount as `makes`.
+- **`1 ea case` is one item,** since the pack word is ignored. Eggs at 45.00 per `1 ea case` cost
+  45.00 each. Write `case` with a conversion, or `15 dozen case`.
+- **A grade such as `16/20` in a portion is read as a fraction,** so `5 16/20 ct` is 5.8 shrimp. Put
+  the grade in the ingredient's name.
+- **Ditto marks can swallow lines.** In CSV, a cell that starts with `"` runs to the next `"`. So
+  two of them in a notes column join their rows and any between, and only the first is costed. Write
+  the note out.
+- **A `bottle` in a recipe isn't the price's bottle.** A price per `12 x 500 ml bottles` is just for
+  6 L, and `1 bottle` is whatever conversions.csv says, even an old 750 ml. Change both together, or
+  buy by `12 bottles`.
+
 ## How the change is divided
 An ingredient costs price × portion ÷ yield. When several of those move at once, each gets its
 average effect over the six orders in which they could have changed (its Shapley value). An added or

@@ -357,3 +357,27 @@ test "loaves, leaves and halves are a loaf's, a leaf's and a half's plurals" wit
     expect run_command("a b") == CommandResult { stdout }
   })
 }
+
+test "what README.md says can spoil a margin is costed as it says" with scenarios {
+  (recipes, prices, conversions, margin) = each(
+    ("Dish,Jus,1 qt,;Jus,Bones,3 lb,", "Bones,1,lb,;Jus,,,50%", "", "47.00"),
+    ("Dish,Eggs,1 each,", "Eggs,45,1 ea case,", "Eggs,case,15 dozen", "5.00"),
+    ("Dish,Shrimp,5 16/20 ct,", "Shrimp,1,each,", "", "44.20"),
+    ("Dish,Butter,1 oz,\";Dish,Morels,2 oz,\"", "Butter,1,oz,;Morels,2,oz,", "", "49.00"),
+    ("Dish,Wine,1 bottle,", "Wine,120,12 x 500 ml bottles,", "Wine,bottle,750 ml", "35.00"),
+  )
+  with_kitchen(() => {
+    for (name, lines) in [
+      ("menu", Text("dish,price;Dish,50")),
+      ("preps", "prep,makes,yield;Jus,1 qt,50%"),
+      ("recipes", "dish,ingredient,portion,notes;{recipes}"),
+      ("prices", "ingredient,price,per,yield;{prices}"),
+      ("conversions", "ingredient,amount,equals;{conversions}"),
+    ] {
+      write_file("q1/{name}.csv", "{lines.replace(";", "\n")}\n")
+    }
+
+    run = run_command("q1 q1")
+    expect run.exit_code == 0 and run.stdout.lines()[3].words().get(1) == margin
+  })
+}
