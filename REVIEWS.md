@@ -56,6 +56,8 @@ model of my own, both tables and `--detail` added up, and swapping the periods r
 to a cent. 100 dishes on 80 preparations, four deep, take 2.3 s. Nothing panicked.
 
 ### Bugs, worst first
+Both have since been fixed.
+
 In both, the margin is right, but the wrong thing is blamed, with exit code 0. NOTES.md's order of
 units allows these answers, but its rules 2 and 10, and README.md, don't.
 
@@ -81,6 +83,8 @@ units allows these answers, but its rules 2 and 10, and README.md, don't.
    change. The program says so for `150 ml` or `1 glass`, but here it gave -1.00 of portion.
 
 ### For the owner to decide
+All nine have since been decided. The first is now a mistake, and the others stay as they are.
+
 - **A line left under a preparation's old name is lost, with no warning.** Rename Jus to Lamb jus in
   the later period, but miss `Jus,Bones,24 lb`. The bones then cost nothing, the margin is 1.50 too
   high, and the exit code is 0. Nothing names the line, since the earlier preps.csv lists Jus. It
@@ -115,6 +119,8 @@ only conversions that the dish doesn't need blamed nothing. 100,000 prices take 
 dishes on preparations six deep, with 14-place decimals, take 3.8 s. Nothing panicked.
 
 ### Bugs, worst first
+Both have since been fixed.
+
 In both, the margin is right, but the wrong thing is blamed, with exit code 0. Unlike in the second
 review's, no recipe line changes, or measures by the pack.
 
@@ -146,7 +152,8 @@ review's, no recipe line changes, or measures by the pack.
    rule 3.
 
 ### For the owner to decide
-The first three give a wrong margin, with exit code 0.
+All seven have since been decided, and stay as they are. The first three give a wrong margin, with
+exit code 0, so README.md warns of them.
 
 - **Two ditto marks in an unused column swallow a recipe line.** With a notes column in recipes.csv,
   `Steak,Butter,1 oz,"` and then `Steak,Morels,2 oz,"` are read as one row, which is valid CSV. The
