@@ -1,20 +1,20 @@
 import ./period { Sheet }
+import ./period_files { Files, serving }
 
-// A period with one dish, which sells for $20. Lines are separated by semicolons.
-fn serving(recipe: Str, prices: Str, conversions: Str = "", menu: Str = "Dish,20") -> Period {
+fn loaded(files: Files) -> Period {
   var period = Period { name: "q" }
-  recipe_lines = if recipe.is_empty() { "" } else { "Dish," + recipe.replace(";", ";Dish,") }
-  for i, lines in [Text(menu), recipe_lines, Text(prices), Text(conversions)] {
-    sheet = Sheet.all[i]
-    expect period.load(sheet, "{sheet.header}\n{lines.replace(";", "\n")}").is_empty()
+  texts = files.texts()
+  for sheet in Sheet.all {
+    expect period.load(sheet, texts.get(sheet.file_name) else panic("each is written")).is_empty()
   }
 
   period
 }
 
 // Gives the margins, and then the price, yield and portion effects, in cents.
-fn outcome(before: Period, after: Period) -> Text {
-  [dish] = compare(Change { before, after }) else panic("there's one dish")
+fn outcome(before: Files, after: Files) -> Text {
+  [dish] =
+    compare(Change { before: loaded(before), after: loaded(after) }) else panic("there's one dish")
   match dish.outcome {
     :explained(Breakdown { explanation: found, .. }) =>
       "{found.margin.before} to {found.margin.after}: "
@@ -205,7 +205,7 @@ type Count = Int where 1 <= it <= 40
 data Cutting { per_pack: [Count; 4], is_said_of_pack: [Bool; 4], served: Count, unit: Count }
 
 // The pack holds `size`. A line that isn't said of the pack is said of that size instead.
-fn Cutting.period(self, units: [Text], size: Str, price: Count, per: Str) -> Period {
+fn Cutting.files(self, units: [Text], size: Str, price: Count, per: Str) -> Files {
   var lines = "Food,pack,{size}"
   for i, unit in units {
     lines.add(";Food,{if @is_said_of_pack[i] { "pack" } else { size }},{@per_pack[i]} {unit}")
@@ -214,7 +214,7 @@ fn Cutting.period(self, units: [Text], size: Str, price: Count, per: Str) -> Per
   serving("Food,{@served} {units[@unit % units.size]}", "Food,{price},{per},", lines)
 }
 
-fn price_effect(before: Period, after: Period) -> Text {
+fn price_effect(before: Files, after: Files) -> Text {
   outcome(before, after).cut(':').1?.words().first() else panic("the dish is explained")
 }
 
@@ -226,11 +226,11 @@ test "a pack that keeps its size is like buying that amount loose" (
 ) {
   (size, first) = each(("12 lb", 0), ("750 ml", 1), ("2 dozen", 2))
   units: List<Text> = ["cups", "each", "cubes", "slices"]
-  packed = was.period(units[first..], size, price, "pack")
-  loose = was.period(units[first..], size, price, size)
-  expect price_effect(packed, now.period(units[first..], size, price, each("pack", size))) == "0"
-  expect outcome(packed, now.period(units[first..], size, new_price, "pack"))
-    == outcome(loose, now.period(units[first..], size, new_price, size))
+  packed = was.files(units[first..], size, price, "pack")
+  loose = was.files(units[first..], size, price, size)
+  expect price_effect(packed, now.files(units[first..], size, price, each("pack", size))) == "0"
+  expect outcome(packed, now.files(units[first..], size, new_price, "pack"))
+    == outcome(loose, now.files(units[first..], size, new_price, size))
 }
 
 test "a pack of unknown size that gives as many servings gets no blame" (
@@ -240,7 +240,7 @@ test "a pack of unknown size that gives as many servings gets no blame" (
 ) {
   (steady, other) = each(("cubes", "slices"), ("slices", "cubes"))
   size = "20 {steady}"
-  recut = was.period([other], size, price, "pack")
+  recut = was.files([other], size, price, "pack")
   lines = "Food,pack,{size};Food,pack,{now.per_pack[0]} {other}"
   plain = serving("Food,{now.served} {steady}", "Food,{price},pack,", lines)
   expect price_effect(recut, plain) == "0" and price_effect(plain, recut) == "0"

@@ -1,20 +1,19 @@
 // Adds counts to generated kitchens, and checks the table in dollars against the rest of the page.
 import big { Integer }
-import server/scenarios { CommandResult, read_file, run_command, write_file }
+import server/scenarios { CommandResult }
 import ./kitchen { Kitchen, dish_names }
-import ./whole_menu { row_of, with_files }
+import ./period_files { Files, run }
+import ./whole_menu { row_of }
 
 type Plates = Int where 0 <= it <= 1000
 
-fn add_counts(folder: Str, counts: [Plates?]) {
-  menu = read_file("{folder}/menu.csv") else panic("it was written")
-  var counted = "dish,price,sold\n"
-  for line in menu.lines()[1..] {
-    dish = dish_names.find_where(name => line.starts_with(name)) else continue
-    counted.add("{line},{counts[dish].map(count => "{count}") else ""}\n")
-  }
+fn with_counts(files: Files, counts: [Plates?]) -> Files {
+  lines = files.menu.split(';').filter_map(line => {
+    dish = try dish_names.find_where(name => line.starts_with(name))
+    "{line},{counts[dish].map(count => "{count}") else ""}"
+  })
 
-  write_file("{folder}/menu.csv", counted)
+  files.counting(lines.join(";"))
 }
 
 data Row { name: Text, figures: List<i128> }
@@ -48,33 +47,30 @@ test "counts add a table that follows from the first, and change nothing else" (
   later: [Plates?; 3],
   with_detail: Bool,
 ) with scenarios {
-  with_files(kitchen, (_, _) => {
-    command = if with_detail { "a b --detail" } else { "a b" }
-    plain = run_command(command)
-    add_counts("a", earlier)
-    add_counts("b", later)
-    counted = run_command(command)
-    expected = [0, 1, 2].filter_map(dish => {
-      (dish_names[dish], try row_of(plain.stdout, dish), try later[dish])
-    })
-
-    if expected.is_empty() {
-      expect counted == plain
-      return
-    }
-
-    lines = counted.stdout.split_text("\n\n").list()[3].lines()
-    added = "\nIn dollars, on the plates sold in b\n\n{lines.join("\n")}\n"
-    expect CommandResult { ..counted, stdout: counted.stdout.replace(added, "") } == plain
-
-    var rows = lines[1..].map(line => Row.read(line))
-    total = rows.pop() else panic("there's a Total")
-    expect total.name == "Total" and rows.size == expected.size
-    expect total.figures == List.filled_by(6, i => rows.sum(row => row.figures[i]))
-    expect rows.map(row => (row.figures[1], row.name)).is_sorted()
-    for (name, plate, count) in expected {
-      row = rows.first_where(each => each.name == name) else panic("the dish has a row")
-      check_row(row, plate[2..], count)
-    }
+  (before, after) = kitchen.periods()
+  options = if with_detail { "--detail" } else { "" }
+  plain = run(before.files(), after.files(), options)
+  counted = run(with_counts(before.files(), earlier), with_counts(after.files(), later), options)
+  expected = [0, 1, 2].filter_map(dish => {
+    (dish_names[dish], try row_of(plain.stdout, dish), try later[dish])
   })
+
+  if expected.is_empty() {
+    expect counted == plain
+    return
+  }
+
+  lines = counted.stdout.split_text("\n\n").list()[3].lines()
+  added = "\nIn dollars, on the plates sold in b\n\n{lines.join("\n")}\n"
+  expect CommandResult { ..counted, stdout: counted.stdout.replace(added, "") } == plain
+
+  var rows = lines[1..].map(line => Row.read(line))
+  total = rows.pop() else panic("there's a Total")
+  expect total.name == "Total" and rows.size == expected.size
+  expect total.figures == List.filled_by(6, i => rows.sum(row => row.figures[i]))
+  expect rows.map(row => (row.figures[1], row.name)).is_sorted()
+  for (name, plate, count) in expected {
+    row = rows.first_where(each => each.name == name) else panic("the dish has a row")
+    check_row(row, plate[2..], count)
+  }
 }

@@ -1,37 +1,6 @@
 // These tests run the real main on kitchens that make their own stocks and sauces.
-import server/scenarios { CommandResult, run_command, write_file }
-import ./main
-
-// One period's files. Their lines are separated by semicolons.
-pub data Files {
-  menu: Text,
-  preps: Text,
-  recipes: Text,
-  prices: Text,
-  conversions: Text = "",
-  menu_header: Text = "dish,price",
-}
-
-pub fn run(before: Files, after: Files, options: Str = "") -> CommandResult {
-  var outcome = CommandResult {}
-  scenarios.run(main.main, autostart: false, scene: () => {
-    for (folder, files) in [("a", before), ("b", after)] {
-      for (name, header, lines) in [
-        ("menu", files.menu_header[..], files.menu),
-        ("preps", "prep,makes", files.preps),
-        ("recipes", "dish,ingredient,portion", files.recipes),
-        ("prices", "ingredient,price,per,yield", files.prices),
-        ("conversions", "ingredient,amount,equals", files.conversions),
-      ] {
-        write_file("{folder}/{name}.csv", "{header}\n{lines.replace(";", "\n")}\n")
-      }
-    }
-
-    outcome = run_command("a b {options}".trim())
-  })
-
-  outcome
-}
+import server/scenarios { CommandResult }
+import ./period_files { Files, run }
 
 const steak = Files {
   menu: "Steak,34.00",
@@ -118,7 +87,6 @@ test "any recipe's use counts, but not a portion of 0 or a blank price" with sce
   )
   after = Files {
     menu: "Steak,34.00;Soup,off",
-    preps: "",
     recipes: "Steak,Bones,1 lb;Stock,Bones,{each(0, 25)} lb;{recipe}",
     prices: "{steak.prices};{price}",
   }
@@ -467,19 +435,6 @@ const duck = Files {
   recipes: "Duck,Sauce,2 fl oz;Sauce,Glaze,1 cup;Sauce,Stock,1 gal;Sauce,Wine,1 L;"
     + "Glaze,Stock,2 gal;Glaze,Shallots,1 lb;Stock,Bones,25 lb;Stock,Shallots,2 lb",
   prices: "Wine,9,L,100%;Bones,2,lb,;Shallots,3,lb,90%;Salt,1,kg,",
-}
-
-// Replaces each first text with the second, wherever it's found.
-pub fn Files.with_edits(self, edits: [(Str, Str)]) -> Files {
-  var files = self
-  for (was, now) in edits {
-    files.preps = files.preps.replace(was, now)
-    files.recipes = files.recipes.replace(was, now)
-    files.prices = files.prices.replace(was, now)
-    files.conversions = files.conversions.replace(was, now)
-  }
-
-  files
 }
 
 // The lines of --detail below the dish's name, without their figures.

@@ -1,7 +1,7 @@
-// Generates kitchens for whole_menu.tests, and writes their files. Three dishes share three foods,
+// Generates kitchens for whole_menu.tests and counted_menu.tests. Three dishes share three foods,
 // so recipes overlap and often have a food on several lines.
-import server/scenarios { write_file }
-import ./model { Percent, Price, dollars }
+import ./model { Percent, Price }
+import ./period_files { Files, dollars }
 
 pub table Measure | unit: Str {
   weight          | "g"
@@ -101,7 +101,7 @@ pub fn Period.is_off(self, dish: Id) -> Bool { @holes.has(:menu_price(dish)) }
 pub fn Period.sells(self, dish: Id) -> Bool { not (@is_off(dish) or @holes.has(:menu_item(dish))) }
 pub fn Period.names(self, dish: Id) -> Bool { @sells(dish) or @is_off(dish) }
 
-// A recipe whose dish neither period names would stop the report, which main.tests checks.
+// A recipe whose dish neither period names would stop the report, which another test checks.
 pub fn Period.name_every_dish(edit self, other: Period) {
   for dish in 0..3 {
     has_recipe = not (@holes.has(:recipe(dish)) and other.holes.has(:recipe(dish)))
@@ -120,7 +120,7 @@ pub fn Period.size_of(self, food: Id, measure: Measure) -> Amount? {
   Amount { count: link.count, unit }
 }
 
-pub fn Period.write(self, folder: Str, is_upside_down: Bool = false) {
+pub fn Period.files(self, is_upside_down: Bool = false) -> Files {
   var menu = List<Text>(), recipes = List<Text>()
   for id, dish in @dishes {
     if @sells(id) { menu.push("{dish_names[id]},{dollars(dish.cents)}") }
@@ -143,13 +143,17 @@ pub fn Period.write(self, folder: Str, is_upside_down: Bool = false) {
     }
   }
 
-  for (name, header, lines) in [
-    ("menu", "dish,price", menu),
-    ("recipes", "dish,ingredient,portion", recipes),
-    ("prices", "ingredient,price,per,yield", prices),
-    ("conversions", "ingredient,amount,equals", conversions),
-  ] {
-    ordered = if is_upside_down { lines.reversed() } else { lines }
-    write_file("{folder}/{name}.csv", "{header}\n{ordered.join("\n")}\n")
+  if is_upside_down {
+    menu.reverse()
+    recipes.reverse()
+    prices.reverse()
+    conversions.reverse()
+  }
+
+  Files {
+    menu: menu.join(";"),
+    recipes: recipes.join(";"),
+    prices: prices.join(";"),
+    conversions: conversions.join(";"),
   }
 }

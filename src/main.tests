@@ -1,16 +1,19 @@
 // These tests run the real main on a simulated machine.
 import server/scenarios { CommandResult, run_command, write_file }
+import ./period_files { Files, run, serving }
 
-// Both periods start out the same, with no conversions.csv.
+const soup_and_lamb = Files {
+  menu: "Soup,9;Lamb,30",
+  recipes: "Soup,Leek,8 oz;Lamb,Leg,8 oz",
+  prices: "Leek,2,lb,50%;Leg,12,lb,75%",
+}
+
+// For tests of the folders and files themselves. Both periods start out the same, with neither of
+// the optional files.
 fn with_kitchen(scene: fn()) {
   scenarios.run(main, autostart: false, scene: () => {
     for folder in ["q1", "q2"] {
-      write_file("{folder}/menu.csv", "dish,price\nSoup,9\nLamb,30\n")
-      write_file("{folder}/recipes.csv", "dish,ingredient,portion\nSoup,Leek,8 oz\nLamb,Leg,8 oz\n")
-      write_file(
-        "{folder}/prices.csv",
-        "ingredient,price,per,yield\nLeek,2,lb,50%\nLeg,12,lb,75%\n",
-      )
+      soup_and_lamb.write(folder, left_out: ["conversions.csv", "preps.csv"])
     }
 
     scene()
@@ -18,19 +21,21 @@ fn with_kitchen(scene: fn()) {
 }
 
 test "the biggest loss comes first" with scenarios {
-  with_kitchen(() => {
-    write_file("q2/menu.csv", "dish,price\nSoup,9\nLamb,32\n")
-    write_file("q2/prices.csv", "ingredient,price,per,yield\nLeek,2,lb,40%\nLeg,13.50,lb,75%\n")
-    stdout = """
-      Margin per plate, from q1 to q2
+  after = Files {
+    ..soup_and_lamb,
+    menu: "Soup,9;Lamb,32",
+    prices: "Leek,2,lb,40%;Leg,13.50,lb,75%",
+  }
 
-      Dish  Before  After  Change  Supplier price  Yield  Portion  Selling price
-      Soup    7.00   6.50   -0.50            0.00  -0.50     0.00           0.00
-      Lamb   22.00  23.00   +1.00           -1.00   0.00     0.00          +2.00
+  stdout = """
+    Margin per plate, from a to b
 
-      """
-    expect run_command("q1 q2") == CommandResult { stdout }
-  })
+    Dish  Before  After  Change  Supplier price  Yield  Portion  Selling price
+    Soup    7.00   6.50   -0.50            0.00  -0.50     0.00           0.00
+    Lamb   22.00  23.00   +1.00           -1.00   0.00     0.00          +2.00
+
+    """
+  expect run(soup_and_lamb, after) == CommandResult { stdout }
 }
 
 test "a flagged dish gets no figures, and the others are still explained" with scenarios {
@@ -75,46 +80,35 @@ test "no dish or recipe goes missing, and no name can control the terminal" with
   })
 }
 
-// Writes one period's files. Their lines are separated by semicolons.
-fn write_period(folder: Str, menu: Str, recipes: Str, prices: Str, conversions: Str = "") {
-  for i, lines in [menu, recipes, prices, conversions] {
-    sheet = Sheet.all[i]
-    write_file("{folder}/{sheet.file_name}", "{sheet.header}\n{lines.replace(";", "\n")}\n")
-  }
-}
-
 test "a dish that's off isn't on that period's menu, and needs nothing there" with scenarios {
-  with_kitchen(() => {
-    recipes = "Steak,Beef,8 oz;Soup,Leeks,4 oz;Salad,Kale,4 oz;Stew,Venison,6 oz;Tart,Leeks,8 oz"
-    write_period(
-      "a",
-      "Steak,30;Soup,9;Salad,off;Stew,off;Tart,12",
-      recipes,
-      "Beef,16,lb,;Leeks,2,lb,",
-    )
-    write_period(
-      "b",
-      "Steak,30;Soup,OFF;Salad,11;Stew,Off;Pie,off",
-      recipes,
-      "Beef,18,lb,;Kale,3,lb,",
-    )
-    stdout = """
-      Margin per plate, from a to b
+  before = Files {
+    menu: "Steak,30;Soup,9;Salad,off;Stew,off;Tart,12",
+    recipes: "Steak,Beef,8 oz;Soup,Leeks,4 oz;Salad,Kale,4 oz;Stew,Venison,6 oz;Tart,Leeks,8 oz",
+    prices: "Beef,16,lb,;Leeks,2,lb,",
+  }
 
-      Dish   Before  After  Change  Supplier price  Yield  Portion  Selling price
-      Steak   22.00  21.00   -1.00           -1.00   0.00     0.00           0.00
+  after = Files {
+    ..before,
+    menu: "Steak,30;Soup,OFF;Salad,11;Stew,Off;Pie,off",
+    prices: "Beef,18,lb,;Kale,3,lb,",
+  }
 
-      On only one menu
-        Salad: added, with a margin of 10.25
-        Soup: dropped, and had a margin of 8.50
-        Tart: dropped, and had a margin of 11.00
+  stdout = """
+    Margin per plate, from a to b
 
-      Recipes that aren't on the menu
-        Tart, in b/recipes.csv
+    Dish   Before  After  Change  Supplier price  Yield  Portion  Selling price
+    Steak   22.00  21.00   -1.00           -1.00   0.00     0.00           0.00
 
-      """
-    expect run_command("a b") == CommandResult { stdout }
-  })
+    On only one menu
+      Salad: added, with a margin of 10.25
+      Soup: dropped, and had a margin of 8.50
+      Tart: dropped, and had a margin of 11.00
+
+    Recipes that aren't on the menu
+      Tart, in b/recipes.csv
+
+    """
+  expect run(before, after) == CommandResult { stdout }
 }
 
 fn unknown_dish(place: Str, dish: Str) -> Text {
@@ -123,13 +117,15 @@ fn unknown_dish(place: Str, dish: Str) -> Text {
 }
 
 test "a misspelled dish on one recipe line stops the report" with scenarios {
-  with_kitchen(() => {
-    prices = "Lamb rack,18.00,lb,;Salt,1.00,kg,"
-    write_period("a", "Lamb,20.00", "Lamb,Lamb rack,8 oz;Lamb,Salt,1 g", prices)
-    write_period("b", "Lamb,20.00", "Lmab,Lamb rack,8 oz;Lamb,Salt,1 g", prices)
-    stderr = unknown_dish("b/recipes.csv:2", "Lmab")
-    expect run_command("a b") == CommandResult { exit_code: 2, stderr }
-  })
+  before = Files {
+    menu: "Lamb,20.00",
+    recipes: "Lamb,Lamb rack,8 oz;Lamb,Salt,1 g",
+    prices: "Lamb rack,18.00,lb,;Salt,1.00,kg,",
+  }
+
+  after = Files { ..before, recipes: "Lmab,Lamb rack,8 oz;Lamb,Salt,1 g" }
+  stderr = unknown_dish("b/recipes.csv:2", "Lmab")
+  expect run(before, after) == CommandResult { exit_code: 2, stderr }
 }
 
 test "an unknown dish is listed with the other mistakes, unless a menu has its own" with scenarios {
@@ -160,7 +156,7 @@ data DrawnPeriod { menu: [Listing; 3], lines: DrawnLines }
 
 fn DrawnLine.name(self) -> Text { "{if @is_in_capitals { "DISH" } else { "Dish" }} {@dish}" }
 
-fn DrawnPeriod.write(self, folder: Str) {
+fn DrawnPeriod.files(self) -> Files {
   menu = [0, 1, 2].filter_map(dish => match @menu[dish] {
     :priced => "Dish {dish},9"
     :off => "Dish {dish},off"
@@ -168,29 +164,26 @@ fn DrawnPeriod.write(self, folder: Str) {
   })
 
   recipes = @lines.map(line => "{line.name()},Leek,{if line.is_zero { 0 } else { 8 }} oz")
-  write_period(folder, menu.join(";"), recipes.join(";"), "Leek,2,lb,")
+  Files { menu: menu.join(";"), recipes: recipes.join(";"), prices: "Leek,2,lb," }
 }
 
 test "just the recipe lines whose dish is in neither menu.csv stop the report" (
   a: DrawnPeriod,
   b: DrawnPeriod,
 ) with scenarios {
-  with_kitchen(() => {
-    var stderr = ""
-    for (folder, drawn) in [("a", a), ("b", b)] {
-      drawn.write(folder)
-      for i, line in drawn.lines {
-        if a.menu[line.dish] == :absent and b.menu[line.dish] == :absent {
-          stderr.add(unknown_dish("{folder}/recipes.csv:{i + 2}", line.name()))
-        }
+  var stderr = ""
+  for (folder, drawn) in [("a", a), ("b", b)] {
+    for i, line in drawn.lines {
+      if a.menu[line.dish] == :absent and b.menu[line.dish] == :absent {
+        stderr.add(unknown_dish("{folder}/recipes.csv:{i + 2}", line.name()))
       }
     }
+  }
 
-    run = run_command("a b")
-    expect run.stderr == stderr
-    expect (run.exit_code == 2) == not stderr.is_empty()
-    expect run.stdout.is_empty() == not stderr.is_empty()
-  })
+  outcome = run(a.files(), b.files())
+  expect outcome.stderr == stderr
+  expect (outcome.exit_code == 2) == not stderr.is_empty()
+  expect outcome.stdout.is_empty() == not stderr.is_empty()
 }
 
 test "mistakes in the files are all listed, and there's no report" with scenarios {
@@ -221,141 +214,153 @@ test "only an optional file may be missing, and even that may not be unreadable"
   })
 }
 
-test "--detail names each ingredient that changed, and no other" with scenarios {
+test "--detail can come before or after the folders" with scenarios {
   with_kitchen(() => {
-    recipes = "dish,ingredient,portion\nSoup,Leek,8 oz\nLamb,Leek,1 oz\n"
-    prices = "ingredient,price,per,yield\nLeek,2,lb,50%\nSalt,1,kg,\nMint,0.10,g,\n"
-    write_file("q1/recipes.csv", recipes + "Lamb,Leg,1 chop\nLamb,Salt,1 g\n")
-    write_file("q2/recipes.csv", recipes + "Lamb,Leg,1 chop\nLamb,Mint,2 g\nLamb,Mint,1 g\n")
-    write_file("q1/prices.csv", prices + "Leg,120,case,100%\n")
-    write_file("q2/prices.csv", prices + "Leg,120,case,50%\n")
-    write_file("q1/conversions.csv", "ingredient,amount,equals\nLeg,case,20 lb\nLeg,chop,4 oz\n")
-    write_file("q2/conversions.csv", "ingredient,amount,equals\nLeg,case,10 lb\nLeg,chop,8 oz\n")
-    write_file("q2/menu.csv", "dish,price\nSoup,9\nLamb,32\n")
-
-    // The leg's three factors all double, so they share the rise from 1.50 to 12.00 equally.
-    stdout = """
-      Margin per plate, from q1 to q2
-
-      Dish  Before  After  Change  Supplier price  Yield  Portion  Selling price
-      Lamb   28.25  19.45   -8.80           -3.50  -3.50    -3.80          +2.00
-      Soup    7.00   7.00    0.00            0.00   0.00     0.00           0.00
-
-      Lamb              -8.80
-        Supplier price  -3.50
-          Leg           -3.50  120 per case (case = 20 lb) -> 120 per case (case = 10 lb)
-        Yield           -3.50
-          Leg           -3.50  100% -> 50%
-        Portion         -3.80
-          Leg           -3.50  1 chop (chop = 4 oz) -> 1 chop (chop = 8 oz)
-          Mint          -0.30  added, 2 g + 1 g
-          Salt           0.00  dropped, was 1 g
-        Selling price   +2.00  30.00 -> 32.00
-
-      """
-    expect run_command("q1 q2 --detail") == CommandResult { stdout }
+    Files { ..soup_and_lamb, menu: "Soup,9;Lamb,32" }.write("q2")
+    outcome = run_command(each("--detail q1 q2", "q1 q2 --detail", "-d q1 q2"))
+    expect outcome.stdout.ends_with("\n  Selling price  +2.00  30.00 -> 32.00\n")
   })
+}
+
+test "--detail names each ingredient that changed, and no other" with scenarios {
+  recipes = "Soup,Leek,8 oz;Lamb,Leek,1 oz;Lamb,Leg,1 chop"
+  prices = "Leek,2,lb,50%;Salt,1,kg,;Mint,0.10,g,"
+  before = Files {
+    menu: "Soup,9;Lamb,30",
+    recipes: "{recipes};Lamb,Salt,1 g",
+    prices: "{prices};Leg,120,case,100%",
+    conversions: "Leg,case,20 lb;Leg,chop,4 oz",
+  }
+
+  after = Files {
+    menu: "Soup,9;Lamb,32",
+    recipes: "{recipes};Lamb,Mint,2 g;Lamb,Mint,1 g",
+    prices: "{prices};Leg,120,case,50%",
+    conversions: "Leg,case,10 lb;Leg,chop,8 oz",
+  }
+
+  // The leg's three factors all double, so they share the rise from 1.50 to 12.00 equally.
+  stdout = """
+    Margin per plate, from a to b
+
+    Dish  Before  After  Change  Supplier price  Yield  Portion  Selling price
+    Lamb   28.25  19.45   -8.80           -3.50  -3.50    -3.80          +2.00
+    Soup    7.00   7.00    0.00            0.00   0.00     0.00           0.00
+
+    Lamb              -8.80
+      Supplier price  -3.50
+        Leg           -3.50  120 per case (case = 20 lb) -> 120 per case (case = 10 lb)
+      Yield           -3.50
+        Leg           -3.50  100% -> 50%
+      Portion         -3.80
+        Leg           -3.50  1 chop (chop = 4 oz) -> 1 chop (chop = 8 oz)
+        Mint          -0.30  added, 2 g + 1 g
+        Salt           0.00  dropped, was 1 g
+      Selling price   +2.00  30.00 -> 32.00
+
+    """
+  expect run(before, after, "--detail") == CommandResult { stdout }
 }
 
 test "a 50 lb sack is 50 lb, and --detail quotes it as it's written" with scenarios {
-  with_kitchen(() => {
-    menu = "Mash,6.00;Fries,5.00;Wine,12.00;Batter,4.00"
-    recipes =
-      "Mash,Potatoes,8 oz;Fries,Frozen fries,8 oz;Wine,Rioja,150 ml;Batter,Beer,12 oz bottle"
-    was = "Potatoes,30.00,50 lb sack,;Frozen fries,30.00,case,;"
-      + "Rioja,120.00,12 x 750 ml bottles,;Beer,36.00,24 x 12 oz cans,"
-    now = "Potatoes,30.00,40# Bag,;Frozen fries,36.00,case,;Rioja,120.00,9 L,;Beer,36.00,18 lb,"
-    write_period("a", menu, recipes, was, "Frozen fries,case,6 x 5 lb bags")
-    write_period("b", menu, recipes, now, "Frozen fries,case,30 lb box")
-    stdout = """
-      Margin per plate, from a to b
+  before = Files {
+    menu: "Mash,6.00;Fries,5.00;Wine,12.00;Batter,4.00",
+    recipes: "Mash,Potatoes,8 oz;Fries,Frozen fries,8 oz;Wine,Rioja,150 ml;"
+      + "Batter,Beer,12 oz bottle",
+    prices: "Potatoes,30.00,50 lb sack,;Frozen fries,30.00,case,;"
+      + "Rioja,120.00,12 x 750 ml bottles,;Beer,36.00,24 x 12 oz cans,",
+    conversions: "Frozen fries,case,6 x 5 lb bags",
+  }
 
-      Dish    Before  After  Change  Supplier price  Yield  Portion  Selling price
-      Fries     4.50   4.40   -0.10           -0.10   0.00     0.00           0.00
-      Mash      5.70   5.62   -0.08           -0.08   0.00     0.00           0.00
-      Batter    2.50   2.50    0.00            0.00   0.00     0.00           0.00
-      Wine     10.00  10.00    0.00            0.00   0.00     0.00           0.00
+  after = Files {
+    ..before,
+    prices: "Potatoes,30.00,40# Bag,;Frozen fries,36.00,case,;Rioja,120.00,9 L,;Beer,36.00,18 lb,",
+    conversions: "Frozen fries,case,30 lb box",
+  }
 
-      Fries             -0.10
-        Supplier price  -0.10
-          Frozen fries  -0.10  30.00 per case (case = 6 x 5 lb bags) -> 36.00 per case (case = 30 lb box)
+  stdout = """
+    Margin per plate, from a to b
 
-      Mash              -0.08
-        Supplier price  -0.08
-          Potatoes      -0.08  30.00 per 50 lb sack -> 30.00 per 40# Bag
+    Dish    Before  After  Change  Supplier price  Yield  Portion  Selling price
+    Fries     4.50   4.40   -0.10           -0.10   0.00     0.00           0.00
+    Mash      5.70   5.62   -0.08           -0.08   0.00     0.00           0.00
+    Batter    2.50   2.50    0.00            0.00   0.00     0.00           0.00
+    Wine     10.00  10.00    0.00            0.00   0.00     0.00           0.00
 
-      """
-    expect run_command("--detail a b") == CommandResult { stdout }
-  })
+    Fries             -0.10
+      Supplier price  -0.10
+        Frozen fries  -0.10  30.00 per case (case = 6 x 5 lb bags) -> 36.00 per case (case = 30 lb box)
+
+    Mash              -0.08
+      Supplier price  -0.08
+        Potatoes      -0.08  30.00 per 50 lb sack -> 30.00 per 40# Bag
+
+    """
+  expect run(before, after, "--detail") == CommandResult { stdout }
 }
 
 test "a sack's whole weight isn't taken for each of its pounds" with scenarios {
-  with_kitchen(() => {
-    conversions = "Potatoes,1 lb sack,800 oz"
-    write_period("a", "Mash,6.00", "Mash,Potatoes,8 oz", "Potatoes,30.00,50 lb sack,", conversions)
-    line =
-      "dish-margin: a/conversions.csv:2: 1 lb sack = 800 oz disagrees with those units' sizes\n"
-    expect run_command("a a") == CommandResult { exit_code: 2, stderr: line + line }
-  })
+  files = serving("Potatoes,8 oz", "Potatoes,30.00,50 lb sack,", "Potatoes,1 lb sack,800 oz")
+  fault = "conversions.csv:2: 1 lb sack = 800 oz disagrees with those units' sizes"
+  stderr = "dish-margin: a/{fault}\ndish-margin: b/{fault}\n"
+  expect run(files, files) == CommandResult { exit_code: 2, stderr }
 }
 
 test "a 10# can isn't taken for ten pounds, nor for ten cans" with scenarios {
-  with_kitchen(() => {
-    write_period("a", "Pasta,15.00", "Pasta,Tomatoes,6 oz", "Tomatoes,5.10,102 oz can,")
-    write_period("b", "Pasta,15.00", "Pasta,Tomatoes,6 oz", "Tomatoes,5.10,10# can,")
-    stderr = "dish-margin: b/prices.csv:2: \"10# can\" is ambiguous: "
-      + "write a can's size as #10 can, and a weight as 10 lb\n"
-    expect run_command("a b") == CommandResult { exit_code: 2, stderr }
-  })
+  before = serving("Tomatoes,6 oz", "Tomatoes,5.10,102 oz can,")
+  after = serving("Tomatoes,6 oz", "Tomatoes,5.10,10# can,")
+  stderr = "dish-margin: b/prices.csv:2: \"10# can\" is ambiguous: "
+    + "write a can's size as #10 can, and a weight as 10 lb\n"
+  expect run(before, after) == CommandResult { exit_code: 2, stderr }
 }
 
 test "1.5 1/2 oz isn't taken for 2 oz" with scenarios {
-  with_kitchen(() => {
-    write_period("a", "Steak,34.00", "Steak,Butter,1 1/2 oz", "Butter,8.00,lb,")
-    write_period("b", "Steak,34.00", "Steak,Butter,1.5 1/2 oz", "Butter,8.00,lb,")
-    stderr =
-      "dish-margin: b/recipes.csv:2: \"1.5 1/2 oz\" isn't a portion, such as 6 oz or 1/2 cup\n"
-    expect run_command("a b") == CommandResult { exit_code: 2, stderr }
-  })
+  before = serving("Butter,1 1/2 oz", "Butter,8.00,lb,")
+  after = serving("Butter,1.5 1/2 oz", "Butter,8.00,lb,")
+  stderr = "dish-margin: b/recipes.csv:2: \"1.5 1/2 oz\" isn't a portion, such as 6 oz or 1/2 cup\n"
+  expect run(before, after) == CommandResult { exit_code: 2, stderr }
 }
 
 test "a #10 can and a 2 oz ladle are still the chef's own units" with scenarios {
-  with_kitchen(() => {
-    (menu, recipes) = ("Pasta,15.00;Roast,25.00", "Pasta,Tomatoes,6 oz;Roast,Gravy,2 oz ladle")
-    (gravy, can) = ("Gravy,16.00,1 gal jug,", "Tomatoes,#10 can,102 oz")
-    ladle = "Gravy,2 oz ladle,2 fl oz"
-    write_period("a", menu, recipes, "Tomatoes,30.60,6 #10 cans,;{gravy}", "{can};{ladle}")
-    write_period("b", menu, recipes, "Tomatoes,36.72,6 #10 cans,;{gravy}", can)
-    stdout = """
-      Margin per plate, from a to b
+  can = "Tomatoes,#10 can,102 oz"
+  before = Files {
+    menu: "Pasta,15.00;Roast,25.00",
+    recipes: "Pasta,Tomatoes,6 oz;Roast,Gravy,2 oz ladle",
+    prices: "Tomatoes,30.60,6 #10 cans,;Gravy,16.00,1 gal jug,",
+    conversions: "{can};Gravy,2 oz ladle,2 fl oz",
+  }
 
-      Dish   Before  After  Change  Supplier price  Yield  Portion  Selling price
-      Pasta   14.70  14.64   -0.06           -0.06   0.00     0.00           0.00
+  after = Files { ..before.with_edits([("30.60", "36.72")]), conversions: can }
+  stdout = """
+    Margin per plate, from a to b
 
-      Flagged and left uncosted
-        Roast: Gravy needs a piece size (1 oz ladle = ? fl oz) in b/conversions.csv
+    Dish   Before  After  Change  Supplier price  Yield  Portion  Selling price
+    Pasta   14.70  14.64   -0.06           -0.06   0.00     0.00           0.00
 
-      """
-    expect run_command("a b") == CommandResult { exit_code: 1, stdout }
-  })
+    Flagged and left uncosted
+      Roast: Gravy needs a piece size (1 oz ladle = ? fl oz) in b/conversions.csv
+
+    """
+  expect run(before, after) == CommandResult { exit_code: 1, stdout }
 }
 
 test "loaves, leaves and halves are a loaf's, a leaf's and a half's plurals" with scenarios {
-  with_kitchen(() => {
-    recipes = "Toast,Bread,2 slices;Toast,Sage,3 leaves;Toast,Peach,2 halves"
-    prices = "Sage,2.00,bunch,;Peach,0.25,half,"
-    conversions = "Bread,case,12 loaves;Bread,loaf,20 slices;Sage,bunch,40 leaf"
-    write_period("a", "Toast,8.00", recipes, "Bread,36.00,case,;{prices}", conversions)
-    write_period("b", "Toast,8.00", recipes, "Bread,48.00,case,;{prices}", conversions)
-    stdout = """
-      Margin per plate, from a to b
+  before = Files {
+    menu: "Toast,8.00",
+    recipes: "Toast,Bread,2 slices;Toast,Sage,3 leaves;Toast,Peach,2 halves",
+    prices: "Bread,36.00,case,;Sage,2.00,bunch,;Peach,0.25,half,",
+    conversions: "Bread,case,12 loaves;Bread,loaf,20 slices;Sage,bunch,40 leaf",
+  }
 
-      Dish   Before  After  Change  Supplier price  Yield  Portion  Selling price
-      Toast    7.05   6.95   -0.10           -0.10   0.00     0.00           0.00
+  after = before.with_edits([("36.00", "48.00")])
+  stdout = """
+    Margin per plate, from a to b
 
-      """
-    expect run_command("a b") == CommandResult { stdout }
-  })
+    Dish   Before  After  Change  Supplier price  Yield  Portion  Selling price
+    Toast    7.05   6.95   -0.10           -0.10   0.00     0.00           0.00
+
+    """
+  expect run(before, after) == CommandResult { stdout }
 }
 
 test "what README.md says can spoil a margin is costed as it says" with scenarios {
@@ -366,18 +371,16 @@ test "what README.md says can spoil a margin is costed as it says" with scenario
     ("Dish,Butter,1 oz,\";Dish,Morels,2 oz,\"", "Butter,1,oz,;Morels,2,oz,", "", "49.00"),
     ("Dish,Wine,1 bottle,", "Wine,120,12 x 500 ml bottles,", "Wine,bottle,750 ml", "35.00"),
   )
-  with_kitchen(() => {
-    for (name, lines) in [
-      ("menu", Text("dish,price;Dish,50")),
-      ("preps", "prep,makes,yield;Jus,1 qt,50%"),
-      ("recipes", "dish,ingredient,portion,notes;{recipes}"),
-      ("prices", "ingredient,price,per,yield;{prices}"),
-      ("conversions", "ingredient,amount,equals;{conversions}"),
-    ] {
-      write_file("q1/{name}.csv", "{lines.replace(";", "\n")}\n")
-    }
+  files = Files {
+    menu: "Dish,50",
+    preps_header: "prep,makes,yield",
+    preps: "Jus,1 qt,50%",
+    recipes_header: "dish,ingredient,portion,notes",
+    recipes,
+    prices,
+    conversions,
+  }
 
-    run = run_command("q1 q1")
-    expect run.exit_code == 0 and run.stdout.lines()[3].words().get(1) == margin
-  })
+  outcome = run(files, files)
+  expect outcome.exit_code == 0 and outcome.stdout.lines()[3].words().get(1) == margin
 }

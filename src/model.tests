@@ -1,7 +1,7 @@
 // Compares the printed report with a plain model, on generated kitchens. The model works in grams
 // and floating point, tries all six orders one by one, and shares no code with the program.
-import server/scenarios { run_command, write_file }
-import ./main
+import server/scenarios
+import ./period_files { Files, dollars, run }
 
 type Kind = weight | volume | count
 
@@ -41,29 +41,27 @@ fn Food.after(self) -> State {
 
 fn State.is_used(self) -> Bool { @portion.sevenths > 0 }
 
-fn write_period(folder: Str, menu_price: Price, states: [State], omitted: Omitted) {
-  var recipes = "dish,ingredient,portion\nDish,Water,1 cup\n"
-  var prices = "ingredient,price,per,yield\nWater,0,gal,\n"
-  var conversions = "ingredient,amount,equals\n"
-  for i, state in states {
-    recipes.add("Dish,{i},{state.portion.sevenths}/7 {state.portion.unit.text}\n")
-    per = if state.purchase.pack is :loose(unit) { unit.text } else { "case" }
-    prices.add("{i},{dollars(state.purchase.cents)},{per},{state.percent}%\n")
-    if state.purchase.pack is :case(pounds) and omitted != :pack_size {
-      conversions.add("{i},1 case,{pounds} lb\n")
-    }
-
-    if omitted != :density { conversions.add("{i},1 ml,0.8 g\n") }
-    if omitted != :piece_weight { conversions.add("{i},1 each,55 g\n") }
+fn files_of(menu_price: Price, states: [State], omitted: Omitted) -> Files {
+  var files = Files {
+    menu: "Dish,{dollars(menu_price)}",
+    recipes: "Dish,Water,1 cup",
+    prices: "Water,0,gal,",
   }
 
-  write_file("{folder}/menu.csv", "dish,price\nDish,{dollars(menu_price)}\n")
-  write_file("{folder}/recipes.csv", recipes)
-  write_file("{folder}/prices.csv", prices)
-  write_file("{folder}/conversions.csv", conversions)
-}
+  for i, state in states {
+    files.recipes.add(";Dish,{i},{state.portion.sevenths}/7 {state.portion.unit.text}")
+    per = if state.purchase.pack is :loose(unit) { unit.text } else { "case" }
+    files.prices.add(";{i},{dollars(state.purchase.cents)},{per},{state.percent}%")
+    if state.purchase.pack is :case(pounds) and omitted != :pack_size {
+      files.conversions.add(";{i},1 case,{pounds} lb")
+    }
 
-pub fn dollars(cents: Int) -> Text { "{cents / 100}.{(cents % 100).zero_pad(2)}" }
+    if omitted != :density { files.conversions.add(";{i},1 ml,0.8 g") }
+    if omitted != :piece_weight { files.conversions.add(";{i},1 each,55 g") }
+  }
+
+  files
+}
 
 fn needs(food: Food, omitted: Omitted) -> Bool {
   var kinds = Set<Kind>(), has_case = false
@@ -143,19 +141,18 @@ fn check_figures(row: Str, menu: (Price, Price), foods: [Food]) {
 }
 
 fn check_report(menu: (Price, Price), foods: [Food], omitted: Omitted) {
-  scenarios.run(main.main, autostart: false, scene: () => {
-    write_period("a", menu.0, foods.map(food => food.before), omitted)
-    write_period("b", menu.1, foods.map(food => food.after()), omitted)
-    run = run_command("a b")
-    if foods.any(food => needs(food, omitted)) {
-      expect run.exit_code == 1
-      expect run.stdout.contains("No dish could be costed")
-      expect run.stdout.contains("Flagged and left uncosted\n  Dish: ")
-    } else {
-      expect run.exit_code == 0
-      check_figures(run.stdout.lines()[3], menu, foods)
-    }
-  })
+  outcome = run(
+    files_of(menu.0, foods.map(food => food.before), omitted),
+    files_of(menu.1, foods.map(food => food.after()), omitted),
+  )
+  if foods.any(food => needs(food, omitted)) {
+    expect outcome.exit_code == 1
+    expect outcome.stdout.contains("No dish could be costed")
+    expect outcome.stdout.contains("Flagged and left uncosted\n  Dish: ")
+  } else {
+    expect outcome.exit_code == 0
+    check_figures(outcome.stdout.lines()[3], menu, foods)
+  }
 }
 
 test "the printed figures match the model" (menu: (Price, Price), foods: List<Food>)

@@ -1,8 +1,8 @@
 // Checks the printed report of generated kitchens with preparations inside preparations. The model
 // works in ounces and floating point, a whole path at a time, and shares no code with the program.
 import server/scenarios
-import ./house_made { Files, run }
-import ./model { Percent, Price, average_effects, cost, dollars }
+import ./model { Percent, Price, average_effects, cost }
+import ./period_files { Files, dollars, run }
 import ./whole_menu { entry, figures_in, is_near }
 
 // A fluid ounce of anything weighs two ounces.
@@ -80,13 +80,7 @@ fn Period.is_made(self, id: Id) -> Bool {
 }
 
 fn Period.files(self) -> Files {
-  var files = Files {
-    menu: "Dish,50",
-    preps: "",
-    recipes: "Dish,Water,1 oz",
-    prices: "Water,0,oz,",
-  }
-
+  var files = Files { menu: "Dish,50", recipes: "Dish,Water,1 oz", prices: "Water,0,oz," }
   for id, name in names {
     files.conversions.add(";{name},1 fl oz,2 oz")
     files.recipes.add(";Dish,{name},{@plate[id].count} {@plate[id].unit.text}")

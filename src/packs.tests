@@ -1,6 +1,6 @@
 // These tests run the real main on kitchens whose packs and pots change their names or sizes.
 import server/scenarios
-import ./house_made { Files, run }
+import ./period_files { Files, run }
 
 // The report's lines below its first heading, with single spaces.
 fn rows(before: Files, after: Files, options: Str = "") -> List<Text> {
@@ -12,7 +12,6 @@ fn rows(before: Files, after: Files, options: Str = "") -> List<Text> {
 test "another word for the case doesn't blame the supplier for a heavier chop" with scenarios {
   before = Files {
     menu: "Pork,25.00;Veal,30.00",
-    preps: "",
     recipes: "Pork,Pork chop,1 each;Veal,Veal chop,1 each",
     prices: "Pork chop,120.00,case,;Veal chop,120.00,case,",
     conversions: "Pork chop,case,12 lb;Pork chop,case,24 each;"
@@ -63,7 +62,6 @@ fn Pack.files(self, word: Str, served_in: Choice) -> Files {
 
   Files {
     menu: "Dish,90",
-    preps: "",
     recipes: "Dish,Food,{@served} {units[served_in]}",
     prices: "Food,{@price},{@per} {word},",
     conversions,
@@ -166,7 +164,6 @@ test "an each that has a weight or a volume gives the same figures as a loaf" (
 test "an each is still compared by count if the periods share nothing else" with scenarios {
   before = Files {
     menu: "Dish,20",
-    preps: "",
     recipes: "Dish,Melon,4 oz",
     prices: "Melon,4,each,",
     conversions: "Melon,each,2 lb",
@@ -203,7 +200,6 @@ test "the same gallon from a smaller pot is yield" with scenarios {
 test "the same pour from a smaller bottle is supplier price" with scenarios {
   before = Files {
     menu: "Red,12.00;White,12.00;Sherry,12.00;Salad,12.00",
-    preps: "",
     recipes: "Red,Merlot,1/5 bottle;White,Chablis,1/5 bottle;Sherry,Fino,1/5 bottle;"
       + "Salad,Kale,2 bunches",
     prices: "Merlot,20.00,bottle,;Chablis,240.00,case,;Fino,20.00,bottle,;Kale,1.00,bunch,",
@@ -234,7 +230,7 @@ fn SmallLink.link(self) -> Link { Link { pots: @pots, size: @size, taken: @taken
 data Wording { is_each: Bool, is_made_loose: Bool, is_taken_loose: Bool, is_sized: Bool }
 
 fn chain_files(links: [Link], wordings: [Wording], unit: Str) -> Files {
-  var files = Files { menu: "Dish,90", preps: "", recipes: "", prices: "" }
+  var files = Files { menu: "Dish,90", recipes: "", prices: "" }
   for i, name in chain {
     (Link { pots, size, taken }, wording) = (links[i], wordings[i])
     pot = if wording.is_each { "each" } else { "pot" }
@@ -309,7 +305,6 @@ fn effects(per: Str, portions: (Str, Str), conversions: (Str, Str)) -> Text {
   files = [(portions.0, conversions.0), (portions.1, conversions.1)].map(
     ((portion, sizes)) => Files {
       menu: "Dish,50",
-      preps: "",
       recipes: "Dish,Food,{portion.replace(";", ";Dish,Food,")}",
       prices: "Food,20,{per},",
       conversions: "Food,{sizes.replace(";", ";Food,")}",

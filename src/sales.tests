@@ -1,14 +1,10 @@
 // These tests run the real main on menus that say how many plates were sold.
 import server/scenarios { CommandResult }
-import ./house_made { Files, refusal, run }
-
-fn Files.counting(self, menu: Str) -> Files {
-  Files { ..self, menu, menu_header: "dish,price,sold" }
-}
+import ./house_made { refusal }
+import ./period_files { Files, run }
 
 const grill = Files {
   menu: "Steak,30.00;Lamb,40.00",
-  preps: "",
   recipes: "Steak,Beef,8 oz;Lamb,Lamb rack,8 oz",
   prices: "Beef,16.00,lb,;Lamb rack,18.00,lb,",
 }
@@ -40,7 +36,6 @@ test "each figure is rounded to a dollar, and Total adds up what's printed" with
   before = Files {
     menu_header: "dish,price,sold",
     menu: "Fries,6.00,10;Mash,6.00,10;Salad,9.00,10;Soup,8.00,10;Tart,10.00,10;Cod,24.00,10",
-    preps: "",
     recipes: "{others};Cod,Cod fillet,6 oz",
     prices: "Potatoes,0.60,lb,;Kale,4.00,lb,;Leeks,2.00,lb,;{steady}",
   }
@@ -48,7 +43,6 @@ test "each figure is rounded to a dollar, and Total adds up what's printed" with
   after = Files {
     menu_header: "Sold,dish,price",
     menu: "25,Fries,6.00;66,Mash,6.00;7,Salad,9.00;203,Soup,8.00;50,Tart,10.25;311,Cod,25.00",
-    preps: "",
     recipes: "{others};Cod,Cod fillet,7 oz",
     prices: "Potatoes,0.70,lb,;Kale,4.28,lb,;Leeks,2.00,lb,80%;{steady}",
   }

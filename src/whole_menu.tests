@@ -1,11 +1,11 @@
 // Checks the printed report of a generated menu against a model that shares no code with the
 // program. Unlike the one in model.tests, it has to choose a measure, since conversions change.
-import server/scenarios { run_command }
+import server/scenarios
 import ./kitchen {
   Amount, Dish, Edit, Food, Id, Kitchen, Line, Link, Measure, Period, Unit, dish_names, food_names,
 }
-import ./main
-import ./model { average_effects, cost, dollars }
+import ./model { average_effects, cost }
+import ./period_files { dollars, run }
 
 // One food in one dish in one period.
 data Use { period: Period, food: Id, portions: List<Amount> }
@@ -221,32 +221,22 @@ fn check_dish(report: Str, before: Period, after: Period, dish: Id) -> Bool {
   false
 }
 
-pub fn with_files(kitchen: Kitchen, scene: fn(Period, Period)) {
-  (before, after) = kitchen.periods()
-  scenarios.run(main.main, autostart: false, scene: () => {
-    before.write("a")
-    after.write("b")
-    scene(before, after)
-  })
-}
-
 fn check_report(kitchen: Kitchen) {
-  with_files(kitchen, (before, after) => {
-    run = run_command("a b")
-    (report, unsold) = run.stdout.cut_text("Recipes that aren't on the menu")
-    var is_any_flagged = false
-    for dish, name in dish_names {
-      if check_dish(report, before, after, dish) { is_any_flagged = true }
-      for (folder, period) in [("a", before), ("b", after)] {
-        is_unsold = not period.names(dish) and not period.holes.has(:recipe(dish))
-        expect (unsold else "").contains("{name}, in {folder}/") == is_unsold
-      }
+  (before, after) = kitchen.periods()
+  outcome = run(before.files(), after.files())
+  (report, unsold) = outcome.stdout.cut_text("Recipes that aren't on the menu")
+  var is_any_flagged = false
+  for dish, name in dish_names {
+    if check_dish(report, before, after, dish) { is_any_flagged = true }
+    for (folder, period) in [("a", before), ("b", after)] {
+      is_unsold = not period.names(dish) and not period.holes.has(:recipe(dish))
+      expect (unsold else "").contains("{name}, in {folder}/") == is_unsold
     }
+  }
 
-    changes = paragraph(report, "Dish ").filter_map(row => figures_in(row).get(2))
-    expect changes.is_sorted()
-    expect run.exit_code == if is_any_flagged { 1 } else { 0 }
-  })
+  changes = paragraph(report, "Dish ").filter_map(row => figures_in(row).get(2))
+  expect changes.is_sorted()
+  expect outcome.exit_code == if is_any_flagged { 1 } else { 0 }
 }
 
 test "each dish is reported once, and flagged just when it lacks something" (kitchen: Kitchen)
@@ -340,52 +330,47 @@ pub fn row_of(report: Str, dish: Id) -> List<Int>? {
 }
 
 test "--detail's figures add up, and stand beside what changed" (kitchen: Kitchen) with scenarios {
-  with_files(kitchen, (before, after) => {
-    report = run_command("a b --detail").stdout
-    for dish in 0..3 {
-      if row_of(report, dish) is some(row) { check_detail(report, row, before, after, dish) }
-    }
-  })
+  (before, after) = kitchen.periods()
+  report = run(before.files(), after.files(), "--detail").stdout
+  for dish in 0..3 {
+    if row_of(report, dish) is some(row) { check_detail(report, row, before, after, dish) }
+  }
 }
 
 // The tests below don't use the model, so they'd catch a mistake that it shares with the program.
 
 test "a food whose lines didn't change is never blamed" (kitchen: Kitchen, food: Id)
     with scenarios {
-  with_files(kitchen, (before, after) => {
-    var steady = Period { ..after, holes: before.holes }
-    steady.name_every_dish(before)
-    steady.foods[food] = before.foods[food]
-    for dish in 0..3 {
-      if [before, after].any(period => period.dishes[dish].lines.any(line => line.food == food)) {
-        steady.dishes[dish].lines = before.dishes[dish].lines
-      }
+  (before, after) = kitchen.periods()
+  var steady = Period { ..after, holes: before.holes }
+  steady.name_every_dish(before)
+  steady.foods[food] = before.foods[food]
+  for dish in 0..3 {
+    if [before, after].any(period => period.dishes[dish].lines.any(line => line.food == food)) {
+      steady.dishes[dish].lines = before.dishes[dish].lines
     }
+  }
 
-    steady.write("b")
-    report = run_command("a b --detail").stdout
-    expect report.starts_with("Margin") and not report.contains("\n    {food_names[food]}")
-  })
+  report = run(before.files(), steady.files(), "--detail").stdout
+  expect report.starts_with("Margin") and not report.contains("\n    {food_names[food]}")
 }
 
 test "the order of the files' lines changes no figure" (kitchen: Kitchen) with scenarios {
-  with_files(kitchen, (before, after) => {
-    summary = paragraph(run_command("a b").stdout, "Dish ")
-    before.write("a", is_upside_down: true)
-    after.write("b", is_upside_down: true)
-    expect paragraph(run_command("a b").stdout, "Dish ") == summary
-  })
+  (before, after) = kitchen.periods()
+  upright = run(before.files(), after.files())
+  upside_down = run(before.files(is_upside_down: true), after.files(is_upside_down: true))
+  expect paragraph(upside_down.stdout, "Dish ") == paragraph(upright.stdout, "Dish ")
 }
 
 test "going back undoes each effect, to within a rounding cent" (kitchen: Kitchen) with scenarios {
-  with_files(kitchen, (_, _) => {
-    (forward, backward) = (run_command("a b"), run_command("b a"))
-    expect forward.exit_code == backward.exit_code
-    for dish in 0..3 {
-      there = row_of(forward.stdout, dish) else continue
-      back = row_of(backward.stdout, dish) else panic("it's costed both ways")
-      expect there[0] == back[1] and there[1] == back[0]
-      for i in 3..7 { expect (there[i] + back[i]).abs() <= 1 }
-    }
-  })
+  (before, after) = kitchen.periods()
+  forward = run(before.files(), after.files())
+  backward = run(after.files(), before.files())
+  expect forward.exit_code == backward.exit_code
+  for dish in 0..3 {
+    there = row_of(forward.stdout, dish) else continue
+    back = row_of(backward.stdout, dish) else panic("it's costed both ways")
+    expect there[0] == back[1] and there[1] == back[0]
+    for i in 3..7 { expect (there[i] + back[i]).abs() <= 1 }
+  }
 }
