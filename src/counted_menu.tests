@@ -3,7 +3,7 @@ import big { Integer }
 import server/scenarios { CommandResult }
 import ./kitchen { Kitchen, dish_names }
 import ./period_files { Files, run }
-import ./whole_menu { row_of }
+import ./printed { dollar_rows, dollar_table, plate_cents }
 
 type Plates = Int where 0 <= it <= 1000
 
@@ -52,7 +52,7 @@ test "counts add a table that follows from the first, and change nothing else" (
   plain = run(before.files(), after.files(), options)
   counted = run(with_counts(before.files(), earlier), with_counts(after.files(), later), options)
   expected = [0, 1, 2].filter_map(dish => {
-    (dish_names[dish], try row_of(plain.stdout, dish), try later[dish])
+    (dish_names[dish], try plate_cents(plain, dish_names[dish]), try later[dish])
   })
 
   if expected.is_empty() {
@@ -60,11 +60,10 @@ test "counts add a table that follows from the first, and change nothing else" (
     return
   }
 
-  lines = counted.stdout.split_text("\n\n").list()[3].lines()
-  added = "\nIn dollars, on the plates sold in b\n\n{lines.join("\n")}\n"
+  added = "\nIn dollars, on the plates sold in b\n\n{dollar_table(counted)}\n"
   expect CommandResult { ..counted, stdout: counted.stdout.replace(added, "") } == plain
 
-  var rows = lines[1..].map(line => Row.read(line))
+  var rows = dollar_rows(counted).map(line => Row.read(line))
   total = rows.pop() else panic("there's a Total")
   expect total.name == "Total" and rows.size == expected.size
   expect total.figures == List.filled_by(6, i => rows.sum(row => row.figures[i]))

@@ -1,16 +1,13 @@
 // These tests run the real main on kitchens that make their own stocks and sauces.
 import server/scenarios { CommandResult }
 import ./period_files { Files, run }
+import ./printed { figures, flags, refusal, stories }
 
 const steak = Files {
   menu: "Steak,34.00",
   preps: "Demi-glace,2 qt;Stock,4 gal",
   recipes: "Steak,Demi-glace,2 fl oz;Demi-glace,Stock,2 gal;Stock,Bones,25 lb",
   prices: "Bones,2.00,lb,",
-}
-
-pub fn refusal(mistakes: [Str]) -> CommandResult {
-  CommandResult { exit_code: 2, stderr: mistakes.map(each => "dish-margin: {each}\n").join("") }
 }
 
 test "a name in either preps.csv isn't misspelled, nor off the menu" with scenarios {
@@ -129,15 +126,10 @@ test "a chain can have six preparations, and no more, even if it's unused" with 
   expect run(steak, files) == refusal(["b/preps.csv:8: the preparation Sauce 5 {fault}"])
 }
 
-// The figures of the first dish in the report.
-fn figures(before: Files, after: Files) -> Text {
-  run(before, after).stdout.lines()[3].words().list()[1..].join(" ")
-}
-
 test "a dish pays for its share of each batch, however the preparations are listed" with scenarios {
   // A batch of stock costs $50, half of it goes into the demi-glace, and a plate gets 1/32 of that.
   reordered = Files { ..steak, preps: "Stock,4 gal;Demi-glace,2 qt" }
-  expect figures(steak, reordered) == "33.22 33.22 0.00 0.00 0.00 0.00 0.00"
+  expect figures(run(steak, reordered)) == "33.22 33.22 0.00 0.00 0.00 0.00 0.00"
 }
 
 test "a batch's cost is never rounded" with scenarios {
@@ -148,7 +140,7 @@ test "a batch's cost is never rounded" with scenarios {
     prices: "Salt,1.00,kg,",
   }
 
-  expect figures(files, files) == "16.00 16.00 0.00 0.00 0.00 0.00 0.00"
+  expect figures(run(files, files)) == "16.00 16.00 0.00 0.00 0.00 0.00 0.00"
 }
 
 test "something made in one period and bought in the other is one ingredient" with scenarios {
@@ -226,12 +218,6 @@ test "a gap flags only the dishes that need it" with scenarios {
   expect run(before, after) == CommandResult { exit_code: 1, stdout }
 }
 
-fn flags(before: Files, after: Files) -> List<Text> {
-  outcome = run(before, after)
-  expect outcome.exit_code == 1
-  (outcome.stdout.cut_text("uncosted\n").1 else "").lines().map(line => Text(line.trim()))
-}
-
 test "a dish is flagged with everything that its preparations lack" with scenarios {
   lacking = Files {
     ..steak,
@@ -240,7 +226,7 @@ test "a dish is flagged with everything that its preparations lack" with scenari
     prices: "Bones,2.00,case,",
   }
 
-  expect flags(steak, lacking) == [
+  expect flags(run(steak, lacking)) == [
     "Steak: Demi-glace needs a pack size (1 pot = ? fl oz) in b/conversions.csv",
     "Steak: Stock in Demi-glace needs a batch size in b/preps.csv",
     "Steak: Bones in Stock in Demi-glace needs a pack size (1 case = ? oz) in b/conversions.csv",
@@ -251,7 +237,7 @@ test "a dish is flagged with everything that its preparations lack" with scenari
 }
 
 test "one period's preps.csv isn't used to cost the other" with scenarios {
-  expect flags(Files { ..steak, preps: "Demi-glace,2 qt" }, steak)
+  expect flags(run(Files { ..steak, preps: "Demi-glace,2 qt" }, steak))
     == ["Steak: Stock in Demi-glace needs a price in a/prices.csv"]
 }
 
@@ -263,9 +249,9 @@ test "amounts that move to another measure need a conversion, at any depth" with
   }
 
   reason = "in conversions.csv, to compare its two portions"
-  expect flags(steak, by_count)
+  expect flags(run(steak, by_count))
     == ["Steak: Bones in Stock in Demi-glace needs a piece size (1 each = ? oz) {reason}"]
-  expect figures(steak, Files { ..by_count, conversions: "Bones,each,2.5 lb" })
+  expect figures(run(steak, Files { ..by_count, conversions: "Bones,each,2.5 lb" }))
     == "33.22 33.22 0.00 0.00 0.00 0.00 0.00"
 
   by_weight = Files {
@@ -274,7 +260,7 @@ test "amounts that move to another measure need a conversion, at any depth" with
     recipes: steak.recipes.replace("2 gal", "16 lb"),
   }
 
-  expect flags(steak, by_weight)
+  expect flags(run(steak, by_weight))
     == ["Steak: Stock in Demi-glace needs a density (1 cup = ? g) {reason}"]
 }
 
@@ -320,11 +306,11 @@ test "more in each unit is yield if the batch's size changed, and otherwise port
 test "a move to another measure resizes a batch, and so does a smaller pot" with scenarios {
   richer = Files { ..steak, recipes: steak.recipes.replace("25 lb", "50 lb") }
   weighed = Files { ..richer, preps: "Demi-glace,2 qt;Stock,32 lb", conversions: "Stock,gal,8 lb" }
-  expect figures(steak, richer) == "33.22 32.44 -0.78 0.00 0.00 -0.78 0.00"
-  expect figures(steak, weighed) == "33.22 32.44 -0.78 0.00 -0.78 0.00 0.00"
+  expect figures(run(steak, richer)) == "33.22 32.44 -0.78 0.00 0.00 -0.78 0.00"
+  expect figures(run(steak, weighed)) == "33.22 32.44 -0.78 0.00 -0.78 0.00 0.00"
 
   potted = Files { ..steak, preps: "Demi-glace,2 qt;Stock,1 pot", conversions: "Stock,pot,4 gal" }
-  expect figures(potted, Files { ..potted, conversions: "Stock,pot,2 gal" })
+  expect figures(run(potted, Files { ..potted, conversions: "Stock,pot,2 gal" }))
     == "33.22 32.44 -0.78 0.00 -0.78 0.00 0.00"
 }
 
@@ -345,7 +331,7 @@ test "a conversion resizes a batch only in the unit that it's compared in" with 
     conversions: "Pasta,pan,12 pieces;{was}",
   }
 
-  expect figures(before, Files { ..before, conversions: "Pasta,pan,10 pieces;{now}" })
+  expect figures(run(before, Files { ..before, conversions: "Pasta,pan,10 pieces;{now}" }))
     == "16.00 15.60 -0.40 0.00 {blame} 0.00"
 }
 
@@ -357,8 +343,8 @@ test "what's added or dropped is all portion, even deep in a batch that shrank" 
     prices: "Veal,4.00,lb,50%",
   }
 
-  expect figures(steak, swapped) == "33.22 21.50 -11.72 0.00 0.00 -11.72 0.00"
-  expect figures(swapped, steak) == "21.50 33.22 +11.72 0.00 0.00 +11.72 0.00"
+  expect figures(run(steak, swapped)) == "33.22 21.50 -11.72 0.00 0.00 -11.72 0.00"
+  expect figures(run(swapped, steak)) == "21.50 33.22 +11.72 0.00 0.00 +11.72 0.00"
 }
 
 test "--detail follows a new price along each route to the plate" with scenarios {
@@ -437,14 +423,8 @@ const duck = Files {
   prices: "Wine,9,L,100%;Bones,2,lb,;Shallots,3,lb,90%;Salt,1,kg,",
 }
 
-// The lines of --detail below the dish's name, without their figures.
 fn quoted(before: Files, edits: [(Str, Str)]) -> List<Text> {
-  outcome = run(before, before.with_edits(edits), "--detail")
-  expect outcome.exit_code == 0
-  outcome.stdout.lines().filter(line => line.starts_with(" ")).map(line => {
-    cells = line.split_text("  ").map(cell => Text(cell.trim())).filter(cell => cell != "")
-    (cells[..1] + cells[2..]).join(": ")
-  })
+  stories(run(before, before.with_edits(edits), "--detail"))
 }
 
 test "each change is quoted once, from the plate inward" with scenarios {

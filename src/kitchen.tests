@@ -1,6 +1,6 @@
 // Generates kitchens for whole_menu.tests and counted_menu.tests. Three dishes share three foods,
 // so recipes overlap and often have a food on several lines.
-import ./model { Percent, Price }
+import ./model_math { Percent, Price }
 import ./period_files { Files, dollars }
 
 pub table Measure | unit: Str {

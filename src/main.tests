@@ -1,6 +1,7 @@
 // These tests run the real main on a simulated machine.
 import server/scenarios { CommandResult, run_command, write_file }
 import ./period_files { Files, run, serving }
+import ./printed { figures }
 
 const soup_and_lamb = Files {
   menu: "Soup,9;Lamb,30",
@@ -381,6 +382,5 @@ test "what README.md says can spoil a margin is costed as it says" with scenario
     conversions,
   }
 
-  outcome = run(files, files)
-  expect outcome.exit_code == 0 and outcome.stdout.lines()[3].words().get(1) == margin
+  expect figures(run(files, files)).starts_with("{margin} ")
 }

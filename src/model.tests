@@ -1,7 +1,9 @@
 // Compares the printed report with a plain model, on generated kitchens. The model works in grams
 // and floating point, tries all six orders one by one, and shares no code with the program.
 import server/scenarios
+import ./model_math { Percent, Price, average_effects, cost }
 import ./period_files { Files, dollars, run }
+import ./printed { plate_cents }
 
 type Kind = weight | volume | count
 
@@ -16,9 +18,7 @@ table Unit | text: Str | kind: Kind | grams: F64 {
   dozen    | "dozen"   | :count     | 660.0
 }
 
-pub type Price = Int where 0 <= it <= 30_000
 type Pounds = Int where 1 <= it <= 50
-pub type Percent = Int where 1 <= it <= 100
 type Sevenths = Int where 0 <= it <= 6
 
 type Pack = loose(Unit) | case(Pounds)
@@ -93,8 +93,6 @@ fn factors(state: State) -> [F64; 3] {
   ]
 }
 
-pub fn cost(values: [F64; 3]) -> F64 { values[0] * values[2] / values[1] }
-
 fn effects(food: Food) -> [F64; 3] {
   before = factors(food.before)
   after = factors(food.after())
@@ -105,25 +103,10 @@ fn effects(food: Food) -> [F64; 3] {
   average_effects(before, after)
 }
 
-pub fn average_effects(before: [F64; 3], after: [F64; 3]) -> [F64; 3] {
-  var average = [0.0; 3]
-  for order in [[0, 1, 2], [0, 2, 1], [1, 0, 2], [1, 2, 0], [2, 0, 1], [2, 1, 0]] {
-    var values = copy before
-    for factor in order {
-      was = cost(values)
-      values[factor] = after[factor]
-      average[factor] += (was - cost(values)) / 6.0
-    }
-  }
-
-  average
-}
-
 // The margin of error is for the model's floating point.
 fn is_near(cents: Int, exact: F64, limit: F64) -> Bool { (F64(cents) - exact).abs() < limit + 1e-4 }
 
-fn check_figures(row: Str, menu: (Price, Price), foods: [Food]) {
-  figures = row.words().filter_map(word => word.replace(".", "").to_int())
+fn check_figures(figures: [Int], menu: (Price, Price), foods: [Food]) {
   [before, after, change, price, trim, portion, selling] = figures else panic("a row has 7 figures")
 
   expect is_near(menu.0 - before, foods.sum(food => cost(factors(food.before))), 0.5)
@@ -151,7 +134,7 @@ fn check_report(menu: (Price, Price), foods: [Food], omitted: Omitted) {
     expect outcome.stdout.contains("Flagged and left uncosted\n  Dish: ")
   } else {
     expect outcome.exit_code == 0
-    check_figures(outcome.stdout.lines()[3], menu, foods)
+    check_figures(plate_cents(outcome, "Dish") else panic("it has a row"), menu, foods)
   }
 }
 

@@ -1,9 +1,9 @@
 // Checks the printed report of generated kitchens with preparations inside preparations. The model
 // works in ounces and floating point, a whole path at a time, and shares no code with the program.
-import server/scenarios
-import ./model { Percent, Price, average_effects, cost }
+import server/scenarios { CommandResult }
+import ./model_math { Percent, Price, average_effects, cost, is_near }
 import ./period_files { Files, dollars, run }
-import ./whole_menu { entry, figures_in, is_near }
+import ./printed { after_plate_rows, entry, plate_cents }
 
 // A fluid ounce of anything weighs two ounces.
 table Unit | text: Str | is_weight: Bool | ounces: Int {
@@ -163,18 +163,22 @@ fn label(path: [Id], factor: Int) -> Text {
 
 const effect_titles: List<Text> = ["Supplier price", "Yield", "Portion"]
 
+fn row_in(outcome: CommandResult) -> List<Int> {
+  plate_cents(outcome, "Dish") else panic("the dish is explained")
+}
+
 test "each figure of --detail matches the model" (a: Period, edits: Edits) with scenarios {
   b = a.with_edits(edits)
   report = run(a.files(), b.files(), "--detail")
   expect report.exit_code == 0
   all = paths(a, b, [])
-  lines = report.stdout.lines()
-  row = figures_in(lines[3])
+  lines = after_plate_rows(report)
+  row = row_in(report)
   expect is_near(5000 - row[0], all.map(path => cost(a.factors(b, path))), 0.5)
   expect is_near(5000 - row[1], all.map(path => cost(b.factors(a, path))), 0.5)
   expect row[2] == row[1] - row[0] and row[2] == row[3..].sum()
 
-  var at = 6
+  var at = 1  // The first line names the dish.
   for factor, title in effect_titles {
     expect is_near(row[3 + factor], all.map(path => effects(a, b, path)[factor]), 1.0)
     if (lines.get(at) else "").starts_with("  {title}") {
@@ -229,8 +233,8 @@ test "a margin is what it would be with each bought share on the dish's own reci
   edits: Edits,
 ) with scenarios {
   b = a.with_edits(edits)
-  nested = figures_in(run(a.files(), b.files()).stdout.lines()[3])
-  flat = figures_in(run(a.without_preparations(), b.without_preparations()).stdout.lines()[3])
+  nested = row_in(run(a.files(), b.files()))
+  flat = row_in(run(a.without_preparations(), b.without_preparations()))
   expect nested[..3] == flat[..3]
 }
 
@@ -275,7 +279,7 @@ test "one change inside a batch gets all the blame, and never points the wrong w
     else => [:amount(prep, id, Amount { ..a.batches[prep].recipe[id], count: 2 })]
   }
 
-  row = figures_in(run(before.files(), before.with_edits(worse).files()).stdout.lines()[3])
+  row = row_in(run(before.files(), before.with_edits(worse).files()))
   expect row[2] <= 0
   for i in 0..4 {
     expect row[3 + i] == if i == factor { row[2] } else { 0 }

@@ -1,13 +1,7 @@
 // These tests run the real main on kitchens whose packs and pots change their names or sizes.
 import server/scenarios
-import ./period_files { Files, run }
-
-// The report's lines below its first heading, with single spaces.
-fn rows(before: Files, after: Files, options: Str = "") -> List<Text> {
-  outcome = run(before, after, options)
-  expect outcome.exit_code == 0
-  outcome.stdout.lines()[3..].map(line => line.words().list().join(" ")).filter(line => line != "")
-}
+import ./period_files { Files, run, serving }
+import ./printed { body, cost_effects, figures, plate_rows }
 
 test "another word for the case doesn't blame the supplier for a heavier chop" with scenarios {
   before = Files {
@@ -26,7 +20,7 @@ test "another word for the case doesn't blame the supplier for a heavier chop" w
       + "Veal chop,{pack},12 lb;Veal chop,{pack},30 each",
   }
 
-  expect rows(before, after) == [
+  expect body(run(before, after)) == [
     "Pork 20.00 19.00 -1.00 0.00 0.00 -1.00 0.00",
     "Veal 25.00 25.60 +0.60 -0.45 0.00 +1.05 0.00",
   ]
@@ -42,7 +36,7 @@ test "a pan that's renamed and cut into fewer pieces is yield" with scenarios {
   }
 
   tray = Files { ..pan, preps: "Pasta,1 tray", conversions: "Pasta,tray,10 pieces;Pasta,tray,9 lb" }
-  expect rows(pan, tray) == ["Lasagna 16.00 15.60 -0.40 0.00 -0.40 0.00 0.00"]
+  expect body(run(pan, tray)) == ["Lasagna 16.00 15.60 -0.40 0.00 -0.40 0.00 0.00"]
 }
 
 // The numbers are small, so that a pack often keeps one size while another changes.
@@ -68,12 +62,6 @@ fn Pack.files(self, word: Str, served_in: Choice) -> Files {
   }
 }
 
-// The dish's figures, or the line that says that it has none.
-fn verdict(before: Files, after: Files) -> Text {
-  outcome = run(before, after)
-  outcome.stdout.lines()[if outcome.exit_code == 0 { 3 } else { 2 }]
-}
-
 test "a new name for the pack that's bought changes no figure" (
   was: Pack,
   now: Pack,
@@ -81,9 +69,9 @@ test "a new name for the pack that's bought changes no figure" (
   second: Choice?,
 ) with scenarios {
   later = second else first
-  same = verdict(was.files("case", first), now.files("case", later))
-  expect verdict(was.files("case", first), now.files("box", later)) == same
-  expect verdict(was.files("tray", first), now.files("case", later)) == same
+  same = plate_rows(run(was.files("case", first), now.files("case", later)))
+  expect plate_rows(run(was.files("case", first), now.files("box", later))) == same
+  expect plate_rows(run(was.files("tray", first), now.files("case", later))) == same
 }
 
 test "a smaller loaf is supplier price, and a smaller roast is yield, even by each" with scenarios {
@@ -105,7 +93,7 @@ test "a smaller loaf is supplier price, and a smaller roast is yield, even by ea
     conversions: before.conversions.replace("20", "16").replace("10 lb", "8 lb"),
   }
 
-  expect rows(before, after) == [
+  expect body(run(before, after)) == [
     "Carvery 17.00 16.25 -0.75 0.00 -0.75 0.00 0.00",
     "Toast 8.20 8.00 -0.20 -0.20 0.00 0.00 0.00",
     "Melt 11.60 11.50 -0.10 -0.10 0.00 0.00 0.00",
@@ -152,13 +140,15 @@ test "an each that has a weight or a volume gives the same figures as a loaf" (
   second: Uncounted?,
 ) with scenarios {
   sized_in = each(1, 2)
-  verdicts = ["each", "loaf"].map(
-    word => verdict(
-      was.sourced(word, source, first, sized_in),
-      now.sourced(word, new_source else source, second else first, sized_in),
+  tables = ["each", "loaf"].map(
+    word => plate_rows(
+      run(
+        was.sourced(word, source, first, sized_in),
+        now.sourced(word, new_source else source, second else first, sized_in),
+      )
     )
   )
-  expect verdicts[0] == verdicts[1]
+  expect tables[0] == tables[1]
 }
 
 test "an each is still compared by count if the periods share nothing else" with scenarios {
@@ -170,7 +160,7 @@ test "an each is still compared by count if the periods share nothing else" with
   }
 
   after = Files { ..before, recipes: "Dish,Melon,1 cup", conversions: "Melon,each,4 cups" }
-  expect rows(before, after) == ["Dish 19.50 19.00 -0.50 0.00 0.00 -0.50 0.00"]
+  expect body(run(before, after)) == ["Dish 19.50 19.00 -0.50 0.00 0.00 -0.50 0.00"]
 }
 
 const potted = Files {
@@ -183,13 +173,13 @@ const potted = Files {
 
 test "doubling both batches gets no blame, though one takes the other by the pot" with scenarios {
   doubled = potted.with_edits([("2 qt", "4 qt"), ("2 gal", "4 gal"), ("24 lb", "48 lb")])
-  expect rows(potted, doubled, "--detail") == ["Steak 32.50 32.50 0.00 0.00 0.00 0.00 0.00"]
+  expect body(run(potted, doubled, "--detail")) == ["Steak 32.50 32.50 0.00 0.00 0.00 0.00 0.00"]
 }
 
 test "the same gallon from a smaller pot is yield" with scenarios {
   before = potted.with_edits([("glace,Stock,1 pot", "glace,Stock,1/2 pot")])
   after = before.with_edits([("1/2 pot", "2/3 pot"), ("2 gal", "1.5 gal")])
-  expect rows(before, after, "--detail") == [
+  expect body(run(before, after, "--detail")) == [
     "Steak 33.25 33.00 -0.25 0.00 -0.25 0.00 0.00",
     "Steak -0.25",
     "Yield -0.25",
@@ -209,7 +199,7 @@ test "the same pour from a smaller bottle is supplier price" with scenarios {
 
   after =
     before.with_edits([("Fino,1/5", "Fino,1/3"), ("1/5", "1/4"), ("750", "600"), ("50 g", "60 g")])
-  expect rows(before, after) == [
+  expect body(run(before, after)) == [
     "Sherry 8.00 5.33 -2.67 -1.17 0.00 -1.50 0.00",
     "Red 8.00 7.00 -1.00 -1.00 0.00 0.00 0.00",
     "White 8.00 7.00 -1.00 -1.00 0.00 0.00 0.00",
@@ -267,8 +257,8 @@ test "scaling whole batches gets no blame, however one takes another" (
   sized = wordings.map(wording => Wording { ..wording, is_sized: true })
   unit = each("lb", "gal")
   (was, now) = (chain_files(before, sized, unit), chain_files(after, sized, unit))
-  margin = rows(was, was)[0].words().list()[1]
-  expect rows(was, now, "--detail") == ["Dish {margin} {margin} 0.00 0.00 0.00 0.00 0.00"]
+  margin = figures(run(was, was)).cut(' ').0
+  expect body(run(was, now, "--detail")) == ["Dish {margin} {margin} 0.00 0.00 0.00 0.00 0.00"]
 }
 
 test "a new number of pots counts by what they hold, and the same number by the pot" (
@@ -296,22 +286,21 @@ test "a new number of pots counts by what they hold, and the same number by the 
   }
 
   unit = each("lb", "gal")
-  expect rows(chain_files(before, by_the_pot, unit), chain_files(after, by_the_pot, unit))
-    == rows(chain_files(before, plain, unit), chain_files(after, plain, unit))
+  expect body(run(chain_files(before, by_the_pot, unit), chain_files(after, by_the_pot, unit)))
+    == body(run(chain_files(before, plain, unit), chain_files(after, plain, unit)))
 }
 
 // The effects on a plate of food that costs 20.00 `per` in both periods.
 fn effects(per: Str, portions: (Str, Str), conversions: (Str, Str)) -> Text {
-  files = [(portions.0, conversions.0), (portions.1, conversions.1)].map(
-    ((portion, sizes)) => Files {
-      menu: "Dish,50",
-      recipes: "Dish,Food,{portion.replace(";", ";Dish,Food,")}",
-      prices: "Food,20,{per},",
-      conversions: "Food,{sizes.replace(";", ";Food,")}",
-    }
-  )
+  files = [(portions.0, conversions.0), (portions.1, conversions.1)].map(((portion, sizes)) => {
+    serving(
+      "Food,{portion.replace(";", ";Food,")}",
+      "Food,20,{per},",
+      "Food,{sizes.replace(";", ";Food,")}",
+    )
+  })
 
-  rows(files[0], files[1])[0].words().list()[4..7].join(" ")
+  cost_effects(run(files[0], files[1]))
 }
 
 test "a new number of items goes by weight, or else volume, if both periods give it"
@@ -348,7 +337,7 @@ test "a heavier bunch gets no blame in a batch that's doubled" with scenarios {
   }
 
   doubled = pesto.with_edits([("1 qt", "2 qt"), ("2 bunches", "4 bunches"), ("50 g", "60 g")])
-  expect rows(pesto, doubled, "--detail") == ["Pasta 16.00 16.00 0.00 0.00 0.00 0.00 0.00"]
+  expect body(run(pesto, doubled, "--detail")) == ["Pasta 16.00 16.00 0.00 0.00 0.00 0.00 0.00"]
 }
 
 test "another ladle doesn't blame the price of a liter for a density that isn't used"
@@ -367,7 +356,7 @@ test "each dish counts a batch's bottles by the unit that it takes the batch in"
   }
 
   after = before.with_edits([("1 qt", "2 qt"), ("750 ml", "1500 ml")])
-  expect rows(before, after, "--detail") == [
+  expect body(run(before, after, "--detail")) == [
     "Shared 28.00 28.00 0.00 0.00 0.00 0.00 0.00",
     "Ladled 28.00 29.00 +1.00 +1.00 0.00 0.00 0.00",
     "Ladled +1.00",

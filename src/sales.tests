@@ -1,7 +1,7 @@
 // These tests run the real main on menus that say how many plates were sold.
 import server/scenarios { CommandResult }
-import ./house_made { refusal }
 import ./period_files { Files, run }
+import ./printed { dollar_rows, refusal }
 
 const grill = Files {
   menu: "Steak,30.00;Lamb,40.00",
@@ -180,12 +180,6 @@ test "a smaller pot is yield, and a pan that's cut into fewer pieces is portion"
   expect run(before, after) == CommandResult { stdout }
 }
 
-// The rows of the table in dollars, with one space between their cells.
-fn printed_rows(report: Str) -> List<Text> {
-  found = report.split_text("\n\n").get(3) else panic("there's a second table")
-  found.lines()[1..].map(line => line.words().list().join(" "))
-}
-
 test "a tie in whole dollars goes by name, and Total is last even among namesakes" with scenarios {
   before = Files {
     ..grill,
@@ -193,22 +187,21 @@ test "a tie in whole dollars goes by name, and Total is last even among namesake
     recipes: "Ziti,Beef,1 oz;Total,Beef,1 oz;apple,Beef,1 oz",
   }
 
-  expect printed_rows(run(before, before.counting("Ziti,6.60,1;Total,7,1;apple,7.40,1")).stdout)
+  expect dollar_rows(run(before, before.counting("Ziti,6.60,1;Total,7,1;apple,7.40,1")))
     == ["apple 1 -3 0 0 0 -3", "Total 1 -3 0 0 0 -3", "Ziti 1 -3 0 0 0 -3", "Total 3 -9 0 0 0 -9"]
 }
 
 test "a row adds up, even if its effects' nearest dollars wouldn't" with scenarios {
   // The supplier price comes to -0.60, and the selling price to -0.70.
-  expect printed_rows(run(grill, dearer.counting("Steak,29.30,1;Lamb,40,")).stdout)
+  expect dollar_rows(run(grill, dearer.counting("Steak,29.30,1;Lamb,40,")))
     == ["Steak 1 -1 0 0 0 -1", "Total 1 -1 0 0 0 -1"]
 }
 
 test "a count can be too large for 64 bits" with scenarios {
   zeros = "0".repeat(30)
-  expect printed_rows(run(grill, dearer.counting("Steak,30,10{zeros};Lamb,40,01{zeros}")).stdout)
-    == [
-      "Steak 10{zeros} -6{zeros} -6{zeros} 0 0 0",
-      "Lamb 1{zeros} -4{zeros} -4{zeros} 0 0 0",
-      "Total 11{zeros} -10{zeros} -10{zeros} 0 0 0",
-    ]
+  expect dollar_rows(run(grill, dearer.counting("Steak,30,10{zeros};Lamb,40,01{zeros}"))) == [
+    "Steak 10{zeros} -6{zeros} -6{zeros} 0 0 0",
+    "Lamb 1{zeros} -4{zeros} -4{zeros} 0 0 0",
+    "Total 11{zeros} -10{zeros} -10{zeros} 0 0 0",
+  ]
 }

@@ -4,8 +4,9 @@ import server/scenarios
 import ./kitchen {
   Amount, Dish, Edit, Food, Id, Kitchen, Line, Link, Measure, Period, Unit, dish_names, food_names,
 }
-import ./model { average_effects, cost }
+import ./model_math { average_effects, cost, is_near }
 import ./period_files { dollars, run }
+import ./printed { cents_in, entry, paragraph, plate_cents, plate_rows }
 
 // One food in one dish in one period.
 data Use { period: Period, food: Id, portions: List<Amount> }
@@ -154,21 +155,6 @@ fn part_of(before: Period, after: Period, dish: Id, food: Id) -> Part? {
   part
 }
 
-// The margin of error is for the model's floating point, and grows with the terms.
-pub fn is_near(cents: Int, terms: [F64], limit: F64) -> Bool {
-  (F64(cents) - terms.sum()).abs() < limit + 1e-4 + 1e-13 * terms.sum(term => term.abs())
-}
-
-pub fn figures_in(line: Str) -> List<Int> {
-  line.words().filter_map(word => if word.has('.') { word.replace(".", "").to_int() } else { none })
-}
-
-// Returns the lines of the paragraph that starts with `title`, if there is one.
-fn paragraph(report: Str, title: Str) -> List<Text> {
-  found = report.split_text("\n\n").first_where(each => each.starts_with(title)) else return []
-  found.lines().map(line => Text(line))
-}
-
 // Every line that names the dish is in the one paragraph where it belongs. Returns those lines.
 fn only_under(report: Str, title: Str, dish: Id) -> List<Text> {
   lines = paragraph(report, title).filter(line => line.contains(dish_names[dish]))
@@ -178,7 +164,7 @@ fn only_under(report: Str, title: Str, dish: Id) -> List<Text> {
 
 fn check_row(row: Str, price_before: Int, price_after: Int, parts: [Part]) {
   [before, after, change, price, trim, portion, selling] =
-    figures_in(row) else panic("a row has 7 figures")
+    cents_in(row) else panic("a row has 7 figures")
   expect is_near(price_before - before, parts.map(part => part.cost_before), 0.5)
   expect is_near(price_after - after, parts.map(part => part.cost_after), 0.5)
   expect change == after - before and change == price + trim + portion + selling
@@ -195,7 +181,7 @@ fn check_dish(report: Str, before: Period, after: Period, dish: Id) -> Bool {
   parts = [0, 1, 2].filter_map(food => part_of(before, after, dish, food))
   if lacks_recipe or parts.size < 3 {
     gaps = only_under(report, "Flagged", dish).join("\n")
-    expect figures_in(gaps).is_empty()
+    expect cents_in(gaps).is_empty()
     expect gaps.contains("needs a recipe") == lacks_recipe
     for food, name in food_names {
       expect gaps.contains("{name} needs") == parts.all(part => part.food != food)
@@ -209,7 +195,7 @@ fn check_dish(report: Str, before: Period, after: Period, dish: Id) -> Bool {
     [period] => {
       [line] = only_under(report, "On only one menu", dish) else panic("it's listed once")
       expect line.contains(if after.sells(dish) { "added" } else { "dropped" })
-      plate = period.dishes[dish].cents - figures_in(line)[0]
+      plate = period.dishes[dish].cents - cents_in(line)[0]
       expect is_near(plate, parts.map(part => part.cost_before + part.cost_after), 0.5)
     }
     else => {
@@ -234,7 +220,7 @@ fn check_report(kitchen: Kitchen) {
     }
   }
 
-  changes = paragraph(report, "Dish ").filter_map(row => figures_in(row).get(2))
+  changes = plate_rows(outcome).map(row => cents_in(row)[2])
   expect changes.is_sorted()
   expect outcome.exit_code == if is_any_flagged { 1 } else { 0 }
 }
@@ -268,13 +254,6 @@ test "the measure is right however a food is bought and served" with scenarios {
 }
 
 const effect_titles: List<Text> = ["Supplier price", "Yield", "Portion", "Selling price"]
-
-// The figure and the story that follow a label of --detail.
-pub fn entry(line: Str, label: Str) -> (Int, Text) {
-  expect line.starts_with("{label}  ")
-  (figure, story) = line.trim_prefix(label).trim().cut(' ')
-  (figures_in(figure)[0], (story else "").trim())
-}
 
 // A factor as the files have it.
 fn Use.written(self, factor: Int) -> Text {
@@ -325,15 +304,12 @@ fn check_detail(report: Str, row: [Int], before: Period, after: Period, dish: Id
   expect lines.is_empty()
 }
 
-pub fn row_of(report: Str, dish: Id) -> List<Int>? {
-  figures_in(try paragraph(report, "Dish ").first_where(line => line.starts_with(dish_names[dish])))
-}
-
 test "--detail's figures add up, and stand beside what changed" (kitchen: Kitchen) with scenarios {
   (before, after) = kitchen.periods()
-  report = run(before.files(), after.files(), "--detail").stdout
-  for dish in 0..3 {
-    if row_of(report, dish) is some(row) { check_detail(report, row, before, after, dish) }
+  outcome = run(before.files(), after.files(), "--detail")
+  for dish, name in dish_names {
+    row = plate_cents(outcome, name) else continue
+    check_detail(outcome.stdout, row, before, after, dish)
   }
 }
 
@@ -367,9 +343,9 @@ test "going back undoes each effect, to within a rounding cent" (kitchen: Kitche
   forward = run(before.files(), after.files())
   backward = run(after.files(), before.files())
   expect forward.exit_code == backward.exit_code
-  for dish in 0..3 {
-    there = row_of(forward.stdout, dish) else continue
-    back = row_of(backward.stdout, dish) else panic("it's costed both ways")
+  for dish in dish_names {
+    there = plate_cents(forward, dish) else continue
+    back = plate_cents(backward, dish) else panic("it's costed both ways")
     expect there[0] == back[1] and there[1] == back[0]
     for i in 3..7 { expect (there[i] + back[i]).abs() <= 1 }
   }
