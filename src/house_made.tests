@@ -303,38 +303,6 @@ test "more in each unit is yield if the batch's size changed, and otherwise port
   expect run(before, after) == CommandResult { stdout }
 }
 
-test "a move to another measure resizes a batch, and so does a smaller pot" with scenarios {
-  richer = Files { ..steak, recipes: steak.recipes.replace("25 lb", "50 lb") }
-  weighed = Files { ..richer, preps: "Demi-glace,2 qt;Stock,32 lb", conversions: "Stock,gal,8 lb" }
-  expect figures(run(steak, richer)) == "33.22 32.44 -0.78 0.00 0.00 -0.78 0.00"
-  expect figures(run(steak, weighed)) == "33.22 32.44 -0.78 0.00 -0.78 0.00 0.00"
-
-  potted = Files { ..steak, preps: "Demi-glace,2 qt;Stock,1 pot", conversions: "Stock,pot,4 gal" }
-  expect figures(run(potted, Files { ..potted, conversions: "Stock,pot,2 gal" }))
-    == "33.22 32.44 -0.78 0.00 -0.78 0.00 0.00"
-}
-
-test "a conversion resizes a batch only in the unit that it's compared in" with scenarios {
-  (portion, trim) = ("0.00 -0.40", "-0.40 0.00")
-  (was, now, blame) = each(
-    ("Pasta,pan,9 lb", "Pasta,pan,9 lb", portion),
-    ("Pasta,pan,9 lb", "Pasta,pan,144 oz", portion),
-    ("Pasta,pan,9 lb;Pasta,pan,4 qt", "Pasta,pan,9 lb;Pasta,pan,5 qt", portion),
-    ("Pasta,pan,9 lb", "Pasta,pan,7.5 lb", trim),
-    ("", "", trim),
-  )
-  before = Files {
-    menu: "Lasagna,18",
-    preps: "Pasta,1 pan",
-    recipes: "Lasagna,Pasta,1 piece;Pasta,Beef,6 lb",
-    prices: "Beef,4,lb,",
-    conversions: "Pasta,pan,12 pieces;{was}",
-  }
-
-  expect figures(run(before, Files { ..before, conversions: "Pasta,pan,10 pieces;{now}" }))
-    == "16.00 15.60 -0.40 0.00 {blame} 0.00"
-}
-
 test "what's added or dropped is all portion, even deep in a batch that shrank" with scenarios {
   swapped = Files {
     ..steak,

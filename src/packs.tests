@@ -1,7 +1,161 @@
-// These tests run the real main on kitchens whose packs and pots change their names or sizes.
+// These tests run the real main on kitchens whose packs change their names or sizes, or give other
+// servings. pots.tests does the same for batches.
 import server/scenarios
 import ./period_files { Files, run, serving }
-import ./printed { body, cost_effects, figures, plate_rows }
+import ./printed { body, cost_effects, figures, flags, plate_rows }
+
+test "a smaller pack at the same price is a price rise" with scenarios {
+  (portion, large, small) = each(
+    ("Bun,1 lb", "Bun,case,12 lb", "Bun,case,10 lb"),
+    ("Bun,1 each", "Bun,case,1 dozen", "Bun,case,10 each"),
+    ("Bun,1 roll", "Bun,case,12 rolls", "Bun,case,10 rolls"),
+  )
+  before = serving(portion, "Bun,12,case,", large)
+  after = serving(portion, "Bun,12,case,", small)
+  expect figures(run(before, after)) == "19.00 18.80 -0.20 -0.20 0.00 0.00 0.00"
+}
+
+test "a heavier piece of something bought by weight is a bigger portion" with scenarios {
+  before = serving("Trout,1 each", "Trout,8,lb,", "Trout,each,12 oz")
+  after = serving("Trout,1 each", "Trout,8,lb,", "Trout,each,14 oz")
+  expect figures(run(before, after)) == "14.00 13.00 -1.00 0.00 0.00 -1.00 0.00"
+}
+
+test "a bigger serving from the same pack isn't the supplier's doing" with scenarios {
+  (portion, pack, more, fewer) = each(
+    ("1 glass", "750 ml", "5 glasses", "4 glasses"),
+    ("1 each", "12 lb", "5 each", "4 each"),
+    ("1 wedge", "2 each", "5 wedges", "4 wedges"),
+  )
+  before = serving("Food,{portion}", "Food,20,pack,", "Food,pack,{pack};Food,pack,{more}")
+  lines = "Food,pack,{pack};Food,pack,{fewer}"
+  expect figures(run(before, serving("Food,{portion}", "Food,20,pack,", lines)))
+    == "16.00 15.00 -1.00 0.00 0.00 -1.00 0.00"
+
+  // A price rise takes only its own share.
+  expect figures(run(before, serving("Food,{portion}", "Food,24,pack,", lines)))
+    == "16.00 14.00 -2.00 -0.90 0.00 -1.10 0.00"
+}
+
+test "if a pack and its servings both change, only the serving's own size can tell them apart"
+    with scenarios {
+  (was, now, effects) = each(
+    ("bottle,5 glasses", "bottle,4 glasses", "-1.00 0.00 0.00"),
+    ("glass,150 ml", "glass,175 ml", "-0.31 0.00 -0.69"),
+  )
+  before = serving("Wine,1 glass", "Wine,20,bottle,", "Wine,bottle,750 ml;Wine,{was}")
+  after = serving("Wine,1 glass", "Wine,20,bottle,", "Wine,bottle,700 ml;Wine,{now}")
+  expect figures(run(before, after)) == "16.00 15.00 -1.00 {effects} 0.00"
+}
+
+test "a new density can count as supplier price" with scenarios {
+  before = serving("Oil,100 g", "Oil,9,L,", "Oil,1 L,1000 g")
+  after = serving("Oil,100 g", "Oil,9,L,", "Oil,1 L,900 g")
+  expect figures(run(before, after)) == "19.10 19.00 -0.10 -0.10 0.00 0.00 0.00"
+}
+
+test "a loaf that still has as many slices costs the same, whatever else it's cut into"
+    with scenarios {
+  piece = each("cubes", "wedges")
+  before = serving("Bread,5 {piece}", "Bread,4,loaf,", "Bread,loaf,20 slices;Bread,loaf,50 {piece}")
+  after = serving("Bread,4 slices", "Bread,4,loaf,", "Bread,loaf,20 slices;Bread,loaf,25 {piece}")
+  expect figures(run(before, after)) == "19.60 19.20 -0.40 0.00 0.00 -0.40 0.00"
+}
+
+test "a conversion that the costing doesn't use gets no blame" with scenarios {
+  unit = each("each", "bunch", "cup")
+  before = serving("Kale,2 {unit}", "Kale,1,{unit},", "Kale,{unit},50 g")
+  after = serving("Kale,2 {unit}", "Kale,1,{unit},", "Kale,{unit},60 g")
+  expect figures(run(before, after)) == "18.00 18.00 0.00 0.00 0.00 0.00 0.00"
+}
+
+test "a slice that's no longer served can't change the price of a loaf" with scenarios {
+  sliced = serving("Bread,2 slices", "Bread,4,loaf,", "Bread,loaf,20 slices")
+  quartered = serving("Bread,1/4 loaf", "Bread,4,loaf,", "Bread,loaf,{each(10, 20)} slices")
+  expect figures(run(sliced, quartered)) == "19.60 19.00 -0.60 0.00 0.00 -0.60 0.00"
+  expect figures(run(quartered, sliced)) == "19.00 19.60 +0.60 0.00 0.00 +0.60 0.00"
+}
+
+test "the order of a recipe's lines doesn't decide what's blamed" with scenarios {
+  recipe = each("Bread,2 slices;Bread,5 cubes", "Bread,5 cubes;Bread,2 slices")
+  thin = serving(recipe, "Bread,4,loaf,", "Bread,loaf,20 slices;Bread,loaf,50 cubes")
+  thick = serving(recipe, "Bread,4,loaf,", "Bread,loaf,10 slices;Bread,loaf,50 cubes")
+  expect figures(run(thin, thick)) == "19.20 18.80 -0.40 0.00 0.00 -0.40 0.00"
+}
+
+test "the order of the conversions doesn't choose between two equally short chains" with scenarios {
+  (by_weight, by_count) = ("Ham,case,12 lb;Ham,lb,2 slices", "Ham,case,6 each;Ham,each,4 slices")
+  thin = each("{by_weight};{by_count}", "{by_count};{by_weight}")
+  thick = thin.replace("2 slices", "1 slice").replace("6 each", "3 each")
+  before = serving("Ham,1 slice", "Ham,24,case,", thin)
+  expect figures(run(before, serving("Ham,1 slice", "Ham,24,case,", thick)))
+    == "19.00 18.00 -1.00 0.00 0.00 -1.00 0.00"
+}
+
+test "a portion that keeps its weight while its can shrinks isn't blamed" with scenarios {
+  before = serving("Beans,1 can", "Beans,2,can,", "Beans,can,400 g")
+  after = serving("Beans,400 g", "Beans,2,can,", "Beans,can,320 g")
+  expect figures(run(before, after)) == "18.00 17.50 -0.50 -0.50 0.00 0.00 0.00"
+}
+
+test "two periods' cases aren't assumed to be the same size" with scenarios {
+  by_weight = serving("Egg,100 g", "Egg,50,case,", "Egg,case,10 kg")
+  by_count = serving("Egg,2 each", "Egg,50,case,", "Egg,case,180 each")
+  expect flags(run(by_weight, by_count)) == [
+    "Dish: Egg needs a piece size (1 each = ? oz) in conversions.csv, to compare its two portions",
+  ]
+}
+
+test "one period's pack size isn't assumed for the other" with scenarios {
+  before = serving("Lamb,6 oz", "Lamb,160,case,", "Lamb,case,20 lb")
+  expect flags(run(before, serving("Lamb,6 oz", "Lamb,160,case,")))
+    == ["Dish: Lamb needs a pack size (1 case = ? oz) in b/conversions.csv"]
+}
+
+type Count = Int where 1 <= it <= 40
+
+// How one period divides a pack into cups, items, cubes and slices, and which of them it serves.
+data Cutting { per_pack: [Count; 4], is_said_of_pack: [Bool; 4], served: Count, unit: Count }
+
+// The pack holds `size`. A line that isn't said of the pack is said of that size instead.
+fn Cutting.files(self, units: [Text], size: Str, price: Count, per: Str) -> Files {
+  var lines = "Food,pack,{size}"
+  for i, unit in units {
+    lines.add(";Food,{if @is_said_of_pack[i] { "pack" } else { size }},{@per_pack[i]} {unit}")
+  }
+
+  serving("Food,{@served} {units[@unit % units.size]}", "Food,{price},{per},", lines)
+}
+
+fn price_effect(before: Files, after: Files) -> Text { cost_effects(run(before, after)).cut(' ').0 }
+
+test "a pack that keeps its size is like buying that amount loose" (
+  was: Cutting,
+  now: Cutting,
+  price: Count,
+  new_price: Count,
+) with scenarios {
+  (size, first) = each(("12 lb", 0), ("750 ml", 1), ("2 dozen", 2))
+  units: List<Text> = ["cups", "each", "cubes", "slices"]
+  packed = was.files(units[first..], size, price, "pack")
+  loose = was.files(units[first..], size, price, size)
+  expect price_effect(packed, now.files(units[first..], size, price, each("pack", size))) == "0.00"
+  expect figures(run(packed, now.files(units[first..], size, new_price, "pack")))
+    == figures(run(loose, now.files(units[first..], size, new_price, size)))
+}
+
+test "a pack of unknown size that gives as many servings gets no blame" (
+  was: Cutting,
+  now: Cutting,
+  price: Count,
+) with scenarios {
+  (steady, other) = each(("cubes", "slices"), ("slices", "cubes"))
+  size = "20 {steady}"
+  recut = was.files([other], size, price, "pack")
+  lines = "Food,pack,{size};Food,pack,{now.per_pack[0]} {other}"
+  plain = serving("Food,{now.served} {steady}", "Food,{price},pack,", lines)
+  expect price_effect(recut, plain) == "0.00" and price_effect(plain, recut) == "0.00"
+}
 
 test "another word for the case doesn't blame the supplier for a heavier chop" with scenarios {
   before = Files {
@@ -26,37 +180,24 @@ test "another word for the case doesn't blame the supplier for a heavier chop" w
   ]
 }
 
-test "a pan that's renamed and cut into fewer pieces is yield" with scenarios {
-  pan = Files {
-    menu: "Lasagna,18",
-    preps: "Pasta,1 pan",
-    recipes: "Lasagna,Pasta,1 piece;Pasta,Beef,6 lb",
-    prices: "Beef,4,lb,",
-    conversions: "Pasta,pan,12 pieces;Pasta,pan,9 lb",
-  }
-
-  tray = Files { ..pan, preps: "Pasta,1 tray", conversions: "Pasta,tray,10 pieces;Pasta,tray,9 lb" }
-  expect body(run(pan, tray)) == ["Lasagna 16.00 15.60 -0.40 0.00 -0.40 0.00 0.00"]
-}
-
 // The numbers are small, so that a pack often keeps one size while another changes.
 type Few = Int where 1 <= it <= 3
 type Choice = Int where 0 <= it < 5
 
-const units: List<Text> = ["slices", "lb", "cups", "cubes", "each"]
+const pack_units: List<Text> = ["slices", "lb", "cups", "cubes", "each"]
 
 // One period's pack has a size in the unit that's served, and in any others that aren't left out.
 data Pack { price: Few, per: Few, sizes: [Few; 5], is_left_out: [Bool; 5], served: Few }
 
 fn Pack.files(self, word: Str, served_in: Choice) -> Files {
   var conversions = ""
-  for i, unit in units {
+  for i, unit in pack_units {
     if i == served_in or not @is_left_out[i] { conversions.add(";Food,{word},{@sizes[i]} {unit}") }
   }
 
   Files {
     menu: "Dish,90",
-    recipes: "Dish,Food,{@served} {units[served_in]}",
+    recipes: "Dish,Food,{@served} {pack_units[served_in]}",
     prices: "Food,{@price},{@per} {word},",
     conversions,
   }
@@ -163,30 +304,6 @@ test "an each is still compared by count if the periods share nothing else" with
   expect body(run(before, after)) == ["Dish 19.50 19.00 -0.50 0.00 0.00 -0.50 0.00"]
 }
 
-const potted = Files {
-  menu: "Steak,34.00",
-  preps: "Demi-glace,2 qt;Stock,1 pot",
-  recipes: "Steak,Demi-glace,2 fl oz;Demi-glace,Stock,1 pot;Stock,Bones,24 lb",
-  prices: "Bones,2.00,lb,",
-  conversions: "Stock,pot,2 gal",
-}
-
-test "doubling both batches gets no blame, though one takes the other by the pot" with scenarios {
-  doubled = potted.with_edits([("2 qt", "4 qt"), ("2 gal", "4 gal"), ("24 lb", "48 lb")])
-  expect body(run(potted, doubled, "--detail")) == ["Steak 32.50 32.50 0.00 0.00 0.00 0.00 0.00"]
-}
-
-test "the same gallon from a smaller pot is yield" with scenarios {
-  before = potted.with_edits([("glace,Stock,1 pot", "glace,Stock,1/2 pot")])
-  after = before.with_edits([("1/2 pot", "2/3 pot"), ("2 gal", "1.5 gal")])
-  expect body(run(before, after, "--detail")) == [
-    "Steak 33.25 33.00 -0.25 0.00 -0.25 0.00 0.00",
-    "Steak -0.25",
-    "Yield -0.25",
-    "Demi-glace -0.25 Stock makes 1 pot (pot = 2 gal) -> 1 pot (pot = 1.5 gal)",
-  ]
-}
-
 test "the same pour from a smaller bottle is supplier price" with scenarios {
   before = Files {
     menu: "Red,12.00;White,12.00;Sherry,12.00;Salad,12.00",
@@ -205,89 +322,6 @@ test "the same pour from a smaller bottle is supplier price" with scenarios {
     "White 8.00 7.00 -1.00 -1.00 0.00 0.00 0.00",
     "Salad 10.00 10.00 0.00 0.00 0.00 0.00 0.00",
   ]
-}
-
-// The plate takes the first, each batch takes the next, and the last is bought.
-const chain: List<Text> = ["Sauce", "Glaze", "Stock", "Wine"]
-
-// Something comes in `pots` pots of `size` units each, and the recipe above it takes `taken` units.
-data Link { pots: Int, size: Int, taken: Int }
-data SmallLink { pots: Few, size: Few, taken: Few }
-
-fn SmallLink.link(self) -> Link { Link { pots: @pots, size: @size, taken: @taken } }
-
-// How a period words one link. Without `is_sized`, it doesn't say what a pot holds.
-data Wording { is_each: Bool, is_made_loose: Bool, is_taken_loose: Bool, is_sized: Bool }
-
-fn chain_files(links: [Link], wordings: [Wording], unit: Str) -> Files {
-  var files = Files { menu: "Dish,90", recipes: "", prices: "" }
-  for i, name in chain {
-    (Link { pots, size, taken }, wording) = (links[i], wordings[i])
-    pot = if wording.is_each { "each" } else { "pot" }
-    made = if wording.is_made_loose { "{pots * size} {unit}" } else { "{pots} {pot}" }
-    in_pots = "{taken / size} {taken % size}/{size} {pot}"
-    portion = if wording.is_taken_loose { "{taken} {unit}" } else { in_pots }
-    files.recipes.add(";{if i == 0 { "Dish" } else { chain[i - 1] }},{name},{portion}")
-    if wording.is_sized { files.conversions.add(";{name},{pot},{size} {unit}") }
-    if name == "Wine" {
-      files.prices = "Wine,12,{made},"
-    } else {
-      files.preps.add(";{name},{made}")
-    }
-  }
-
-  files
-}
-
-data Scaling { pots: Few, size: Few }
-
-test "scaling whole batches gets no blame, however one takes another" (
-  start: [SmallLink; 4],
-  scalings: [Scaling; 3],
-  wordings: [Wording; 4],
-) with scenarios {
-  before = start.map(each => each.link())
-  var after = copy before
-  for i, scaling in scalings {
-    after[i].pots *= scaling.pots
-    after[i].size *= scaling.size
-    after[i + 1].taken *= scaling.pots * scaling.size
-  }
-
-  sized = wordings.map(wording => Wording { ..wording, is_sized: true })
-  unit = each("lb", "gal")
-  (was, now) = (chain_files(before, sized, unit), chain_files(after, sized, unit))
-  margin = figures(run(was, was)).cut(' ').0
-  expect body(run(was, now, "--detail")) == ["Dish {margin} {margin} 0.00 0.00 0.00 0.00 0.00"]
-}
-
-test "a new number of pots counts by what they hold, and the same number by the pot" (
-  was: [SmallLink; 4],
-  now: [SmallLink; 4],
-  is_each: [Bool; 4],
-) with scenarios {
-  (before, after) = (was.map(each => each.link()), now.map(each => each.link()))
-  var by_the_pot = List<Wording>(), plain = List<Wording>(), made = (1, 1)
-  for i in 0..4 {
-    (a, b) = (before[i], after[i])
-    is_new = a.taken * b.size * made.1 != b.taken * a.size * made.0
-    made = if is_new { (a.pots * a.size, b.pots * b.size) } else { (a.pots, b.pots) }
-    wording = Wording {
-      is_each: is_each[i],
-      is_made_loose: false,
-      is_taken_loose: false,
-      is_sized: true,
-    }
-
-    by_the_pot.push(wording)
-
-    // This wording leaves only one unit to compare in.
-    plain.push(Wording { ..wording, is_each: false, is_taken_loose: is_new, is_sized: is_new })
-  }
-
-  unit = each("lb", "gal")
-  expect body(run(chain_files(before, by_the_pot, unit), chain_files(after, by_the_pot, unit)))
-    == body(run(chain_files(before, plain, unit), chain_files(after, plain, unit)))
 }
 
 // The effects on a plate of food that costs 20.00 `per` in both periods.
@@ -327,40 +361,8 @@ test "the same number of bottles gets no blame, however it's written" with scena
   expect effects("case", ("1 bottle", same), sizes) == "0.00 0.00 0.00"
 }
 
-test "a heavier bunch gets no blame in a batch that's doubled" with scenarios {
-  pesto = Files {
-    menu: "Pasta,18",
-    preps: "Pesto,1 qt",
-    recipes: "Pasta,Pesto,1 cup;Pesto,Kale,2 bunches",
-    prices: "Kale,4,bunch,",
-    conversions: "Kale,bunch,50 g",
-  }
-
-  doubled = pesto.with_edits([("1 qt", "2 qt"), ("2 bunches", "4 bunches"), ("50 g", "60 g")])
-  expect body(run(pesto, doubled, "--detail")) == ["Pasta 16.00 16.00 0.00 0.00 0.00 0.00 0.00"]
-}
-
 test "another ladle doesn't blame the price of a liter for a density that isn't used"
     with scenarios {
   sizes = ("ladle,100 ml;L,1000 g", "ladle,100 ml;L,900 g")
   expect effects("L", ("1 ladle", "2 ladles"), sizes) == "0.00 0.00 -2.00"
-}
-
-test "each dish counts a batch's bottles by the unit that it takes the batch in" with scenarios {
-  before = Files {
-    menu: "Ladled,30;Shared,30",
-    preps: "Sauce,1 pot",
-    recipes: "Ladled,Sauce,1 cup;Shared,Sauce,1/4 pot;Sauce,Wine,1 bottle",
-    prices: "Wine,8,bottle,",
-    conversions: "Sauce,pot,1 qt;Wine,bottle,750 ml",
-  }
-
-  after = before.with_edits([("1 qt", "2 qt"), ("750 ml", "1500 ml")])
-  expect body(run(before, after, "--detail")) == [
-    "Shared 28.00 28.00 0.00 0.00 0.00 0.00 0.00",
-    "Ladled 28.00 29.00 +1.00 +1.00 0.00 0.00 0.00",
-    "Ladled +1.00",
-    "Supplier price +1.00",
-    "Wine in Sauce +1.00 8 per bottle (bottle = 750 ml) -> 8 per bottle (bottle = 1500 ml)",
-  ]
 }

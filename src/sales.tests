@@ -143,43 +143,6 @@ test "a bad count stops the report, in either period" with scenarios {
     == refusal(["a/menu.csv:3: \"-3\" {fault}"])
 }
 
-test "a smaller pot is yield, and a pan that's cut into fewer pieces is portion" with scenarios {
-  steady = "Baked pasta,pan,9 lb;Syrup,1 L,1250 g"
-  before = Files {
-    menu: "Lamb,30.00;Lasagna,18.00;Waffle,9.00",
-    preps: "Jus,1 pot;Baked pasta,1 pan;Syrup,1 L",
-    recipes: "Lamb,Jus,2 fl oz;Jus,Bones,24 lb;Lasagna,Baked pasta,1 piece;Baked pasta,Beef,6 lb;"
-      + "Waffle,Syrup,100 ml;Syrup,Berries,2 lb",
-    prices: "Bones,2.00,lb,;Beef,4.00,lb,;Berries,5.00,lb,",
-    conversions: "{steady};Jus,pot,2 qt;Baked pasta,pan,12 pieces",
-  }
-
-  after = Files {
-    ..before.counting("Lamb,30.00,100;Lasagna,18.00,301;Waffle,9.00,80"),
-    preps: "Jus,1 pot;Baked pasta,1 pan;Syrup,1 kg",
-    conversions: "{steady};Jus,pot,1.5 qt;Baked pasta,pan,10 pieces",
-  }
-
-  stdout = """
-    Margin per plate, from a to b
-
-    Dish     Before  After  Change  Supplier price  Yield  Portion  Selling price
-    Lamb      28.50  28.00   -0.50            0.00  -0.50     0.00           0.00
-    Lasagna   16.00  15.60   -0.40            0.00   0.00    -0.40           0.00
-    Waffle     8.00   7.75   -0.25            0.00  -0.25     0.00           0.00
-
-    In dollars, on the plates sold in b
-
-    Dish     Sold  Change  Supplier price  Yield  Portion  Selling price
-    Lasagna   301    -120               0      0     -120              0
-    Lamb      100     -50               0    -50        0              0
-    Waffle     80     -20               0    -20        0              0
-    Total     481    -190               0    -70     -120              0
-
-    """
-  expect run(before, after) == CommandResult { stdout }
-}
-
 test "a tie in whole dollars goes by name, and Total is last even among namesakes" with scenarios {
   before = Files {
     ..grill,
