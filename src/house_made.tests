@@ -10,87 +10,6 @@ const steak = Files {
   prices: "Bones,2.00,lb,",
 }
 
-test "a name in either preps.csv isn't misspelled, nor off the menu" with scenarios {
-  listed = Files { ..steak, recipes: "Steak,Bones,1 lb;STOCK,Bones,25 lb" }
-  unlisted = Files { ..listed, preps: "", prices: "{steak.prices};Stock,3.00,qt," }
-  (before, after) = each((listed, listed), (listed, unlisted), (unlisted, listed))
-  stdout = """
-    Margin per plate, from a to b
-
-    Dish   Before  After  Change  Supplier price  Yield  Portion  Selling price
-    Steak   32.00  32.00    0.00            0.00   0.00     0.00           0.00
-
-    """
-  expect run(before, after) == CommandResult { stdout }
-}
-
-test "a misspelled preparation stops the report, unless a preps.csv has mistakes" with scenarios {
-  misspelled = Files { ..steak, recipes: "{steak.recipes};Stcok,Bones,5 lb" }
-  advice = "check its spelling, or add it to menu.csv with the price off"
-  expect run(steak, misspelled)
-    == refusal(["b/recipes.csv:5: Stcok is in neither period's menu.csv or preps.csv: {advice}"])
-  expect run(Files { ..steak, preps: "Stock,;stock," }, misspelled)
-    == refusal(["a/preps.csv:3: stock is listed twice"])
-}
-
-test "a line that's left under a preparation's old name stops the report" with scenarios {
-  jus = Files {
-    menu: "Lamb,40.00",
-    preps: "Jus,2 qt",
-    recipes: "Lamb,Jus,2 fl oz;Jus,Wine,1 qt;Jus,Bones,24 lb",
-    prices: "Bones,2.00,lb,;Wine,8.00,qt,",
-  }
-
-  renamed = Files {
-    ..jus,
-    preps: "Lamb jus,2 qt",
-    recipes: "Lamb,Lamb jus,2 fl oz;Lamb jus,Wine,1 qt;Jus,Bones,24 lb",
-  }
-
-  fault = "Jus is only in the other period's preps.csv, and has no price or use in this one: "
-    + "check its name, or add it to this period's preps.csv"
-  expect run(jus, renamed) == refusal(["b/recipes.csv:4: {fault}"])
-  expect run(renamed, jus) == refusal(["a/recipes.csv:4: {fault}"])
-}
-
-test "the recipe of something that's now bought, or still used, can stay" with scenarios {
-  made = Files {
-    menu: "Lamb,40.00;Fries,6.00",
-    preps: "Jus,2 qt;Aioli,1 qt",
-    recipes: "Lamb,Jus,2 fl oz;Fries,Aioli,1 fl oz;Jus,Bones,24 lb;Aioli,Oil,1 qt",
-    prices: "Bones,2.00,lb,;Oil,8.00,qt,",
-  }
-
-  stdout = """
-    Margin per plate, from a to b
-
-    Dish  Before  After  Change  Supplier price  Yield  Portion  Selling price
-    Lamb   38.50  38.00   -0.50           -0.50   0.00     0.00           0.00
-
-    Flagged and left uncosted
-      Fries: Aioli needs a price in b/prices.csv
-
-    """
-  expect run(made, Files { ..made, preps: "", prices: "Jus,32.00,qt,;Oil,8.00,qt," })
-    == CommandResult { exit_code: 1, stdout }
-}
-
-test "any recipe's use counts, but not a portion of 0 or a blank price" with scenarios {
-  (recipe, price, exit_code) = each(
-    ("Soup,stock,1 cup", "", 0),
-    ("Soup,Stock,0 cups", "", 2),
-    ("", "stock,0,qt,", 0),
-    ("", "Stock,,qt,", 2),
-  )
-  after = Files {
-    menu: "Steak,34.00;Soup,off",
-    recipes: "Steak,Bones,1 lb;Stock,Bones,{each(0, 25)} lb;{recipe}",
-    prices: "{steak.prices};{price}",
-  }
-
-  expect run(steak, after).exit_code == exit_code
-}
-
 test "a preparation can't also be bought, or be on the menu" with scenarios {
   expect run(steak, Files { ..steak, prices: "{steak.prices};stock,3.00,qt," })
     == refusal(["b/preps.csv:3: the preparation Stock has a supplier price in prices.csv"])

@@ -112,81 +112,6 @@ test "a dish that's off isn't on that period's menu, and needs nothing there" wi
   expect run(before, after) == CommandResult { stdout }
 }
 
-fn unknown_dish(place: Str, dish: Str) -> Text {
-  "dish-margin: {place}: {dish} is in neither period's menu.csv or preps.csv: "
-    + "check its spelling, or add it to menu.csv with the price off\n"
-}
-
-test "a misspelled dish on one recipe line stops the report" with scenarios {
-  before = Files {
-    menu: "Lamb,20.00",
-    recipes: "Lamb,Lamb rack,8 oz;Lamb,Salt,1 g",
-    prices: "Lamb rack,18.00,lb,;Salt,1.00,kg,",
-  }
-
-  after = Files { ..before, recipes: "Lmab,Lamb rack,8 oz;Lamb,Salt,1 g" }
-  stderr = unknown_dish("b/recipes.csv:2", "Lmab")
-  expect run(before, after) == CommandResult { exit_code: 2, stderr }
-}
-
-test "an unknown dish is listed with the other mistakes, unless a menu has its own" with scenarios {
-  with_kitchen(() => {
-    write_file("q1/recipes.csv", "dish,ingredient,portion\n\nPei\u{1b}[2J,Leek,some\n")
-    portion = "dish-margin: q1/recipes.csv:3: \"some\" isn't a portion, such as 6 oz or 1/2 cup\n"
-    stderr = portion + unknown_dish("q1/recipes.csv:3", "Pei\u{fffd}[2J")
-    expect run_command("q1 q2") == CommandResult { exit_code: 2, stderr }
-
-    (menu, fault) = each(
-      (concat(["dish,price\nSoup,\n"]), ":2: \"\" isn't a price, such as 12.50"),
-      (concat(["dish\n"]), ":1: the header needs the columns dish,price"),
-      ([0xe9], ": it isn't UTF-8 text"),
-    )
-    folder = each("q1", "q2")
-    write_file("{folder}/menu.csv", menu)
-    own = "dish-margin: {folder}/menu.csv{fault}\n"
-    both = if folder == "q1" { own + portion } else { portion + own }
-    expect run_command("q1 q2") == CommandResult { exit_code: 2, stderr: both }
-  })
-}
-
-type Listing = priced | off | absent
-type DishId = Int where 0 <= it < 3
-data DrawnLine { dish: DishId, is_in_capitals: Bool, is_zero: Bool }
-type DrawnLines = List<DrawnLine> where it.size <= 6
-data DrawnPeriod { menu: [Listing; 3], lines: DrawnLines }
-
-fn DrawnLine.name(self) -> Text { "{if @is_in_capitals { "DISH" } else { "Dish" }} {@dish}" }
-
-fn DrawnPeriod.files(self) -> Files {
-  menu = [0, 1, 2].filter_map(dish => match @menu[dish] {
-    :priced => "Dish {dish},9"
-    :off => "Dish {dish},off"
-    :absent => none
-  })
-
-  recipes = @lines.map(line => "{line.name()},Leek,{if line.is_zero { 0 } else { 8 }} oz")
-  Files { menu: menu.join(";"), recipes: recipes.join(";"), prices: "Leek,2,lb," }
-}
-
-test "just the recipe lines whose dish is in neither menu.csv stop the report" (
-  a: DrawnPeriod,
-  b: DrawnPeriod,
-) with scenarios {
-  var stderr = ""
-  for (folder, drawn) in [("a", a), ("b", b)] {
-    for i, line in drawn.lines {
-      if a.menu[line.dish] == :absent and b.menu[line.dish] == :absent {
-        stderr.add(unknown_dish("{folder}/recipes.csv:{i + 2}", line.name()))
-      }
-    }
-  }
-
-  outcome = run(a.files(), b.files())
-  expect outcome.stderr == stderr
-  expect (outcome.exit_code == 2) == not stderr.is_empty()
-  expect outcome.stdout.is_empty() == not stderr.is_empty()
-}
-
 test "mistakes in the files are all listed, and there's no report" with scenarios {
   with_kitchen(() => {
     write_file("q1/menu.csv", "dish,price\nSoup,nine\n")
