@@ -45,6 +45,22 @@ test "a chain can have six preparations, and no more, even if it's unused" with 
   expect run(steak, files) == refusal(["b/preps.csv:8: the preparation Sauce 5 {fault}"])
 }
 
+test "only the preparation that heads too long a chain is a mistake" with scenarios {
+  before = Files { menu: "Steak,30.00", recipes: "Steak,Beef,8 oz", prices: "Beef,16.00,lb," }
+
+  after = Files {
+    ..before,
+    preps: "Sauce 1,1 qt;Sauce 2,1 qt;Sauce 3,1 qt;Sauce 4,1 qt;Sauce 5,1 qt;"
+      + "Sauce 6,1 qt;Sauce 7,1 qt",
+    recipes: "Steak,Beef,8 oz;Sauce 1,Sauce 2,1 cup;Sauce 2,Sauce 3,1 cup;"
+      + "Sauce 3,Sauce 4,1 cup;Sauce 4,Sauce 5,1 cup;Sauce 5,Sauce 6,1 cup;"
+      + "Sauce 6,Sauce 7,1 cup;Sauce 7,Beef,1 lb",
+  }
+
+  fault = "heads a chain of 7 preparations, and the most is 6"
+  expect run(before, after) == refusal(["b/preps.csv:2: the preparation Sauce 1 {fault}"])
+}
+
 test "a dish pays for its share of each batch, however the preparations are listed" with scenarios {
   // A batch of stock costs $50, half of it goes into the demi-glace, and a plate gets 1/32 of that.
   reordered = Files { ..steak, preps: "Stock,4 gal;Demi-glace,2 qt" }
@@ -296,6 +312,38 @@ test "--detail gives a preparation one line under yield, and one under portion" 
         Bones in Jus  -0.35  2.00 per lb -> 2.40 per lb
       Yield           -0.55
         Jus           -0.55  makes 2 qt -> 1.5 qt
+
+    """
+  expect run(before, after, "--detail") == CommandResult { stdout }
+}
+
+test "--detail quotes a smaller batch under yield, and what was added to it under portion"
+    with scenarios {
+  before = Files {
+    menu: "Steak,34.00",
+    preps: "Demi-glace,2 qt;Stock,4 gal",
+    recipes: "Steak,Demi-glace,2 fl oz;Demi-glace,Stock,2 gal;Stock,Bones,24 lb",
+    prices: "Bones,2.00,lb,;Wine,9.60,L,",
+  }
+
+  after = Files {
+    ..before,
+    preps: "Demi-glace,2 qt;Stock,3 gal",
+    recipes: "Steak,Demi-glace,2 fl oz;Demi-glace,Stock,2 gal;Stock,Bones,24 lb;"
+      + "Stock,Wine,1 L",
+  }
+
+  stdout = """
+    Margin per plate, from a to b
+
+    Dish   Before  After  Change  Supplier price  Yield  Portion  Selling price
+    Steak   33.25  32.80   -0.45            0.00  -0.25    -0.20           0.00
+
+    Steak           -0.45
+      Yield         -0.25
+        Demi-glace  -0.25  Stock makes 4 gal -> 3 gal
+      Portion       -0.20
+        Demi-glace  -0.20  Wine in Stock added, 1 L
 
     """
   expect run(before, after, "--detail") == CommandResult { stdout }

@@ -59,6 +59,33 @@ test "a flagged dish gets no figures, and the others are still explained" with s
   })
 }
 
+test "if every dish is flagged, there's no table" with scenarios {
+  before = Files {
+    menu: "Omelette,14.00;Pie,9.00;Roast,30.00",
+    recipes: "Omelette,Egg,100 g;Pie,Apple,4 oz;Roast,Leg,8 oz",
+    prices: "Egg,5.00,kg,;Apple,2.00,lb,;Leg,12.00,lb,",
+  }
+
+  after = Files {
+    ..before,
+    recipes: "Omelette,Egg,2 each;Roast,Leg,8 oz",
+    prices: "Egg,3.60,dozen,;Leg,120.00,case,",
+  }
+
+  stdout = """
+    Margin per plate, from a to b
+
+    No dish could be costed in both periods.
+
+    Flagged and left uncosted
+      Omelette: Egg needs a piece size (1 each = ? oz) in conversions.csv, to compare its two portions
+      Pie: it needs a recipe in b/recipes.csv
+      Roast: Leg needs a pack size (1 case = ? oz) in b/conversions.csv
+
+    """
+  expect run(before, after) == CommandResult { exit_code: 1, stdout }
+}
+
 test "no dish or recipe goes missing, and no name can control the terminal" with scenarios {
   with_kitchen(() => {
     write_file("q2/menu.csv", "dish,price\nPie\u{1b}[2J,5\n")
@@ -140,6 +167,31 @@ test "only an optional file may be missing, and even that may not be unreadable"
   })
 }
 
+test "a spreadsheet's export is matched with files that were typed" with scenarios {
+  typed = Files {
+    menu: "\"Sole, grilled\",28.00",
+    recipes: "\"Sole, grilled\",Butter,2 oz",
+    prices: "Butter,4.00,lb,",
+  }
+
+  exported = Files {
+    menu_header: "\u{feff}Price,Notes,Dish\r",
+    menu: "$28.00,new menu,\"Sole, grilled\"\r;,,\r",
+    recipes_header: "Portion,Dish,Ingredient\r",
+    recipes: "1 1/2 oz,\"SOLE,  grilled\",butter\r;1/2 oz,\"Sole, grilled\",Butter\r",
+    prices: "BUTTER,$4.80,lb,100%",
+  }
+
+  stdout = """
+    Margin per plate, from a to b
+
+    Dish           Before  After  Change  Supplier price  Yield  Portion  Selling price
+    Sole, grilled   27.50  27.40   -0.10           -0.10   0.00     0.00           0.00
+
+    """
+  expect run(typed, exported) == CommandResult { stdout }
+}
+
 test "--detail can come before or after the folders" with scenarios {
   with_kitchen(() => {
     Files { ..soup_and_lamb, menu: "Soup,9;Lamb,32" }.write("q2")
@@ -186,6 +238,40 @@ test "--detail names each ingredient that changed, and no other" with scenarios 
 
     """
   expect run(before, after, "--detail") == CommandResult { stdout }
+}
+
+test "-d shares out a change in all four, beside what was added and dropped" with scenarios {
+  before = Files {
+    menu: "Lamb,30.00",
+    recipes: "Lamb,Leg,8 oz;Lamb,Garlic,1 oz",
+    prices: "Leg,12.00,lb,75%;Garlic,4.80,lb,",
+  }
+
+  after = Files {
+    menu: "Lamb,32.00",
+    recipes: "Lamb,Leg,9 oz;Lamb,Mint,2 g",
+    prices: "Leg,16.00,lb,50%;Mint,0.10,g,",
+  }
+
+  stdout = """
+    Margin per plate, from a to b
+
+    Dish  Before  After  Change  Supplier price  Yield  Portion  Selling price
+    Lamb   21.70  13.80   -7.90           -3.56  -4.97    -1.37          +2.00
+
+    Lamb              -7.90
+      Supplier price  -3.56
+        Leg           -3.56  12.00 per lb -> 16.00 per lb
+      Yield           -4.97
+        Leg           -4.97  75% -> 50%
+      Portion         -1.37
+        Garlic        +0.30  dropped, was 1 oz
+        Leg           -1.47  8 oz -> 9 oz
+        Mint          -0.20  added, 2 g
+      Selling price   +2.00  30.00 -> 32.00
+
+    """
+  expect run(before, after, "-d") == CommandResult { stdout }
 }
 
 test "a 50 lb sack is 50 lb, and --detail quotes it as it's written" with scenarios {

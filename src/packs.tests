@@ -1,6 +1,6 @@
 // These tests run the real main on kitchens whose packs change their names or sizes, or give other
 // servings. pots.tests does the same for batches.
-import server/scenarios
+import server/scenarios { CommandResult }
 import ./period_files { Files, run, serving }
 import ./printed { body, cost_effects, figures, flags, plate_rows }
 
@@ -365,4 +365,33 @@ test "another ladle doesn't blame the price of a liter for a density that isn't 
     with scenarios {
   sizes = ("ladle,100 ml;L,1000 g", "ladle,100 ml;L,900 g")
   expect effects("L", ("1 ladle", "2 ladles"), sizes) == "0.00 0.00 -2.00"
+}
+
+test "a new number of items goes by weight, unless it's bought by volume or only rewritten"
+    with scenarios {
+  before = Files {
+    menu: "Confit,20.00;Glaze,20.00;Wine,40.00",
+    recipes: "Confit,Oil,1 ladle;Glaze,Honey,1/5 jar;Wine,Rioja,1 bottle",
+    prices: "Oil,20.00,L,;Honey,10.00,jar,;Rioja,144.00,case,",
+    conversions: "Oil,ladle,100 ml;Oil,L,1000 g;Honey,jar,500 g;Honey,jar,400 ml;"
+      + "Rioja,case,12 bottles;Rioja,bottle,750 ml",
+  }
+
+  after = Files {
+    ..before,
+    recipes: "Confit,Oil,2 ladles;Glaze,Honey,1/4 jar;Wine,Rioja,1/12 case",
+    conversions: "Oil,ladle,100 ml;Oil,L,900 g;Honey,jar,400 g;Honey,jar,400 ml;"
+      + "Rioja,case,12 bottles;Rioja,bottle,600 ml",
+  }
+
+  stdout = """
+    Margin per plate, from a to b
+
+    Dish    Before  After  Change  Supplier price  Yield  Portion  Selling price
+    Confit   18.00  16.00   -2.00            0.00   0.00    -2.00           0.00
+    Glaze    18.00  17.50   -0.50           -0.50   0.00     0.00           0.00
+    Wine     28.00  28.00    0.00            0.00   0.00     0.00           0.00
+
+    """
+  expect run(before, after) == CommandResult { stdout }
 }

@@ -148,6 +148,29 @@ test "each dish counts a batch's bottles by the unit that it takes the batch in"
   ]
 }
 
+test "a bigger bottle in a bigger pot is only a gain on the dish that's served by the cup"
+    with scenarios {
+  before = Files {
+    menu: "Mussels,22.00;Platter,60.00",
+    preps: "Broth,1 pot",
+    recipes: "Mussels,Broth,1 cup;Platter,Broth,1/2 pot;Broth,Wine,1 bottle",
+    prices: "Wine,12.00,bottle,",
+    conversions: "Broth,pot,1 qt;Wine,bottle,750 ml",
+  }
+
+  after = Files { ..before, conversions: "Broth,pot,2 qt;Wine,bottle,1500 ml" }
+
+  stdout = """
+    Margin per plate, from a to b
+
+    Dish     Before  After  Change  Supplier price  Yield  Portion  Selling price
+    Platter   54.00  54.00    0.00            0.00   0.00     0.00           0.00
+    Mussels   19.00  20.50   +1.50           +1.50   0.00     0.00           0.00
+
+    """
+  expect run(before, after) == CommandResult { stdout }
+}
+
 type Few = Int where 1 <= it <= 3
 
 // The plate takes the first, each batch takes the next, and the last is bought.

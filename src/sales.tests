@@ -160,6 +160,36 @@ test "a row adds up, even if its effects' nearest dollars wouldn't" with scenari
     == ["Steak 1 -1 0 0 0 -1", "Total 1 -1 0 0 0 -1"]
 }
 
+test "the effect that's closest to a half is the one that's rounded the other way" with scenarios {
+  before = Files {
+    menu: "Soup,8.00",
+    recipes: "Soup,Kale,1 lb;Soup,Leeks,8 oz",
+    prices: "Kale,1.00,lb,;Leeks,1.12,lb,",
+  }
+
+  after = Files {
+    menu_header: "dish,price,sold",
+    menu: "Soup,8.00,10",
+    recipes: "Soup,Kale,1 lb;Soup,Leeks,10 oz",
+    prices: "Kale,1.13,lb,;Leeks,1.12,lb,",
+  }
+
+  stdout = """
+    Margin per plate, from a to b
+
+    Dish  Before  After  Change  Supplier price  Yield  Portion  Selling price
+    Soup    6.44   6.17   -0.27           -0.13   0.00    -0.14           0.00
+
+    In dollars, on the plates sold in b
+
+    Dish   Sold  Change  Supplier price  Yield  Portion  Selling price
+    Soup     10      -3              -1      0       -2              0
+    Total    10      -3              -1      0       -2              0
+
+    """
+  expect run(before, after) == CommandResult { stdout }
+}
+
 test "a count can be too large for 64 bits" with scenarios {
   zeros = "0".repeat(30)
   expect dollar_rows(run(grill, dearer.counting("Steak,30,10{zeros};Lamb,40,01{zeros}"))) == [
