@@ -5,21 +5,22 @@ import ./change { Change }
 import ./costing { Gap, History, Usage }
 import ./effects { Factors, Plate, product, rise }
 import ./fraction { Fraction }
+import ./pairing { Pairing }
 import ./period { Key }
 import ./preps { max_chain }
 import ./ratio { Ratio, sum_of, whole }
 
 // One preparation's ingredients, in the order of their names. `gaps` has any that can't be
 // compared.
-pub data Batch { histories: List<History>, gaps: List<Gap> }
+pub data Batch { pairings: List<Pairing>, gaps: List<Gap> }
 
 // The ingredients as they're compared. That can differ by dish, since the size's measure does.
 pub fn Batch.ingredients(self, size: BatchSize) -> List<History> {
-  claim result.size == @histories.size and every i, each in @histories {
+  claim result.size == @pairings.size and every i, each in @pairings {
     result[i].before() == each.before() and result[i].after() == each.after()
   }
 
-  @histories.map(each => each.for_recipe(size.amount))
+  @pairings.map(each => each.history(size.amount))
 }
 
 // There's a batch for each preparation that both periods make, and can cost.
@@ -31,24 +32,31 @@ pub fn Batches.behind(self, history: History) -> read Batch? {
   @by_prep.get(usage.after.key)
 }
 
+// The same, of an ingredient that has no measure yet.
+pub fn Batches.behind_pairing(self, pairing: Pairing) -> read Batch? {
+  :kept(both) = pairing else return none
+  @by_prep.get(both.usage.after.key)
+}
+
 // Returns what can't be compared inside these ingredients, which head chains of at most `levels`.
-pub fn Batches.gaps_behind(self, histories: [History], levels: Size) -> List<Gap> {
-  claim result.is_empty() == every history in histories { @is_clear(history, levels) }
+pub fn Batches.gaps_behind(self, pairings: [Pairing], levels: Size) -> List<Gap> {
+  claim result.is_empty() == every pairing in pairings { @is_clear(pairing, levels) }
 
   var gaps = List<Gap>()
-  for history in histories {
-    batch = @behind(history) else continue
-    inside = batch.gaps + @gaps_behind(batch.histories, levels - 1)
-    gaps += inside.map(gap => gap.inside(history.name()))
+  for pairing in pairings {
+    batch = @behind_pairing(pairing) else continue
+    inside = batch.gaps + @gaps_behind(batch.pairings, levels - 1)
+    gaps += inside.map(gap => gap.inside(pairing.name()))
   }
 
   gaps
 }
 
-// Returns false if all that's bought for this ingredient was added or dropped.
-pub fn Batches.has_kept_route(self, history: History) -> Bool {
-  batch = @behind(history) else return history is :kept(_, _)
-  batch.histories.any(inner => @has_kept_route(inner))
+// Returns false if all that's bought for this ingredient, which is in both periods' recipes, was
+// added or dropped.
+pub fn Batches.has_kept_route(self, ingredient: Key) -> Bool {
+  batch = @by_prep.get(ingredient) else return true
+  batch.pairings.any(inner => inner is :kept(both) and @has_kept_route(both.usage.after.key))
 }
 
 // The routes are in the order of their names, from the plate inward.

@@ -5,9 +5,11 @@ import big { Integer }
 import ./batches { Batch, Batches }
 import ./cents { Cents }
 import ./change { Change }
-import ./costing { Gap, History, Usage, are_comparable, usage_in }
+import ./common_measure { Comparable, are_comparable }
+import ./costing { Gap, History, Usage, usage_in }
 import ./effects { Effect, Explanation, Plate }
 import ./fraction { Fraction }
+import ./pairing { Pairing }
 import ./period { Key, Period, Recipe }
 import ./preps { are_priced, is_complete, max_chain, priced_recipe }
 
@@ -83,9 +85,9 @@ fn compare_batches(periods: Change<Period>) -> Batches {
     before = recipe_usages(periods.before, was, edit gaps)
     after = recipe_usages(periods.after, now, edit gaps)
     keys = keys_of_both(before, after)
-    histories = match_up(keys, before, after, edit gaps)
-    prove if gaps.is_empty() { are_lines(histories, keys, periods, was, now) }
-    by_prep[prep] = Batch { histories, gaps }
+    pairings = match_up(keys, before, after, edit gaps)
+    prove if gaps.is_empty() { are_lines(pairings, keys, periods, was, now) }
+    by_prep[prep] = Batch { pairings, gaps }
   }
 
   Batches { by_prep }
@@ -107,11 +109,9 @@ fn compare_dish(periods: Change<Period>, batches: Frozen<Batches>, dish: Key) ->
   usages_before = find_usages(periods.before, dish, edit gaps)
   usages_after = find_usages(periods.after, dish, edit gaps)
   keys = keys_of_both(usages_before, usages_after)
-  one_plate = Change { before: Fraction.of(1), after: Fraction.of(1) }
-  histories =
-    match_up(keys, usages_before, usages_after, edit gaps).map(each => each.for_recipe(one_plate))
-  gaps += batches.gaps_behind(histories, max_chain)
-  proof clear_just_if_comparable(periods, batches.value, histories, max_chain)
+  pairings = match_up(keys, usages_before, usages_after, edit gaps)
+  gaps += batches.gaps_behind(pairings, max_chain)
+  proof clear_just_if_comparable(periods, batches.value, pairings, max_chain)
   if not gaps.is_empty() {
     return Dish { key: dish, name, outcome: :flagged(gaps.map(gap => gap.message())) }
   }
@@ -119,6 +119,8 @@ fn compare_dish(periods: Change<Period>, batches: Frozen<Batches>, dish: Key) ->
   // While a dish is off the menu, it has no price and no ingredients, so it earns nothing.
   unsold = Integer.from_int(0)
   selling_price = Change { before: before?.price else unsold, after: after?.price else unsold }
+  one_plate = Change { before: Fraction.of(1), after: Fraction.of(1) }
+  histories = pairings.map(each => each.history(one_plate))
   prove are_ingredients(histories, keys, periods, dish)
   found = Breakdown.of(selling_price, histories, batches)
   if before is none {
@@ -167,32 +169,32 @@ fn match_up(
   before: Map<Key, Usage>,
   after: Map<Key, Usage>,
   edit gaps: List<Gap>,
-) -> List<History> {
+) -> List<Pairing> {
   proved require are_keys_of_both(keys, before, after)
   claim if gaps.size == old gaps.size { are_matched(result, keys, before, after) }
   claim gaps.size >= old gaps.size
   claim (gaps.size == old gaps.size)
     == every key: Key { can_match(before.get(key), after.get(key)) }
 
-  var histories = List<History>()
+  var pairings = List<Pairing>()
   for at, key in keys {
     invariant (gaps.size == old gaps.size)
       == every i in 0..at { can_match(before.get(keys[i]), after.get(keys[i])) }
 
     if before.get(key) is some(was) {
       if after.get(key) is some(now) {
-        histories.push(History.of_kept(Change { before: was, after: now })) catch gap {
+        pairings.push(:kept(Comparable.of(Change { before: was, after: now }))) catch gap {
           gaps.push(gap)
         }
       } else {
-        histories.push(:dropped(was))
+        pairings.push(:dropped(was))
       }
     } else if after.get(key) is some(now) {
-      histories.push(:added(now))
+      pairings.push(:added(now))
     }
   }
 
-  histories
+  pairings
 }
 
 // They're sorted, so that the order of a file's lines can't decide where a rounding cent goes.

@@ -6,7 +6,7 @@ import ./change { Change }
 import ./conversions { Conversions, Route, Sizes }
 import ./effects { Factors, product, rise }
 import ./fraction { Fraction }
-import ./period { Ingredient, Key, Period, Sheet, Supply }
+import ./period { Ingredient, Key, Period, Supply }
 import ./ratio { Ratio, whole }
 import ./units { Measure }
 
@@ -22,7 +22,7 @@ pub type Usage {
   pub readonly name: Text,
   pub readonly portions: List<Quantity>,
   pub readonly supply: Supply,
-  conversions: Conversions,
+  pub readonly conversions: Conversions,
 }
 
 // What the portions really cost, if these are the sizes of the ingredient's measures.
@@ -90,7 +90,22 @@ pub fn Usage.cost(self) -> Fraction {
   price.after.times(bought_per_served.after).times(portion.after)
 }
 
-// An ingredient's history in a recipe. One that's kept is compared in the given measure.
+// What one batch of a preparation makes, in the measure that it's compared in.
+pub fn Usage.size_in(self, measure: Measure) -> Fraction {
+  claim @is_size(result, measure)
+
+  @conversions.convert(@supply.per, measure)
+}
+
+pub spec fn Usage.is_size(self, amount: Fraction, measure: Measure) -> Bool {
+  opaque
+  every sizes: Sizes {
+    if @conversions.fit(sizes) { sizes.come_to(amount, measure, sizes.of_all(@supply.per)) }
+  }
+}
+
+// An ingredient's history in a recipe. One that's kept is compared in the given measure, which
+// common_measure.stet has chosen.
 pub type History = added(Usage) | dropped(Usage) | kept(Change<Usage>, Measure)
 
 pub spec fn History.before(self) -> Usage? {
@@ -106,171 +121,6 @@ pub spec fn History.after(self) -> Usage? {
     :added(usage) => usage
     :dropped(_) => none
     :kept(usage, _) => usage.after
-  }
-}
-
-// A pack that's only bought won't do, since nothing says that it's the same size in both periods.
-spec fn is_candidate(before: Usage, after: Usage, measure: Measure) -> Bool {
-  measure is not :named(_)
-    or (before.portions + after.portions).any(portion => portion.measure == measure)
-}
-
-spec fn is_common_measure(before: Usage, after: Usage, measure: Measure) -> Bool {
-  is_candidate(before, after, measure)
-    and before.conversions.connect(before.supply.per.measure, measure)
-    and after.conversions.connect(after.supply.per.measure, measure)
-}
-
-pub spec fn are_comparable(before: Usage, after: Usage) -> Bool {
-  opaque
-  any measure: Measure { is_common_measure(before, after, measure) }
-}
-
-pub fn History.of_kept(take usage: Change<Usage>) -> History {
-  claim succeeds == are_comparable(usage.before, usage.after)
-  claim if succeeds {
-    result.before() == usage.before and result.after() == usage.after
-  }
-
-  measure = shared_measure(usage) else {
-    link = usage.after.conversions.missing_link(usage.after.served_in(), usage.before.served_in())
-    file = Sheet.conversions.file_name
-    fail Gap { name: usage.after.name, need: "{link} in {file}, to compare its two portions" }
-  }
-
-  :kept(usage, measure)
-}
-
-fn shared_measure(usage: Change<Usage>) -> Measure? {
-  claim if result is some(measure) { is_common_measure(usage.before, usage.after, measure) }
-  claim if result is none { not are_comparable(usage.before, usage.after) }
-
-  candidates(usage).first_where(each => both_reach(usage, each))
-}
-
-fn both_reach(usage: Change<Usage>, measure: Measure) -> Bool {
-  usage.before.reaches(measure) and usage.after.reaches(measure)
-}
-
-// The measures that an ingredient may be compared in, best first.
-//
-// The choice only matters if a conversion changed: one between the purchase and this measure counts
-// as price, and one between this measure and the plate counts as portion. Among the standard
-// measures, and then among the chef's own, one in which the pack kept its size comes first, so as
-// not to blame the supplier for how it's cut. Next is one that the costing passes through anyway,
-// so as not to blame a conversion that isn't used. Her own are sorted, so that neither the order of
-// the lines nor that of the periods can decide.
-fn candidates(usage: Change<Usage>) -> List<Measure> {
-  claim every measure: Measure {
-    result.has(measure) == is_candidate(usage.before, usage.after, measure)
-  }
-
-  standard: List<Measure> = [:weight, :volume, :count]
-  portions = usage.before.portions + usage.after.portions
-  served = portions.map(portion => portion.measure).sorted_by(each => each.sort_key())
-  prove every measure in served { is_candidate(usage.before, usage.after, measure) }
-  own = served.filter(each => each is :named(_))
-
-  // Only the first size that's known counts, since a lighter case of as many items is smaller.
-  known = standard.filter(each => both_reach(usage, each) and not is_word_for_pack(usage, each))
-  preferred = keeping_pack_size(usage, known.first_items(1))
-    + passed_through(usage, known)
-    + standard.filter(each => served.has(each))
-    + keeping_pack_size(usage, own)
-    + passed_through(usage, own)
-  prove every measure in preferred { served.has(measure) or standard.has(measure) }
-  preferred + served + standard
-}
-
-// An each that has a size and isn't served is like a loaf, which may have shrunk.
-fn is_word_for_pack(usage: Change<Usage>, measure: Measure) -> Bool {
-  measure == :count and usage.before.only_packs_by_count() and usage.after.only_packs_by_count()
-}
-
-fn Usage.only_packs_by_count(self) -> Bool {
-  @portions.all(portion => portion.measure != :count) and (@reaches(:weight) or @reaches(:volume))
-}
-
-// The pack is the unit that's bought. If that changed, either one may have a size in both periods,
-// or the new one may be the old one by another name.
-fn keeping_pack_size(usage: Change<Usage>, measures: [Measure]) -> List<Measure> {
-  claim every measure in result { measures.has(measure) }
-
-  packs = [usage.before.supply.per.measure, usage.after.supply.per.measure]
-  measures.filter(measure => {
-    sizes = packs.filter_map(pack => Change {
-      before: (try usage.before.conversions.route(pack, measure)).factor,
-      after: (try usage.after.conversions.route(pack, measure)).factor,
-    })
-
-    (not sizes.is_empty() and sizes.all(size => size.before.equals(size.after)))
-      or is_renamed_pack(usage, measure)
-  })
-}
-
-// This isn't for a batch that both periods make, since a move to another measure resizes that.
-fn is_renamed_pack(usage: Change<Usage>, measure: Measure) -> Bool {
-  (was, now) = (usage.before.supply.per.measure, usage.after.supply.per.measure)
-  if was == now or not (was.is_item() and now.is_item()) { return false }
-  if usage.before.supply.is_made and usage.after.supply.is_made { return false }
-  before = usage.before.conversions.route(was, measure) else return false
-  after = usage.after.conversions.route(now, measure) else return false
-  before.factor.equals(after.factor)
-}
-
-fn passed_through(usage: Change<Usage>, measures: [Measure]) -> List<Measure> {
-  claim every measure in result { measures.has(measure) }
-
-  measures.filter(each => usage.before.passes(each) and usage.after.passes(each))
-}
-
-// Settles the measure, given how much the recipe makes. A pot or a bottle may have changed size, so
-// a new number of them is compared by what they hold.
-pub fn History.for_recipe(self, made: Change<Fraction>) -> History {
-  claim result.before() == @before() and result.after() == @after()
-
-  :kept(usage, _) = self else return self
-  served = usage.before.measures() + usage.after.measures()
-  if not served.any(each => is_recounted(usage, each, made)) { return self }
-
-  // A liter can't change size, so weighing it would blame a density that the costing may not use.
-  if usage.before.supply.per.measure == :volume and usage.after.supply.per.measure == :volume {
-    return self
-  }
-
-  sizes: List<Measure> = [:weight, :volume]
-  :kept(usage, sizes.first_where(each => both_reach(usage, each)) else return self)
-}
-
-// The recipe asks for another number of this item for each unit made, and hasn't just written the
-// same number in another unit.
-fn is_recounted(usage: Change<Usage>, item: Measure, made: Change<Fraction>) -> Bool {
-  item.is_item()
-    and not keeps_step(usage.map(each => each.written_in(item)), made)
-    and both_reach(usage, item)
-    and not keeps_step(usage.map(each => each.portion_in(item)), made)
-}
-
-fn keeps_step(amount: Change<Fraction>, made: Change<Fraction>) -> Bool {
-  amount.before.times(made.after).equals(amount.after.times(made.before))
-}
-
-// Adds up just the portions that are written in this measure.
-fn Usage.written_in(self, measure: Measure) -> Fraction {
-  Fraction.sum(@portions.filter(each => each.measure == measure).map(each => each.amount))
-}
-
-// What one batch of a preparation makes, in the measure that it's compared in.
-pub fn Usage.size_in(self, measure: Measure) -> Fraction {
-  claim @is_size(result, measure)
-
-  @conversions.convert(@supply.per, measure)
-}
-
-pub spec fn Usage.is_size(self, amount: Fraction, measure: Measure) -> Bool {
-  opaque
-  every sizes: Sizes {
-    if @conversions.fit(sizes) { sizes.come_to(amount, measure, sizes.of_all(@supply.per)) }
   }
 }
 
@@ -399,7 +249,9 @@ fn Usage.price_of(self, measure: Measure) -> Fraction {
   price
 }
 
-fn Usage.portion_in(self, measure: Measure) -> Fraction { @conversions.total(@portions, measure) }
+pub fn Usage.portion_in(self, measure: Measure) -> Fraction {
+  @conversions.total(@portions, measure)
+}
 
 // The conversions that `price_of` uses, as they were written.
 pub fn Usage.price_links(self, measure: Measure) -> List<Text> {
@@ -415,15 +267,14 @@ fn Usage.route(self, source: Measure, target: Measure) -> Route {
   @conversions.route(source, target) else panic("both measures convert to the purchase unit")
 }
 
-fn Usage.measures(self) -> List<Measure> { @portions.map(portion => portion.measure) }
-fn Usage.served_in(self) -> Measure { @portions[0].measure }
+pub fn Usage.served_in(self) -> Measure { @portions[0].measure }
 
-fn Usage.reaches(self, measure: Measure) -> Bool {
+pub fn Usage.reaches(self, measure: Measure) -> Bool {
   claim result == @conversions.connect(@supply.per.measure, measure)
 
   @conversions.route(@supply.per.measure, measure) is not none
 }
 
-fn Usage.passes(self, measure: Measure) -> Bool {
+pub fn Usage.passes(self, measure: Measure) -> Bool {
   @portions.all(portion => @route(portion.measure, @supply.per.measure).through.has(measure))
 }

@@ -120,10 +120,11 @@ fn Factor.quotes(self, batches: Batches, served: History) -> List<Text> {
 
 // More or less of this ingredient goes into each unit made, and that's blamed on this factor.
 fn Factor.is_shifted(self, batches: Batches, size: BatchSize, inner: History) -> Bool {
+  :kept(usage, _) = inner else return false
   is_blamed = match self {
     :price => false
-    :trim_yield => size.is_resized and batches.has_kept_route(inner)
-    :portion => not size.is_resized and inner is :kept(_, _)
+    :trim_yield => size.is_resized and batches.has_kept_route(usage.after.key)
+    :portion => not size.is_resized
   }
 
   is_blamed and differs(size.per_unit(inner.factors().portion))

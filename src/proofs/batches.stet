@@ -112,13 +112,13 @@ spec fn Batches.keeps_recipe(self, history: History, levels: Int) -> Bool {
 }
 
 // Everything inside can be compared.
-pub spec fn Batches.is_clear(self, history: History, levels: Int) -> Bool {
+pub spec fn Batches.is_clear(self, pairing: Pairing, levels: Int) -> Bool {
   decreases max(levels, 0)
 
-  batch = @behind(history) else return true
+  batch = @behind_pairing(pairing) else return true
   levels > 0
     and batch.gaps.is_empty()
-    and every inner in batch.histories { @is_clear(inner, levels - 1) }
+    and every inner in batch.pairings { @is_clear(inner, levels - 1) }
 }
 
 // The routes cost just what the recipe does, and each has the price of what's at its end.

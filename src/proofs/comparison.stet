@@ -84,22 +84,22 @@ spec fn is_batch_of(batch: Batch, periods: Change<Period>, prep: Key) -> Bool {
 
   batch.gaps.is_empty() == can_be_matched
     and (not can_be_matched
-      or any keys: List<Key> { are_lines(batch.histories, keys, periods, was, now) })
+      or any keys: List<Key> { are_lines(batch.pairings, keys, periods, was, now) })
 }
 
-// There's one history for each ingredient of either batch, with each period's own lines.
+// There's one pairing for each ingredient of either batch, with each period's own lines.
 spec fn are_lines(
-  histories: [History],
+  pairings: [Pairing],
   keys: [Key],
   periods: Change<Period>,
   was: Recipe,
   now: Recipe,
 ) -> Bool {
   opaque
-  histories.size == keys.size
+  pairings.size == keys.size
     and every i, key in keys {
-      histories[i].before() == usage_on(periods.before, was, key)
-        and histories[i].after() == usage_on(periods.after, now, key)
+      pairings[i].before() == usage_on(periods.before, was, key)
+        and pairings[i].after() == usage_on(periods.after, now, key)
     }
     and every key: Key {
       usage = usage_on(periods.before, was, key) else usage_on(periods.after, now, key)
@@ -213,13 +213,13 @@ spec fn are_ingredients(
 }
 
 spec fn are_matched(
-  histories: [History],
+  pairings: [Pairing],
   keys: [Key],
   before: Map<Key, Usage>,
   after: Map<Key, Usage>,
 ) -> Bool {
-  histories.size == keys.size and every i, key in keys {
-    histories[i].before() == before.get(key) and histories[i].after() == after.get(key)
+  pairings.size == keys.size and every i, key in keys {
+    pairings[i].before() == before.get(key) and pairings[i].after() == after.get(key)
   }
 }
 
@@ -291,37 +291,37 @@ proof fn fair_spares_ingredients(
 proof fn clear_just_if_comparable(
   periods: Change<Period>,
   batches: Batches,
-  histories: [History],
+  pairings: [Pairing],
   levels: Int,
 ) {
   require are_batches_of(batches, periods)
-  claim every history in histories {
-    batches.is_clear(history, levels)
-      == if history is :kept(usage, _) {
-        compares_inside(periods, usage.after.key, levels)
+  claim every pairing in pairings {
+    batches.is_clear(pairing, levels)
+      == if pairing is :kept(both) {
+        compares_inside(periods, both.usage.after.key, levels)
       } else {
         true
       }
   } by {
-    is_clear_inside(periods, batches, history, levels)
+    is_clear_inside(periods, batches, pairing, levels)
   }
 }
 
-proof fn is_clear_inside(periods: Change<Period>, batches: Batches, history: History, levels: Int) {
+proof fn is_clear_inside(periods: Change<Period>, batches: Batches, pairing: Pairing, levels: Int) {
   require are_batches_of(batches, periods)
   decreases max(levels, 0)
-  claim batches.is_clear(history, levels)
-    == if history is :kept(usage, _) {
-      compares_inside(periods, usage.after.key, levels)
+  claim batches.is_clear(pairing, levels)
+    == if pairing is :kept(both) {
+      compares_inside(periods, both.usage.after.key, levels)
     } else {
       true
     }
 
-  if levels > 0 and batches.behind(history) is some(batch) {
-    prove every inner in batch.histories {
+  if levels > 0 and batches.behind_pairing(pairing) is some(batch) {
+    prove every inner in batch.pairings {
       batches.is_clear(inner, levels - 1)
-        == if inner is :kept(usage, _) {
-          compares_inside(periods, usage.after.key, levels - 1)
+        == if inner is :kept(both) {
+          compares_inside(periods, both.usage.after.key, levels - 1)
         } else {
           true
         }
