@@ -9,33 +9,66 @@ import ./pairing { Pairing }
 import ./period { Key }
 import ./preps { max_chain }
 import ./ratio { Ratio, sum_of, whole }
+import ./units { Measure }
 
 // One preparation's ingredients, in the order of their names. `gaps` has any that can't be
 // compared.
 pub data Batch { pairings: List<Pairing>, gaps: List<Gap> }
 
-// The ingredients as they're compared. That can differ by dish, since the size's measure does.
-pub fn Batch.ingredients(self, size: BatchSize) -> List<History> {
-  claim result.size == @pairings.size and every i, each in @pairings {
-    result[i].before() == each.before() and result[i].after() == each.after()
-  }
-
-  @pairings.map(each => each.history(size.amount))
-}
-
 // There's a batch for each preparation that both periods make, and can cost.
 pub data Batches { by_prep: Map<Key, Batch> }
 
 // Returns none for anything that's added, dropped or ever bought, since that's one ingredient.
-pub fn Batches.behind(self, history: History) -> read Batch? {
-  :kept(usage, _) = history else return none
-  @by_prep.get(usage.after.key)
-}
-
-// The same, of an ingredient that has no measure yet.
-pub fn Batches.behind_pairing(self, pairing: Pairing) -> read Batch? {
+pub fn Batches.behind(self, pairing: Pairing) -> read Batch? {
   :kept(both) = pairing else return none
   @by_prep.get(both.usage.after.key)
+}
+
+// A batch as one recipe sees it. That can differ by dish, since the size's measure does.
+pub data OpenBatch { size: BatchSize, ingredients: List<History> }
+
+// Steps into the batch that's behind an ingredient, if there is one.
+pub fn Batches.open(self, prep: History) -> OpenBatch? {
+  claim (result is not none) == (prep is :kept(usage, _) and @by_prep.has(usage.after.key))
+  claim if result is some(opened) { @is_inside(opened, prep) }
+
+  :kept(usage, measure) = prep else return none
+  batch = try @by_prep.get(usage.after.key)
+  size = BatchSize.of(usage, measure)
+  OpenBatch { size, ingredients: batch.pairings.map(each => each.history(size.amount)) }
+}
+
+// A batch that's come to on the way in from the plate.
+pub data Visit { prep: Change<Usage>, measure: Measure, batch: OpenBatch, is_on_plate: Bool }
+
+// Returns each batch behind one of the plate's ingredients, a level at a time.
+pub fn Batches.visits(self, served: History) -> List<Visit> {
+  var seen = Set<(Key, Measure)>()
+  first = @visit(served, edit seen, is_on_plate: true) else return []
+  var visits: List<Visit> = [first], at = 0
+  while at < visits.size {
+    inside = visits[at].batch.ingredients.filter_map(inner => @visit(inner, edit seen))
+    visits.append(inside)
+    at += 1
+  }
+
+  visits
+}
+
+// A batch that several routes lead to is visited once for each measure that it's compared in.
+fn Batches.visit(
+  self,
+  history: History,
+  edit seen: Set<(Key, Measure)>,
+  is_on_plate: Bool = false,
+) -> Visit? {
+  :kept(prep, measure) = history else return none
+  is_new = @by_prep.has(prep.after.key) and seen.add((prep.after.key, measure))
+  if is_new {
+    Visit { prep, measure, batch: try @open(history), is_on_plate }
+  } else {
+    none
+  }
 }
 
 // Returns what can't be compared inside these ingredients, which head chains of at most `levels`.
@@ -44,7 +77,7 @@ pub fn Batches.gaps_behind(self, pairings: [Pairing], levels: Size) -> List<Gap>
 
   var gaps = List<Gap>()
   for pairing in pairings {
-    batch = @behind_pairing(pairing) else continue
+    batch = @behind(pairing) else continue
     inside = batch.gaps + @gaps_behind(batch.pairings, levels - 1)
     gaps += inside.map(gap => gap.inside(pairing.name()))
   }
@@ -82,13 +115,12 @@ fn Batches.routes(self, history: History, served: Factors, levels: Size) -> List
   proved require has_price_of(served, history)
   claim @are_routes(result, history, served, levels)
 
-  batch = @behind(history) else {
+  batch = @open(history) else {
     proof one_route(self, history, served, levels)
     return [served]
   }
 
-  size = BatchSize.of(history) else panic("a preparation with a batch is kept")
-  ingredients = batch.ingredients(size)
+  OpenBatch { size, ingredients } = batch
   below: Size = levels - 1
   var routes = List<Factors>()
   for at, inner in ingredients {
@@ -101,7 +133,7 @@ fn Batches.routes(self, history: History, served: Factors, levels: Size) -> List
     routes.append(more)
   }
 
-  proof routes_are_complete(self, routes, history, batch, size, served, levels)
+  proof routes_are_complete(self, routes, history, batch, served, levels)
   routes
 }
 
@@ -110,18 +142,12 @@ pub data BatchSize { amount: Change<Fraction>, is_resized: Bool }
   where not amount.before.is_zero(), not amount.after.is_zero()
 
 // A batch was resized if `makes` changed, or if a conversion changed what it comes to.
-pub fn BatchSize.of(prep: History) -> BatchSize? {
-  claim if prep is :kept(usage, measure) and result is some(size) {
-    usage.before.is_size(size.amount.before, measure)
-      and usage.after.is_size(size.amount.after, measure)
-  }
+fn BatchSize.of(prep: Change<Usage>, measure: Measure) -> BatchSize {
+  claim result.is_of(prep, measure)
 
-  claim if result is some(size) { size.is_resized or rise(size.amount) == 0 }
-
-  :kept(usage, measure) = prep else return none
-  (was, now) = (usage.before.supply.per, usage.after.supply.per)
+  (was, now) = (prep.before.supply.per, prep.after.supply.per)
   is_rewritten = was.measure != now.measure or not was.amount.equals(now.amount)
-  amount = Change { before: usage.before.size_in(measure), after: usage.after.size_in(measure) }
+  amount = Change { before: prep.before.size_in(measure), after: prep.after.size_in(measure) }
   BatchSize { amount, is_resized: is_rewritten or not amount.before.equals(amount.after) }
 }
 

@@ -147,7 +147,7 @@ fn passed_through(usage: Change<Usage>, measures: [Measure]) -> List<Measure> {
 fn packs(usage: Change<Usage>) -> Change<Measure> { usage.map(each => each.supply.per.measure) }
 
 fn served_in(usage: Change<Usage>) -> List<Measure> {
-  (usage.before.portions + usage.after.portions).map(portion => portion.measure)
+  usage.before.portions.map(each => each.measure) + usage.after.portions.map(each => each.measure)
 }
 
 fn both_reach(usage: Change<Usage>, measure: Measure) -> Bool {

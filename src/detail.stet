@@ -1,6 +1,6 @@
 // Writes what --detail adds: the ingredients behind each of a dish's effects.
 import unicode
-import ./batches { BatchSize, Batches }
+import ./batches { BatchSize, Batches, OpenBatch, Visit }
 import ./cents { signed_text }
 import ./change { Change }
 import ./comparison { Breakdown }
@@ -35,7 +35,7 @@ pub fn write(name: Str, breakdown: Breakdown) -> Text {
 
 fn effect_rows(factor: Factor, effect: Effect, breakdown: Breakdown) -> List<List<Text>> {
   var rows = List<List<Text>>()
-  for i, line in factor.lines(breakdown.batches.value, breakdown.histories, "") {
+  for i, line in factor.lines(breakdown.batches.value, breakdown.histories) {
     changed = line else continue
     rows.push(["    {changed.name}", signed_text(effect.parts[i]), changed.story])
   }
@@ -49,73 +49,66 @@ fn effect_rows(factor: Factor, effect: Effect, breakdown: Breakdown) -> List<Lis
 
 data Line { name: Text, story: Text }
 
-// Returns a line for each of the effect's parts, or none for one that didn't change. `place` says
-// which batch the ingredients are in, as in " in Stock in Demi-glace".
-fn Factor.lines(self, batches: Batches, histories: [History], place: Str) -> List<Line?> {
+// Returns a line for each of the effect's parts, or none for one that didn't change.
+fn Factor.lines(self, batches: Batches, histories: [History]) -> List<Line?> {
+  if self == :price { return price_lines(batches, histories, "") }
+  histories.map(history => {
+    story = @quotes(batches, history).join("; ")
+    if story.is_empty() { none } else { Line { name: history.name(), story } }
+  })
+}
+
+// There's one for each route. `place` says which batch the ingredients are in, as in
+// " in Stock in Demi-glace".
+fn price_lines(batches: Batches, histories: [History], place: Str) -> List<Line?> {
   var lines = List<Line?>()
   for history in histories {
     name = "{history.name()}{place}"
-    if batches.behind(history) is some(batch) {
-      if self == :price {
-        size = BatchSize.of(history) else panic("a preparation with a batch is kept")
-        lines += @lines(batches, batch.ingredients(size), " in {name}")
-      } else {
-        story = @quotes(batches, history).join("; ")
-        lines.push(if story.is_empty() { none } else { Line { name, story } })
-      }
+    if batches.open(history) is some(batch) {
+      lines += price_lines(batches, batch.ingredients, " in {name}")
+    } else if Factor.price.has_changed(history) {
+      lines.push(Line { name, story: Factor.price.story(history) })
     } else {
-      lines.push(if @has_changed(history) { Line { name, story: @story(history) } } else { none })
+      lines.push(none)
     }
   }
 
   lines
 }
 
-// Quotes each change behind a preparation's yield or portion effect once, a level at a time.
+// Quotes each change behind an ingredient's yield or portion effect once, from the plate inward.
 fn Factor.quotes(self, batches: Batches, served: History) -> List<Text> {
-  var quotes = Set<Text>(), seen = Set<(Key, Measure)>(), retrimmed = Set<Key>()
-  if self == :portion and @has_changed(served) { quotes.add(@story(served)) }
-
-  var waiting = Deque<History>()
-  waiting.push_back(served)
-  while waiting.pop_front() is some(prep) {
-    batch = batches.behind(prep) else continue
-    (:kept(usage, measure), some(size)) =
-      (prep, BatchSize.of(prep)) else panic("a preparation with a batch is kept")
-    (owner, place) = if seen.is_empty() {
-      ("", "")
-    } else {
-      ("{prep.name()} ", " in {prep.name()}")
-    }
-
-    if not seen.add((usage.after.key, measure)) { continue }
-
-    ingredients = batch.ingredients(size)
-    shifted = ingredients.map(inner => @is_shifted(batches, size, inner))
-    if shifted.has(true) and size.is_resized {
-      quotes.add("{owner}makes {size_story(usage, measure)}")
-    }
-
-    for i, inner in ingredients {
-      name = "{inner.name()}{place}"
-      :kept(kept, _) = inner else {
-        if self == :portion { quotes.add("{name} {@story(inner)}") }
-        continue
-      }
-
-      if shifted[i] and Factor.portion.has_changed(inner) {
-        quotes.add("{name} {Factor.portion.story(inner)}")
-      }
-
-      if self == :trim_yield and @has_changed(inner) and retrimmed.add(kept.after.key) {
-        quotes.add("{name} {@story(inner)}")
-      }
-
-      waiting.push_back(inner)
+  var quotes = Set<Text>(), retrimmed = Set<Key>()
+  if @has_changed(served) { quotes.add(@story(served)) }
+  for visit in batches.visits(served) {
+    for cause in @causes(batches, visit.batch) {
+      // Something has the same trim in every batch that it's in.
+      if cause is :trim(:kept(usage, _)) and not retrimmed.add(usage.after.key) { continue }
+      quotes.add(cause.quote(visit))
     }
   }
 
   quotes.keys()
+}
+
+// A change in one batch: to how much it makes, or to an ingredient's amount or trim.
+type Cause = size | amount(read History) | trim(read History)
+
+// The changes in this batch that are blamed on this factor.
+fn Factor.causes(self, batches: Batches, batch: OpenBatch) -> List<Cause> {
+  shifted = batch.ingredients.map(inner => @is_shifted(batches, batch.size, inner))
+  var causes = List<Cause>()
+  if batch.size.is_resized and shifted.has(true) { causes.push(:size) }
+  for i, inner in batch.ingredients {
+    if inner is :kept(_, _) {
+      if shifted[i] and Factor.portion.has_changed(inner) { causes.push(:amount(inner)) }
+      if self == :trim_yield and @has_changed(inner) { causes.push(:trim(inner)) }
+    } else if self == :portion {
+      causes.push(:amount(inner))
+    }
+  }
+
+  causes
 }
 
 // More or less of this ingredient goes into each unit made, and that's blamed on this factor.
@@ -128,6 +121,17 @@ fn Factor.is_shifted(self, batches: Batches, size: BatchSize, inner: History) ->
   }
 
   is_blamed and differs(size.per_unit(inner.factors().portion))
+}
+
+// The preparation on the plate goes unnamed, since its line already names it.
+fn Cause.quote(self, visit: Visit) -> Text {
+  prep = visit.prep.after.name
+  (owner, place) = if visit.is_on_plate { ("", "") } else { ("{prep} ", " in {prep}") }
+  match self {
+    :size => "{owner}makes {size_story(visit.prep, visit.measure)}"
+    :amount(inner) => "{inner.name()}{place} {Factor.portion.story(inner)}"
+    :trim(inner) => "{inner.name()}{place} {Factor.trim_yield.story(inner)}"
+  }
 }
 
 // After a move to another measure, the conversions would differ without being the cause.

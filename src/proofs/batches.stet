@@ -24,6 +24,26 @@ spec fn cost_of(routes: [Factors], when: When) -> Ratio {
 // A claim reads this as none only if the call would panic, and then there's no report.
 fn own_factors(history: History) -> Factors? { history.factors() }
 
+// The size is what each period's batch makes, and counts as resized if that differs.
+spec fn BatchSize.is_of(self, prep: Change<Usage>, measure: Measure) -> Bool {
+  prep.before.is_size(@amount.before, measure)
+    and prep.after.is_size(@amount.after, measure)
+    and (@is_resized or rise(@amount) == 0)
+}
+
+// It has this preparation's size, and each of its ingredients with each period's own lines.
+spec fn Batches.is_inside(self, opened: OpenBatch, prep: History) -> Bool {
+  opaque
+  :kept(usage, measure) = prep else return false
+  batch = @by_prep.get(usage.after.key) else return false
+  opened.size.is_of(usage, measure)
+    and opened.ingredients.size == batch.pairings.size
+    and every i, each in batch.pairings {
+      opened.ingredients[i].before() == each.before()
+        and opened.ingredients[i].after() == each.after()
+    }
+}
+
 // What these lines of a recipe cost. No blame is divided here, and nothing is rounded.
 spec fn Batches.cost(self, histories: [History], when: When, levels: Int) -> Ratio {
   decreases (max(levels, 0), histories.size + 1)
@@ -38,14 +58,13 @@ spec fn Batches.cost(self, histories: [History], when: When, levels: Int) -> Rat
 spec fn Batches.price(self, history: History, when: When, levels: Int) -> Ratio {
   decreases (max(levels, 0), 0)
 
-  batch = @behind(history) else {
+  batch = @open(history) else {
     own = own_factors(history) else return whole(0)
     return when.of(own.price)
   }
 
-  size = BatchSize.of(history) else return whole(0)
   if levels <= 0 { return whole(0) }
-  @cost(batch.ingredients(size), when, levels - 1).over(when.of(size.amount))
+  @cost(batch.ingredients, when, levels - 1).over(when.of(batch.size.amount))
 }
 
 // What's at the end of each route: something that's bought, added or dropped.
@@ -59,9 +78,8 @@ pub spec fn Batches.ends(self, histories: [History], levels: Int) -> [History] {
 spec fn Batches.ends_of(self, history: History, levels: Int) -> [History] {
   decreases (max(levels, 0), 0)
 
-  batch = @behind(history) else return [history]
-  size = BatchSize.of(history) else return []
-  if levels <= 0 { [] } else { @ends(batch.ingredients(size), levels - 1) }
+  batch = @open(history) else return [history]
+  if levels <= 0 { [] } else { @ends(batch.ingredients, levels - 1) }
 }
 
 // As much goes into each unit made as before, as it does if both were multiplied by one number.
@@ -89,10 +107,9 @@ spec fn BatchSize.spares_portion(self, inner: History) -> Bool {
 pub spec fn Batches.keeps_yield(self, history: History, levels: Int) -> Bool {
   decreases max(levels, 0)
 
-  batch = @behind(history) else return history.has_same_yield()
-  size = BatchSize.of(history) else return false
-  history.has_same_yield() and levels > 0 and every inner in batch.ingredients(size) {
-    size.spares_yield(inner) and @keeps_yield(inner, levels - 1)
+  batch = @open(history) else return history.has_same_yield()
+  history.has_same_yield() and levels > 0 and every inner in batch.ingredients {
+    batch.size.spares_yield(inner) and @keeps_yield(inner, levels - 1)
   }
 }
 
@@ -104,10 +121,9 @@ pub spec fn Batches.keeps_portion(self, history: History) -> Bool {
 spec fn Batches.keeps_recipe(self, history: History, levels: Int) -> Bool {
   decreases max(levels, 0)
 
-  batch = @behind(history) else return true
-  size = BatchSize.of(history) else return false
-  levels > 0 and every inner in batch.ingredients(size) {
-    size.spares_portion(inner) and @keeps_recipe(inner, levels - 1)
+  batch = @open(history) else return true
+  levels > 0 and every inner in batch.ingredients {
+    batch.size.spares_portion(inner) and @keeps_recipe(inner, levels - 1)
   }
 }
 
@@ -115,7 +131,7 @@ spec fn Batches.keeps_recipe(self, history: History, levels: Int) -> Bool {
 pub spec fn Batches.is_clear(self, pairing: Pairing, levels: Int) -> Bool {
   decreases max(levels, 0)
 
-  batch = @behind_pairing(pairing) else return true
+  batch = @behind(pairing) else return true
   levels > 0
     and batch.gaps.is_empty()
     and every inner in batch.pairings { @is_clear(inner, levels - 1) }
@@ -143,8 +159,7 @@ spec fn Batches.cost_as_much(self, routes: [Factors], histories: [History]) -> B
 spec fn Batches.is_run_of(self, routes: [Factors], start: Int, end: Int, history: History) -> Bool {
   opaque
   0 <= start <= end <= routes.size
-    and (@behind(history) is not none
-      or (end == start + 1 and own_factors(history) == routes[start]))
+    and (@open(history) is not none or (end == start + 1 and own_factors(history) == routes[start]))
     and (not @keeps_yield(history, max_chain)
       or every j in start..end { rise(routes[j].bought_per_served) == 0 })
     and (not @keeps_portion(history) or every j in start..end { rise(routes[j].portion) == 0 })
@@ -171,7 +186,7 @@ spec fn Batches.are_routes(
   levels: Int,
 ) -> Bool {
   opaque
-  (@behind(history) is not none or routes == [served])
+  (@open(history) is not none or routes == [served])
     and every when: When {
       cost_of(routes, when).equals(@price(history, when, levels).times(when.bought(served)))
     }
@@ -297,7 +312,7 @@ proof fn scale_is_exact(
 }
 
 proof fn one_route(batches: Batches, history: History, served: Factors, levels: Int) {
-  require batches.behind(history) is none, has_price_of(served, history)
+  require batches.open(history) is none, has_price_of(served, history)
   claim batches.are_routes([served], history, served, levels)
 
   prove every when: When {
@@ -399,24 +414,23 @@ proof fn routes_are_complete(
   batches: Batches,
   routes: [Factors],
   history: History,
-  batch: Batch,
-  size: BatchSize,
+  batch: OpenBatch,
   served: Factors,
   levels: Int,
 ) {
-  require levels > 0, batches.behind(history) == batch, BatchSize.of(history) == size
-  require batches.are_inner_routes(routes, batch.ingredients(size), size, served, levels - 1)
+  require levels > 0, batches.open(history) == batch
+  require batches.are_inner_routes(routes, batch.ingredients, batch.size, served, levels - 1)
   claim batches.are_routes(routes, history, served, levels)
 
   prove every when: When {
     cost_of(routes, when).equals(batches.price(history, when, levels).times(when.bought(served)))
   } by {
     prove batches.price(history, when, levels)
-      == batches.cost(batch.ingredients(size), when, levels - 1).over(when.of(size.amount))
+      == batches.cost(batch.ingredients, when, levels - 1).over(when.of(batch.size.amount))
     division_moves(
-      batches.cost(batch.ingredients(size), when, levels - 1),
+      batches.cost(batch.ingredients, when, levels - 1),
       when.bought(served),
-      when.of(size.amount),
+      when.of(batch.size.amount),
     )
   }
 }

@@ -317,7 +317,7 @@ proof fn is_clear_inside(periods: Change<Period>, batches: Batches, pairing: Pai
       true
     }
 
-  if levels > 0 and batches.behind_pairing(pairing) is some(batch) {
+  if levels > 0 and batches.behind(pairing) is some(batch) {
     prove every inner in batch.pairings {
       batches.is_clear(inner, levels - 1)
         == if inner is :kept(both) {
