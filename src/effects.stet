@@ -11,7 +11,7 @@ import ./change { Change }
 import ./fraction { Fraction }
 import ./ratio { Ratio, shares_add, shares_multiply, sum_of }
 
-// The three factors of an ingredient's cost, for one measure of it, such as a gram.
+// The three factors of an ingredient's or a route's cost, for one measure of it, such as a gram.
 pub data Factors {
   price: Change<Fraction>,              // Cents for one measure, as it's bought.
   bought_per_served: Change<Fraction>,  // 1 ÷ yield.
@@ -91,6 +91,13 @@ pub fn Plate.add_ingredient(edit self, take routes: List<Factors>) {
   @bounds.push(@routes.size)
 }
 
+// Like `bounds`, but each route is a run of its own.
+pub fn Plate.route_bounds(self) -> List<Size> {
+  claim result.size == @routes.size + 1 and every i in 0..result.size { result[i] == i }
+
+  List.filled_by(@routes.size + 1, i => Size(i))
+}
+
 // What one factor did to the margin, so a loss is negative. The supplier price has a part for each
 // route. Yield and portion have one for each of the dish's own ingredients.
 pub data Effect { total: Cents, parts: List<Cents> }
@@ -121,13 +128,9 @@ pub fn explain(selling_price: Change<Cents>, plate: Plate) -> Explanation {
   // The four effects add up to the change in margin.
   claim result.adds_up()
   claim result.selling_price.value() == selling_price.after.value() - selling_price.before.value()
-  claim is_fair(result.supplier_price, plate.routes.map(each => each.price))
-  claim is_fair_by_ingredient(
-    result.trim_yield,
-    plate.routes.map(each => each.bought_per_served),
-    plate.bounds,
-  )
-  claim is_fair_by_ingredient(result.portion, plate.routes.map(each => each.portion), plate.bounds)
+  claim is_fair(result.supplier_price, plate.routes.map(each => each.price), plate.route_bounds())
+  claim is_fair(result.trim_yield, plate.routes.map(each => each.bought_per_served), plate.bounds)
+  claim is_fair(result.portion, plate.routes.map(each => each.portion), plate.bounds)
 
   // A margin is the selling price less the plate's exact cost, to the nearest cent.
   spec costs_before = plate.routes.map(each => each.cost_before())
@@ -141,13 +144,13 @@ pub fn explain(selling_price: Change<Cents>, plate: Plate) -> Explanation {
     sum_of(costs_after),
   )
 
-  // Each effect, and each ingredient's part of it, is less than a cent from its Shapley value.
+  // Each effect, and each of its parts, is less than a cent from its Shapley value.
   spec price_effects = plate.routes.map(each => each.price_effect())
   spec yield_effects = plate.routes.map(each => each.yield_effect())
   spec portion_effects = plate.routes.map(each => each.portion_effect())
-  claim is_rounded_from(result.supplier_price, price_effects)
-  claim is_rounded_by_ingredient(result.trim_yield, yield_effects, plate.bounds)
-  claim is_rounded_by_ingredient(result.portion, portion_effects, plate.bounds)
+  claim is_rounded_from(result.supplier_price, price_effects, plate.route_bounds())
+  claim is_rounded_from(result.trim_yield, yield_effects, plate.bounds)
+  claim is_rounded_from(result.portion, portion_effects, plate.bounds)
 
   prices = on_one_scale(plate.routes.map(each => each.price))
   trims = on_one_scale(plate.routes.map(each => each.bought_per_served))
@@ -175,42 +178,23 @@ pub fn explain(selling_price: Change<Cents>, plate: Plate) -> Explanation {
       before: selling_price.before.sub(cost_before),
       after: selling_price.after.sub(cost_after),
     },
-    supplier_price: itemize(totals[0], exact.price, scale, proof_only(price_effects)),
-    trim_yield: by_ingredient(
-      totals[1],
-      exact.trim,
+    supplier_price: itemize(
+      totals[0],
+      exact.price,
       scale,
-      plate.bounds,
-      proof_only(yield_effects),
+      plate.route_bounds(),
+      proof_only(price_effects),
     ),
-    portion: by_ingredient(
-      totals[2],
-      exact.portion,
-      scale,
-      plate.bounds,
-      proof_only(portion_effects),
-    ),
+    trim_yield: itemize(totals[1], exact.trim, scale, plate.bounds, proof_only(yield_effects)),
+    portion: itemize(totals[2], exact.portion, scale, plate.bounds, proof_only(portion_effects)),
     selling_price: selling_price.after.sub(selling_price.before),
   }
 }
 
-// The ingredients' parts add up to the effect. A factor that didn't fall is never a gain, and one
-// that didn't rise is never a loss, so one that did neither gets exactly 0.
-pub spec fn is_fair(effect: Effect, factors: [Change<Fraction>]) -> Bool {
-  effect.parts.size == factors.size
-    and total_of(effect.parts) == effect.total.value()
-    and every i in 0..factors.size {
-      (rise(factors[i]) < 0 or effect.parts[i].value() <= 0)
-        and (rise(factors[i]) > 0 or effect.parts[i].value() >= 0)
-    }
-}
-
-// The same, of each ingredient's routes together.
-pub spec fn is_fair_by_ingredient(
-  effect: Effect,
-  factors: [Change<Fraction>],
-  bounds: [Size],
-) -> Bool {
+// The effect has a part for each run of routes, and those add up to it. A run in which the factor
+// never fell is never a gain, and one in which it never rose is never a loss, so one in which it
+// did neither gets exactly 0.
+pub spec fn is_fair(effect: Effect, factors: [Change<Fraction>], bounds: [Size]) -> Bool {
   are_bounds(bounds, factors.size)
     and effect.parts.size == bounds.size - 1
     and total_of(effect.parts) == effect.total.value()
@@ -221,7 +205,8 @@ pub spec fn is_fair_by_ingredient(
     }
 }
 
-pub spec fn is_rounded_by_ingredient(effect: Effect, exact: [Ratio], bounds: [Size]) -> Bool {
+// The effect, and each run's part of it, is less than a cent from its routes' exact amounts.
+pub spec fn is_rounded_from(effect: Effect, exact: [Ratio], bounds: [Size]) -> Bool {
   opaque
   are_bounds(bounds, exact.size)
     and effect.parts.size == bounds.size - 1
@@ -239,63 +224,14 @@ pub spec fn are_bounds(bounds: [Size], size: Int) -> Bool {
     and every i in 0..bounds.size - 1 { bounds[i] <= bounds[i + 1] <= size }
 }
 
-pub spec fn is_rounded_from(effect: Effect, exact: [Ratio]) -> Bool {
-  opaque
-  effect.parts.size == exact.size
-    and is_close_to(effect.total.value(), sum_of(exact))
-    and every i in 0..exact.size { is_close_to(effect.parts[i].value(), exact[i]) }
-}
-
 // This has the sign of `after - before`.
 pub spec fn rise(factor: Change<Fraction>) -> Int {
   factor.after.numerator.value() * factor.before.denominator.value()
     - factor.before.numerator.value() * factor.after.denominator.value()
 }
 
-// If a factor stayed the same for every ingredient, the dish's whole effect is 0 too.
-pub proof fn unchanged_gets_no_blame(effect: Effect, factors: [Change<Fraction>]) {
-  require is_fair(effect, factors)
-  claim every i in 0..factors.size {
-    if rise(factors[i]) == 0 { effect.parts[i].value() == 0 }
-  }
-
-  claim if factors.all(factor => rise(factor) == 0) { effect.total.value() == 0 }
-}
-
+// Divides an effect into a part for each run of routes. A run is added up before it's rounded.
 fn itemize(
-  total: Cents,
-  exact_parts: [Integer],
-  scale: Integer,
-  terms: ProofOnly<List<Ratio>>,
-) -> Effect {
-  proved require scale.value() > 0
-  proved require is_within_a_cent(total.value(), total_of(exact_parts), scale.value())
-  proved require are_scaled(terms, exact_parts, scale.value())
-  claim is_rounded_from(result, terms)
-  claim result.total == total and total_of(result.parts) == total.value()
-  claim result.parts.size == exact_parts.size
-  claim every i in 0..exact_parts.size {
-    (exact_parts[i].value() > 0 or result.parts[i].value() <= 0)
-      and (exact_parts[i].value() < 0 or result.parts[i].value() >= 0)
-  }
-
-  parts = cents.round_to_total(exact_parts, scale, total)
-  proof cents.total_is_scaled(terms, exact_parts, scale.value())
-  proof cents.rounding_ignores_scale(
-    total.value(),
-    sum_of(terms),
-    total_of(exact_parts),
-    scale.value(),
-  )
-  prove every i in 0..terms.size { is_close_to(parts[i].value(), terms[i]) } by {
-    cents.rounding_ignores_scale(parts[i].value(), terms[i], exact_parts[i].value(), scale.value())
-  }
-
-  Effect { total, parts }
-}
-
-// Like `itemize`, but each ingredient's routes are added up before they're rounded.
-fn by_ingredient(
   total: Cents,
   exact_parts: [Integer],
   scale: Integer,
@@ -305,7 +241,7 @@ fn by_ingredient(
   proved require scale.value() > 0 and are_bounds(bounds, exact_parts.size)
   proved require is_within_a_cent(total.value(), total_of(exact_parts), scale.value())
   proved require are_scaled(terms, exact_parts, scale.value())
-  claim is_rounded_by_ingredient(result, terms, bounds)
+  claim is_rounded_from(result, terms, bounds)
   claim result.total == total and total_of(result.parts) == total.value()
   claim result.parts.size == bounds.size - 1
   claim every i in 0..bounds.size - 1 {
@@ -379,7 +315,7 @@ spec fn moves_like(scaled: Change<Nat>, factor: Change<Fraction>) -> Bool {
 // the scale then divides by it.
 const orders = 6
 
-// Each ingredient's cost, and its three factors' effects on the margin, before rounding.
+// Each route's cost, and its three factors' effects on the margin, before rounding.
 data ExactSplit {
   cost: Change<List<Integer>>,
   price: List<Integer>,
@@ -417,7 +353,7 @@ fn split_exactly(
     invariant opposes(price, prices[..i]) and opposes(trim, trims[..i])
     invariant opposes(portion, portions[..i])  // The same holds of all three factors.
 
-    // The plate's effects add up because each ingredient's do.
+    // The plate's effects add up because each route's do.
     proof effects_add_up(prices[i], trims[i], portions[i])
     before.push(exact_cost(prices[i].before, trims[i].before, portions[i].before))
     after.push(exact_cost(prices[i].after, trims[i].after, portions[i].after))

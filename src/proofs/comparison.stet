@@ -225,60 +225,33 @@ spec fn are_matched(
 
 proof fn price_is_spared(batches: Batches, histories: [History], plate: Plate, effect: Effect) {
   require batches.is_plate_of(plate, histories)
-  require effects.is_fair(effect, plate.routes.map(each => each.price))
+  require effects.is_fair(effect, plate.routes.map(each => each.price), plate.route_bounds())
   claim spares_prices(batches, histories, effect)
 
   is_same = batches.ends(histories, max_chain).map(each => each.has_same_price())
-  fair_spares(effect, plate.routes.map(each => each.price), is_same)
+  fair_spares(effect, plate.routes.map(each => each.price), plate.route_bounds(), is_same)
 }
 
 proof fn yield_is_spared(batches: Batches, histories: [History], plate: Plate, effect: Effect) {
   require batches.is_plate_of(plate, histories)
-  require effects.is_fair_by_ingredient(
-    effect,
-    plate.routes.map(each => each.bought_per_served),
-    plate.bounds,
-  )
+  require effects.is_fair(effect, plate.routes.map(each => each.bought_per_served), plate.bounds)
   claim spares_yields(batches, histories, effect)
 
   is_same = histories.map(each => batches.keeps_yield(each, max_chain))
-  fair_spares_ingredients(
-    effect,
-    plate.routes.map(each => each.bought_per_served),
-    plate.bounds,
-    is_same,
-  )
+  fair_spares(effect, plate.routes.map(each => each.bought_per_served), plate.bounds, is_same)
 }
 
 proof fn portion_is_spared(batches: Batches, histories: [History], plate: Plate, effect: Effect) {
   require batches.is_plate_of(plate, histories)
-  require effects.is_fair_by_ingredient(
-    effect,
-    plate.routes.map(each => each.portion),
-    plate.bounds,
-  )
+  require effects.is_fair(effect, plate.routes.map(each => each.portion), plate.bounds)
   claim spares_portions(batches, histories, effect)
 
   is_same = histories.map(each => batches.keeps_portion(each))
-  fair_spares_ingredients(effect, plate.routes.map(each => each.portion), plate.bounds, is_same)
+  fair_spares(effect, plate.routes.map(each => each.portion), plate.bounds, is_same)
 }
 
-proof fn fair_spares(effect: Effect, factors: [Change<Fraction>], is_same: [Bool]) {
-  require effects.is_fair(effect, factors), is_same.size == factors.size
-  require every i in 0..factors.size {
-    if is_same[i] { effects.rise(factors[i]) == 0 }
-  }
-
-  claim spares(effect, is_same)
-}
-
-proof fn fair_spares_ingredients(
-  effect: Effect,
-  factors: [Change<Fraction>],
-  bounds: [Size],
-  is_same: [Bool],
-) {
-  require effects.is_fair_by_ingredient(effect, factors, bounds), is_same.size == bounds.size - 1
+proof fn fair_spares(effect: Effect, factors: [Change<Fraction>], bounds: [Size], is_same: [Bool]) {
+  require effects.is_fair(effect, factors, bounds), is_same.size == bounds.size - 1
   require every i in 0..is_same.size {
     if is_same[i] {
       every j in bounds[i]..bounds[i + 1] { effects.rise(factors[j]) == 0 }

@@ -9,7 +9,7 @@ proof fn effects_add_up(price: Change<Nat>, trim: Change<Nat>, portion: Change<N
       - orders * price.after.value() * trim.after.value() * portion.after.value()
 }
 
-// The whole numbers that `split_exactly` works out are this ingredient's costs and effects.
+// The whole numbers that `split_exactly` works out are this route's costs and effects.
 spec fn is_split(
   factors: Factors,
   price: Change<Nat>,
