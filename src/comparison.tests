@@ -1,11 +1,13 @@
 import ./period { Sheet }
 import ./period_files { Files, serving }
+import ./reading
 
 fn loaded(files: Files) -> Period {
   var period = Period { name: "q" }
   texts = files.texts()
   for sheet in Sheet.all {
-    expect period.load(sheet, texts.get(sheet.file_name) else panic("each is written")).is_empty()
+    text = texts.get(sheet.file_name) else panic("there's a text for each file")
+    expect reading.load(edit period, sheet, text).is_empty()
   }
 
   period

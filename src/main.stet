@@ -8,6 +8,7 @@ import ./change { Change }
 import ./comparison
 import ./period { Key, Mistake, Period, Sheet }
 import ./preps
+import ./reading
 import ./report
 
 // Explains each dish's change in margin by supplier price, yield, portion and selling price.
@@ -74,7 +75,7 @@ fn read_period(folder: cli.File, edit errors: List<Error>) -> Period {
       continue
     }
 
-    mistakes = period.load(sheet, text)
+    mistakes = reading.load(edit period, sheet, text)
     errors += errors_in(period, sheet, mistakes)
   }
 

@@ -1,8 +1,6 @@
-// One period's menu, recipes, prices, conversions and preparations, and how they're read from CSV.
+// One period's menu, recipes, prices, conversions and preparations.
 import big { Nat }
-import csv
-import unicode
-import ./cells { BadCell, Quantity }
+import ./cells { Quantity }
 import ./cents { Cents }
 import ./conversions { Conversions }
 import ./fraction { Fraction }
@@ -51,8 +49,6 @@ pub table Sheet | file_name: Str    | header: Str                  | is_optional
   preps         | "preps.csv"       | "prep,makes"                 | true
 }
 
-const sold_column = "sold"  // menu.csv may have this one too.
-
 pub fn Period.path_of(self, sheet: Sheet) -> Text { "{@name.trim_suffix("/")}/{sheet.file_name}" }
 
 // The dish is in menu.csv, with a price or as `off`.
@@ -79,6 +75,7 @@ pub spec fn Period.accounts_for_recipes(self, other: Period) -> Bool {
   }
 }
 
+// Something that's wrong with a line of one of the files.
 pub data Mistake { line: Int, message: Text }
 
 // A misspelled dish on one line of a recipe would otherwise lose that ingredient, and so would a
@@ -111,140 +108,3 @@ fn Period.fault_in_name(self, dish: Key, other: Period) -> Text? {
 fn Period.buys_or_uses(self, name: Key) -> Bool {
   @supplies.has(name) or @recipes.any((_, recipe) => recipe.ingredients.has(name))
 }
-
-// Adds a file's rows, and returns its mistakes, so that they can all be mended in one go.
-pub fn Period.load(edit self, sheet: Sheet, text: Str) -> List<Mistake> {
-  claim if (old self).has_line_for_each_recipe() { @has_line_for_each_recipe() }
-
-  var mistakes = List<Mistake>()
-  {
-    var reader = csv.reader(text, ',')
-    columns = (next_cells(edit reader) else []).map(name => unicode.name_key(name))
-    if sheet.fault_in(columns) is some(message) { return [Mistake { line: reader.line, message }] }
-    while next_cells(edit reader) is some(cells_in_row) {
-      @add_row(sheet, Row { line: reader.line, columns, cells: cells_in_row }) catch e {
-        mistakes.push(Mistake { line: reader.line, message: e.message })
-      }
-    }
-  } catch e {
-    mistakes.push(Mistake { line: e.line, message: "{e.kind.message()}" })
-  }
-
-  mistakes
-}
-
-// Returns the next row that isn't blank.
-fn next_cells(edit reader: csv.Reader) -> List<Text>? {
-  while reader.next() {
-    found = reader.row.map(cell => tidy(cell))
-    if found.any(cell => not cell.is_empty()) { return found }
-  }
-
-  none
-}
-
-fn Sheet.fault_in(self, columns: [Text]) -> Text? {
-  counts = @header.split(',').map(needed => columns.count(column => column == needed))
-  if counts.has(0) { return "the header needs the columns {@header}" }
-  is_repeated = counts.any(count => count > 1)
-    or (self == :menu and columns.count(column => column == sold_column) > 1)
-  if is_repeated { "two columns have the same name" } else { none }
-}
-
-data Row { line: Int, columns: [Text], cells: [Text] }
-
-fn Period.add_row(edit self, sheet: Sheet, row: Row) {
-  // A comma in a price, as in 1,200, would otherwise move each later cell to the wrong column.
-  if row.cells.size != row.columns.size {
-    fail BadCell { message: "a row has a different number of cells than the header" }
-  }
-
-  match sheet {
-    :menu => @add_menu_item(row)
-    :recipes => @add_portion(row)
-    :prices => @add_supply(row)
-    :conversions => @add_conversion(row)
-    :preps => @add_prep(row)
-  }
-}
-
-fn Period.add_menu_item(edit self, row: Row) {
-  name = name_in(row, "dish")
-  price = cell_in(row, "price")
-  if @names(key_of(name)) { fail BadCell { message: "{name} is on the menu twice" } }
-  sold = cells.read_count(if row.columns.has(sold_column) { cell_in(row, sold_column) } else { "" })
-  if price.equals_no_case_ascii("off") {
-    @off_menu.add(key_of(name))
-  } else {
-    @menu[key_of(name)] = MenuItem { name, price: cells.read_menu_price(price), sold }
-  }
-}
-
-// A portion of 0 is the same as no line, so that it counts as a dropped ingredient. Its dish is
-// still checked.
-fn Period.add_portion(edit self, row: Row) {
-  dish = name_in(row, "dish")
-  key = key_of(dish)
-  @recipe_lines.push(RecipeLine { line: row.line, dish: key, name: dish })
-  name = name_in(row, "ingredient")
-  portion = cells.read_portion(cell_in(row, "portion"))
-  if portion.amount.is_zero() { return }
-  edit recipe = @recipes.get_or_insert(key, Recipe { name: dish })
-  recipe.ingredients.get_or_insert(key_of(name), Ingredient { name }).portions.push(portion)
-}
-
-// A blank price hasn't been supplied, which flags the dishes that need it. It isn't free.
-fn Period.add_supply(edit self, row: Row) {
-  name = name_in(row, "ingredient")
-  price = cell_in(row, "price")
-  if price.is_empty() { return }
-  if @supplies.has(key_of(name)) { fail BadCell { message: "{name} has two prices" } }
-  written_yield = if cell_in(row, "yield").is_empty() { "100%" } else { cell_in(row, "yield") }
-  @supplies[key_of(name)] = Supply {
-    price: cells.read_price(price),
-    per: cells.read_size(cell_in(row, "per")),
-    trim_yield: cells.read_yield(written_yield),
-    written_price: price,
-    written_yield,
-  }
-}
-
-// A blank size hasn't been supplied either.
-fn Period.add_conversion(edit self, row: Row) {
-  name = name_in(row, "ingredient")
-  if cell_in(row, "equals").is_empty() { return }
-  amount = cells.read_size(cell_in(row, "amount"))
-  equals = cells.read_size(cell_in(row, "equals"))
-  @conversions.get_or_insert(key_of(name), Conversions.new()).add(amount, equals)
-}
-
-// Nor has a blank batch size.
-fn Period.add_prep(edit self, row: Row) {
-  name = name_in(row, "prep")
-  if @preps.has(key_of(name)) { fail BadCell { message: "{name} is listed twice" } }
-  size = cell_in(row, "makes")
-  makes: Quantity? = if size.is_empty() { none } else { cells.read_size(size) }
-  @preps[key_of(name)] = Prep { name, line: row.line, makes }
-}
-
-fn cell_in(row: Row, column: Str) -> Text {
-  row.cells[row.columns.find_where(name => name == column) else panic("the header was checked")]
-}
-
-// Keeps only what the chef can see, since pasted text brings no-break and zero-width spaces.
-fn tidy(cell: Str) -> Text {
-  var visible = ""
-  for c in cell.chars {
-    if not unicode.is_default_ignorable(c) { visible.push_char(c) }
-  }
-
-  unicode.words(visible).join(" ")
-}
-
-fn name_in(row: Row, column: Str) -> Text {
-  name = cell_in(row, column)
-  if name.is_empty() { fail BadCell { message: "the {column} has no name" } }
-  name
-}
-
-fn key_of(name: Str) -> Key { Key(unicode.name_key(name)) }

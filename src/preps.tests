@@ -1,3 +1,5 @@
+import ./reading
+
 type Id = Int where 0 <= it < 9
 type Uses = List<(Id, Id)> where it.size <= 4
 
@@ -21,8 +23,9 @@ test "just the circles and the long chains are mistakes" (cut: Id?, extra: Uses)
   ids: List<Id> = [4, 8, 0, 1, 7, 3, 2, 6, 5]
   lines = uses.map(((outer, inner)) => "P{outer},P{inner},1 qt\n").join("")
   var period = Period { name: "q" }
-  expect period.load(:recipes, "dish,ingredient,portion\n{lines}").is_empty()
-  expect period.load(:preps, "prep,makes\n{ids.map(id => "P{id},\n").join("")}").is_empty()
+  expect reading.load(edit period, :recipes, "dish,ingredient,portion\n{lines}").is_empty()
+  expect reading.load(edit period, :preps, "prep,makes\n{ids.map(id => "P{id},\n").join("")}")
+    .is_empty()
 
   circular = ids.filter(id => ids.any(steps => ends_of_walks(uses, id, steps + 1).has(id)))
   straight = uses.filter(((_, inner)) => not circular.has(inner))

@@ -1,12 +1,12 @@
 fn mistakes_in(sheet: Sheet, text: Str) -> Text {
   var period = Period { name: "q1" }
-  period.load(sheet, text).map(mistake => "{mistake.line}: {mistake.message}").join("\n")
+  load(edit period, sheet, text).map(mistake => "{mistake.line}: {mistake.message}").join("\n")
 }
 
 test "a spreadsheet's export is read, whatever its capitals, column order and extras" {
   var period = Period { name: "q1" }
   text = "\u{feff}Price, DISH ,Notes\r\n$14, Crème  Brûlée ,\r\n,,\r\n9.5,\"Soup, small\",new\r\n"
-  expect period.load(:menu, text).is_empty()
+  expect load(edit period, :menu, text).is_empty()
   expect period.menu.size == 2
   expect period.menu.get(key_of("CRÈME brûlée"))?.price.to_int() == 1400
   expect period.menu.get(key_of("soup, small"))?.price.to_int() == 950
@@ -15,15 +15,16 @@ test "a spreadsheet's export is read, whatever its capitals, column order and ex
 test "an ingredient keeps each of its portions, apart from one of 0" {
   var period = Period { name: "q1" }
   text = "dish,ingredient,portion\nSole,Butter,1 oz\nSole,Capers,0 g\nsole,butter,1 tbsp\n"
-  expect period.load(:recipes, text).is_empty()
+  expect load(edit period, :recipes, text).is_empty()
   recipe = period.recipes.get(key_of("Sole")) else panic("it has a recipe")
   expect recipe.ingredients.map((_, each) => "{each.name} {each.portions.size}") == ["Butter 2"]
 }
 
 test "a blank yield is 100%, and a blank price or size isn't supplied" {
   var period = Period { name: "q1" }
-  expect period.load(:prices, "ingredient,price,per,yield\nSalt,1,lb,\nLamb,,case,70%").is_empty()
-  expect period.load(:conversions, "ingredient,amount,equals\nLamb,case,").is_empty()
+  expect load(edit period, :prices, "ingredient,price,per,yield\nSalt,1,lb,\nLamb,,case,70%")
+    .is_empty()
+  expect load(edit period, :conversions, "ingredient,amount,equals\nLamb,case,").is_empty()
   expect period.supplies.map((_, supply) => supply.written_yield) == ["100%"]
   expect period.conversions.is_empty()
 }
@@ -90,7 +91,7 @@ fn read_sample(rewrite: fn(Str) -> Text) -> Period {
       "{line.split(',').map(cell => "\"{rewrite(cell)}\"").join(",")}\n"
     })
 
-    expect period.load(sheet, rows.join("")).is_empty()
+    expect load(edit period, sheet, rows.join("")).is_empty()
 
     // A line break in the header's cells rightly moves the line down the file.
     if sheet == :preps {
@@ -154,7 +155,7 @@ test "each row is read or reported by itself, whatever is around it" (
   }
 
   var period = Period { name: "q1" }
-  expect period.load(:menu, text).map(mistake => mistake.line) == wrong_lines
+  expect load(edit period, :menu, text).map(mistake => mistake.line) == wrong_lines
   expect period.menu.size == rows.count(row => row == :good)
 }
 
@@ -166,7 +167,7 @@ test "a count of plates is digits, of any size, or a blank" {
   var period = Period { name: "q1" }
   huge = "9".repeat(6000)
   text = " SOLD,dish,price\n900,A,1\n0,B,1\n 007 ,C,1\n ,D,1\n{huge},E,1\n30,F,off\n"
-  expect period.load(:menu, text).is_empty()
+  expect load(edit period, :menu, text).is_empty()
   expect period.menu.map((_, item) => item.sold?.decimal() else "unknown")
     == ["900", "0", "7", "unknown", huge]
 }
