@@ -117,8 +117,8 @@ fn compare_dish(periods: Change<Period>, batches: Frozen<Batches>, dish: Key) ->
   }
 
   // While a dish is off the menu, it has no price and no ingredients, so it earns nothing.
-  unsold = Integer.from_int(0)
-  selling_price = Change { before: before?.price else unsold, after: after?.price else unsold }
+  no_price = Integer.from_int(0)
+  selling_price = Change { before: before?.price else no_price, after: after?.price else no_price }
   one_plate = Change { before: Fraction.of(1), after: Fraction.of(1) }
   histories = pairings.map(each => each.history(one_plate))
   prove are_ingredients(histories, keys, periods, dish)

@@ -101,7 +101,7 @@ pub fn Period.is_off(self, dish: Id) -> Bool { @holes.has(:menu_price(dish)) }
 pub fn Period.sells(self, dish: Id) -> Bool { not (@is_off(dish) or @holes.has(:menu_item(dish))) }
 pub fn Period.names(self, dish: Id) -> Bool { @sells(dish) or @is_off(dish) }
 
-// A recipe whose dish neither period names would stop the report, which another test checks.
+// A recipe whose dish neither period names would stop the report, as stray_recipes.tests checks.
 pub fn Period.name_every_dish(edit self, other: Period) {
   for dish in 0..3 {
     has_recipe = not (@holes.has(:recipe(dish)) and other.holes.has(:recipe(dish)))

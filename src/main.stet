@@ -10,6 +10,7 @@ import ./period { Key, Mistake, Period, Sheet }
 import ./preps
 import ./reading
 import ./report
+import ./stray_recipes
 
 // Explains each dish's change in margin by supplier price, yield, portion and selling price.
 //
@@ -37,15 +38,15 @@ Options is cli.Cli {
 claim before report.write(periods, _, _) {
   every dish: Key {
     if periods.before.recipes.has(dish) or periods.after.recipes.has(dish) {
-      periods.before.lists(dish) or periods.after.lists(dish)
+      periods.before.is_dish_or_prep(dish) or periods.after.is_dish_or_prep(dish)
     }
   }
 }
 
 // Nor is one lost to a name that only the other period knows.
 claim before report.write(periods, _, _) {
-  periods.before.accounts_for_recipes(periods.after)
-    and periods.after.accounts_for_recipes(periods.before)
+  stray_recipes.are_accounted_for(periods.before, periods.after)
+    and stray_recipes.are_accounted_for(periods.after, periods.before)
 }
 
 const exit_flagged: u8 = 1
@@ -91,8 +92,8 @@ fn main() -> u8 {
 
   // A menu or a preps.csv that wasn't read in full would make sound recipes look misspelled.
   if not errors.any(error => error.sheet is :menu | :preps) {
-    errors += errors_in(before, :recipes, before.unknown_dishes(after))
-    errors += errors_in(after, :recipes, after.unknown_dishes(before))
+    errors += errors_in(before, :recipes, stray_recipes.mistakes_in(before, after))
+    errors += errors_in(after, :recipes, stray_recipes.mistakes_in(after, before))
   }
 
   if not errors.is_empty() {

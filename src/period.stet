@@ -51,11 +51,10 @@ pub table Sheet | file_name: Str    | header: Str                  | is_optional
 
 pub fn Period.path_of(self, sheet: Sheet) -> Text { "{@name.trim_suffix("/")}/{sheet.file_name}" }
 
-// The dish is in menu.csv, with a price or as `off`.
-pub fn Period.names(self, dish: Key) -> Bool { @menu.has(dish) or @off_menu.has(dish) }
+// It's in menu.csv, with a price or as `off`.
+pub fn Period.is_dish(self, name: Key) -> Bool { @menu.has(name) or @off_menu.has(name) }
 
-// A recipe can be for a dish or for a preparation.
-pub fn Period.lists(self, name: Key) -> Bool { @names(name) or @preps.has(name) }
+pub fn Period.is_dish_or_prep(self, name: Key) -> Bool { @is_dish(name) or @preps.has(name) }
 
 pub spec fn Period.has_line_for_each_recipe(self) -> Bool {
   every dish: Key {
@@ -63,48 +62,5 @@ pub spec fn Period.has_line_for_each_recipe(self) -> Bool {
   }
 }
 
-// Each recipe is for a dish in either menu.csv, or for something that this period makes, buys or
-// uses.
-pub spec fn Period.accounts_for_recipes(self, other: Period) -> Bool {
-  every name: Key {
-    if @recipes.has(name) and not (@names(name) or other.names(name)) {
-      @preps.has(name)
-        or @supplies.has(name)
-        or any _, recipe in @recipes { recipe.ingredients.has(name) }
-    }
-  }
-}
-
 // Something that's wrong with a line of one of the files.
 pub data Mistake { line: Int, message: Text }
-
-// A misspelled dish on one line of a recipe would otherwise lose that ingredient, and so would a
-// line that was missed when its preparation was renamed.
-pub fn Period.unknown_dishes(self, other: Period) -> List<Mistake> {
-  claim result.is_empty() == every each in @recipe_lines {
-    @lists(each.dish)
-      or other.names(each.dish)
-      or (other.preps.has(each.dish) and @buys_or_uses(each.dish))
-  }
-
-  @recipe_lines.filter_map(each => Mistake {
-    line: each.line,
-    message: "{each.name} {try @fault_in_name(each.dish, other)}",
-  })
-}
-
-fn Period.fault_in_name(self, dish: Key, other: Period) -> Text? {
-  if @lists(dish) or other.names(dish) { return none }
-  if not other.preps.has(dish) {
-    return "is in neither period's menu.csv or preps.csv: "
-      + "check its spelling, or add it to menu.csv with the price off"
-  }
-
-  if @buys_or_uses(dish) { return none }
-  "is only in the other period's preps.csv, and has no price or use in this one: "
-    + "check its name, or add it to this period's preps.csv"
-}
-
-fn Period.buys_or_uses(self, name: Key) -> Bool {
-  @supplies.has(name) or @recipes.any((_, recipe) => recipe.ingredients.has(name))
-}

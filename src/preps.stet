@@ -20,7 +20,7 @@ pub fn mistakes_in(period: Period) -> List<Mistake> {
   for key, prep in period.preps {
     var faults = List<Text>()
     if period.supplies.has(key) { faults.push("has a supplier price in prices.csv") }
-    if period.names(key) { faults.push("is named in menu.csv") }
+    if period.is_dish(key) { faults.push("is named in menu.csv") }
     match chains.get(key) {
       none => faults.push("contains itself")
       some(length) => if length > max_chain {

@@ -71,7 +71,7 @@ fn add_row(edit period: Period, sheet: Sheet, row: Row) {
 fn add_menu_item(edit period: Period, row: Row) {
   name = name_in(row, "dish")
   price = cell_in(row, "price")
-  if period.names(key_of(name)) { fail BadCell { message: "{name} is on the menu twice" } }
+  if period.is_dish(key_of(name)) { fail BadCell { message: "{name} is on the menu twice" } }
   sold = cells.read_count(if row.columns.has(sold_column) { cell_in(row, sold_column) } else { "" })
   if price.equals_no_case_ascii("off") {
     period.off_menu.add(key_of(name))

@@ -8,6 +8,7 @@ import ./detail
 import ./dollars
 import ./period { Period }
 import ./sales
+import ./stray_recipes
 
 // The biggest loss comes first, and the rest of the report is in the order of the dishes' names.
 pub fn write(periods: Change<Period>, dishes: [Dish], with_detail: Bool) -> Text {
@@ -40,7 +41,8 @@ pub fn write(periods: Change<Period>, dishes: [Dish], with_detail: Bool) -> Text
     section("Flagged and left uncosted", flagged),
     section(
       "Recipes that aren't on the menu",
-      unsold(periods.before, periods.after) + unsold(periods.after, periods.before),
+      missing_from_menu(periods.before, periods.after)
+        + missing_from_menu(periods.after, periods.before),
     ),
   ]
   parts.filter(part => not part.is_empty()).join("\n")
@@ -89,12 +91,9 @@ fn on_plates_sold(period: Period, dishes: [Dish]) -> Text {
   "{heading}\n{unicode.format_table(rows, [:left, :right, :right, :right, :right, :right, :right])}"
 }
 
-// Only the other period's menu.csv names these dishes, so this one may have forgotten them.
-fn unsold(period: Period, other: Period) -> List<Text> {
-  period.recipes.filter_map((key, recipe) => {
-    if period.lists(key) or other.preps.has(key) { return none }
-    "{recipe.name}, in {period.path_of(:recipes)}"
-  })
+fn missing_from_menu(period: Period, other: Period) -> List<Text> {
+  stray_recipes.missing_from_menu(period, other)
+    .map(name => "{name}, in {period.path_of(:recipes)}")
 }
 
 fn section(title: Str, items: [Text]) -> Text {

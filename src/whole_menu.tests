@@ -210,13 +210,13 @@ fn check_dish(report: Str, before: Period, after: Period, dish: Id) -> Bool {
 fn check_report(kitchen: Kitchen) {
   (before, after) = kitchen.periods()
   outcome = run(before.files(), after.files())
-  (report, unsold) = outcome.stdout.cut_text("Recipes that aren't on the menu")
+  (report, strays) = outcome.stdout.cut_text("Recipes that aren't on the menu")
   var is_any_flagged = false
   for dish, name in dish_names {
     if check_dish(report, before, after, dish) { is_any_flagged = true }
     for (folder, period) in [("a", before), ("b", after)] {
-      is_unsold = not period.names(dish) and not period.holes.has(:recipe(dish))
-      expect (unsold else "").contains("{name}, in {folder}/") == is_unsold
+      is_stray = not period.names(dish) and not period.holes.has(:recipe(dish))
+      expect (strays else "").contains("{name}, in {folder}/") == is_stray
     }
   }
 

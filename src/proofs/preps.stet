@@ -2,7 +2,7 @@
 part of preps
 
 pub spec fn are_neither_bought_nor_sold(period: Period) -> Bool {
-  every key, _ in period.preps { not period.supplies.has(key) and not period.names(key) }
+  every key, _ in period.preps { not period.supplies.has(key) and not period.is_dish(key) }
 }
 
 // A preparation has a price just when it lacks nothing, and that price is its batch's exact cost.
