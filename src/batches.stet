@@ -38,7 +38,7 @@ pub fn Batches.open(self, prep: History) -> OpenBatch? {
   OpenBatch { size, ingredients: batch.pairings.map(each => each.history(size.amount)) }
 }
 
-// A batch that's come to on the way in from the plate.
+// A batch that's reached on the way in from the plate, and the preparation that it makes.
 pub data Visit { prep: Change<Usage>, measure: Measure, batch: OpenBatch, is_on_plate: Bool }
 
 // Returns each batch behind one of the plate's ingredients, a level at a time.
@@ -63,12 +63,8 @@ fn Batches.visit(
   is_on_plate: Bool = false,
 ) -> Visit? {
   :kept(prep, measure) = history else return none
-  is_new = @by_prep.has(prep.after.key) and seen.add((prep.after.key, measure))
-  if is_new {
-    Visit { prep, measure, batch: try @open(history), is_on_plate }
-  } else {
-    none
-  }
+  if not (@by_prep.has(prep.after.key) and seen.add((prep.after.key, measure))) { return none }
+  Visit { prep, measure, batch: try @open(history), is_on_plate }
 }
 
 // Returns what can't be compared inside these ingredients, which head chains of at most `levels`.

@@ -136,7 +136,6 @@ fn may_be_renamed(usage: Change<Usage>) -> Bool {
   was != now and was.is_item() and now.is_item() and not is_batch
 }
 
-// Those that each portion passes through, as it's converted to the pack.
 fn passed_through(usage: Change<Usage>, measures: [Measure]) -> List<Measure> {
   claim every measure in result { measures.has(measure) }
 

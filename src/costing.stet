@@ -269,12 +269,14 @@ fn Usage.route(self, source: Measure, target: Measure) -> Route {
 
 pub fn Usage.served_in(self) -> Measure { @portions[0].measure }
 
+// The measure that's bought or made converts to this one.
 pub fn Usage.reaches(self, measure: Measure) -> Bool {
   claim result == @conversions.connect(@supply.per.measure, measure)
 
   @conversions.route(@supply.per.measure, measure) is not none
 }
 
+// Each portion passes through this measure as it's converted to the one that's bought or made.
 pub fn Usage.passes(self, measure: Measure) -> Bool {
   @portions.all(portion => @route(portion.measure, @supply.per.measure).through.has(measure))
 }

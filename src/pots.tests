@@ -105,6 +105,14 @@ test "doubling both batches gets no blame, though one takes the other by the pot
   expect body(run(potted, doubled, "--detail")) == ["Steak 32.50 32.50 0.00 0.00 0.00 0.00 0.00"]
 }
 
+test "a count of ladles or pieces doesn't stand in for the size of a pot that grows"
+    with scenarios {
+  count = each("ladles", "each")
+  before = potted.with_edits([("2 gal", "16 {count}")])
+  doubled = before.with_edits([("2 qt", "4 qt"), ("16", "32"), ("24 lb", "48 lb")])
+  expect figures(run(before, doubled)) == "32.50 32.50 0.00 0.00 +1.13 -1.13 0.00"
+}
+
 test "the same gallon from a smaller pot is yield" with scenarios {
   before = potted.with_edits([("glace,Stock,1 pot", "glace,Stock,1/2 pot")])
   after = before.with_edits([("1/2 pot", "2/3 pot"), ("2 gal", "1.5 gal")])
