@@ -76,8 +76,8 @@ In that order:
 - A supplier price may be 0, or have parts of a cent. A menu price is in whole cents, or `off` in
   any capitals. Either price may start with $, and neither may have a comma.
 - A count of plates can be of any size, and `007` is 7. It's checked even if its dish is off.
-- A blank supplier price, conversion or batch size hasn't been supplied. The rest of that line of
-  prices.csv is ignored, yield and all.
+- A blank supplier price, conversion or batch size hasn't been supplied. A line of prices.csv with a
+  blank price is ignored, yield and all.
 - A portion of 0 adds nothing. It isn't a use of its ingredient, and makes no circle or chain.
 - A file that's a link to somewhere outside its period's folder is refused.
 

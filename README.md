@@ -1,13 +1,19 @@
 # Dish Margin Change Explainer
 
-Explains why each dish earns more or less per plate than it did. It splits the change in margin into
-supplier price, yield, portion and selling price effects, which add up to the cent.
+This command tells a chef why each dish earns more or less per plate than it used to. It reads two
+periods' menus, recipes and supplier prices. A dish's margin is its selling price less the cost of
+its ingredients, and the report splits the change in that margin into four effects, which add up to
+the cent: supplier price, yield (the share of a purchase that's left after trimming), portion and
+selling price.
 
-    stet build                                # writes the program to tmp/main
+## Running it
+Build the program, and give it the earlier period's folder and then the later one's. To try it on
+the example kitchen, run this from the project's top:
+
+    stet build
     tmp/main example/q1 example/q2
-    tmp/main --detail example/q1 example/q2   # also lists the ingredients behind each effect
 
-The first run prints:
+The second command prints:
 
     Margin per plate, from example/q1 to example/q2
 
@@ -32,9 +38,12 @@ The first run prints:
     Flagged and left uncosted
       Tomato soup: Cream needs a density (1 cup = ? g) in example/q2/conversions.csv
 
-A minus sign is margin lost. [example/report.txt](example/report.txt) shows `--detail`. The exit code
-is 0 if every dish was costed, 1 if one was flagged, and 2 if the files have mistakes, which are
-listed by line, or the report couldn't be written.
+A minus sign is margin lost. Add `--detail`, or `-d`, to see the ingredients behind each effect, as
+in [example/report.txt](example/report.txt).
+
+The exit code is 0 if every dish was costed, and 1 if one was flagged, as the soup is here. It's 2
+if the report couldn't be written, or if the files have mistakes. Those are listed by line, in place
+of the report.
 
 ## The files
 Each period is a folder of CSV files, saved as UTF-8. Start a new period by copying the last one.
@@ -93,56 +102,25 @@ These are accepted with no warning, but may not mean what you intended.
 
 ## How the change is divided
 An ingredient costs price × portion ÷ yield. When several of those move at once, each gets its
-average effect over the six orders in which they could have changed (its Shapley value). An added or
-dropped ingredient is all portion effect. A renamed one is dropped and added, so keep an
-ingredient's name when you change supplier.
+average effect over the six orders in which they could have changed, which is known as its Shapley
+value. An added or dropped ingredient is all portion effect. A renamed one is dropped and added, so
+keep an ingredient's name when you change supplier.
 
-A changed conversion has no effect of its own. A smaller pack at the same price is a price rise, and
-fewer servings from a pack of the same size are a bigger portion. Give the pack's weight or volume
-as well as its servings, since otherwise fewer servings look like a smaller pack. If a pack and its
-number of servings both change, all of it is supplier price unless you give the serving's own weight
-or volume (`1 glass,150 ml`). A new density can count as supplier price too.
-
-A pack is known by its size, so a 12 lb `case` can become a 12 lb `box`. An `each` is a pack like a
-`loaf`, if both periods give its weight or volume and the recipe doesn't measure by count.
-
-When a recipe's number of pots, bottles or other items changes, per plate or per unit made, they're
-compared by weight, or else by volume, if both periods give it. So `1/5 bottle` of 750 ml and
-`1/4 bottle` of 600 ml are the same pour, and the loss is supplier price. But a new number
-doesn't move something to weight if both periods buy or make it by volume.
-
-If the number is the same, a change in the item's size can go unseen: `2 bunches` of kale, bought by
-the bunch, get no blame when a bunch gets heavier. To see that, write the line as a weight or a
-volume. A pot with no weight or volume is taken to be the same size in both periods.
-
-The arithmetic is exact. Each plate's cost is rounded once, to the nearest cent. Each effect is then
-rounded up or down so that they add up, with the largest fractions of a cent going up, and so is
-each line of `--detail`. A batch's cost is never rounded.
-
-### On the plates sold
-The second table has each dish of the first that has a count, even 0, and is left out if there's
-none. The biggest loss comes first, and ties go by name. Total adds up the figures printed above it.
-`--detail` is always per plate.
-
-Each figure is the first table's times the count, to the nearest dollar, with a half going away from
-zero. **But a row always adds up,** so where it otherwise wouldn't, the effects that are closest to
-a half are rounded the other way. Effects of -1.30 and -1.40 are shown as -1 and -2, since the
-change is -3.
+The arithmetic is exact, and a batch's cost is never rounded. Each plate's cost is rounded once, to
+the nearest cent. Each effect is then rounded up or down so that they add up, with the largest
+fractions of a cent going up, and so is each line of `--detail`.
 
 ### Preparations
-Each bought ingredient is followed along each route to the plate, such as Bones in Stock in
+Each bought ingredient is followed along each of its routes to the plate, such as Bones in Stock in
 Demi-glace. Its price and pack are supplier price, and its trim is yield. How much of the
 preparation goes on the plate is portion.
 
 Within a batch, what counts is how much of an ingredient goes into each unit made. A change in that
-is yield if the batch's `makes` changed, and otherwise portion. So reducing a sauce further is
-yield, more butter in the same batch is portion, and doubling the whole batch is neither. **If a
-batch's size and recipe both change, the net change is yield,** since the files can't tell the two
-apart.
-
-A batch has also changed size if a conversion changes what `makes` comes to, in the unit that the
-preparation is compared in. So `1 pot` going from 2 qt to 1.5 qt is yield. A pan of the same weight
-that's cut into fewer pieces is portion, so give its weight as well as its pieces.
+is yield if the batch changed size, and otherwise portion. So reducing a sauce further is yield,
+more butter in the same batch is portion, and doubling the whole batch is neither. **If a batch's
+size and recipe both change, the net change is yield,** since the files can't tell the two apart. A
+batch has changed size if its `makes` did, or if a conversion changes what that comes to in the unit
+that the preparation is compared in.
 
 Anything that's added or dropped, at any depth, is one ingredient, and all portion. Something that's
 made in one period and bought in the other is one ingredient too. While it's made, its price is the
@@ -151,79 +129,147 @@ batch's cost, and its yield is 100%.
 With `--detail`, Supplier price has a line for each route whose price changed. Yield and Portion
 have one line for a preparation on the plate, which quotes the changes inside it.
 
-## What's proved and what's tested
-The proofs start from the two periods as they've been read, with names matched and ounces, cups and
-dozens turned into grams, milliliters and items. They stop at the figures, before those are printed.
-They assume the claims of Stet's own libraries.
+### Packs and pots
+A changed conversion has no effect of its own. Each ingredient or preparation is compared in one
+unit for both periods, such as ounces, slices or bottles. A change in how much of that unit a pack
+holds is supplier price, a change in how much a batch makes is yield, and a change in how much is
+served is portion. The choice of unit never changes a margin. [NOTES.md](NOTES.md) says exactly how
+it's made, and this is what it comes to:
 
-**Proved,** for every run that finishes:
-- The four effects add up to the change in margin, and the ingredients' parts add up to each effect.
-  The selling price effect is the change in the menu price (src/effects.stet).
-- A margin is the menu price less the plate's exact cost, to the nearest cent. The plate has each
-  ingredient of that period's recipe once (src/comparison.stet), at that period's price, yield and
-  conversions (src/costing.stet).
-- A preparation's price is the exact cost of its batch (src/preps.stet). Where both periods make it,
-  its routes together cost exactly the plate's share of the batch, at any depth (src/batches.stet).
+| What changed | What gets the blame |
+|-|-|
+| A pack is smaller, at the same price. | Supplier price |
+| A pack of the same size gives fewer servings. | Portion |
+| A 12 lb `case` is now called a 12 lb `box`, at the same price. | Nothing |
+| `1/5 bottle` of 750 ml is now `1/4 bottle` of 600 ml, which is the same pour. | Supplier price |
+| A batch makes `1 pot`, and the pot goes from 2 qt to 1.5 qt. | Yield |
+| A pan of the same weight is cut into fewer pieces. | Portion |
+
+A pack is known by its size, whatever it's called. That goes for `each` too, which is treated like
+`loaf` if both periods give its weight or volume and the recipe doesn't measure by count. When a
+recipe's number of pots, bottles or other items changes, per plate or per unit made, they're
+compared by weight, or else by volume, if both periods give it.
+
+So **give the weight or volume of each pack, pot and pan,** as well as its servings. The blame can
+only be as good as those sizes, and has these limits:
+
+- Without the size, fewer servings look like a smaller pack, and fewer pieces like a smaller batch.
+- A pot that grows needs its weight or volume, and a count of ladles or pieces won't do. A recipe
+  that takes it by the pot otherwise treats it as the same size in both periods, so doubling both
+  batches shows yield and portion effects that cancel.
+- If a pack and its number of servings both change, all of it is supplier price, unless you give the
+  serving's own weight or volume, as in `1 glass,150 ml`.
+- If a recipe's number of items stays the same, a change in their size can go unseen. `2 bunches` of
+  kale, bought by the bunch, get no blame when a bunch gets heavier. To see that, write the line as
+  a weight or a volume.
+- A new density can count as supplier price. But a new number of ladles doesn't move something to
+  weight if both periods buy or make it by volume.
+
+### On the plates sold
+The second table has each dish of the first that has a count, even 0, and is left out if there's
+none. The biggest loss comes first, and ties go by name. Total adds up the figures printed above it.
+`--detail` is always per plate.
+
+Each figure is the first table's times the count, to the nearest dollar, with a half going away from
+zero. **But a row always adds up,** so where it otherwise wouldn't, as few effects as possible are
+rounded the other way, starting with the closest to a half. Effects of -1.30 and -1.40 are shown as
+-1 and -2, since the change is -3.
+
+## What's proved and what's tested
+`stet prove` checks the proofs, and `stet test --scripts` runs the tests.
+
+### Proved
+These hold for every run that finishes. The proofs start once the files have been read, with names
+matched and ounces, cups and dozens turned into grams, milliliters and items. They stop at the
+figures, before those are printed, and they trust what Stet's own libraries promise.
+
+**The figures add up.**
+- A dish's four effects add up to its change in margin, and the ingredients' shares of an effect add
+  up to that effect. The selling price effect is the change in the menu price.
+- The table in dollars has one row for each dish of the first table that has a count, with the
+  biggest loss first. A row is that dish's figures, already rounded to the cent, times the count.
+  Its change is rounded to the nearest dollar, and its effects add up to that. Each effect is
+  rounded up or down, so 0 stays 0 and a loss is never a gain, and they're the nearest dollars
+  whenever those add up. Each figure in Total is the sum of the rows' figures.
+
+**The margins are right.**
+- A margin is the menu price less the plate's exact cost, to the nearest cent. That cost counts each
+  ingredient of the period's recipe once, at that period's price, yield and conversions.
+- A preparation's price is the exact cost of its batch. Where both periods make it, the things that
+  are bought for it together cost exactly the plate's share of the batch, at any depth.
 - Every pack size, density or piece size that's used follows from your conversions, and one is found
   whenever a chain of them leads to it. A conversion is refused as a contradiction only if it is
-  one, and a line between units that already convert has to agree (src/conversions.stet).
-- Each ingredient or preparation is compared in one unit for both periods, such as grams, slices or
-  pots, and its price and amounts are converted to that exactly. The next three rules count in that
-  unit, even if it's a pot or a bottle that changed size.
-- A bought ingredient's yield gets exactly 0 if it's written the same in both periods. So does its
-  price or portion, but only if all of its conversions are written the same too. If it's added or
-  dropped, it gets no price or yield effect. Inside a batch, just the rules for price are proved.
-- A preparation that both periods make gets exactly 0 for yield if no trim inside it changed, and
-  each resized batch kept its proportions: as much of each ingredient goes into each unit made. It
-  gets exactly 0 for portion if its portion and conversions are written the same, nothing inside it
-  was added or dropped, and each batch that wasn't resized kept its proportions.
-- A bought ingredient's higher price, lower yield or bigger portion is never a gain, nor the reverse
-  a loss. Inside a batch, that's proved only of the price. On a plate with no preparation, each
-  effect, and each ingredient's part of it, is less than a cent from its Shapley value.
-- Each dish on either menu gets exactly one outcome. It's flagged, with a reason and no figures,
-  just when it, or a preparation in it, lacks a recipe, a price, a batch size, a conversion, or a
-  unit to compare two portions in. Otherwise it's explained, added or dropped, by the menus that
-  it's on (src/comparison.stet).
-- The table in dollars has one row for each explained dish with a count, biggest loss first. A row
-  is the first table's figures, already rounded to the cent, times the count. Its change is rounded
-  to the nearest dollar, and its effects add up to that. Each effect is rounded up or down, so 0
-  stays 0 and a loss is never a gain, and they're the nearest dollars whenever those add up. Each
-  figure in Total is the sum of the rows' (src/sales.stet).
+  one, and a line between units that already convert has to agree with them.
+
+**What didn't change isn't blamed.** Each ingredient's or preparation's price and amounts are
+converted exactly to the unit that it's compared in. These rules count in that unit, even if it's a
+pot or a bottle that changed size.
+- A bought ingredient gets no yield effect if its yield is written the same in both periods. The
+  same goes for its price and its portion, but only if all of its conversions are written the same
+  too. If it's added or dropped, it gets no price or yield effect. For an ingredient inside a batch,
+  just the parts about price are proved.
+- A preparation that both periods make gets no yield effect if no trim inside it changed, and each
+  batch that changed size still has as much of each ingredient in each unit made.
+- Such a preparation gets no portion effect if its portion and conversions are written the same,
+  nothing inside it was added or dropped, and each batch that kept its size kept its amounts.
+- A bought ingredient's higher price, lower yield or bigger portion is never a gain, and the reverse
+  is never a loss. Inside a batch, that's proved only of the price.
+- On a plate with no preparation, each effect, and each ingredient's share of it, is less than a
+  cent from its average over the six orders.
+
+**Nothing is lost or guessed.**
+- Each dish with a price on either menu is dealt with exactly once. It's flagged, with a reason and
+  no figures, just when it, or a preparation in it, lacks a recipe, a price, a batch size, a
+  conversion, or a unit to compare two portions in. Otherwise it's explained if it's on both menus,
+  and added or dropped if it's on one.
 - There's no report while a recipe that was read is for something that no menu.csv or preps.csv
   names, or for something that's in neither menu.csv and that its own period doesn't make, buy or
   use. Nor is there one while a preparation has a supplier price or is named in its period's
-  menu.csv (src/main.stet).
+  menu.csv.
 
-**Only tested:**
-- Reading the files: numbers, the sizes of the built-in units, that a pack word changes no built-in
-  unit, matching names, `off`, and listing mistakes, including an unknown dish on a line whose
-  portion is 0, and a preparation that's listed twice, contains itself or heads too long a chain.
-- How a change in a preparation is divided among the effects. That includes that reducing a sauce
-  further, or serving more of it, is never a gain, and that something added to or dropped from a
-  batch is all portion.
-- Whether a batch counts as resized. It's proved only that it does if its size differs in the unit
-  that it's compared in.
-- That the counts used are the later period's, and that a valid count changes nothing else in the
-  report, nor the exit code.
-- From the files to the page, that a margin is the same with each bought share written on the dish's
-  own recipe, and that scaling whole batches changes nothing, even if one takes another by the pot.
-- Which unit something is compared in. When a conversion changes, that decides whether price, yield
-  or portion is blamed, though never the margin. The tests check that the supplier isn't blamed for
-  a pack of the same price and size. They also check that nothing is blamed when the same amount is
-  rewritten in other units, or when only a conversion that the dish doesn't need changes.
-  They check that a new name for the pack changes no figure, that an `each` is like a `loaf`, and
-  that a new number of pots or bottles is compared by what they hold.
-- Printing: that no dish is missing from the page, that each figure stands beside the right dish or
-  ingredient, that Total covers just the rows above it, what a flag or a quote says, the order of
-  the rows and the exit code.
-- Which part gets a rounding cent or dollar, and that a run finishes without a crash.
+### Only tested
+- Reading the files is only tested. That covers numbers, the sizes of the built-in units, that a
+  pack word changes no built-in unit, matching names, and `off`. It also covers listing mistakes,
+  such as an unknown dish on a line whose portion is 0, or a preparation that's listed twice,
+  contains itself or heads too long a chain.
+- Which unit something is compared in is only tested, and so is the blame that "Packs and pots"
+  describes. The tests also check that nothing is blamed when the same amount is rewritten in other
+  units, or when only a conversion that the dish doesn't need changes.
+- How a change in a preparation is divided among the effects is only tested, beyond the rules above.
+  The tests check that reducing a sauce further, or serving more of it, is never a gain, and that
+  something added to or dropped from a batch is all portion.
+- Whether a batch changed size is only tested. It's proved just that it counts as changed if its
+  size differs in the unit that it's compared in.
+- Tests check, from the files to the page, that a margin is the same with each bought share written
+  on the dish's own recipe. They check that scaling whole batches changes nothing, even if one takes
+  another by a pot whose weight or volume is given.
+- Tests check that the counts of plates are the later period's, and that a valid count changes
+  nothing else in the report, nor the exit code.
+- Printing is only tested: that no dish is missing from the page, that each figure stands beside the
+  right dish or ingredient, that Total covers just the rows above it, what a flag or `--detail`
+  says, the order of the rows and the exit code.
+- Which effect or ingredient gets a rounding cent or dollar is only tested, and so is that a run
+  finishes without a crash.
 
-src/model.tests, src/whole_menu.tests and src/nested_model.tests compare the printed report with
-separate models, on generated kitchens. The second has several dishes, repeated ingredients, the
-chef's own units, conversions that change or are missing, and `--detail`. The third has preparations
-inside preparations. src/counted_menu.tests adds counts to the second's kitchens, and checks the
-table in dollars against the rest of the page.
+Many tests compare the printed report with a separate, simple calculation, on generated kitchens.
+Those have repeated ingredients, units of your own, conversions that change or are missing,
+preparations inside preparations, and counts of plates.
 
-**Checked on every call,** where a failure would stop the program: that a common denominator divides
-exactly, that no divisor is 0, that each portion and batch size converts to the chosen unit, and
-that no route passes through more than six preparations.
+### Checked as it runs
+A few things are checked on every call instead, and a failure would stop the program: that its
+fractions divide exactly where they should and never by 0, that each portion and batch size converts
+to the chosen unit, and that no route passes through more than six preparations.
+
+## Finding your way in the code
+The code is in src/, and each file begins by saying what it's for. A run goes through it like this:
+
+| Step | Files |
+|-|-|
+| Read the periods | main, reading, cells, units, conversions, period, preps, stray_recipes |
+| Match the periods up | comparison, pairing, common_measure |
+| Cost each dish, and split its change | costing, batches, effects, cents, sales, dollars |
+| Write the report | report, detail |
+
+Each proved rule is a `claim` beside its code, and the longer proofs are in src/proofs/.
+A test of the whole program writes its files with src/period_files.tests, and reads the report with
+src/printed.tests.
